@@ -1,0 +1,44 @@
+// ride-preview RIDE
+//
+// Reads a ride's description, and lists its wheels.
+import cli
+import io
+import system
+import ./design
+
+// Previews a fairground ride that's built from arms turning on arms.
+data Options {
+  ride: cli.File,  // the ride's description, in JSON
+}
+
+Options is cli.Cli { ride as "RIDE" }
+
+// The ways that a run can fail. Each one holds the message for the user.
+type Failure = bad_input(Text) | write_failed(Text)
+
+fn read_design(file: cli.File) -> design.Design {
+  source = io.read(file.path()) catch e { fail Failure.bad_input("{e}") }
+  design.parse(source) catch e { fail Failure.bad_input("{file.text()}: {e}") }
+}
+
+fn run(options: Options) -> u8 {
+  ride = read_design(options.ride)
+  var text = "{ride.name}\n"
+  for wheel in ride.wheel.family() { text.add("{wheel.name}: {wheel.rpm} rpm\n") }
+  io.write_stdout(text) catch e { fail Failure.write_failed("the report is incomplete: {e}") }
+  0
+}
+
+fn report_error(exit_code: u8, message: Str) -> u8 {
+  io.report(exit_code, "ride-preview: {system.unquoted_line(message)}")
+}
+
+fn main() -> u8 {
+  options = cli.read<Options>("ride-preview") catch e { return cli.report(e) }
+  run(options) catch failure {
+    match failure {
+      :bad_input(message) => report_error(2, message)
+      :write_failed(message) => report_error(3, message)
+    }
+  }
+}
