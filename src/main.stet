@@ -1,10 +1,11 @@
 // ride-preview RIDE
 //
-// Reads a ride's description, and lists its wheels.
+// Reads a ride's description, and prints a report on it.
 import cli
 import io
 import system
 import ./design
+import ./report
 
 // Previews a fairground ride that's built from arms turning on arms.
 data Options {
@@ -23,9 +24,10 @@ fn read_design(file: cli.File) -> design.Design {
 
 fn run(options: Options) -> u8 {
   ride = read_design(options.ride)
-  var text = "{ride.name}\n"
-  for wheel in ride.wheel.family() { text.add("{wheel.name}: {wheel.rpm} rpm\n") }
-  io.write_stdout(text) catch e { fail Failure.write_failed("the report is incomplete: {e}") }
+  io.write_stdout(report.text(ride)) catch e {
+    fail Failure.write_failed("the report is incomplete: {e}")
+  }
+
   0
 }
 

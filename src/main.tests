@@ -2,6 +2,7 @@
 import server/scenarios { CommandResult, run_command }
 
 const cottages: Str = embed "../examples/cottages.json"
+const cottages_report: Str = embed "../examples/cottages.txt"
 
 fn with_tool(scene: fn()) {
   scenarios.run(
@@ -12,10 +13,9 @@ fn with_tool(scene: fn()) {
   )
 }
 
-test "the example's wheels are listed" with scenarios {
+test "the example's report" with scenarios {
   with_tool(() => {
-    expect run_command("ride.json").stdout
-      == "Cottage Carousel\nturntable: 9/2 rpm\ngarden wheel: -27/2 rpm\n"
+    expect run_command("ride.json") == CommandResult { stdout: cottages_report }
   })
 }
 
