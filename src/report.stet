@@ -19,7 +19,7 @@ fn cruise_section(design: Design) -> Text {
 
 // Adds a rounded decimal to a time that isn't a whole number.
 pub fn exact_seconds(time: repeat.Fraction) -> Text {
-  if not time.is_whole() and time.to_float() is some(seconds) {
+  if not time.is_integer() and time.to_float() is some(seconds) {
     return "{time} s (about {seconds.to_fixed(3)} s)"
   }
 
