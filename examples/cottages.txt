@@ -3,3 +3,7 @@ Cottage Carousel
 Cruise: the pattern repeats every 40/3 s (about 13.333 s).
   turntable: 9/2 rpm, 1 turn in that time
   garden wheel: -27/2 rpm, 3 turns in that time
+
+Slowdown: from 27 s to 39.209 s, which is 6.209 s longer than asked.
+  turntable: brakes for the last 6.751 s at up to 1.000 rpm/s (limit 1), and lands after 2 1/2 turns
+  garden wheel: brakes for the last 7.196 s at up to 2.814 rpm/s (limit 3), and lands after 7 turns

@@ -6,6 +6,7 @@ import io
 import system
 import ./design
 import ./report
+import ./schedule
 
 // Previews a fairground ride that's built from arms turning on arms.
 data Options {
@@ -24,7 +25,11 @@ fn read_design(file: cli.File) -> design.Design {
 
 fn run(options: Options) -> u8 {
   ride = read_design(options.ride)
-  io.write_stdout(report.text(ride)) catch e {
+  timing = schedule.plan(ride) catch _ {
+    fail Failure.bad_input("{options.ride.text()}: the wheels would need over a day to land")
+  }
+
+  io.write_stdout(report.text(ride, timing)) catch e {
     fail Failure.write_failed("the report is incomplete: {e}")
   }
 

@@ -1,8 +1,20 @@
 // The findings, as text.
-import ./design { Design }
+import ./design { Design, Thousandths }
 import ./repeat
+import ./schedule { Drive, Schedule }
 
-pub fn text(design: Design) -> Text { "{design.name}\n\n{cruise_section(design)}" }
+pub fn text(design: Design, schedule: Schedule) -> Text {
+  sections: List<Text> = [
+    "{design.name}\n",
+    cruise_section(design),
+    slowdown_section(design, schedule),
+  ]
+
+  sections.join("\n")
+}
+
+// A count of thousandths, such as milliseconds, in whole units.
+pub fn thousandths(count: Int) -> Text { Thousandths.units(count).text().without_trailing_zeros() }
 
 fn cruise_section(design: Design) -> Text {
   wheels = design.wheel.family()
@@ -25,3 +37,36 @@ pub fn exact_seconds(time: repeat.Fraction) -> Text {
 
   "{time} s"
 }
+
+fn slowdown_section(design: Design, schedule: Schedule) -> Text {
+  (from, end) = (schedule.slowdown_from_ms, schedule.end_ms)
+  var section = "Slowdown: from {thousandths(from)} s to {thousandths(end)} s"
+  extra_ms = end - from - design.program.stop_s.units
+  if extra_ms > 0 {
+    section.add(", which is {thousandths(extra_ms)} s longer than asked")
+  }
+
+  section.add(".\n")
+  for drive in schedule.drives { section.add("  {drive.name}: {landing(drive)}\n") }
+  section
+}
+
+fn landing(drive: Drive) -> Text {
+  if drive.run.speed.turns == 0 { return "stands still" }
+  turns = turns_text(drive.stop.steps, drive.run.loading_positions)
+  braking = "brakes for the last {drive.stop.braking_seconds().to_fixed(3)} s"
+  peak = "{drive.peak_braking().to_fixed(3)} rpm/s"
+  limit = thousandths(drive.run.braking_limit.units)
+  "{braking} at up to {peak} (limit {limit}), and lands after {turns}"
+}
+
+fn turns_text(steps: Int, per_turn: Int) -> Text {
+  (whole, rest) = (steps / per_turn, steps % per_turn)
+  if rest == 0 { return whole.with_noun("turn", "turns") }
+  divisor = rest.gcd(per_turn)
+  fraction = "{rest / divisor}/{per_turn / divisor}"
+  if whole == 0 { "{fraction} of a turn" } else { "{whole} {fraction} turns" }
+}
+
+expect [8, 4, 3, 10].map(steps => turns_text(steps, 4))
+  == ["2 turns", "1 turn", "3/4 of a turn", "2 1/2 turns"]

@@ -1,0 +1,40 @@
+// Why the stop that's tried is the only one worth trying, and why its peak bounds all its braking.
+part of slowdown
+
+// No stop that lands brakes for longer than the one that reaches the nearest loading position.
+proof fn none_is_gentler(run: Run, slowdown_ms: Int, best: Stop, other: Stop) {
+  require run.speed.turns > 0, best.ticks_per_ms == run.speed.turns * run.loading_positions
+  require lands(run, slowdown_ms, best), is_good(run, slowdown_ms, other)
+  require best.ticks + 120_000 * run.speed.minutes > slowdown_ms * best.ticks_per_ms
+  claim is_gentle(run, best)
+
+  spec rate = best.ticks_per_ms
+  spec other_rate = other.ticks_per_ms
+  spec step = 120_000 * run.speed.minutes
+  spec unbraked = (run.start_ms + 2 * run.full_speed_ms + 2 * slowdown_ms) * rate
+  spec ticks = unbraked - other.steps * step
+  prove rate > 0
+  prove best.ticks * rate == (unbraked - best.steps * step) * rate
+  prove best.ticks == unbraked - best.steps * step
+  prove other.ticks * rate == ticks * other_rate
+  mul_monotonic(other.ticks, slowdown_ms * other_rate, rate)
+  prove ticks <= slowdown_ms * rate
+  prove other.steps >= best.steps
+  prove ticks <= best.ticks
+
+  spec needed = 3_000_000 * run.speed.turns
+  spec allowed = 2 * run.braking_limit.units * run.speed.minutes
+  mul_monotonic(needed * other_rate, allowed * other.ticks, rate)
+  multiply_both_sides(other.ticks * rate, ticks * other_rate, allowed)
+  prove (needed * rate) * other_rate <= (allowed * ticks) * other_rate
+  prove needed * rate <= allowed * ticks
+  mul_monotonic(ticks, best.ticks, allowed)
+}
+
+proof fn easing_is_at_most_half_again_as_steep(from: Int, to: Int, parts: Int) {
+  require from <= to
+  claim 2 * (speed_lost(to, parts) - speed_lost(from, parts)) <= 3 * (to - from) * parts * parts
+
+  spec slack = 3 * (parts - from - to) * (parts - from - to) + (to - from) * (to - from)
+  mul_nonnegative(to - from, slack)
+}

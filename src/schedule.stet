@@ -1,0 +1,57 @@
+// What each wheel does, from the start of the ride until all are at rest.
+import ./design { Design, Program, Wheel }
+import ./slowdown { Run, Stop }
+
+// One kind of wheel. All its copies on the ride turn alike.
+pub data Drive { name: Text, wait_ms: Int, run: Run, stop: Stop }
+
+// The drives are in the order of `Wheel.family`.
+pub data Schedule { drives: List<Drive>, cruise_from_ms: Int, slowdown_from_ms: Int, end_ms: Int }
+
+pub data NoSlowdown {}
+
+// A wheel has the designer's speed and limits, and lands gently just as the ride ends.
+spec fn Drive.lands_at(self, wheel: Wheel, slowdown_from_ms: Int, end_ms: Int) -> Bool {
+  @run.speed == wheel.rpm
+    and @run.braking_limit == wheel.braking_limit
+    and @run.loading_positions == wheel.loading_positions
+    and @wait_ms + @run.start_ms + @run.full_speed_ms == slowdown_from_ms
+    and slowdown.is_good(@run, end_ms - slowdown_from_ms, @stop)
+}
+
+pub fn plan(design: Design) -> Schedule { plan_wheels(design.wheel.family(), design.program) }
+
+fn plan_wheels(wheels: [Wheel], program: Program) -> Schedule {
+  claim if succeeds {
+    result.drives.size == wheels.size and every at, wheel in wheels {
+      result.drives[at].lands_at(wheel, result.slowdown_from_ms, result.end_ms)
+    }
+  }
+
+  last_wait_ms = wheels.map(wheel => wheel.wait_s.units).max() else panic("a ride has a wheel")
+  cruise_from_ms = last_wait_ms + program.start_s.units
+  slowdown_from_ms = cruise_from_ms + program.cruise_s.units
+  runs = wheels.map(wheel => Run {
+    speed: wheel.rpm,
+    start_ms: program.start_s.units,
+    full_speed_ms: last_wait_ms - wheel.wait_s.units + program.cruise_s.units,
+    loading_positions: wheel.loading_positions,
+    braking_limit: wheel.braking_limit,
+  })
+
+  found = slowdown.plan(runs, program.stop_s.units) else fail NoSlowdown {}
+  var drives = List<Drive>()
+  for at, wheel in wheels {
+    drives.push(Drive {
+      name: wheel.name,
+      wait_ms: wheel.wait_s.units,
+      run: runs[at],
+      stop: found.stops[at],
+    })
+  }
+
+  Schedule { drives, cruise_from_ms, slowdown_from_ms, end_ms: slowdown_from_ms + found.ms }
+}
+
+// In rpm per second.
+pub fn Drive.peak_braking(self) -> F64 { 1.5 * @run.speed.rpm().abs() / @stop.braking_seconds() }
