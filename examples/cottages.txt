@@ -1,4 +1,4 @@
-Cottage Carousel
+Cottage Carousel: 12 cars, 12 seats
 
 Cruise: the pattern repeats every 40/3 s (about 13.333 s).
   turntable: 9/2 rpm, 1 turn in that time

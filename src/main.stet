@@ -6,7 +6,7 @@ import io
 import system
 import ./design
 import ./report
-import ./schedule
+import ./ride { Ride }
 
 // Previews a fairground ride that's built from arms turning on arms.
 data Options {
@@ -18,18 +18,17 @@ Options is cli.Cli { ride as "RIDE" }
 // The ways that a run can fail. Each one holds the message for the user.
 type Failure = bad_input(Text) | write_failed(Text)
 
-fn read_design(file: cli.File) -> design.Design {
+fn read_ride(file: cli.File) -> Ride {
   source = io.read(file.path()) catch e { fail Failure.bad_input("{e}") }
-  design.parse(source) catch e { fail Failure.bad_input("{file.text()}: {e}") }
+  described = design.parse(source) catch e { fail Failure.bad_input("{file.text()}: {e}") }
+  ride.build(described) catch _ {
+    fail Failure.bad_input("{file.text()}: the wheels would need over a day to land")
+  }
 }
 
 fn run(options: Options) -> u8 {
-  ride = read_design(options.ride)
-  timing = schedule.plan(ride) catch _ {
-    fail Failure.bad_input("{options.ride.text()}: the wheels would need over a day to land")
-  }
-
-  io.write_stdout(report.text(ride, timing)) catch e {
+  model = read_ride(options.ride)
+  io.write_stdout(report.text(model)) catch e {
     fail Failure.write_failed("the report is incomplete: {e}")
   }
 

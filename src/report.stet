@@ -1,13 +1,15 @@
 // The findings, as text.
 import ./design { Design, Thousandths }
 import ./repeat
+import ./ride { Ride }
 import ./schedule { Drive, Schedule }
 
-pub fn text(design: Design, schedule: Schedule) -> Text {
+pub fn text(ride: Ride) -> Text {
+  counts = "{ride.cars.size.with_noun("car", "cars")}, {ride.seats.size.with_noun("seat", "seats")}"
   sections: List<Text> = [
-    "{design.name}\n",
-    cruise_section(design),
-    slowdown_section(design, schedule),
+    "{ride.design.name}: {counts}\n",
+    cruise_section(ride.design),
+    slowdown_section(ride.design, ride.schedule),
   ]
 
   sections.join("\n")

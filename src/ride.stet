@@ -1,0 +1,85 @@
+// The ride as it's built: every copy of every wheel, car and seat, and the schedule that they run.
+import colors
+import math { tau }
+import vectors { vec2 }
+import ./design { Design, Wheel }
+import ./motion { Body, Point }
+import ./schedule { Schedule }
+
+// The end of an arm, in the axes of the hub that it belongs to.
+pub data Mount { hub: Int, offset: Point, angle: F64 }
+
+// Only the main wheel has no mount. A hub comes after the one that carries it.
+pub data Hub { drive: Int, mount: Mount?, loading_angle: F64 }
+
+pub data Car { name: Text, mount: Mount, radius: design.Radius, color: colors.Color? }
+pub data Seat { name: Text, car: Int, offset: Point, facing: F64 }
+
+pub data Ride {
+  design: Design,
+  schedule: Schedule,
+  hubs: List<Hub> = [],
+  cars: List<Car> = [],
+  seats: List<Seat> = [],
+}
+
+// The ride's hubs and cars at one moment, in the ride's own order.
+pub data Snapshot { hubs: List<Body>, cars: List<Body> }
+
+pub fn build(design: Design) -> Ride {
+  var ride = Ride { design, schedule: schedule.plan(design) }
+  ride.add_wheel(design.wheel, 0, none, "")
+  ride
+}
+
+// `path` has the number of each arm on the way here. It's what tells the cars' names apart.
+fn Ride.add_wheel(edit self, wheel: Wheel, drive: Int, mount: Mount?, path: Str) {
+  hub = @hubs.size
+  @hubs.push(Hub { drive, mount, loading_angle: F64(wheel.angle_deg).to_radians() })
+  for round in 0..wheel.repeat {
+    var next_drive = drive + 1
+    for index, arm in wheel.arms {
+      number = round * wheel.arms.size + index
+      angle = tau * F64(number) / F64(wheel.repeat * wheel.arms.size)
+      end = Mount { hub, offset: motion.heading(angle).scale(F64(arm.length_mm)), angle }
+      if arm.car is some(car) { @add_car(car, end, "{path}{number + 1}") }
+      if arm.wheel is some(carried) {
+        @add_wheel(carried, next_drive, end, "{path}{number + 1}.")
+        next_drive += carried.family().size
+      }
+    }
+  }
+}
+
+fn Ride.add_car(edit self, car: design.Car, mount: Mount, path: Str) {
+  name = "{car.name} {path}"
+  for index, seat in car.seats {
+    @seats.push(Seat {
+      name: if car.seats.size == 1 { name } else { "{name} seat {index + 1}" },
+      car: @cars.size,
+      offset: vec2(F64(seat.out_mm), F64(seat.left_mm)),
+      facing: F64(seat.facing_deg).to_radians(),
+    })
+  }
+
+  @cars.push(Car { name, mount, radius: car.radius_mm, color: car.color })
+}
+
+pub fn Ride.at(self, ms: Int) -> Snapshot { @at_seconds(motion.seconds(ms)) }
+
+fn Ride.at_seconds(self, time: F64) -> Snapshot {
+  turnings = @schedule.drives.map(drive => motion.turning(drive, @schedule.end_ms, time))
+  var hubs = List<Body>()
+  for hub in @hubs {
+    base = if hub.mount is some(mount) { mount.body(hubs) } else { motion.ground() }
+    hubs.push(base.spin(motion.Turning { angle: hub.loading_angle }).spin(turnings[hub.drive]))
+  }
+
+  cars = @cars.map(car => car.mount.body(hubs))
+  Snapshot { hubs, cars }
+}
+
+fn Mount.body(self, hubs: [Body]) -> Body { hubs[@hub].carry(@offset, @angle) }
+
+// The seat's own x axis points the way that its rider faces.
+pub fn Snapshot.seat(self, seat: Seat) -> Body { @cars[seat.car].carry(seat.offset, seat.facing) }

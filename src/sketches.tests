@@ -1,0 +1,61 @@
+// Small rides for tests, from generated values or from a wheel's JSON.
+import ./design
+import ./ride { Ride }
+
+type Rpm = Int where -40 <= it <= 40
+type Few = Int where 1 <= it <= 3
+type ArmLength = Int where 0 <= it <= 200
+
+pub data Level {
+  turns: Rpm,
+  minutes: Few,
+  limit: Few,
+  wait_s: Few,
+  repeat: Few,
+  stops_anywhere: Bool,
+  length_mm: ArmLength,
+  has_spare_car: Bool,
+}
+
+// Wheels on wheels, from the middle outward.
+pub data Sketch {
+  main: Level,
+  second: Level?,
+  third: Level?,
+  start_s: Few,
+  cruise_s: Few,
+  stop_s: Few,
+}
+
+const car = `
+  "car": {
+    "name": "car", "radius_mm": 20, "seats": [{ "out_mm": 9, "left_mm": -5, "facing_deg": 70 }]
+  }
+  `
+
+fn Level.json(self, load: Str) -> Text {
+  spare = if @has_spare_car { `, { "length_mm": 50, ` + car + " }" } else { "" }
+  """
+    "wheel": \{
+      "name": "wheel", "rpm": "{@turns}/{@minutes}", "braking_limit": {@limit * 3}, "angle_deg": 10,
+      "wait_s": {@wait_s - 1}, "repeat": {@repeat},
+      "loading_positions": {if @stops_anywhere { @repeat } else { 1 }},
+      "arms": [\{ "length_mm": {@length_mm}, {load} }{spare}]
+    }
+    """
+}
+
+pub fn Sketch.build(self) -> Ride {
+  var load: Text = car
+  if @third is some(level) { load = level.json(load) }
+  if @second is some(level) { load = level.json(load) }
+  with_program(@main.json(load), @start_s, @cruise_s - 1, @stop_s)
+}
+
+// `members` is the design's "wheel", and any others apart from its name and program.
+pub fn with_program(members: Str, start_s: Int = 2, cruise_s: Int = 10, stop_s: Int = 2) -> Ride {
+  program = """
+    "program": \{ "start_s": {start_s}, "cruise_s": {cruise_s}, "stop_s": {stop_s} }
+    """
+  ride.build(design.parse("\{ \"name\": \"test\", {program}, {members} }"))
+}
