@@ -7,3 +7,7 @@ Cruise: the pattern repeats every 40/3 s (about 13.333 s).
 Slowdown: from 27 s to 39.209 s, which is 6.209 s longer than asked.
   turntable: brakes for the last 6.751 s at up to 1.000 rpm/s (limit 1), and lands after 2 1/2 turns
   garden wheel: brakes for the last 7.196 s at up to 2.814 rpm/s (limit 3), and lands after 7 turns
+
+Clearance: 0 clashes and 0 near misses, with 8 mm wanted.
+  closest: Bluebell 1.3 and Rose 2.1 are 29.112 mm apart at 10.426 s
+  Sampled every 2 ms. A gap may be up to 0.536 mm less in between.

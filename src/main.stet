@@ -1,16 +1,18 @@
 // ride-preview RIDE
 //
-// Reads a ride's description, and prints a report on it.
+// Reads a ride's description, and prints a report on it. Exits with 1 if two cars clash.
 import cli
 import io
 import system
+import ./clearance
 import ./design
 import ./report
-import ./ride { Ride }
+import ./ride { Ride, SampleMs }
 
 // Previews a fairground ride that's built from arms turning on arms.
 data Options {
-  ride: cli.File,  // the ride's description, in JSON
+  ride: cli.File,           // the ride's description, in JSON
+  sample_ms: SampleMs = 2,  // check clearances every N milliseconds
 }
 
 Options is cli.Cli { ride as "RIDE" }
@@ -28,11 +30,12 @@ fn read_ride(file: cli.File) -> Ride {
 
 fn run(options: Options) -> u8 {
   model = read_ride(options.ride)
-  io.write_stdout(report.text(model)) catch e {
+  survey = clearance.survey(model, options.sample_ms)
+  io.write_stdout(report.text(model, survey)) catch e {
     fail Failure.write_failed("the report is incomplete: {e}")
   }
 
-  0
+  if survey.having(:clash).is_empty() { 0 } else { 1 }
 }
 
 fn report_error(exit_code: u8, message: Str) -> u8 {

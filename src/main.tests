@@ -3,12 +3,13 @@ import server/scenarios { CommandResult, run_command }
 
 const cottages: Str = embed "../examples/cottages.json"
 const cottages_report: Str = embed "../examples/cottages.txt"
+const crowded: Str = embed "../examples/crowded.json"
 
 fn with_tool(scene: fn()) {
   scenarios.run(
     main,
     autostart: false,
-    files: [("ride.json", cottages), ("empty.json", "\{}")],
+    files: [("ride.json", cottages), ("crowded.json", crowded), ("empty.json", "\{}")],
     scene,
   )
 }
@@ -16,6 +17,24 @@ fn with_tool(scene: fn()) {
 test "the example's report" with scenarios {
   with_tool(() => {
     expect run_command("ride.json") == CommandResult { stdout: cottages_report }
+  })
+}
+
+test "a clash names both cars, and exits with 1" with scenarios {
+  with_tool(() => {
+    result = run_command("crowded.json")
+    expect result.exit_code == 1
+    expect result.stdout.contains("Clearance: 1 clash and 3 near misses, with 10 mm wanted.")
+    expect result.stdout.contains("CLASH: Cup 1.3 and Jug 2.2 overlap by 1.388 mm at 10.05 s")
+    expect result.stdout.contains("near miss: Cup 1.1 and Jug 2.1 are 1.176 mm apart at 5.726 s")
+  })
+}
+
+test "samples that are too far apart to rule out a clash get a warning" with scenarios {
+  with_tool(() => {
+    result = run_command("crowded.json --sample-ms 3000")
+    expect result.exit_code == 0
+      and result.stdout.contains("WARNING: that's enough to hide a clash")
   })
 }
 

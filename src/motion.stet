@@ -53,9 +53,11 @@ pub fn Body.spin(self, turning: Turning) -> Body {
 
 pub fn seconds(ms: Int) -> F64 { F64(ms) / 1000.0 }
 
+pub fn radians_per_second(drive: Drive) -> F64 { drive.run.speed.rpm() * tau / 60.0 }
+
 // How a wheel is turning on the arm that carries it, in a ride that ends at `end_ms`.
 pub fn turning(drive: Drive, end_ms: Int, time: F64) -> Turning {
-  speed = drive.run.speed.rpm() * tau / 60.0
+  speed = radians_per_second(drive)
   (starting, braking) = (seconds(drive.run.start_ms), drive.stop.braking_seconds())
   (elapsed, left) = (time - seconds(drive.wait_ms), seconds(end_ms) - time)
   if left < braking {

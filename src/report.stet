@@ -1,15 +1,17 @@
 // The findings, as text.
+import ./clearance { Approach, Survey }
 import ./design { Design, Thousandths }
 import ./repeat
 import ./ride { Ride }
 import ./schedule { Drive, Schedule }
 
-pub fn text(ride: Ride) -> Text {
+pub fn text(ride: Ride, survey: Survey) -> Text {
   counts = "{ride.cars.size.with_noun("car", "cars")}, {ride.seats.size.with_noun("seat", "seats")}"
   sections: List<Text> = [
     "{ride.design.name}: {counts}\n",
     cruise_section(ride.design),
     slowdown_section(ride.design, ride.schedule),
+    clearance_section(ride, survey),
   ]
 
   sections.join("\n")
@@ -72,3 +74,43 @@ fn turns_text(steps: Int, per_turn: Int) -> Text {
 
 expect [8, 4, 3, 10].map(steps => turns_text(steps, 4))
   == ["2 turns", "1 turn", "3/4 of a turn", "2 1/2 turns"]
+
+fn clearance_section(ride: Ride, survey: Survey) -> Text {
+  tightest = survey.approaches.first() else return "Clearance: there's only one car.\n"
+  var section = "Clearance: {tally(survey)}, with {thousandths(survey.clearance)} mm wanted.\n"
+  (clashes, near_misses) = (survey.having(:clash), survey.having(:near_miss))
+  for clash in clashes { section.add("  CLASH: {encounter(ride, clash)}\n") }
+  for near_miss in near_misses { section.add("  near miss: {encounter(ride, near_miss)}\n") }
+  if clashes.is_empty() and near_misses.is_empty() {
+    section.add("  closest: {encounter(ride, tightest)}\n")
+  }
+
+  blind_spot = clearance.blind_spot_mm(ride, survey.step_ms)
+  rounded_up = ((blind_spot * 1000.0).ceil() / 1000.0).to_fixed(3)
+  section.add(
+    "  Sampled every {survey.step_ms} ms. A gap may be up to {rounded_up} mm less in between.\n"
+  )
+  if clashes.is_empty() and F64(tightest.gap) <= blind_spot * 1000.0 {
+    section.add("  WARNING: that's enough to hide a clash.\n")
+  }
+
+  section
+}
+
+pub fn tally(survey: Survey) -> Text {
+  clashes = survey.having(:clash).size.with_noun("clash", "clashes")
+  near_misses = survey.having(:near_miss).size.with_noun("near miss", "near misses")
+  "{clashes} and {near_misses}"
+}
+
+fn encounter(ride: Ride, approach: Approach) -> Text {
+  names = "{ride.cars[approach.first].name} and {ride.cars[approach.second].name}"
+  gap = match approach.gap {
+    0 => "touch"
+    _ if approach.gap < 0 => "overlap by {thousandths(-approach.gap)} mm"
+    else => "are {thousandths(approach.gap)} mm apart"
+  }
+
+  times = if approach.spells.size > 1 { " (too close {approach.spells.size} times)" } else { "" }
+  "{names} {gap} at {thousandths(approach.at_ms)} s{times}"
+}

@@ -6,6 +6,8 @@ import ./design { Design, Wheel }
 import ./motion { Body, Point }
 import ./schedule { Schedule }
 
+pub type SampleMs = Int where it >= 1
+
 // The end of an arm, in the axes of the hub that it belongs to.
 pub data Mount { hub: Int, offset: Point, angle: F64 }
 
@@ -83,3 +85,33 @@ fn Mount.body(self, hubs: [Body]) -> Body { hubs[@hub].carry(@offset, @angle) }
 
 // The seat's own x axis points the way that its rider faces.
 pub fn Snapshot.seat(self, seat: Seat) -> Body { @cars[seat.car].carry(seat.offset, seat.facing) }
+
+// No car ever moves faster than this, in millimeters a second.
+pub fn Ride.speed_bound(self) -> F64 {
+  // If every wheel turned the same way and every arm were stretched out, the speeds would add up.
+  var spins = List<F64>(), speeds = List<F64>()
+  for hub in @hubs {
+    own = motion.radians_per_second(@schedule.drives[hub.drive]).abs()
+    (spin, speed) = if hub.mount is some(mount) {
+      (own + spins[mount.hub], mount.speed_bound(spins, speeds))
+    } else {
+      (own, 0.0)
+    }
+
+    spins.push(spin)
+    speeds.push(speed)
+  }
+
+  @cars.map(car => car.mount.speed_bound(spins, speeds)).max() else panic("a ride has a car")
+}
+
+fn Mount.speed_bound(self, spins: [F64], speeds: [F64]) -> F64 {
+  speeds[@hub] + spins[@hub] * @offset.length()
+}
+
+// Samples are a step apart, and include both the start and the end of the ride.
+pub fn Ride.sample_count(self, step_ms: SampleMs) -> Int { @schedule.end_ms.ceil_div(step_ms) + 1 }
+
+pub fn Ride.sample_ms(self, sample: Int, step_ms: SampleMs) -> Int {
+  min(sample * step_ms, @schedule.end_ms)
+}

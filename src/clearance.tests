@@ -1,0 +1,56 @@
+import ./sketches { Sketch }
+
+// Moon circles 100 mm from the middle, and passes Post, which stands still 150 mm out.
+fn flyby(post_radius: Str) -> Ride {
+  wheel = `
+    "clearance_mm": 5,
+    "wheel": { "name": "main", "rpm": 0, "braking_limit": 50, "arms": [
+      { "length_mm": 150, "car": { "name": "Post", "radius_mm": RADIUS } },
+      { "length_mm": 0, "wheel": { "name": "orbit", "rpm": 15, "braking_limit": 50, "arms": [
+        { "length_mm": 100, "car": { "name": "Moon", "radius_mm": 20 } }
+      ] } }
+    ] }
+    `
+  sketches.with_program(wheel.replace("RADIUS", post_radius))
+}
+
+table Flyby    | post_radius: Str | gap: Int | verdict: Verdict {
+  wide         | "10"             | 20_000   | :clear
+  at_clearance | "25"             | 5000     | :clear
+  just_inside  | "25.001"         | 4999     | :near_miss
+  grazing      | "29.999"         | 1        | :near_miss
+  touching     | "30"             | 0        | :clash
+  overlapping  | "33"             | -3000    | :clash
+}
+
+test "a car that passes a post" {
+  case = each(Flyby.all)
+  found = survey(flyby(case.post_radius), 2)
+  expect found.having(case.verdict) is [approach] and approach.gap == case.gap
+  expect found.approaches[0].at_ms == 3000
+  expect found.approaches[0].spells.size == if case.verdict == :clear { 0 } else { 3 }
+}
+
+test "each pair's gap matches a plain search" (sketch: Sketch) {
+  ride = sketch.build()
+  if ride.cars.size > 30 { return }
+  moments = List.filled_by(ride.schedule.end_ms / 700 + 1, step => ride.at(step * 700))
+    + [ride.at(ride.schedule.end_ms)]
+  found = survey(ride, 700)
+  expect found.approaches.size == ride.cars.size * (ride.cars.size - 1) / 2
+  for approach in found.approaches {
+    distances = moments.map(moment => {
+      (a, b) = (moment.cars[approach.first].position, moment.cars[approach.second].position)
+      (a.x - b.x).hypot(a.y - b.y)
+    })
+
+    expect distances.min() is some(least)
+      and (least - 40.0).is_near(F64(approach.gap) / 1000.0, 0.00051)
+  }
+}
+
+test "no car is faster than the bound that the blind spot rests on" (sketch: Sketch, ms: u16) {
+  ride = sketch.build()
+  cars = ride.at(Int(ms) * 7919 % ride.schedule.end_ms).cars
+  expect cars.all(car => car.velocity.length() <= ride.speed_bound() + 1e-9)
+}
