@@ -22,23 +22,28 @@ pub fn verdict(gap: Int, clearance: Int) -> Verdict {
 }
 
 pub fn survey(ride: Ride, step_ms: SampleMs) -> Survey {
-  clearance = ride.design.clearance_mm.units
-  var approaches = List<Approach>()
-  for second in 0..ride.cars.size {
-    for first in 0..second {
-      approaches.push(Approach { first, second, gap: Int.max_value(), at_ms: 0 })
-    }
+  // No pair of cars is left out, and none is closer at any sample than the survey says.
+  claim covers_all_pairs(result.approaches, ride.cars.size)
+  claim every approach in result.approaches, sample in 0..ride.sample_count(step_ms) {
+    approach.holds_at(ride, step_ms, sample)
   }
 
+  clearance = ride.design.clearance_mm.units
+  var approaches = all_pairs(ride.cars.size)
   for sample in 0..ride.sample_count(step_ms) {
-    ms = ride.sample_ms(sample, step_ms)
-    discs = discs_at(ride, ms)
-    for edit approach in approaches {
-      gap = gap_between(discs[approach.first], discs[approach.second])
-      if gap < approach.gap { (approach.gap, approach.at_ms) = (gap, ms) }
-      if verdict(gap, clearance) is not :clear {
-        extend_spells(edit approach.spells, ms, gap, step_ms)
-      }
+    invariant covers_all_pairs(approaches, ride.cars.size)
+    invariant every approach in approaches, done in 0..sample {
+      approach.holds_at(ride, step_ms, done)
+    }
+
+    discs = discs_at(ride, step_ms, sample)
+    spec before = approaches
+    record(edit approaches, discs, ride.sample_ms(sample, step_ms), step_ms, clearance)
+    prove every at in 0..approaches.size { approaches[at].holds_at(ride, step_ms, sample) }
+    prove every at in 0..approaches.size, done in 0..sample {
+      approaches[at].holds_at(ride, step_ms, done)
+    } by {
+      prove before[at].holds_at(ride, step_ms, done)
     }
   }
 
@@ -46,10 +51,67 @@ pub fn survey(ride: Ride, step_ms: SampleMs) -> Survey {
   Survey { approaches, step_ms, clearance }
 }
 
+// The two cars are no closer than this approach's gap at that sample.
+spec fn Approach.holds_at(self, ride: Ride, step_ms: SampleMs, sample: Int) -> Bool {
+  if discs_at(ride, step_ms, sample) returns discs {
+    if 0 <= @first < discs.size and 0 <= @second < discs.size {
+      if gap_between(discs[@first], discs[@second]) returns gap { return @gap <= gap }
+    }
+  }
+
+  true
+}
+
+spec fn covers_all_pairs(approaches: [Approach], cars: Int) -> Bool {
+  every second in 0..cars, first in 0..second {
+    any approach in approaches { approach.first == first and approach.second == second }
+  }
+}
+
+fn all_pairs(cars: Int) -> List<Approach> {
+  claim covers_all_pairs(result, cars)
+
+  var approaches = List<Approach>()
+  for second in 0..cars {
+    invariant covers_all_pairs(approaches, second)
+
+    for first in 0..second {
+      invariant covers_all_pairs(approaches, second)
+      invariant every done in 0..first {
+        any approach in approaches { approach.first == done and approach.second == second }
+      }
+
+      approaches.push(Approach { first, second, gap: Int.max_value(), at_ms: 0 })
+    }
+  }
+
+  approaches
+}
+
+fn record(edit approaches: List<Approach>, discs: [Disc], ms: Int, step_ms: Int, clearance: Int) {
+  claim approaches.size == (old approaches).size
+  claim every at, before in old approaches {
+    approaches[at].first == before.first
+      and approaches[at].second == before.second
+      and approaches[at].gap
+        == min(before.gap, gap_between(discs[before.first], discs[before.second]))
+  }
+
+  for edit approach in approaches {
+    gap = gap_between(discs[approach.first], discs[approach.second])
+    if gap < approach.gap { (approach.gap, approach.at_ms) = (gap, ms) }
+    if verdict(gap, clearance) is not :clear {
+      extend_spells(edit approach.spells, ms, gap, step_ms)
+    }
+  }
+}
+
 data Disc { center: Point, radius: Int }
 
-fn discs_at(ride: Ride, ms: Int) -> List<Disc> {
-  bodies = ride.at(ms).cars
+fn discs_at(ride: Ride, step_ms: SampleMs, sample: Int) -> List<Disc> {
+  claim result.size == ride.cars.size
+
+  bodies = ride.at(ride.sample_ms(sample, step_ms)).cars
   List.filled_by(bodies.size, car => Disc {
     center: bodies[car].position,
     radius: ride.cars[car].radius.units,
@@ -72,6 +134,11 @@ fn extend_spells(edit spells: List<Spell>, ms: Int, gap: Int, step_ms: Int) {
 
 // The approaches that have this verdict, tightest first.
 pub fn Survey.having(self, wanted: Verdict) -> List<Approach> {
+  // Two cars that touch are always among the clashes, whatever clearance was asked for.
+  claim if wanted == :clash {
+    every approach in @approaches { result.has(approach) == (approach.gap <= 0) }
+  }
+
   @approaches.filter(approach => verdict(approach.gap, @clearance) == wanted)
 }
 
