@@ -6,6 +6,7 @@ import io
 import system
 import ./clearance
 import ./design
+import ./forces
 import ./report
 import ./ride { Ride, SampleMs }
 
@@ -31,7 +32,8 @@ fn read_ride(file: cli.File) -> Ride {
 fn run(options: Options) -> u8 {
   model = read_ride(options.ride)
   survey = clearance.survey(model, options.sample_ms)
-  io.write_stdout(report.text(model, survey)) catch e {
+  peaks = forces.peaks(model, options.sample_ms)
+  io.write_stdout(report.text(model, survey, peaks)) catch e {
     fail Failure.write_failed("the report is incomplete: {e}")
   }
 

@@ -1,16 +1,18 @@
 // The findings, as text.
 import ./clearance { Approach, Survey }
 import ./design { Design, Thousandths }
+import ./forces { Peak }
 import ./repeat
 import ./ride { Ride }
 import ./schedule { Drive, Schedule }
 
-pub fn text(ride: Ride, survey: Survey) -> Text {
+pub fn text(ride: Ride, survey: Survey, peaks: [Peak]) -> Text {
   counts = "{ride.cars.size.with_noun("car", "cars")}, {ride.seats.size.with_noun("seat", "seats")}"
   sections: List<Text> = [
     "{ride.design.name}: {counts}\n",
     cruise_section(ride.design),
     slowdown_section(ride.design, ride.schedule),
+    forces_section(ride, peaks),
     clearance_section(ride, survey),
   ]
 
@@ -74,6 +76,24 @@ fn turns_text(steps: Int, per_turn: Int) -> Text {
 
 expect [8, 4, 3, 10].map(steps => turns_text(steps, 4))
   == ["2 turns", "1 turn", "3/4 of a turn", "2 1/2 turns"]
+
+fn forces_section(ride: Ride, peaks: [Peak]) -> Text {
+  var section = "Strongest sideways forces, {force_scale(ride)}:\n"
+  for index, seat in ride.seats {
+    peak = peaks[index]
+    force = "{peak.g.to_fixed(3)} g at {thousandths(peak.at_ms)} s"
+    section.add(
+      "  {seat.name}: {force} (top speed on the model {peak.top_speed.to_fixed(0)} mm/s)\n"
+    )
+  }
+
+  section
+}
+
+pub fn force_scale(ride: Ride) -> Text {
+  scale = ride.design.scale
+  if scale == 1 { "on the model" } else { "at {thousandths(scale.units)} times the model's size" }
+}
 
 fn clearance_section(ride: Ride, survey: Survey) -> Text {
   tightest = survey.approaches.first() else return "Clearance: there's only one car.\n"

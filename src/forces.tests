@@ -1,0 +1,37 @@
+import math { pi }
+import ./sketches
+
+// Two riders 100 mm out at 30 rpm, on a 1:10 model. The first faces out, and the second forward.
+const roundabout = `
+  "scale": 10,
+  "wheel": { "name": "main", "rpm": 30, "braking_limit": 10, "arms": [
+    { "length_mm": 100,
+      "car": { "name": "Car", "radius_mm": 20, "seats": [{}, { "facing_deg": 90 }] } }
+  ] }
+  `
+
+const outward_g = pi * pi / 9.80665  // ω²r, at π radians a second and a full-size radius of 1 m.
+
+fn on_rider(seat: Int, ms: Int) -> Point {
+  ride = sketches.with_program(roundabout)
+  felt_by_rider(ride, ride.at(ms).seat(ride.seats[seat]))
+}
+
+test "a cruising rider is thrown outward" {
+  expect on_rider(0, 5300).x.is_near(outward_g, 1e-9) and on_rider(0, 5300).y.is_near(0.0, 1e-9)
+  expect on_rider(1, 5300).y.is_near(-outward_g, 1e-9) and on_rider(1, 5300).x.is_near(0.0, 1e-9)
+}
+
+test "a rider is thrown back by the start, and forward by the brakes" {
+  end_ms = sketches.with_program(roundabout).schedule.end_ms
+  expect on_rider(1, 1000).x.is_near(-1.5 * pi / 2.0 / 9.80665, 1e-9)
+  expect on_rider(1, end_ms - 1000).x > 0.0
+  expect on_rider(1, end_ms).length() == 0.0
+}
+
+test "the peak is the cruise's, and is reached as the start ends" {
+  expect peaks(sketches.with_program(roundabout), 100) is [peak, _]
+    and peak.g.is_near(outward_g, 1e-6)
+    and peak.at_ms == 2000
+    and peak.top_speed.is_near(100.0 * pi, 1e-9)
+}
