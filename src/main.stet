@@ -1,22 +1,25 @@
-// ride-preview RIDE
+// ride-preview RIDE [-o PICTURE.svg]
 //
-// Reads a ride's description, and prints a report on it. Exits with 1 if two cars clash.
+// Reads a ride's description, prints a report on it and can save an animated picture. Exits with 1
+// if two cars clash.
 import cli
 import io
 import system
 import ./clearance
 import ./design
 import ./forces
+import ./picture/page
 import ./report
 import ./ride { Ride, SampleMs }
 
 // Previews a fairground ride that's built from arms turning on arms.
 data Options {
   ride: cli.File,           // the ride's description, in JSON
+  out: cli.File?,           // save an animated SVG here
   sample_ms: SampleMs = 2,  // check clearances every N milliseconds
 }
 
-Options is cli.Cli { ride as "RIDE" }
+Options is cli.Cli { ride as "RIDE", out as "-o --out" }
 
 // The ways that a run can fail. Each one holds the message for the user.
 type Failure = bad_input(Text) | write_failed(Text)
@@ -29,10 +32,23 @@ fn read_ride(file: cli.File) -> Ride {
   }
 }
 
+fn save_picture(out: cli.File, source: cli.File, picture: Str) {
+  is_source = io.is_same_file(out.path(), source.path()) catch e {
+    fail Failure.write_failed("{e}")
+  }
+
+  if is_source {
+    fail Failure.bad_input("--out would overwrite the ride file")
+  }
+
+  io.save_or_print(out.path(), add => add(picture)) catch e { fail Failure.write_failed("{e}") }
+}
+
 fn run(options: Options) -> u8 {
   model = read_ride(options.ride)
   survey = clearance.survey(model, options.sample_ms)
   peaks = forces.peaks(model, options.sample_ms)
+  if options.out is some(out) { save_picture(out, options.ride, page.draw(model)) }
   io.write_stdout(report.text(model, survey, peaks)) catch e {
     fail Failure.write_failed("the report is incomplete: {e}")
   }

@@ -1,5 +1,5 @@
 // These tests run the real main on a simulated machine.
-import server/scenarios { CommandResult, run_command }
+import server/scenarios { CommandResult, read_file, run_command }
 
 const cottages: Str = embed "../examples/cottages.json"
 const cottages_report: Str = embed "../examples/cottages.txt"
@@ -35,6 +35,32 @@ test "samples that are too far apart to rule out a clash get a warning" with sce
     result = run_command("crowded.json --sample-ms 3000")
     expect result.exit_code == 0
       and result.stdout.contains("WARNING: that's enough to hide a clash")
+  })
+}
+
+test "the picture is saved, and the report is still printed" with scenarios {
+  with_tool(() => {
+    expect run_command("ride.json -o ride.svg") == CommandResult { stdout: cottages_report }
+    expect read_file("ride.svg") is some(svg)
+      and svg.starts_with("<svg ")
+      and svg.count("#roof") == 12
+  })
+}
+
+test "the picture never replaces the ride file" with scenarios {
+  with_tool(() => {
+    expect run_command("ride.json -o ./ride.json") == CommandResult {
+      exit_code: 2,
+      stderr: "ride-preview: --out would overwrite the ride file\n",
+    }
+
+    expect read_file("ride.json") == cottages
+  })
+}
+
+test "a picture that can't be saved exits with 3" with scenarios {
+  with_tool(() => {
+    expect run_command("ride.json -o nowhere/ride.svg").exit_code == 3
   })
 }
 

@@ -10,7 +10,7 @@ pub fn text(ride: Ride, survey: Survey, peaks: [Peak]) -> Text {
   counts = "{ride.cars.size.with_noun("car", "cars")}, {ride.seats.size.with_noun("seat", "seats")}"
   sections: List<Text> = [
     "{ride.design.name}: {counts}\n",
-    cruise_section(ride.design),
+    cruise_section(ride),
     slowdown_section(ride.design, ride.schedule),
     forces_section(ride, peaks),
     clearance_section(ride, survey),
@@ -22,14 +22,13 @@ pub fn text(ride: Ride, survey: Survey, peaks: [Peak]) -> Text {
 // A count of thousandths, such as milliseconds, in whole units.
 pub fn thousandths(count: Int) -> Text { Thousandths.units(count).text().without_trailing_zeros() }
 
-fn cruise_section(design: Design) -> Text {
-  wheels = design.wheel.family()
-  time = repeat.repeat_time(wheels.map(wheel => wheel.rpm)) else return "Cruise: no wheel turns.\n"
+fn cruise_section(ride: Ride) -> Text {
+  time = ride.repeat_time() else return "Cruise: no wheel turns.\n"
   var section = "Cruise: the pattern repeats every {exact_seconds(time)}.\n"
-  for wheel in wheels {
-    turns = repeat.turns_in(time, wheel.rpm)
+  for drive in ride.schedule.drives {
+    turns = repeat.turns_in(time, drive.run.speed)
     noun = if turns.text() == "1" { "turn" } else { "turns" }
-    section.add("  {wheel.name}: {wheel.rpm} rpm, {turns} {noun} in that time\n")
+    section.add("  {drive.name}: {drive.run.speed} rpm, {turns} {noun} in that time\n")
   }
 
   section

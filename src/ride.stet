@@ -4,6 +4,7 @@ import math { tau }
 import vectors { vec2 }
 import ./design { Design, Wheel }
 import ./motion { Body, Point }
+import ./repeat
 import ./schedule { Schedule }
 
 pub type SampleMs = Int where it >= 1
@@ -86,27 +87,43 @@ fn Mount.body(self, hubs: [Body]) -> Body { hubs[@hub].carry(@offset, @angle) }
 // The seat's own x axis points the way that its rider faces.
 pub fn Snapshot.seat(self, seat: Seat) -> Body { @cars[seat.car].carry(seat.offset, seat.facing) }
 
-// No car ever moves faster than this, in millimeters a second.
-pub fn Ride.speed_bound(self) -> F64 {
-  // If every wheel turned the same way and every arm were stretched out, the speeds would add up.
-  var spins = List<F64>(), speeds = List<F64>()
-  for hub in @hubs {
-    own = motion.radians_per_second(@schedule.drives[hub.drive]).abs()
-    (spin, speed) = if hub.mount is some(mount) {
-      (own + spins[mount.hub], mount.speed_bound(spins, speeds))
-    } else {
-      (own, 0.0)
-    }
-
-    spins.push(spin)
-    speeds.push(speed)
-  }
-
-  @cars.map(car => car.mount.speed_bound(spins, speeds)).max() else panic("a ride has a car")
+pub fn Ride.repeat_time(self) -> repeat.Fraction? {
+  repeat.repeat_time(@schedule.drives.map(drive => drive.run.speed))
 }
 
-fn Mount.speed_bound(self, spins: [F64], speeds: [F64]) -> F64 {
-  speeds[@hub] + spins[@hub] * @offset.length()
+// How fast a hub could turn and travel, if all wheels turned one way and all arms stretched out.
+data Bound { spin: F64, speed: F64 }
+
+fn Ride.hub_bounds(self) -> List<Bound> {
+  var bounds = List<Bound>()
+  for hub in @hubs {
+    base = if hub.mount is some(mount) {
+      mount.bound(bounds)
+    } else {
+      Bound { spin: 0.0, speed: 0.0 }
+    }
+
+    own = motion.radians_per_second(@schedule.drives[hub.drive]).abs()
+    bounds.push(Bound { ..base, spin: base.spin + own })
+  }
+
+  bounds
+}
+
+fn Mount.bound(self, hubs: [Bound]) -> Bound {
+  hub = hubs[@hub]
+  Bound { ..hub, speed: hub.speed + hub.spin * @offset.length() }
+}
+
+// No car ever moves faster than this, in millimeters a second.
+pub fn Ride.speed_bound(self) -> F64 {
+  hubs = @hub_bounds()
+  @cars.map(car => car.mount.bound(hubs).speed).max() else panic("a ride has a car")
+}
+
+// No part ever turns faster than this, in radians a second.
+pub fn Ride.spin_bound(self) -> F64 {
+  @hub_bounds().map(bound => bound.spin).max() else panic("a ride has a wheel")
 }
 
 // Samples are a step apart, and include both the start and the end of the ride.

@@ -1,0 +1,43 @@
+// SVG's own animation elements, which play without scripts.
+//
+// An Html template refuses data in an animation's `values`, so this module writes those itself.
+// That's safe because it takes only numbers and literals, and it has to stay that way.
+import markup
+import ../motion { Point }
+
+// Frames are evenly spaced, and the animation starts again after the last.
+pub data Timeline { frame_ms: Int, frames: Int } where frame_ms >= 1, frames >= 2
+
+// Where something is on the page. Degrees are clockwise, and may go past 360.
+pub data Placement { at: Point, degrees: F64 = 0.0, size: F64 = 1.0 }
+
+pub fn number(value: F64, places: Int = 1) -> Text { "{value.round_to(places) + 0.0}" }
+
+pub fn coordinates(point: Point) -> Text { "{number(point.x)},{number(point.y)}" }
+
+pub fn Timeline.duration_ms(self) -> Int { (@frames - 1) * @frame_ms }
+
+fn Timeline.looping(self) -> Text { "dur='{@duration_ms()}ms' repeatCount='indefinite'" }
+
+// Moves `content` through one placement for each frame. A viewer that can't animate shows the
+// first.
+pub fn Timeline.move(self, placements: [Placement], content: Html) -> Html {
+  require placements.size == @frames
+
+  tracks: List<(Str, Str, List<Text>)> = [
+    ("translate", "0,0", placements.map(placement => coordinates(placement.at))),
+    ("rotate", "0", placements.map(placement => number(placement.degrees))),
+    ("scale", "1", placements.map(placement => number(placement.size, 3))),
+  ]
+
+  var at_first = "", animations = ""
+  for (kind, neutral, values) in tracks {
+    if values.all(value => value == neutral) { continue }
+    combining = if at_first.is_empty() { "replace" } else { "sum" }
+    at_first.add("{kind}({values[0]})")
+    animations.add("<animateTransform attributeName='transform' type='{kind}' ")
+    animations.add("additive='{combining}' {@looping()} values='{values.join(";")}'/>\n")
+  }
+
+  "<g transform='{at_first}'>{markup.any_html(animations)}{content}</g>\n"
+}

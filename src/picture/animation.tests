@@ -1,0 +1,17 @@
+import vectors { vec2 }
+
+const timeline = Timeline { frame_ms: 50, frames: 3 }
+
+test "numbers are short" {
+  expect [1.26, 3.0, -0.01, -12.34].map(value => number(value)) == ["1.3", "3", "0", "-12.3"]
+}
+
+test "only what's needed is animated" {
+  placements = [0.0, 200.0, 400.0].map(degrees => Placement { at: vec2(1.0, degrees), degrees })
+  expect timeline.move(placements, "<path/>").text().replace("\n", "")
+    == "<g transform='translate(1,0)rotate(0)'>"
+      + "<animateTransform attributeName='transform' type='translate' additive='replace' "
+      + "dur='100ms' repeatCount='indefinite' values='1,0;1,200;1,400'/>"
+      + "<animateTransform attributeName='transform' type='rotate' additive='sum' "
+      + "dur='100ms' repeatCount='indefinite' values='0;200;400'/><path/></g>"
+}

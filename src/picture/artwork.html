@@ -1,0 +1,26 @@
+<style>
+  text { font-family: "Trebuchet MS", "DejaVu Sans", sans-serif; font-size: 13px; fill: #aab4d4 }
+  .title { font-family: Georgia, "DejaVu Serif", serif; font-size: 28px; fill: #fdf0d0 }
+  .page { fill: #11162a }
+  .deck { fill: #1b2342; stroke: #39446f; stroke-width: 10 }
+  .bulb { fill: #ffe3a1 }
+  .platform { fill: #252f55; stroke: #7f8bbb; stroke-dasharray: 4 4 }
+  .arm, .arm-edge { fill: none; stroke: #b8955a; stroke-linecap: round }
+  .arm-edge { stroke: #11162a }
+  .hub { fill: #e2c07e; stroke: #11162a; stroke-width: 1.5 }
+  .pin { fill: #5c4724 }
+</style>
+<defs>
+  <!-- A cottage from above, on a floor of radius 1. It takes its color from the fill around it. -->
+  <g id="roof">
+    <circle r="1" fill="#11162a" opacity=".8"/>
+    <circle r="1" opacity=".4"/>
+    <rect x=".3" y="-.3" width=".55" height=".6" rx=".06" fill="#e9dcc0"/>
+    <rect x="-.66" y="-.68" width="1.06" height="1.36" rx=".05"/>
+    <path d="M-.66-.68L-.13-.3V.3L-.66.68Z" fill="#000" opacity=".28"/>
+    <path d="M.4-.68L-.13-.3V.3L.4.68Z" fill="#fff" opacity=".22"/>
+    <path d="M-.66.68L-.13.3L.4.68Z" fill="#000" opacity=".13"/>
+    <rect x="-.52" y="-.32" width=".2" height=".2" fill="#f4e8d0"/>
+    <rect x="-.47" y="-.27" width=".1" height=".1" fill="#4a3328"/>
+  </g>
+</defs>

@@ -1,0 +1,48 @@
+// The ride at each frame of the animation, which all parts of the picture share.
+import ../motion { Body }
+import ../ride { Ride, Seat, Snapshot }
+import ./animation { Timeline }
+
+const rest_ms = 2000  // The cars stay at their platforms for this long before the next ride.
+
+const palette: List<Text> = ["#ef6f7b", "#f2b84b", "#6fa8f0", "#6fd0a0", "#c08cf0", "#f09a5c"]
+
+pub data Film {
+  ride: read Ride,
+  timeline: Timeline,
+  frames: List<Snapshot>,
+  car_colors: List<Text>,
+}
+
+pub fn shoot(ride: Ride) -> Film {
+  frame_ms = frame_length_ms(ride)
+  timeline = Timeline { frame_ms, frames: (ride.schedule.end_ms + rest_ms).ceil_div(frame_ms) + 1 }
+  frames = List.filled_by(timeline.frames, frame => ride.at(frame * frame_ms))
+  car_colors = List.filled_by(ride.cars.size, car => {
+    ride.cars[car].color.map(color => "{color}") else palette[car % palette.size]
+  })
+
+  Film { ride, timeline, frames, car_colors }
+}
+
+// A viewer moves things in straight lines between frames, so a fast ride needs more of them.
+fn frame_length_ms(ride: Ride) -> Int {
+  degrees_per_ms = ride.spin_bound().to_degrees() / 1000.0
+  (6.0 / degrees_per_ms).to_int_clamped(10, 50)
+}
+
+pub fn Film.seat_track(self, seat: Seat) -> List<Body> { @frames.map(frame => frame.seat(seat)) }
+
+// How far from the middle the ride ever reaches, in millimeters.
+pub fn Film.reach(self) -> F64 {
+  var reach = 0.0
+  for frame in @frames {
+    for index, car in frame.cars {
+      reach = max(reach, car.position.length() + F64(@ride.cars[index].radius))
+    }
+
+    for hub in frame.hubs { reach = max(reach, hub.position.length()) }
+  }
+
+  reach
+}
