@@ -48,7 +48,10 @@ fn run(options: Options) -> u8 {
   model = read_ride(options.ride)
   survey = clearance.survey(model, options.sample_ms)
   peaks = forces.peaks(model, options.sample_ms)
-  if options.out is some(out) { save_picture(out, options.ride, page.draw(model)) }
+  if options.out is some(out) {
+    save_picture(out, options.ride, page.draw(model, survey, peaks))
+  }
+
   io.write_stdout(report.text(model, survey, peaks)) catch e {
     fail Failure.write_failed("the report is incomplete: {e}")
   }

@@ -15,7 +15,9 @@ pub data Mount { hub: Int, offset: Point, angle: F64 }
 // Only the main wheel has no mount. A hub comes after the one that carries it.
 pub data Hub { drive: Int, mount: Mount?, loading_angle: F64 }
 
-pub data Car { name: Text, mount: Mount, radius: design.Radius, color: colors.Color? }
+// A car's name ends with its number, such as 2.3 for the third arm of the wheel on the second.
+pub data Car { name: Text, number: Text, mount: Mount, radius: design.Radius, color: colors.Color? }
+
 pub data Seat { name: Text, car: Int, offset: Point, facing: F64 }
 
 pub data Ride {
@@ -65,7 +67,7 @@ fn Ride.add_car(edit self, car: design.Car, mount: Mount, path: Str) {
     })
   }
 
-  @cars.push(Car { name, mount, radius: car.radius_mm, color: car.color })
+  @cars.push(Car { name, number: path, mount, radius: car.radius_mm, color: car.color })
 }
 
 pub fn Ride.at(self, ms: Int) -> Snapshot { @at_seconds(motion.seconds(ms)) }

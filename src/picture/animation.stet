@@ -41,3 +41,29 @@ pub fn Timeline.move(self, placements: [Placement], content: Html) -> Html {
 
   "<g transform='{at_first}'>{markup.any_html(animations)}{content}</g>\n"
 }
+
+// Slides an attribute of the surrounding element through one value for each frame.
+pub fn Timeline.slide(self, attribute: Literal, values: [F64]) -> Html {
+  require values.size == @frames
+
+  joined = values.map(value => number(value)).join(";")
+  markup.any_html("<animate attributeName='{attribute}' {@looping()} values='{joined}'/>")
+}
+
+// Shows one of several numbered drawings in each frame, such as #alert2, or else nothing.
+pub fn Timeline.switch(self, prefix: Literal, choices: [Int?]) -> Html {
+  require choices.size == @frames
+
+  if choices.all(choice => choice is none) { return "" }
+  var links = List<Text>(), times = List<Text>()
+  for frame, choice in choices {
+    if frame > 0 and choice == choices[frame - 1] { continue }
+    links.push(if choice is some(id) { "#{prefix}{id}" } else { "#nothing" })
+    times.push(number(F64(frame) / F64(@frames - 1), 6))
+  }
+
+  steps = "calcMode='discrete' values='{links.join(";")}' keyTimes='{times.join(";")}'"
+  markup.any_html(
+    "<use href='{links[0]}'><animate attributeName='href' {@looping()} {steps}/></use>\n"
+  )
+}

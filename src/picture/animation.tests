@@ -15,3 +15,10 @@ test "only what's needed is animated" {
       + "<animateTransform attributeName='transform' type='rotate' additive='sum' "
       + "dur='100ms' repeatCount='indefinite' values='0;200;400'/><path/></g>"
 }
+
+test "a switch lists only the changes" {
+  expect timeline.switch("alert", [none, none, none]).text() == ""
+  expect Timeline { frame_ms: 50, frames: 5 }.switch("alert", [none, 2, 2, 1, 1])
+    .text()
+    .contains("values='#nothing;#alert2;#alert1' keyTimes='0;0.25;0.75'")
+}

@@ -9,18 +9,25 @@
   .arm-edge { stroke: #11162a }
   .hub { fill: #e2c07e; stroke: #11162a; stroke-width: 1.5 }
   .pin { fill: #5c4724 }
+  .path { fill: none; opacity: .24 }
+  .trail { fill: none; stroke-width: 2.5; stroke-linejoin: round; opacity: .8 }
+  .number { text-anchor: middle; font-size: 11px; font-weight: bold; fill: #11162a }
+  .seat { fill: #fff; stroke: #11162a; stroke-width: 1.5 }
 </style>
 <defs>
   <!-- A cottage from above, on a floor of radius 1. It takes its color from the fill around it. -->
   <g id="roof">
-    <circle r="1" fill="#11162a" opacity=".8"/>
-    <circle r="1" opacity=".4"/>
+    <circle r="1" fill="#46527f" opacity=".85"/>
     <rect x=".3" y="-.3" width=".55" height=".6" rx=".06" fill="#e9dcc0"/>
     <rect x="-.66" y="-.68" width="1.06" height="1.36" rx=".05"/>
     <path d="M-.66-.68L-.13-.3V.3L-.66.68Z" fill="#000" opacity=".28"/>
     <path d="M.4-.68L-.13-.3V.3L.4.68Z" fill="#fff" opacity=".22"/>
     <path d="M-.66.68L-.13.3L.4.68Z" fill="#000" opacity=".13"/>
-    <rect x="-.52" y="-.32" width=".2" height=".2" fill="#f4e8d0"/>
-    <rect x="-.47" y="-.27" width=".1" height=".1" fill="#4a3328"/>
+    <rect x="-.56" y="-.52" width=".2" height=".2" fill="#f4e8d0"/>
+    <rect x="-.51" y="-.47" width=".1" height=".1" fill="#4a3328"/>
   </g>
+  <g id="nothing"/>
+  <circle id="alert1" r="1.12" fill="#ffd23c" fill-opacity=".35" stroke="#ffd23c" stroke-width=".1"/>
+  <circle id="alert2" r="1.2" fill="#ff3b3b" fill-opacity=".6" stroke="#ff3b3b" stroke-width=".18"/>
+  <path id="arrow" d="M0-2.5H54V-8L72 0L54 8V2.5H0Z" fill="#8ff5e0" stroke="#11162a"/>
 </defs>

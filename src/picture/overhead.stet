@@ -2,18 +2,37 @@
 import markup
 import math { tau }
 import vectors { vec2 }
+import ../clearance { Survey }
+import ../forces
 import ../motion { Body, Point }
 import ./animation { Placement, number }
 import ./film { Film }
 
-const ride_radius = 296.0
+const ride_radius = 286.0
 const deck_radius = 338.0
+const trail_length = 220.0
+
+// An alert shows for this long either side of its spell, so that a brief one can be seen.
+const alert_margin_ms = 200
+
+// These are the numbers of the artwork's #alert drawings.
+const near_miss_alert = 1
+const clash_alert = 2
 
 data View { film: read Film, pixels_per_mm: F64 }
 
-pub fn draw(film: Film) -> Html {
+// A force of `strongest_g` gets a full-size arrow.
+pub fn draw(film: Film, survey: Survey, strongest_g: F64) -> Html {
   view = View { film, pixels_per_mm: ride_radius / film.reach() }
-  layers: List<Html> = [deck(), view.platforms(), view.arms(), view.cars()]
+  layers: List<Html> = [
+    deck(),
+    view.platforms(),
+    view.paths(),
+    view.arms(),
+    view.cars(survey),
+    view.arrows(strongest_g),
+  ]
+
   Html.join(layers)
 }
 
@@ -48,6 +67,32 @@ fn View.platforms(self) -> Html {
   platforms
 }
 
+// Each seat's whole path is faint, and the part that it has just covered is bright.
+fn View.paths(self) -> Html {
+  var faint: Html = "", bright: Html = ""
+  for index, seat in @film.ride.seats {
+    // These are rounded as they'll be written, so that the distances agree with the viewer's.
+    points = @film.seat_track(seat).map(body => @pixels(body.position).map(n => n.round_to(1)))
+    var covered = 0.0, offsets = List<F64>()
+    for frame, point in points {
+      if frame > 0 { covered += (point - points[frame - 1]).length() }
+      offsets.push(trail_length - covered)
+    }
+
+    color = @film.car_colors[seat.car]
+    line = points.map(animation.coordinates).join(" ")
+    faint.add("<g class='path' stroke='{color}'><polyline id='path{index}' points='{line}'/></g>\n")
+    bright.add("""
+      <use href='#path{index}' class='trail' stroke='{color}' stroke-dashoffset='{trail_length}'
+        stroke-dasharray='{trail_length} {number(covered + 2.0 * trail_length)}'
+        >{@film.timeline.slide("stroke-dashoffset", offsets)}</use>
+
+      """)
+  }
+
+  "{faint}{bright}"
+}
+
 fn View.arms(self) -> Html {
   ride = @film.ride
   var spokes: List<Text> = List.filled(ride.hubs.size, "")
@@ -69,15 +114,82 @@ fn View.arms(self) -> Html {
   arms
 }
 
-fn View.cars(self) -> Html {
+fn View.cars(self, survey: Survey) -> Html {
+  timeline = @film.timeline
+  alerts = alerts_by_car(@film, survey)
   var cars: Html = ""
   for index, car in @film.ride.cars {
+    places = @film.frames.map(frame => @place(frame.cars[index]))
+    roof: Html = "<use href='#roof' fill='{@film.car_colors[index]}'/>"
+    turning = timeline.move(places.map(place => Placement { ..place, at: vec2(0.0, 0.0) }), roof)
+
+    // Only the roof turns, so that the number stays upright.
     cottage: Html = """
       <title>{car.name}</title>
-      <use href='#roof' fill='{@film.car_colors[index]}' transform='scale({number(@car_radius(index), 2)})'/>
+      <g transform='scale({number(@car_radius(index), 2)})'>
+      {timeline.switch("alert", alerts[index])}{turning}</g>
+      <text y='4' class='number'>{car.number}</text>
       """
-    cars.add(@film.timeline.move(@film.frames.map(frame => @place(frame.cars[index])), cottage))
+    cars.add(timeline.move(places.map(place => Placement { at: place.at }), cottage))
   }
 
   cars
+}
+
+// The worst alert for each car in each frame.
+fn alerts_by_car(film: Film, survey: Survey) -> List<List<Int?>> {
+  (frame_ms, frames) = (film.timeline.frame_ms, film.timeline.frames)
+  var alerts: List<List<Int?>> = List.filled(film.ride.cars.size, List.filled(frames, none))
+  for approach in survey.approaches {
+    for spell in approach.spells {
+      is_clash = clearance.verdict(spell.gap, survey.clearance) is :clash
+      from = max(spell.from_ms - alert_margin_ms, 0) / frame_ms
+      to = (spell.to_ms + alert_margin_ms).ceil_div(frame_ms)
+      for car in [approach.first, approach.second] {
+        for edit alert in alerts[car][from..to] {
+          if is_clash { alert = clash_alert } else if alert is none { alert = near_miss_alert }
+        }
+      }
+    }
+  }
+
+  alerts
+}
+
+fn View.arrows(self, strongest_g: F64) -> Html {
+  var arrows: Html = ""
+  for seat in @film.ride.seats {
+    placements = @arrow_track(@film.seat_track(seat), strongest_g)
+    arrow = @film.timeline.move(
+      placements.map(placement => Placement { ..placement, at: vec2(0.0, 0.0) }),
+      "<use href='#arrow'/>",
+    )
+
+    arrows.add(
+      @film.timeline.move(
+        placements.map(placement => Placement { at: placement.at }),
+        "{arrow}<circle r='3.5' class='seat'><title>{seat.name}</title></circle>",
+      )
+    )
+  }
+
+  arrows
+}
+
+fn View.arrow_track(self, seat: [Body], strongest_g: F64) -> List<Placement> {
+  var placements = List<Placement>(), degrees = 0.0
+  for body in seat {
+    force = forces.felt(@film.ride, body)
+
+    // The arrow takes the short way round from where it was.
+    pointing = -force.y.atan2(force.x).to_degrees()
+    if force.length() > 0.0 {
+      degrees += (pointing - degrees + 180.0).floor_mod(360.0) - 180.0
+    }
+
+    size = if strongest_g > 0.0 { force.length() / strongest_g } else { 0.0 }
+    placements.push(Placement { at: @pixels(body.position), degrees, size })
+  }
+
+  placements
 }

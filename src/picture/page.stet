@@ -1,5 +1,7 @@
 // Lays the picture's parts out on one SVG page.
 import markup
+import ../clearance { Survey }
+import ../forces { Peak }
 import ../report
 import ../ride { Ride }
 import ./film
@@ -7,8 +9,9 @@ import ./overhead
 
 const artwork: Html = embed "artwork.html"
 
-pub fn draw(ride: Ride) -> Text {
+pub fn draw(ride: Ride, survey: Survey, peaks: [Peak]) -> Text {
   shot = film.shoot(ride)
+  strongest_g = peaks.map(peak => peak.g).max() else panic("a ride has a seat")
   page: Html = """
     <svg xmlns='http://www.w3.org/2000/svg' viewBox='0 0 1280 800'>
     <title>{ride.design.name}</title>
@@ -16,7 +19,8 @@ pub fn draw(ride: Ride) -> Text {
     <rect width='1280' height='800' class='page'/>
     <text x='32' y='46' class='title'>{ride.design.name}</text>
     <text x='32' y='70'>{summary(ride)}</text>
-    <g transform='translate(400,428)'>{overhead.draw(shot)}</g>
+    <g transform='translate(400,428)'>{overhead.draw(shot, survey, strongest_g)}</g>
+    {legend(ride, strongest_g)}
     </svg>
 
     """
@@ -27,4 +31,16 @@ fn summary(ride: Ride) -> Text {
   length = "The ride lasts {report.thousandths(ride.schedule.end_ms)} s."
   time = ride.repeat_time() else return length
   "{length} Its cruising pattern repeats every {report.exact_seconds(time)}."
+}
+
+fn legend(ride: Ride, strongest_g: F64) -> Html {
+  """
+    <use href='#arrow' x='32' y='754'/>
+    <text x='112' y='759'>{strongest_g.to_fixed(3)} g</text>
+    <text x='32' y='782'>Sideways force, {report.force_scale(ride)}</text>
+    <use href='#alert1' transform='translate(690,754)scale(7)'/>
+    <text x='708' y='759'>near miss</text>
+    <use href='#alert2' transform='translate(690,777)scale(7)'/>
+    <text x='708' y='782'>clash</text>
+    """
 }
