@@ -10,16 +10,17 @@ import ./design
 import ./forces
 import ./picture/page
 import ./report
-import ./ride { Ride, SampleMs }
+import ./ride { Ride, SampleMs, Seat }
 
 // Previews a fairground ride that's built from arms turning on arms.
 data Options {
-  ride: cli.File,           // the ride's description, in JSON
-  out: cli.File?,           // save an animated SVG here
+  ride: cli.File,  // the ride's description, in JSON
+  out: cli.File?,  // save an animated SVG here
+  seat: Text?,  // show the view from this seat, as the report names it (default: the first)
   sample_ms: SampleMs = 2,  // check clearances every N milliseconds
 }
 
-Options is cli.Cli { ride as "RIDE", out as "-o --out" }
+Options is cli.Cli { ride as "RIDE", out as "-o --out", seat as "--seat NAME" }
 
 // The ways that a run can fail. Each one holds the message for the user.
 type Failure = bad_input(Text) | write_failed(Text)
@@ -30,6 +31,13 @@ fn read_ride(file: cli.File) -> Ride {
   ride.build(described) catch _ {
     fail Failure.bad_input("{file.text()}: the wheels would need over a day to land")
   }
+}
+
+fn choose_seat(model: Ride, name: Text?) -> Seat {
+  first = model.seats[0]
+  wanted = name else return first
+  model.seats.first_where(seat => seat.name == wanted)
+    else fail Failure.bad_input("no seat is named \"{wanted}\" (the first is \"{first.name}\")")
 }
 
 fn save_picture(out: cli.File, source: cli.File, picture: Str) {
@@ -46,10 +54,11 @@ fn save_picture(out: cli.File, source: cli.File, picture: Str) {
 
 fn run(options: Options) -> u8 {
   model = read_ride(options.ride)
+  rider = choose_seat(model, options.seat)
   survey = clearance.survey(model, options.sample_ms)
   peaks = forces.peaks(model, options.sample_ms)
   if options.out is some(out) {
-    save_picture(out, options.ride, page.draw(model, survey, peaks))
+    save_picture(out, options.ride, page.draw(model, survey, peaks, rider))
   }
 
   io.write_stdout(report.text(model, survey, peaks)) catch e {

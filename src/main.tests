@@ -47,6 +47,17 @@ test "the picture is saved, and the report is still printed" with scenarios {
   })
 }
 
+test "the rider's seat is chosen by name" with scenarios {
+  with_tool(() => {
+    expect run_command("crowded.json -o ride.svg --seat 'Cup 1.2 seat 2'").exit_code == 1
+    expect read_file("ride.svg") is some(svg) and svg.contains("view from Cup 1.2 seat 2<")
+    expect run_command("ride.json --seat Rose") == CommandResult {
+      exit_code: 2,
+      stderr: "ride-preview: no seat is named \"Rose\" (the first is \"Rose 1.1\")\n",
+    }
+  })
+}
+
 test "the picture never replaces the ride file" with scenarios {
   with_tool(() => {
     expect run_command("ride.json -o ./ride.json") == CommandResult {

@@ -24,6 +24,34 @@ fn Timeline.looping(self) -> Text { "dur='{@duration_ms()}ms' repeatCount='indef
 pub fn Timeline.move(self, placements: [Placement], content: Html) -> Html {
   require placements.size == @frames
 
+  transform(placements, @looping(), content)
+}
+
+// Shows a changing choice of numbered drawings, each moving along its own track. It jumps from one
+// track to another as the choice changes. `tracks[id]` has one placement for each frame.
+pub fn Timeline.relay(self, prefix: Literal, choices: [Int?], tracks: [List<Placement>]) -> Html {
+  require choices.size == @frames
+
+  var keys = List<(Int, Placement)>()
+  for frame in 0..@frames - 1 {
+    id = choices[frame] else continue
+    if frame == 0 or choices[frame - 1] != id { keys.push((frame, tracks[id][frame])) }
+    keys.push((frame + 1, tracks[id][frame + 1]))
+  }
+
+  // The keys have to span the whole animation, even where nothing is shown.
+  (first_frame, first) = keys.first() else return ""
+  (last_frame, last) = keys[keys.size - 1]
+  if first_frame > 0 { keys.insert(0, (0, first)) }
+  if last_frame < @frames - 1 { keys.push((@frames - 1, last)) }
+
+  timing = "{@looping()} keyTimes='{keys.map(key => @key_time(key.0)).join(";")}'"
+  transform(keys.map(key => key.1), timing, @switch(prefix, choices))
+}
+
+fn Timeline.key_time(self, frame: Int) -> Text { number(F64(frame) / F64(@frames - 1), 6) }
+
+fn transform(placements: [Placement], timing: Str, content: Html) -> Html {
   tracks: List<(Str, Str, List<Text>)> = [
     ("translate", "0,0", placements.map(placement => coordinates(placement.at))),
     ("rotate", "0", placements.map(placement => number(placement.degrees))),
@@ -36,7 +64,7 @@ pub fn Timeline.move(self, placements: [Placement], content: Html) -> Html {
     combining = if at_first.is_empty() { "replace" } else { "sum" }
     at_first.add("{kind}({values[0]})")
     animations.add("<animateTransform attributeName='transform' type='{kind}' ")
-    animations.add("additive='{combining}' {@looping()} values='{values.join(";")}'/>\n")
+    animations.add("additive='{combining}' {timing} values='{values.join(";")}'/>\n")
   }
 
   "<g transform='{at_first}'>{markup.any_html(animations)}{content}</g>\n"
@@ -50,7 +78,8 @@ pub fn Timeline.slide(self, attribute: Literal, values: [F64]) -> Html {
   markup.any_html("<animate attributeName='{attribute}' {@looping()} values='{joined}'/>")
 }
 
-// Shows one of several numbered drawings in each frame, such as #alert2, or else nothing.
+// Shows one of several numbered drawings in each frame, such as #alert2, or else nothing. The
+// drawings mustn't be animated themselves, since Chromium shows one unanimated just after a switch.
 pub fn Timeline.switch(self, prefix: Literal, choices: [Int?]) -> Html {
   require choices.size == @frames
 
@@ -59,7 +88,7 @@ pub fn Timeline.switch(self, prefix: Literal, choices: [Int?]) -> Html {
   for frame, choice in choices {
     if frame > 0 and choice == choices[frame - 1] { continue }
     links.push(if choice is some(id) { "#{prefix}{id}" } else { "#nothing" })
-    times.push(number(F64(frame) / F64(@frames - 1), 6))
+    times.push(@key_time(frame))
   }
 
   steps = "calcMode='discrete' values='{links.join(";")}' keyTimes='{times.join(";")}'"

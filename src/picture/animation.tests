@@ -22,3 +22,11 @@ test "a switch lists only the changes" {
     .text()
     .contains("values='#nothing;#alert2;#alert1' keyTimes='0;0.25;0.75'")
 }
+
+test "a relay jumps to the next track at the moment of the switch" {
+  tracks = [10.0, 20.0].map(y => List.filled_by(5, frame => Placement { at: vec2(F64(frame), y) }))
+  svg = Timeline { frame_ms: 50, frames: 5 }.relay("prop", [none, 0, 1, none, none], tracks)
+  expect svg.text()
+    .contains("keyTimes='0;0.25;0.5;0.5;0.75;1' values='1,10;1,10;2,10;2,20;3,20;3,20'")
+  expect svg.text().contains("values='#nothing;#prop0;#prop1;#nothing' keyTimes='0;0.25;0.5;0.75'")
+}

@@ -13,6 +13,8 @@
   .trail { fill: none; stroke-width: 2.5; stroke-linejoin: round; opacity: .8 }
   .number { text-anchor: middle; font-size: 11px; font-weight: bold; fill: #11162a }
   .seat { fill: #fff; stroke: #11162a; stroke-width: 1.5 }
+  .heading { font-size: 15px; fill: #fdf0d0 }
+  .ball { fill: #8ff5e0 }
 </style>
 <defs>
   <!-- A cottage from above, on a floor of radius 1. It takes its color from the fill around it. -->
@@ -30,4 +32,8 @@
   <circle id="alert1" r="1.12" fill="#ffd23c" fill-opacity=".35" stroke="#ffd23c" stroke-width=".1"/>
   <circle id="alert2" r="1.2" fill="#ff3b3b" fill-opacity=".6" stroke="#ff3b3b" stroke-width=".18"/>
   <path id="arrow" d="M0-2.5H54V-8L72 0L54 8V2.5H0Z" fill="#8ff5e0" stroke="#11162a"/>
+  <radialGradient id="beam" cx="0" cy="0" r="90" gradientUnits="userSpaceOnUse">
+    <stop stop-color="#fff" stop-opacity=".55"/><stop offset="1" stop-color="#fff" stop-opacity="0"/>
+  </radialGradient>
+  <path id="gaze" d="M0 0L36.6-82.2A90 90 0 0 1 36.6 82.2Z" fill="url(#beam)"/>
 </defs>

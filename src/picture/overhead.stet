@@ -5,6 +5,7 @@ import vectors { vec2 }
 import ../clearance { Survey }
 import ../forces
 import ../motion { Body, Point }
+import ../ride { Seat }
 import ./animation { Placement, number }
 import ./film { Film }
 
@@ -22,7 +23,7 @@ const clash_alert = 2
 data View { film: read Film, pixels_per_mm: F64 }
 
 // A force of `strongest_g` gets a full-size arrow.
-pub fn draw(film: Film, survey: Survey, strongest_g: F64) -> Html {
+pub fn draw(film: Film, survey: Survey, rider: Seat, strongest_g: F64) -> Html {
   view = View { film, pixels_per_mm: ride_radius / film.reach() }
   layers: List<Html> = [
     deck(),
@@ -30,6 +31,7 @@ pub fn draw(film: Film, survey: Survey, strongest_g: F64) -> Html {
     view.paths(),
     view.arms(),
     view.cars(survey),
+    view.gaze(rider),
     view.arrows(strongest_g),
   ]
 
@@ -154,6 +156,11 @@ fn alerts_by_car(film: Film, survey: Survey) -> List<List<Int?>> {
   }
 
   alerts
+}
+
+// Shows which seat the inset is seen from, and where it looks.
+fn View.gaze(self, rider: Seat) -> Html {
+  @film.timeline.move(@film.seat_track(rider).map(body => @place(body)), "<use href='#gaze'/>")
 }
 
 fn View.arrows(self, strongest_g: F64) -> Html {

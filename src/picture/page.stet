@@ -3,24 +3,28 @@ import markup
 import ../clearance { Survey }
 import ../forces { Peak }
 import ../report
-import ../ride { Ride }
+import ../ride { Ride, Seat }
 import ./film
+import ./inset
 import ./overhead
 
 const artwork: Html = embed "artwork.html"
+const scenery: Html = embed "scenery.html"
 
-pub fn draw(ride: Ride, survey: Survey, peaks: [Peak]) -> Text {
+pub fn draw(ride: Ride, survey: Survey, peaks: [Peak], rider: Seat) -> Text {
   shot = film.shoot(ride)
   strongest_g = peaks.map(peak => peak.g).max() else panic("a ride has a seat")
   page: Html = """
     <svg xmlns='http://www.w3.org/2000/svg' viewBox='0 0 1280 800'>
     <title>{ride.design.name}</title>
-    {artwork}
+    {artwork}{scenery}
     <rect width='1280' height='800' class='page'/>
     <text x='32' y='46' class='title'>{ride.design.name}</text>
     <text x='32' y='70'>{summary(ride)}</text>
-    <g transform='translate(400,428)'>{overhead.draw(shot, survey, strongest_g)}</g>
+    <g transform='translate(400,428)'>{overhead.draw(shot, survey, rider, strongest_g)}</g>
     {legend(ride, strongest_g)}
+    <text x='810' y='40' class='heading'>Rider's view from {rider.name}</text>
+    <g transform='translate(1030,204)'>{inset.draw(shot, rider, strongest_g)}</g>
     </svg>
 
     """

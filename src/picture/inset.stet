@@ -1,0 +1,131 @@
+// What one rider sees. The origin is in the middle of the window, on the horizon.
+//
+// The view is a slice of a panorama: a thing's bearing gives its x, and its distance its size.
+import markup
+import math { pi, tau }
+import vectors { vec2 }
+import ../forces
+import ../motion { Body, Point }
+import ../ride { Seat }
+import ./animation { Placement, number }
+import ./film { Film }
+
+const half_width = 220.0
+
+// The artwork's #skyline pattern goes once round the horizon.
+const skyline_width = 1200.0
+const pixels_per_radian = skyline_width / tau
+
+const lamp_count = 16
+
+// Something that stands on the deck. Its drawing is about two units wide, and stands on its origin.
+data Prop { drawing: Html, unit_mm: F64, track: List<Point> }
+
+pub fn draw(film: Film, seat: Seat, strongest_g: F64) -> Html {
+  rider = film.seat_track(seat)
+  eye_mm = F64(film.ride.cars[seat.car].radius)
+  pushes = rider.map(body => forces.felt_by_rider(film.ride, body))
+  """
+    <g clip-path='url(#window)'>
+    <use href='#sky'/>{skyline(film, rider)}<use href='#floor'/>
+    {scene(film, rider, eye_mm, props(film, seat))}
+    {lantern(film, pushes)}{meter(film, pushes, strongest_g)}
+    </g>
+    <use href='#window-frame' stroke='{film.car_colors[seat.car]}'/>
+    """
+}
+
+// When the rider turns left, the skyline slides to the right.
+fn skyline(film: Film, rider: [Body]) -> Html {
+  shifts = rider.map(body => body.turning.angle * pixels_per_radian)
+  extent = (shifts.map(shift => shift.abs()).max() else panic("a film has frames")) + half_width
+  film.timeline.move(
+    shifts.map(shift => Placement { at: vec2(shift, 0.0) }),
+    "<rect x='{number(-extent)}' y='-150' width='{number(2.0 * extent)}' height='150' fill='url(#skyline)'/>",
+  )
+}
+
+// The other cars, and a ring of lamps round the deck.
+fn props(film: Film, seat: Seat) -> List<Prop> {
+  var found = List<Prop>()
+  for index, car in film.ride.cars {
+    if index == seat.car { continue }
+    found.push(Prop {
+      drawing: """
+        <use href='#cottage' fill='{film.car_colors[index]}'/>
+        <text transform='translate(0,-1.3)scale(.025)' class='number'>{car.number}</text>
+        """,
+      unit_mm: F64(car.radius),
+      track: film.frames.map(frame => frame.cars[index].position),
+    })
+  }
+
+  reach = film.reach()
+  for lamp in 0..lamp_count {
+    at = motion.heading(tau * (F64(lamp) + 0.5) / F64(lamp_count)).scale(1.3 * reach)
+    track = List.filled(film.frames.size, at)
+    found.push(Prop { drawing: "<use href='#lamp'/>", unit_mm: 0.1 * reach, track })
+  }
+
+  found
+}
+
+// SVG paints in a fixed order. So the props are only defined, and a stack of slots shows them,
+// with the farthest in the first slot.
+fn scene(film: Film, rider: [Body], eye_mm: F64, props: [Prop]) -> Html {
+  views = props.map(prop => List.filled_by(rider.size, frame => {
+    project(rider[frame], eye_mm, prop.track[frame], prop.unit_mm)
+  }))
+
+  var definitions: Html = ""
+  for index, prop in props { definitions.add("<g id='prop{index}'>{prop.drawing}</g>") }
+
+  orders = List.filled_by(rider.size, frame => painting_order(views, frame))
+  depth = orders.map(order => order.size).max() else panic("a film has frames")
+  slots = List.filled_by(
+    depth,
+    slot => film.timeline.relay("prop", orders.map(order => order.get(slot)), views),
+  )
+  "<defs>{definitions}</defs>{slots}"
+}
+
+fn project(rider: Body, eye_mm: F64, at: Point, unit_mm: F64) -> Placement {
+  seen = (at - rider.position).rotate(motion.heading(-rider.turning.angle))
+
+  // In a clash the eye can be inside another car, which then just fills the view.
+  pixels_per_mm = pixels_per_radian / max(seen.length(), unit_mm / 2.0)
+  Placement {
+    at: vec2(-seen.y.atan2(seen.x) * pixels_per_radian, eye_mm * pixels_per_mm),
+    size: unit_mm * pixels_per_mm,
+  }
+}
+
+// The props that are in view between this frame and the next, farthest first.
+fn painting_order(views: [List<Placement>], frame: Int) -> List<Int> {
+  var order = List<Int>()
+  for index, view in views {
+    (now, next) = (view[frame], view.get(frame + 1) else view[frame])
+
+    // A prop that passes behind the rider would otherwise sweep across the window.
+    passes_behind = (now.at.x - next.at.x).abs() > pi * pixels_per_radian
+    if not passes_behind and (is_in_window(now) or is_in_window(next)) { order.push(index) }
+  }
+
+  order.sorted_by(index => views[index][frame].at.y)
+}
+
+fn is_in_window(placement: Placement) -> Bool { placement.at.x.abs() - placement.size < half_width }
+
+// It hangs along the force that the rider feels, gravity included.
+fn lantern(film: Film, pushes: [Point]) -> Html {
+  swings = pushes.map(push => Placement { at: vec2(0.0, 0.0), degrees: push.y.atan().to_degrees() })
+  "<g transform='translate(-150,-150)'>{film.timeline.move(swings, "<use href='#lantern'/>")}</g>"
+}
+
+// A ball in a dish, which rolls up for a push forward. It reaches the rim at `strongest_g`.
+fn meter(film: Film, pushes: [Point], strongest_g: F64) -> Html {
+  pixels_per_g = if strongest_g > 0.0 { 28.0 / strongest_g } else { 0.0 }
+  rolls = pushes.map(push => Placement { at: vec2(-push.y, -push.x).scale(pixels_per_g) })
+  ball = film.timeline.move(rolls, "<circle r='5' class='ball'/>")
+  "<g transform='translate(172,82)'><use href='#dish'/>{ball}</g>"
+}
