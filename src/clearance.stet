@@ -142,6 +142,8 @@ pub fn Survey.having(self, wanted: Verdict) -> List<Approach> {
   @approaches.filter(approach => verdict(approach.gap, @clearance) == wanted)
 }
 
+pub fn Survey.is_clash(self, spell: Spell) -> Bool { verdict(spell.gap, @clearance) is :clash }
+
 // The most that a gap can shrink between samples, in millimeters. The nearest sample is at most
 // half a step away, and two cars close at no more than twice the top speed.
 pub fn blind_spot_mm(ride: Ride, step_ms: Int) -> F64 {

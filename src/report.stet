@@ -1,5 +1,5 @@
 // The findings, as text.
-import ./clearance { Approach, Survey }
+import ./clearance { Approach, Survey, Verdict }
 import ./design { Design, Thousandths }
 import ./forces { Peak }
 import ./repeat
@@ -95,13 +95,12 @@ pub fn force_scale(ride: Ride) -> Text {
 }
 
 fn clearance_section(ride: Ride, survey: Survey) -> Text {
-  tightest = survey.approaches.first() else return "Clearance: there's only one car.\n"
-  var section = "Clearance: {tally(survey)}, with {thousandths(survey.clearance)} mm wanted.\n"
-  (clashes, near_misses) = (survey.having(:clash), survey.having(:near_miss))
-  for clash in clashes { section.add("  CLASH: {encounter(ride, clash)}\n") }
-  for near_miss in near_misses { section.add("  near miss: {encounter(ride, near_miss)}\n") }
-  if clashes.is_empty() and near_misses.is_empty() {
-    section.add("  closest: {encounter(ride, tightest)}\n")
+  var section = "{clearance_heading(survey)}.\n"
+  tightest = survey.approaches.first() else return section
+  for found in findings(ride, survey) {
+    times = found.approach.spells.size
+    repeats = if times > 1 { " (too close {times} times)" } else { "" }
+    section.add("  {found.text}{repeats}\n")
   }
 
   blind_spot = clearance.blind_spot_mm(ride, survey.step_ms)
@@ -109,20 +108,37 @@ fn clearance_section(ride: Ride, survey: Survey) -> Text {
   section.add(
     "  Sampled every {survey.step_ms} ms. A gap may be up to {rounded_up} mm less in between.\n"
   )
-  if clashes.is_empty() and F64(tightest.gap) <= blind_spot * 1000.0 {
+  if 0.0 < F64(tightest.gap) <= blind_spot * 1000.0 {
     section.add("  WARNING: that's enough to hide a clash.\n")
   }
 
   section
 }
 
-pub fn tally(survey: Survey) -> Text {
+pub fn clearance_heading(survey: Survey) -> Text {
+  if survey.approaches.is_empty() { return "Clearance: there's only one car" }
   clashes = survey.having(:clash).size.with_noun("clash", "clashes")
   near_misses = survey.having(:near_miss).size.with_noun("near miss", "near misses")
-  "{clashes} and {near_misses}"
+  "Clearance: {clashes} and {near_misses}, with {thousandths(survey.clearance)} mm wanted"
 }
 
-fn encounter(ride: Ride, approach: Approach) -> Text {
+pub data Finding { verdict: Verdict, approach: Approach, text: Text }
+
+// Every clash, and then every near miss. If there are none, the closest that any two cars come.
+pub fn findings(ride: Ride, survey: Survey) -> List<Finding> {
+  found = survey.having(:clash).map(approach => finding(ride, approach, :clash))
+    + survey.having(:near_miss).map(approach => finding(ride, approach, :near_miss))
+  if not found.is_empty() { return found }
+  survey.approaches.first_items(1).map(approach => finding(ride, approach, :clear))
+}
+
+table label(verdict: Verdict) -> Str {
+  :clash     => "CLASH"
+  :near_miss => "near miss"
+  :clear     => "closest"
+}
+
+fn finding(ride: Ride, approach: Approach, verdict: Verdict) -> Finding {
   names = "{ride.cars[approach.first].name} and {ride.cars[approach.second].name}"
   gap = match approach.gap {
     0 => "touch"
@@ -130,6 +146,6 @@ fn encounter(ride: Ride, approach: Approach) -> Text {
     else => "are {thousandths(approach.gap)} mm apart"
   }
 
-  times = if approach.spells.size > 1 { " (too close {approach.spells.size} times)" } else { "" }
-  "{names} {gap} at {thousandths(approach.at_ms)} s{times}"
+  sentence = "{label(verdict)}: {names} {gap} at {thousandths(approach.at_ms)} s"
+  Finding { verdict, approach, text: sentence }
 }

@@ -13,8 +13,18 @@
   .trail { fill: none; stroke-width: 2.5; stroke-linejoin: round; opacity: .8 }
   .number { text-anchor: middle; font-size: 11px; font-weight: bold; fill: #11162a }
   .seat { fill: #fff; stroke: #11162a; stroke-width: 1.5 }
-  .heading { font-size: 15px; fill: #fdf0d0 }
+  .heading { font-size: 14px; fill: #fdf0d0 }
   .ball { fill: #8ff5e0 }
+  .chart { fill: #1b2342 }
+  .cruise { fill: #252f55 }
+  .line { fill: none; stroke-width: 2; stroke-linejoin: round }
+  .playhead { stroke: #fff; stroke-width: 1.5 }
+  .mark { stroke-width: 4; stroke-linecap: round }
+  .mark.near-miss { stroke: #ffd23c }
+  .mark.clash { stroke: #ff3b3b }
+  .note { font-size: 12px }
+  .note.near-miss { fill: #ffd23c }
+  .note.clash { fill: #ff7b7b }
 </style>
 <defs>
   <!-- A cottage from above, on a floor of radius 1. It takes its color from the fill around it. -->

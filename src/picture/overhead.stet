@@ -144,7 +144,7 @@ fn alerts_by_car(film: Film, survey: Survey) -> List<List<Int?>> {
   var alerts: List<List<Int?>> = List.filled(film.ride.cars.size, List.filled(frames, none))
   for approach in survey.approaches {
     for spell in approach.spells {
-      is_clash = clearance.verdict(spell.gap, survey.clearance) is :clash
+      is_clash = survey.is_clash(spell)
       from = max(spell.from_ms - alert_margin_ms, 0) / frame_ms
       to = (spell.to_ms + alert_margin_ms).ceil_div(frame_ms)
       for car in [approach.first, approach.second] {

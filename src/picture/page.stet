@@ -1,15 +1,18 @@
 // Lays the picture's parts out on one SVG page.
 import markup
-import ../clearance { Survey }
+import ../clearance { Survey, Verdict }
 import ../forces { Peak }
 import ../report
 import ../ride { Ride, Seat }
+import ./charts
 import ./film
 import ./inset
 import ./overhead
 
 const artwork: Html = embed "artwork.html"
 const scenery: Html = embed "scenery.html"
+
+const most_findings = 6  // There is room on the page for this many lines about clearance.
 
 pub fn draw(ride: Ride, survey: Survey, peaks: [Peak], rider: Seat) -> Text {
   shot = film.shoot(ride)
@@ -25,6 +28,9 @@ pub fn draw(ride: Ride, survey: Survey, peaks: [Peak], rider: Seat) -> Text {
     {legend(ride, strongest_g)}
     <text x='810' y='40' class='heading'>Rider's view from {rider.name}</text>
     <g transform='translate(1030,204)'>{inset.draw(shot, rider, strongest_g)}</g>
+    <g transform='translate(810,376)'>{charts.rider_force(shot, survey, rider, strongest_g)}</g>
+    <g transform='translate(810,504)'>{charts.wheel_speeds(shot)}</g>
+    <g transform='translate(810,634)'>{clearance_notes(ride, survey)}</g>
     </svg>
 
     """
@@ -47,4 +53,25 @@ fn legend(ride: Ride, strongest_g: F64) -> Html {
     <use href='#alert2' transform='translate(690,777)scale(7)'/>
     <text x='708' y='782'>clash</text>
     """
+}
+
+table style(verdict: Verdict) -> Str {
+  :clash     => "note clash"
+  :near_miss => "note near-miss"
+  :clear     => "note"
+}
+
+fn clearance_notes(ride: Ride, survey: Survey) -> Html {
+  findings = report.findings(ride, survey)
+  var notes: Html = "<text class='heading'>{report.clearance_heading(survey)}</text>"
+  for row, finding in findings.first_items(most_findings) {
+    notes.add("<text y='{24 + 20 * row}' class='{style(finding.verdict)}'>{finding.text}</text>\n")
+  }
+
+  if findings.size > most_findings {
+    more = findings.size - most_findings
+    notes.add("<text y='{24 + 20 * most_findings}' class='note'>The report has {more} more.</text>")
+  }
+
+  notes
 }
