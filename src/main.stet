@@ -58,7 +58,7 @@ fn run(options: Options) -> u8 {
   survey = clearance.survey(model, options.sample_ms)
   peaks = forces.peaks(model, options.sample_ms)
   if options.out is some(out) {
-    save_picture(out, options.ride, page.draw(model, survey, peaks, rider))
+    save_picture(out, options.ride, page.draw(model, survey, rider))
   }
 
   io.write_stdout(report.text(model, survey, peaks)) catch e {

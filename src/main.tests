@@ -58,6 +58,13 @@ test "the rider's seat is chosen by name" with scenarios {
   })
 }
 
+test "the arrows' scale doesn't depend on how often clearances are sampled" with scenarios {
+  with_tool(() => {
+    expect run_command("crowded.json -o ride.svg --sample-ms 9223372036854775807").exit_code == 0
+    expect read_file("ride.svg") is some(svg) and svg.contains(">0.223 g<")
+  })
+}
+
 test "the picture never replaces the ride file" with scenarios {
   with_tool(() => {
     expect run_command("ride.json -o ./ride.json") == CommandResult {

@@ -1,4 +1,5 @@
 // The ride at each frame of the animation, which all parts of the picture share.
+import ../forces
 import ../motion { Body }
 import ../ride { Ride, Seat, Snapshot }
 import ./animation { Timeline }
@@ -45,4 +46,16 @@ pub fn Film.reach(self) -> F64 {
   }
 
   reach
+}
+
+// The strongest force on any seat in any frame, which sets the scale of the arrows.
+pub fn Film.strongest_g(self) -> F64 {
+  var strongest = 0.0
+  for frame in @frames {
+    for seat in @ride.seats {
+      strongest = max(strongest, forces.felt(@ride, frame.seat(seat)).length())
+    }
+  }
+
+  strongest
 }

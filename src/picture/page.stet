@@ -1,7 +1,6 @@
 // Lays the picture's parts out on one SVG page.
 import markup
 import ../clearance { Survey, Verdict }
-import ../forces { Peak }
 import ../report
 import ../ride { Ride, Seat }
 import ./charts
@@ -14,9 +13,9 @@ const scenery: Html = embed "scenery.html"
 
 const most_findings = 6  // There is room on the page for this many lines about clearance.
 
-pub fn draw(ride: Ride, survey: Survey, peaks: [Peak], rider: Seat) -> Text {
+pub fn draw(ride: Ride, survey: Survey, rider: Seat) -> Text {
   shot = film.shoot(ride)
-  strongest_g = peaks.map(peak => peak.g).max() else panic("a ride has a seat")
+  strongest_g = shot.strongest_g()
   page: Html = """
     <svg xmlns='http://www.w3.org/2000/svg' viewBox='0 0 1280 800'>
     <title>{ride.design.name}</title>

@@ -1,9 +1,6 @@
-import ../forces
 import ../sketches
 
-fn page_for(ride: Ride) -> Text {
-  draw(ride, clearance.survey(ride, 50), forces.peaks(ride, 50), ride.seats[0])
-}
+fn page_for(ride: Ride) -> Text { draw(ride, clearance.survey(ride, 50), ride.seats[0]) }
 
 fn has_only_finite_numbers(svg: Str) -> Bool {
   not svg.contains("NaN") and not svg.contains("Infinity")
