@@ -2,19 +2,19 @@
   "name": "Cottage Carousel",
   "scale": 24,
   "clearance_mm": 8,
-  "program": { "start_s": 5, "cruise_s": 20, "stop_s": 6 },
+  "program": { "start_s": 5, "cruise_s": 24, "stop_s": 6 },
   "wheel": {
-    "name": "turntable", "rpm": 4.5, "braking_limit": 1, "repeat": 4, "loading_positions": 4,
+    "name": "turntable", "rpm": 3.5, "braking_limit": 1, "repeat": 4, "loading_positions": 4,
     "arms": [
       { "length_mm": 200, "wheel": {
-        "name": "garden wheel", "rpm": "-27/2", "braking_limit": 3, "wait_s": 2,
+        "name": "garden wheel", "rpm": "-35/2", "braking_limit": 3, "wait_s": 2,
         "arms": [
           { "length_mm": 92, "car": { "name": "Rose", "radius_mm": 38, "color": "#ef6f7b",
-            "seats": [{ "out_mm": 22, "facing_deg": 0 }] } },
+            "seats": [{ "out_mm": 22 }] } },
           { "length_mm": 92, "car": { "name": "Primrose", "radius_mm": 38, "color": "#f2b84b",
-            "seats": [{ "out_mm": 22, "facing_deg": 0 }] } },
+            "seats": [{ "out_mm": 22 }] } },
           { "length_mm": 92, "car": { "name": "Bluebell", "radius_mm": 38, "color": "#6fa8f0",
-            "seats": [{ "out_mm": 22, "facing_deg": 0 }] } }
+            "seats": [{ "out_mm": 22 }] } }
         ]
       } }
     ]

@@ -7,7 +7,7 @@ fn refusal(source: Str) -> Text {
 
 test "the example is read" {
   wheels = parse(cottages).wheel.family()
-  expect wheels.map(wheel => "{wheel.name} {wheel.rpm}") == ["turntable 9/2", "garden wheel -27/2"]
+  expect wheels.map(wheel => "{wheel.name} {wheel.rpm}") == ["turntable 7/2", "garden wheel -35/2"]
   expect wheels[1].arms.size == 3
 }
 
@@ -15,7 +15,7 @@ table Mistake | right: Str               | wrong: Str                           
   misspelled  | `"wait_s"`               | `"wiat_s"`                                | "wiat_s"
   no_brakes   | `"braking_limit": 3`     | `"braking_limit": 0`                      | "wheel.arms[0].wheel.braking_limit"
   no_ramp     | `"start_s": 5`           | `"start_s": 0`                            | "program.start_s"
-  bad_speed   | `"-27/2"`                | `"27/0"`                                  | "or a fraction"
+  bad_speed   | `"-35/2"`                | `"35/0"`                                  | "or a fraction"
   odd_stops   | `"loading_positions": 4` | `"loading_positions": 3`                  | "must divide repeat"
   bare_arm    | `{ "length_mm": 200,`    | `{ "length_mm": 1 }, { "length_mm": 200,` | "a car or a wheel"
   loose_seat  | `"out_mm": 22`           | `"out_mm": 39`                            | "a seat is outside its car"

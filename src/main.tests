@@ -25,8 +25,8 @@ test "a clash names both cars, and exits with 1" with scenarios {
     result = run_command("crowded.json")
     expect result.exit_code == 1
     expect result.stdout.contains("Clearance: 1 clash and 3 near misses, with 10 mm wanted.")
-    expect result.stdout.contains("CLASH: Cup 1.3 and Jug 2.2 overlap by 1.388 mm at 10.05 s")
-    expect result.stdout.contains("near miss: Cup 1.1 and Jug 2.1 are 1.176 mm apart at 5.726 s")
+    expect result.stdout.contains("CLASH: Hut 1.3 and Mill 2.2 overlap by 1.388 mm at 10.05 s")
+    expect result.stdout.contains("near miss: Hut 1.1 and Mill 2.1 are 1.176 mm apart at 5.726 s")
   })
 }
 
@@ -49,8 +49,8 @@ test "the picture is saved, and the report is still printed" with scenarios {
 
 test "the rider's seat is chosen by name" with scenarios {
   with_tool(() => {
-    expect run_command("crowded.json -o ride.svg --seat 'Cup 1.2 seat 2'").exit_code == 1
-    expect read_file("ride.svg") is some(svg) and svg.contains("view from Cup 1.2 seat 2<")
+    expect run_command("crowded.json -o ride.svg --seat 'Hut 1.2 seat 2'").exit_code == 1
+    expect read_file("ride.svg") is some(svg) and svg.contains("view from Hut 1.2 seat 2<")
     expect run_command("ride.json --seat Rose") == CommandResult {
       exit_code: 2,
       stderr: "ride-preview: no seat is named \"Rose\" (the first is \"Rose 1.1\")\n",

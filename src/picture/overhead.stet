@@ -125,12 +125,16 @@ fn View.cars(self, survey: Survey) -> Html {
     roof: Html = "<use href='#roof' fill='{@film.car_colors[index]}'/>"
     turning = timeline.move(places.map(place => Placement { ..place, at: vec2(0.0, 0.0) }), roof)
 
+    // A seat in the middle of the car would cover the number.
+    has_middle_seat =
+      @film.ride.seats.any(seat => seat.car == index and @pixels(seat.offset).length() < 8.0)
+
     // Only the roof turns, so that the number stays upright.
     cottage: Html = """
       <title>{car.name}</title>
       <g transform='scale({number(@car_radius(index), 2)})'>
       {timeline.switch("alert", alerts[index])}{turning}</g>
-      <text y='4' class='number'>{car.number}</text>
+      <text y='{if has_middle_seat { -8 } else { 4 }}' class='number'>{car.number}</text>
       """
     cars.add(timeline.move(places.map(place => Placement { at: place.at }), cottage))
   }
