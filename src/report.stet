@@ -126,6 +126,13 @@ pub data Finding { verdict: Verdict, approach: Approach, text: Text }
 
 // Every clash, and then every near miss. If there are none, the closest that any two cars come.
 pub fn findings(ride: Ride, survey: Survey) -> List<Finding> {
+  // Every pair of cars that touch gets a line, which calls it a clash.
+  claim every approach in survey.approaches {
+    if approach.gap <= 0 {
+      any line in result { line.approach == approach and line.verdict == :clash }
+    }
+  }
+
   found = survey.having(:clash).map(approach => finding(ride, approach, :clash))
     + survey.having(:near_miss).map(approach => finding(ride, approach, :near_miss))
   if not found.is_empty() { return found }
