@@ -7,7 +7,7 @@
   several loading positions, and then a car may stop at the platform of an identical car.
 - **What can clash?** Only cars, each taken as a circle seen from above. Arms pass below the cars.
 - **How large may a number be?** The spec gives no limits, but the exact arithmetic needs some.
-  README.md lists them. The number of wheels, cars and seats has no limit.
+  README.md lists them. The number of cars and seats has no limit, apart from memory.
 
 ## Rules that must always hold
 1. Every wheel finishes exactly on a loading position, so every car ends at a platform.
@@ -17,3 +17,19 @@
 4. If two cars touch at any sample, the report says so and names both.
 5. The forces that are shown are those of the motion that is shown.
 6. A ride file with a mistake in it is refused with a reason, and is never overwritten.
+
+## Other rules
+- Wheels ease in and out of both starting and braking, so forces never jump.
+- All wheels come to rest at the same moment. Each keeps its speed for part of the slowdown, and
+  then brakes as gently as will land it.
+- The cruise begins when the last wheel to start has reached its speed.
+- The repeat time waits for each car to be back in its own place, even if identical cars make the
+  ride look the same sooner. A ride on which nothing turns has none.
+- Gaps are rounded to a micrometer. Cars that just touch clash, and cars that are exactly
+  `clearance_mm` apart are clear.
+- Each pair of cars is reported once, at its closest, and the tightest pair comes first.
+- The picture is saved even if cars clash. It lists six findings at most, and the report has all.
+- A force is the horizontal push that the rider feels, opposite to the seat's acceleration, in g.
+- The animation rests for 2 s after the ride, and then starts again. Its alerts show for 0.2 s either
+  side of a near miss or a clash. Every car is drawn as a cottage.
+- An unknown field in the ride file is a mistake.

@@ -1,3 +1,95 @@
 # Spinning Ride Preview
 
-Previews a model fairground ride that is built from arms turning on arms.
+Previews a model fairground ride that's built from arms turning on arms. Give it the arms, their
+speeds and a program, and it:
+
+- works out when the cruising pattern repeats, as an exact fraction;
+- adjusts the slowdown so that the cars return to their platforms, within each wheel's braking limit;
+- reports the strongest force on each seat, and any cars that clash or nearly do;
+- draws an animated SVG, with the seats' paths, force arrows and a rider's-eye inset.
+
+## Running it
+
+Build it with `stet build`, and then:
+
+    tmp/main examples/cottages.json -o tmp/cottages.svg
+    tmp/main examples/crowded.json -o tmp/crowded.svg --seat "Hut 1.3 seat 2"
+
+The first prints [this report](examples/cottages.txt), and the second finds a clash. Open the SVG in
+a web browser to see it move. In the inset, the lantern and the ball show how the rider is thrown.
+
+| Option | |
+|-|-|
+| `-o FILE` | Saves the picture. Without it, only the report is printed. |
+| `--seat NAME` | The seat that the inset looks from. The default is the first. |
+| `--sample-ms N` | Samples clearances and peak forces every N milliseconds. The default is 2. |
+
+It exits with 0 if no cars clash, 1 if some do, 2 for a mistake in the ride file or the options, and
+3 if its output can't be written.
+
+## The ride file
+
+```json
+{
+  "name": "Two Cottages",
+  "program": { "start_s": 4, "cruise_s": 20, "stop_s": 5 },
+  "wheel": {
+    "name": "turntable", "rpm": 4, "braking_limit": 1, "repeat": 2,
+    "arms": [{ "length_mm": 150, "wheel": {
+      "name": "spinner", "rpm": "-40/3", "braking_limit": 3,
+      "arms": [{ "length_mm": 60, "car": { "name": "Rose", "radius_mm": 35 } }]
+    } }]
+  }
+}
+```
+
+| Field | Meaning | Default |
+|-|-|-|
+| `clearance_mm` | Cars that pass closer than this have a near miss. | 5 |
+| `scale` | Forces are given for a ride this many times the model's size, at the same rpm. | 1 |
+| **Program** | | |
+| `start_s` | How long each wheel takes to reach its speed. | |
+| `cruise_s` | How long all the wheels then run at full speed. | |
+| `stop_s` | The least that the slowdown may last. | |
+| **Wheel** | | |
+| `rpm` | Its speed on the arm that carries it: a number, or a fraction in quotes. Negative is clockwise from above. | |
+| `braking_limit` | The most speed that it may lose in a second, in rpm. | |
+| `arms` | Evenly spaced, counterclockwise. Each has a `length_mm`, and a `car` or a `wheel`. | |
+| `repeat` | How many times the list of arms goes round the wheel. | 1 |
+| `loading_positions` | How many evenly spaced angles it may stop at. It must divide `repeat`. | 1 |
+| `wait_s` | How long it stands still before it starts. | 0 |
+| `angle_deg` | Where its first arm points at loading, counterclockwise from the arm that carries it. | 0 |
+| **Car** | | |
+| `radius_mm` | A circle that holds the whole car. | |
+| `color` | Such as `"#ef6f7b"`. | chosen for you |
+| `seats` | Each has `out_mm` and `left_mm` from the car's middle, and `facing_deg` to the left of straight out. | one in the middle |
+
+Cars are numbered by their arms, so Rose 2.1 is on the first arm of the wheel on the second arm.
+
+Numbers have up to three decimal places and go up to a million, but times stop at a day, `repeat` at
+1,000 and angles at ±360. A speed may have six places, and in lowest terms its top and bottom go up
+to a million. Wheels nest up to about 40 deep. A dozen cars take under a second. A thousand take
+about a minute, since every pair is checked.
+
+## What's proved, and what's tested
+
+Proved, for every ride:
+
+- The plan lands each wheel exactly on a loading position as the ride ends.
+- Between any two moments of its planned braking, no wheel loses speed faster than its limit.
+- No shorter slowdown, in whole milliseconds and no less than `stop_s`, could do both with this
+  shape of braking. A ride is refused only if no slowdown of up to a day could.
+- The repeat time is exact. The wheels have all made whole turns at its multiples, and at no other
+  time.
+- Every pair of cars is compared at every sample, and each pair whose measured gap is ever zero or
+  less is among the report's clashes.
+
+Only tested:
+
+- That the animated motion, which uses floating point, follows the plan: each wheel's angle adds up
+  from its speed, it brakes within its limit, and every car ends on a platform.
+- Positions, forces, the times of the samples and the measuring of gaps.
+- Reading the ride file, the wording of the report with its cars' names, and the picture.
+
+Clearances are sampled, so the report says how much smaller a gap could be between samples, and
+warns if that could hide a clash.
