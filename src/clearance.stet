@@ -31,20 +31,12 @@ pub fn survey(ride: Ride, step_ms: SampleMs) -> Survey {
   clearance = ride.design.clearance_mm.units
   var approaches = all_pairs(ride.cars.size)
   for sample in 0..ride.sample_count(step_ms) {
-    invariant covers_all_pairs(approaches, ride.cars.size)
     invariant every approach in approaches, done in 0..sample {
       approach.holds_at(ride, step_ms, done)
     }
 
     discs = discs_at(ride, step_ms, sample)
-    spec before = approaches
     record(edit approaches, discs, ride.sample_ms(sample, step_ms), step_ms, clearance)
-    prove every at in 0..approaches.size { approaches[at].holds_at(ride, step_ms, sample) }
-    prove every at in 0..approaches.size, done in 0..sample {
-      approaches[at].holds_at(ride, step_ms, done)
-    } by {
-      prove before[at].holds_at(ride, step_ms, done)
-    }
   }
 
   approaches.sort_by_int(approach => approach.gap)
@@ -73,10 +65,7 @@ fn all_pairs(cars: Int) -> List<Approach> {
 
   var approaches = List<Approach>()
   for second in 0..cars {
-    invariant covers_all_pairs(approaches, second)
-
     for first in 0..second {
-      invariant covers_all_pairs(approaches, second)
       invariant every done in 0..first {
         any approach in approaches { approach.first == done and approach.second == second }
       }

@@ -48,7 +48,8 @@ pub fn repeat_time(speeds: [Speed]) -> Fraction? {
   var frequency = Fraction { top: Nat.from_u64(0), bottom: Nat.from_u64(1) }
   for at, speed in speeds {
     invariant frequency.bottom.value() > 0
-    invariant (frequency.top.value() == 0) == speeds[..at].all(done => done.turns == 0)
+
+    // The frequency so far stands for all the wheels so far.
     invariant every a: Int, b: Int {
       if a > 0 and b > 0 {
         are_all_back(speeds[..at], a, b) == frequency.is_whole_after(a, b)
@@ -118,8 +119,6 @@ fn in_lowest_terms(top: Nat, bottom: Nat) -> Fraction {
   divisor = gcd(top, bottom)
   proof euclid_divides_both(top.value(), bottom.value())
   reduced = Fraction { top: quotient(top, divisor), bottom: quotient(bottom, divisor) }
-  prove reduced.top.value() * divisor.value() == top.value()
-  prove reduced.bottom.value() * divisor.value() == bottom.value()
   prove every a: Int, b: Int {
     if a > 0 and b > 0 {
       reduced.is_whole_after(a, b) == is_whole(top.value(), bottom.value(), a, b)
@@ -142,8 +141,6 @@ fn gcd(first: Nat, second: Nat) -> Nat {
 
   var larger = first, smaller = second
   while larger.div_rem(smaller) is some(division) {
-    invariant euclid(larger.value(), smaller.value()) == euclid(first.value(), second.value())
-
     larger = replace(edit smaller, division.remainder)
   }
 

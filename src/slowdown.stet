@@ -67,11 +67,9 @@ pub proof fn never_brakes_too_hard(run: Run, stop: Stop, from: Int, to: Int, par
       * stop.ticks_per_ms
     <= run.braking_limit.units * stop.ticks * (to - from) * run.speed.minutes * parts * parts
 
-  spec lost = speed_lost(to, parts) - speed_lost(from, parts)
   spec span = (to - from) * parts * parts
   spec speed = run.speed.turns * 1_000_000 * stop.ticks_per_ms
   easing_is_at_most_half_again_as_steep(from, to, parts)
-  mul_monotonic(2 * lost, 3 * span, speed)
   mul_monotonic(3 * speed, 2 * run.braking_limit.units * run.speed.minutes * stop.ticks, span)
 }
 
@@ -98,7 +96,6 @@ fn Run.stop_in(self, slowdown_ms: Millis) -> Stop? {
   needed = i128(@speed.turns) * ticks_per_ms * 1_500_000
   allowed = i128(@braking_limit.units) * @speed.minutes * ticks
   best = Stop { ticks, ticks_per_ms, steps }
-  prove lands(self, slowdown_ms, best)
   if needed <= allowed { return best }
 
   prove every stop: Stop { not is_good(self, slowdown_ms, stop) } by {

@@ -12,10 +12,7 @@ proof fn euclid_divides_both(m: Int, n: Int) {
   claim euclid(m, n) > 0 and m % euclid(m, n) == 0 and n % euclid(m, n) == 0
   decreases n
 
-  if n > 0 {
-    euclid_divides_both(n, m % n)
-    adding_a_multiple(m % n, n, m / n, euclid(m, n))
-  }
+  if n > 0 { euclid_divides_both(n, m % n) }
 }
 
 // Whatever divides m * a and n * a divides their gcd times a, and nothing else does.
@@ -26,7 +23,6 @@ proof fn euclid_keeps_divisors(m: Int, n: Int, a: Int, d: Int) {
 
   if n > 0 {
     euclid_keeps_divisors(n, m % n, a, d)
-    prove m * a == (m % n) * a + (n * a) * (m / n)
     if n * a % d == 0 { adding_a_multiple((m % n) * a, n * a, m / n, d) }
   }
 }
@@ -34,15 +30,9 @@ proof fn euclid_keeps_divisors(m: Int, n: Int, a: Int, d: Int) {
 proof fn adding_a_multiple(x: Int, multiple: Int, times: Int, d: Int) {
   require x >= 0, multiple >= 0, times >= 0, d > 0, multiple % d == 0
   claim (x + multiple * times) % d == x % d
-
-  prove x + multiple * times == (x / d + multiple / d * times) * d + x % d
 }
 
 proof fn cancelling(top: Int, bottom: Int, k: Int, a: Int, b: Int) {
   require top >= 0, bottom > 0, k > 0, a > 0, b > 0
   claim is_whole(top * k, bottom * k, a, b) == is_whole(top, bottom, a, b)
-
-  spec n = top * a
-  spec d = bottom * b
-  prove (n * k) % (d * k) == (n % d) * k
 }

@@ -13,22 +13,18 @@ proof fn none_is_gentler(run: Run, slowdown_ms: Int, best: Stop, other: Stop) {
   spec step = 120_000 * run.speed.minutes
   spec unbraked = (run.start_ms + 2 * run.full_speed_ms + 2 * slowdown_ms) * rate
   spec ticks = unbraked - other.steps * step
-  prove rate > 0
   prove best.ticks * rate == (unbraked - best.steps * step) * rate
-  prove best.ticks == unbraked - best.steps * step
   prove other.ticks * rate == ticks * other_rate
-  mul_monotonic(other.ticks, slowdown_ms * other_rate, rate)
   prove ticks <= slowdown_ms * rate
+
+  // Braking can't outlast the slowdown, so the other stop lands no nearer.
   prove other.steps >= best.steps
   prove ticks <= best.ticks
 
   spec needed = 3_000_000 * run.speed.turns
   spec allowed = 2 * run.braking_limit.units * run.speed.minutes
-  mul_monotonic(needed * other_rate, allowed * other.ticks, rate)
   multiply_both_sides(other.ticks * rate, ticks * other_rate, allowed)
-  prove (needed * rate) * other_rate <= (allowed * ticks) * other_rate
   prove needed * rate <= allowed * ticks
-  mul_monotonic(ticks, best.ticks, allowed)
 }
 
 proof fn easing_is_at_most_half_again_as_steep(from: Int, to: Int, parts: Int) {
