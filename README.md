@@ -78,7 +78,7 @@ Proved, for every ride:
 - The plan lands each wheel exactly on a loading position as the ride ends.
 - Between any two moments of its planned braking, no wheel loses speed faster than its limit.
 - No shorter slowdown, in whole milliseconds and no less than `stop_s`, could do both with this
-  shape of braking. A ride is refused only if no slowdown of up to a day could.
+  shape of braking. The search gives up only if no slowdown of up to a day could.
 - The repeat time is exact. The wheels have all made whole turns at its multiples, and at no other
   time.
 - Every pair of cars is compared at every sample, and each pair whose measured gap is ever zero or
@@ -89,7 +89,8 @@ Only tested:
 - That the animated motion, which uses floating point, follows the plan: each wheel's angle adds up
   from its speed, it brakes within its limit, and every car ends on a platform.
 - Positions, forces, the times of the samples and the measuring of gaps.
-- Reading the ride file, the wording of the report with its cars' names, and the picture.
+- Reading the ride file and listing its wheels, the wording of the report with its cars' names, and
+  the picture.
 
 Clearances are sampled, so the report says how much smaller a gap could be between samples, and
 warns if that could hide a clash.

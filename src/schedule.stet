@@ -28,6 +28,19 @@ fn plan_wheels(wheels: [Wheel], program: Program) -> Schedule {
     }
   }
 
+  // The slowdown lasts as long as was asked, or else some wheel couldn't land in any less.
+  claim if succeeds {
+    result.end_ms - result.slowdown_from_ms >= program.stop_s.units
+  }
+
+  claim if succeeds {
+    every ms in program.stop_s.units..result.end_ms - result.slowdown_from_ms {
+      any drive in result.drives {
+        every stop: Stop { not slowdown.is_good(drive.run, ms, stop) }
+      }
+    }
+  }
+
   last_wait_ms = wheels.map(wheel => wheel.wait_s.units).max() else panic("a ride has a wheel")
   cruise_from_ms = last_wait_ms + program.start_s.units
   slowdown_from_ms = cruise_from_ms + program.cruise_s.units
