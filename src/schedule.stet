@@ -10,13 +10,38 @@ pub data Schedule { drives: List<Drive>, cruise_from_ms: Int, slowdown_from_ms: 
 
 pub data NoSlowdown {}
 
-// A wheel has the designer's speed and limits, and lands gently just as the ride ends.
-spec fn Drive.lands_at(self, wheel: Wheel, slowdown_from_ms: Int, end_ms: Int) -> Bool {
-  @run.speed == wheel.rpm
+// The drive is this wheel's, with the wait, speed and limits that the designer gave it.
+pub spec fn Drive.belongs_to(self, wheel: Wheel) -> Bool {
+  @name == wheel.name
+    and @wait_ms == wheel.wait_s.units
+    and @run.speed == wheel.rpm
     and @run.braking_limit == wheel.braking_limit
     and @run.loading_positions == wheel.loading_positions
-    and @wait_ms + @run.start_ms + @run.full_speed_ms == slowdown_from_ms
-    and slowdown.is_good(@run, end_ms - slowdown_from_ms, @stop)
+}
+
+// The wheel waits, starts and reaches its speed in time for the cruise, and holds it until the
+// slowdown. It then lands gently, just as the ride ends.
+pub spec fn Drive.lands_in(self, schedule: Schedule, program: Program) -> Bool {
+  @run.start_ms == program.start_s.units
+    and @wait_ms + @run.start_ms <= schedule.cruise_from_ms
+    and @wait_ms + @run.start_ms + @run.full_speed_ms == schedule.slowdown_from_ms
+    and slowdown.is_good(@run, schedule.end_ms - schedule.slowdown_from_ms, @stop)
+}
+
+// The cruise begins as the last wheel reaches its speed, and lasts as long as was asked.
+pub spec fn Schedule.cruises_as_asked(self, program: Program) -> Bool {
+  @slowdown_from_ms - @cruise_from_ms == program.cruise_s.units
+    and any drive in @drives { drive.wait_ms + drive.run.start_ms == @cruise_from_ms }
+}
+
+// The slowdown lasts as long as was asked, or else some wheel couldn't land in any less.
+pub spec fn Schedule.stops_soonest(self, program: Program) -> Bool {
+  @end_ms - @slowdown_from_ms >= program.stop_s.units
+    and every ms in program.stop_s.units..@end_ms - @slowdown_from_ms {
+      any drive in @drives {
+        every stop: Stop { not slowdown.is_good(drive.run, ms, stop) }
+      }
+    }
 }
 
 pub fn plan(design: Design) -> Schedule { plan_wheels(design.wheel.family(), design.program) }
@@ -24,21 +49,12 @@ pub fn plan(design: Design) -> Schedule { plan_wheels(design.wheel.family(), des
 fn plan_wheels(wheels: [Wheel], program: Program) -> Schedule {
   claim if succeeds {
     result.drives.size == wheels.size and every at, wheel in wheels {
-      result.drives[at].lands_at(wheel, result.slowdown_from_ms, result.end_ms)
+      result.drives[at].belongs_to(wheel) and result.drives[at].lands_in(result, program)
     }
   }
 
-  // The slowdown lasts as long as was asked, or else some wheel couldn't land in any less.
   claim if succeeds {
-    result.end_ms - result.slowdown_from_ms >= program.stop_s.units
-  }
-
-  claim if succeeds {
-    every ms in program.stop_s.units..result.end_ms - result.slowdown_from_ms {
-      any drive in result.drives {
-        every stop: Stop { not slowdown.is_good(drive.run, ms, stop) }
-      }
-    }
+    result.cruises_as_asked(program) and result.stops_soonest(program)
   }
 
   last_wait_ms = wheels.map(wheel => wheel.wait_s.units).max() else panic("a ride has a wheel")
