@@ -67,10 +67,20 @@ fn Seat.is_within(self, radius: Radius) -> Bool {
 // Unknown fields are refused, so that a misspelled one can't go unnoticed.
 pub fn parse(source: [u8]) -> Design { json.decode_strict<Design>(source) }
 
-// This wheel and all those that it carries, outermost last. Copies of a wheel are listed once.
+// This wheel, and then the wheels of each of its arms in turn. Copies of a wheel are listed once.
+pub spec fn Wheel.kinds(self) -> [Wheel] { [self] + @arms.flat_map(arm => arm.kinds()) }
+
+pub spec fn Arm.kinds(self) -> [Wheel] {
+  if @wheel is some(carried) { carried.kinds() } else { [] }
+}
+
 pub fn Wheel.family(self) -> List<Wheel> {
+  claim identical(result, @kinds())
+
   var wheels: List<Wheel> = [self]
-  for arm in @arms {
+  for at, arm in @arms {
+    invariant identical(wheels, [self] + @arms[..at].flat_map(done => done.kinds()))
+
     if arm.wheel is some(carried) { wheels.append(carried.family()) }
   }
 

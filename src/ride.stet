@@ -20,25 +20,34 @@ pub data Car { name: Text, number: Text, mount: Mount, radius: design.Radius, co
 
 pub data Seat { name: Text, car: Int, offset: Point, facing: F64 }
 
-pub data Ride {
-  design: Design,
-  schedule: Schedule,
-  hubs: List<Hub> = [],
-  cars: List<Car> = [],
-  seats: List<Seat> = [],
+// Only `build` can make one, so its claims hold for the ride that's reported and drawn.
+pub type Ride {
+  pub readonly design: Design,
+  pub readonly schedule: Schedule,
+  pub readonly hubs: List<Hub>,
+  pub readonly cars: List<Car>,
+  pub readonly seats: List<Seat>,
 }
+  claim @schedule.follows(@design)
+
+// A ride's parts, while they're being put together.
+data Parts { hubs: List<Hub> = [], cars: List<Car> = [], seats: List<Seat> = [] }
 
 // The ride's hubs and cars at one moment, in the ride's own order.
 pub data Snapshot { hubs: List<Body>, cars: List<Body> }
 
 pub fn build(design: Design) -> Ride {
-  var ride = Ride { design, schedule: schedule.plan(design) }
-  ride.add_wheel(design.wheel, 0, none, "")
-  ride
+  claim if succeeds { identical(result.design, design) }
+
+  planned = schedule.plan(design)
+  var parts = Parts {}
+  parts.add_wheel(design.wheel, 0, none, "")
+  Parts { hubs, cars, seats } = take parts
+  Ride { design, schedule: planned, hubs, cars, seats }
 }
 
 // `path` has the number of each arm on the way here. It's what tells the cars' names apart.
-fn Ride.add_wheel(edit self, wheel: Wheel, drive: Int, mount: Mount?, path: Str) {
+fn Parts.add_wheel(edit self, wheel: Wheel, drive: Int, mount: Mount?, path: Str) {
   hub = @hubs.size
   @hubs.push(Hub { drive, mount, loading_angle: F64(wheel.angle_deg).to_radians() })
   for round in 0..wheel.repeat {
@@ -56,7 +65,7 @@ fn Ride.add_wheel(edit self, wheel: Wheel, drive: Int, mount: Mount?, path: Str)
   }
 }
 
-fn Ride.add_car(edit self, car: design.Car, mount: Mount, path: Str) {
+fn Parts.add_car(edit self, car: design.Car, mount: Mount, path: Str) {
   name = "{car.name} {path}"
   for index, seat in car.seats {
     @seats.push(Seat {
@@ -90,6 +99,18 @@ fn Mount.body(self, hubs: [Body]) -> Body { hubs[@hub].carry(@offset, @angle) }
 pub fn Snapshot.seat(self, seat: Seat) -> Body { @cars[seat.car].carry(seat.offset, seat.facing) }
 
 pub fn Ride.repeat_time(self) -> repeat.Fraction? {
+  claim (result is none) == every wheel in @design.wheel.kinds() { wheel.rpm.turns == 0 }
+
+  // The design's wheels are all back after a/b seconds just when that's a multiple of the time.
+  claim if result is some(time) {
+    time.top.value() > 0 and time.bottom.value() > 0 and every a: Int, b: Int {
+      if a > 0 and b > 0 {
+        repeat.are_all_back(@design.wheel.kinds().map(wheel => wheel.rpm), a, b)
+          == repeat.is_whole(time.bottom.value(), time.top.value(), a, b)
+      }
+    }
+  }
+
   repeat.repeat_time(@schedule.drives.map(drive => drive.run.speed))
 }
 

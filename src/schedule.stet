@@ -19,6 +19,10 @@ pub spec fn Drive.belongs_to(self, wheel: Wheel) -> Bool {
     and @run.loading_positions == wheel.loading_positions
 }
 
+pub spec fn are_for(drives: [Drive], wheels: [Wheel]) -> Bool {
+  drives.size == wheels.size and every at, wheel in wheels { drives[at].belongs_to(wheel) }
+}
+
 // The wheel waits, starts and reaches its speed in time for the cruise, and holds it until the
 // slowdown. It then lands gently, just as the ride ends.
 pub spec fn Drive.lands_in(self, schedule: Schedule, program: Program) -> Bool {
@@ -44,7 +48,19 @@ pub spec fn Schedule.stops_soonest(self, program: Program) -> Bool {
     }
 }
 
-pub fn plan(design: Design) -> Schedule { plan_wheels(design.wheel.family(), design.program) }
+// Every wheel in the design has a drive that lands it, and there are no others.
+pub spec fn Schedule.follows(self, design: Design) -> Bool {
+  are_for(@drives, design.wheel.kinds())
+    and (every drive in @drives { drive.lands_in(self, design.program) })
+    and @cruises_as_asked(design.program)
+    and @stops_soonest(design.program)
+}
+
+pub fn plan(design: Design) -> Schedule {
+  claim if succeeds { result.follows(design) }
+
+  plan_wheels(design.wheel.family(), design.program)
+}
 
 fn plan_wheels(wheels: [Wheel], program: Program) -> Schedule {
   claim if succeeds {
