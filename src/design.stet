@@ -74,6 +74,26 @@ pub spec fn Arm.kinds(self) -> [Wheel] {
   if @wheel is some(carried) { carried.kinds() } else { [] }
 }
 
+// The same wheels, but listed as often as they're built.
+pub spec fn Wheel.copies(self) -> [Wheel] {
+  [self] + repeated(@arms.flat_map(arm => arm.copies()), @repeat)
+}
+
+pub spec fn Arm.copies(self) -> [Wheel] {
+  if @wheel is some(carried) { carried.copies() } else { [] }
+}
+
+// Every car that this wheel carries, on its own arms or on other wheels, as often as it's built.
+pub spec fn Wheel.cars(self) -> [Car] { repeated(@arms.flat_map(arm => arm.cars()), @repeat) }
+
+pub spec fn Arm.cars(self) -> [Car] {
+  if @wheel is some(carried) { carried.cars() } else if @car is some(car) { [car] } else { [] }
+}
+
+pub spec fn repeated<T: Exact>(items: [T], times: Int) -> [T] {
+  if times <= 0 { [] } else { repeated(items, times - 1) + items }
+}
+
 pub fn Wheel.family(self) -> List<Wheel> {
   claim identical(result, @kinds())
 

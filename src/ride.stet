@@ -5,7 +5,7 @@ import vectors { vec2 }
 import ./design { Design, Wheel }
 import ./motion { Body, Point }
 import ./repeat
-import ./schedule { Schedule }
+import ./schedule { Drive, Schedule }
 
 pub type SampleMs = Int where it >= 1
 
@@ -30,6 +30,18 @@ pub type Ride {
 }
   claim @schedule.follows(@design)
 
+  // Every copy of every wheel has a hub, which that wheel's own drive turns.
+  claim are_driven(@hubs.map(hub => hub.drive), @schedule.drives, @design.wheel.copies())
+
+  // Every copy of every car is on the ride, at its own size.
+  claim @cars.map(car => car.radius) == @design.wheel.cars().map(car => car.radius_mm)
+
+spec fn are_driven(numbers: [Int], drives: [Drive], wheels: [Wheel]) -> Bool {
+  numbers.size == wheels.size and every at, wheel in wheels {
+    0 <= numbers[at] < drives.size and drives[numbers[at]].belongs_to(wheel)
+  }
+}
+
 // A ride's parts, while they're being put together.
 data Parts { hubs: List<Hub> = [], cars: List<Car> = [], seats: List<Seat> = [] }
 
@@ -46,13 +58,54 @@ pub fn build(design: Design) -> Ride {
   Ride { design, schedule: planned, hubs, cars, seats }
 }
 
+spec fn is_at(wheels: [Wheel], at: Int, wheel: Wheel) -> Bool {
+  0 <= at < wheels.size and identical(wheels[at], wheel)
+}
+
 // `path` has the number of each arm on the way here. It's what tells the cars' names apart.
 fn Parts.add_wheel(edit self, wheel: Wheel, drive: Int, mount: Mount?, path: Str) {
+  claim @hubs.size == old @hubs.size + wheel.copies().size
+  claim every at, hub in old @hubs { @hubs[at].drive == hub.drive }
+  claim every at, built in wheel.copies() {
+    is_at(wheel.kinds(), @hubs[old @hubs.size + at].drive - drive, built)
+  }
+
+  claim @cars.map(car => car.radius)
+    == (old @cars).map(car => car.radius) + wheel.cars().map(car => car.radius_mm)
+
   hub = @hubs.size
   @hubs.push(Hub { drive, mount, loading_angle: F64(wheel.angle_deg).to_radians() })
   for round in 0..wheel.repeat {
+    spec rounds = [wheel] + design.repeated(wheel.arms.flat_map(arm => arm.copies()), round)
+
+    invariant @hubs.size == hub + rounds.size
+    invariant every at, before in old @hubs { @hubs[at].drive == before.drive }
+    invariant every at, built in rounds {
+      is_at(wheel.kinds(), @hubs[hub + at].drive - drive, built)
+    }
+
+    invariant @cars.map(car => car.radius)
+      == (old @cars).map(car => car.radius)
+        + design.repeated(wheel.arms.flat_map(arm => arm.cars()), round).map(car => car.radius_mm)
+
     var next_drive = drive + 1
     for index, arm in wheel.arms {
+      spec done = rounds + wheel.arms[..index].flat_map(each => each.copies())
+
+      invariant next_drive == drive + 1 + wheel.arms[..index].flat_map(each => each.kinds()).size
+      invariant @hubs.size == hub + done.size
+      invariant every at, before in old @hubs { @hubs[at].drive == before.drive }
+      invariant every at, built in done {
+        is_at(wheel.kinds(), @hubs[hub + at].drive - drive, built)
+      }
+
+      invariant @cars.map(car => car.radius)
+        == (old @cars).map(car => car.radius)
+          + (
+            design.repeated(wheel.arms.flat_map(each => each.cars()), round)
+              + wheel.arms[..index].flat_map(each => each.cars())
+          ).map(car => car.radius_mm)
+
       number = round * wheel.arms.size + index
       angle = tau * F64(number) / F64(wheel.repeat * wheel.arms.size)
       end = Mount { hub, offset: motion.heading(angle).scale(F64(arm.length_mm)), angle }
