@@ -50,6 +50,7 @@ pub data Snapshot { hubs: List<Body>, cars: List<Body> }
 
 pub fn build(design: Design) -> Ride {
   claim if succeeds { identical(result.design, design) }
+  claim if fails { schedule.plan failed _ }
 
   planned = schedule.plan(design)
   var parts = Parts {}

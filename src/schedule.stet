@@ -48,29 +48,38 @@ pub spec fn Schedule.stops_soonest(self, program: Program) -> Bool {
     }
 }
 
+pub spec fn Schedule.runs(self, program: Program) -> Bool {
+  (every drive in @drives { drive.lands_in(self, program) })
+    and @cruises_as_asked(program)
+    and @stops_soonest(program)
+}
+
 // Every wheel in the design has a drive that lands it, and there are no others.
 pub spec fn Schedule.follows(self, design: Design) -> Bool {
-  are_for(@drives, design.wheel.kinds())
-    and (every drive in @drives { drive.lands_in(self, design.program) })
-    and @cruises_as_asked(design.program)
-    and @stops_soonest(design.program)
+  are_for(@drives, design.wheel.kinds()) and @runs(design.program)
 }
 
 pub fn plan(design: Design) -> Schedule {
   claim if succeeds { result.follows(design) }
 
+  // It gives up only if no schedule with a slowdown of up to a day would do.
+  claim if fails {
+    every other: Schedule {
+      if other.follows(design) { other.end_ms - other.slowdown_from_ms > slowdown.longest_ms }
+    }
+  }
+
   plan_wheels(design.wheel.family(), design.program)
 }
 
 fn plan_wheels(wheels: [Wheel], program: Program) -> Schedule {
-  claim if succeeds {
-    result.drives.size == wheels.size and every at, wheel in wheels {
-      result.drives[at].belongs_to(wheel) and result.drives[at].lands_in(result, program)
+  claim if succeeds { are_for(result.drives, wheels) and result.runs(program) }
+  claim if fails {
+    every other: Schedule {
+      if are_for(other.drives, wheels) and other.runs(program) {
+        other.end_ms - other.slowdown_from_ms > slowdown.longest_ms
+      }
     }
-  }
-
-  claim if succeeds {
-    result.cruises_as_asked(program) and result.stops_soonest(program)
   }
 
   last_wait_ms = wheels.map(wheel => wheel.wait_s.units).max() else panic("a ride has a wheel")
@@ -83,6 +92,18 @@ fn plan_wheels(wheels: [Wheel], program: Program) -> Schedule {
     loading_positions: wheel.loading_positions,
     braking_limit: wheel.braking_limit,
   })
+
+  // Any other schedule differs only in its slowdown, so the search covers it.
+  prove every other: Schedule {
+    if are_for(other.drives, wheels) and other.runs(program) {
+      every at, run in runs {
+        slowdown.is_good(run, other.end_ms - other.slowdown_from_ms, other.drives[at].stop)
+      }
+    }
+  } by {
+    prove other.cruise_from_ms == cruise_from_ms
+    prove every at, run in runs { other.drives[at].run == run }
+  }
 
   found = slowdown.plan(runs, program.stop_s.units) else fail NoSlowdown {}
   var drives = List<Drive>()

@@ -20,3 +20,8 @@ test "a schedule that was worked out by hand" {
   expect planned.drives.map(drive => (drive.stop.braking_seconds(), drive.stop.steps))
     == [(6.0, 2), (2.0, 4)]
 }
+
+test "a ride that couldn't land within a day of braking is refused" {
+  crawling = staggered.replace(`"rpm": 6`, `"rpm": "1/1000000"`)
+  expect sketches.with_program(crawling, stop_s: 86_399) fails NoSlowdown { .. }
+}
