@@ -6,7 +6,27 @@ import ./repeat
 import ./ride { Ride }
 import ./schedule { Drive, Schedule }
 
+// The start of a line that names two cars. The last space keeps "Car 10" from passing for "Car 1".
+pub spec fn clash_words(ride: Ride, first: Int, second: Int) -> [u8] {
+  if not (0 <= first < ride.cars.size and 0 <= second < ride.cars.size) { return [] }
+  "CLASH: ".bytes
+    + ride.cars[first].name.bytes
+    + " and ".bytes
+    + ride.cars[second].name.bytes
+    + " ".bytes
+}
+
+pub spec fn names_all_clashes(report: [u8], ride: Ride, survey: Survey) -> Bool {
+  every approach in survey.approaches {
+    if approach.gap <= 0 {
+      report.contains(clash_words(ride, approach.first, approach.second))
+    }
+  }
+}
+
 pub fn text(ride: Ride, survey: Survey, peaks: [Peak]) -> Text {
+  claim names_all_clashes(result.bytes, ride, survey)
+
   counts = "{ride.cars.size.with_noun("car", "cars")}, {ride.seats.size.with_noun("seat", "seats")}"
   sections: List<Text> = [
     "{ride.design.name}: {counts}\n",
@@ -95,9 +115,14 @@ pub fn force_scale(ride: Ride) -> Text {
 }
 
 fn clearance_section(ride: Ride, survey: Survey) -> Text {
+  claim names_all_clashes(result.bytes, ride, survey)
+
   var section = "{clearance_heading(survey)}.\n"
   tightest = survey.approaches.first() else return section
-  for found in findings(ride, survey) {
+  listed = findings(ride, survey)
+  for at, found in listed {
+    invariant every done in listed[..at] { section.bytes.contains(done.text.bytes) }
+
     times = found.approach.spells.size
     repeats = if times > 1 { " (too close {times} times)" } else { "" }
     section.add("  {found.text}{repeats}\n")
@@ -129,7 +154,11 @@ pub fn findings(ride: Ride, survey: Survey) -> List<Finding> {
   // Every pair of cars that touch gets a line, which calls it a clash.
   claim every approach in survey.approaches {
     if approach.gap <= 0 {
-      any line in result { line.approach == approach and line.verdict == :clash }
+      any line in result {
+        line.approach == approach
+          and line.verdict == :clash
+          and line.text.bytes.starts_with(clash_words(ride, approach.first, approach.second))
+      }
     }
   }
 
@@ -146,6 +175,11 @@ table label(verdict: Verdict) -> Str {
 }
 
 fn finding(ride: Ride, approach: Approach, verdict: Verdict) -> Finding {
+  claim result.approach == approach and result.verdict == verdict
+  claim if verdict == :clash {
+    result.text.bytes.starts_with(clash_words(ride, approach.first, approach.second))
+  }
+
   names = "{ride.cars[approach.first].name} and {ride.cars[approach.second].name}"
   gap = match approach.gap {
     0 => "touch"
