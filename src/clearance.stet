@@ -43,6 +43,17 @@ pub fn survey(ride: Ride, step_ms: SampleMs) -> Survey {
   Survey { approaches, step_ms, clearance }
 }
 
+// Whether two cars touch or overlap at that sample.
+pub spec fn touch_at(ride: Ride, step_ms: SampleMs, sample: Int, first: Int, second: Int) -> Bool {
+  if discs_at(ride, step_ms, sample) returns discs {
+    if 0 <= first < discs.size and 0 <= second < discs.size {
+      if gap_between(discs[first], discs[second]) returns gap { return gap <= 0 }
+    }
+  }
+
+  false
+}
+
 // The two cars are no closer than this approach's gap at that sample.
 spec fn Approach.holds_at(self, ride: Ride, step_ms: SampleMs, sample: Int) -> Bool {
   if discs_at(ride, step_ms, sample) returns discs {
@@ -99,6 +110,12 @@ data Disc { center: Point, radius: Int }
 
 fn discs_at(ride: Ride, step_ms: SampleMs, sample: Int) -> List<Disc> {
   claim result.size == ride.cars.size
+
+  // Each disc is its own car's size, and is where that car is at the sample's time.
+  claim every at, car in ride.cars {
+    result[at].radius == car.radius.units
+      and identical(result[at].center, ride.at(ride.sample_ms(sample, step_ms)).cars[at].position)
+  }
 
   bodies = ride.at(ride.sample_ms(sample, step_ms)).cars
   List.filled_by(bodies.size, car => Disc {

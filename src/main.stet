@@ -26,6 +26,11 @@ Options is cli.Cli { ride as "RIDE", out as "-o --out", seat as "--seat NAME" }
 type Failure = bad_input(Text) | write_failed(Text)
 
 fn read_ride(file: cli.File) -> Ride {
+  // The ride is built from the file's own design, as it was parsed.
+  claim if succeeds {
+    any design.parse(_) returned described { identical(result.design, described) }
+  }
+
   source = io.read(file.path()) catch e { fail Failure.bad_input("{e}") }
   described = design.parse(source) catch e { fail Failure.bad_input("{file.text()}: {e}") }
   ride.build(described) catch _ {
@@ -52,7 +57,24 @@ fn save_picture(out: cli.File, source: cli.File, picture: Str) {
   io.save_or_print(out.path(), add => add(picture)) catch e { fail Failure.write_failed("{e}") }
 }
 
+// If two cars touch at any sample, the report names both and the exit code is 1.
+spec fn tells_of_clashes(model: Ride, step_ms: SampleMs, printed: [u8], exit_code: Int) -> Bool {
+  every sample in 0..model.sample_count(step_ms), second in 0..model.cars.size, first in 0..second {
+    if clearance.touch_at(model, step_ms, sample, first, second) {
+      printed.contains(report.clash_words(model, first, second)) and exit_code == 1
+    }
+  }
+}
+
 fn run(options: Options) -> u8 {
+  claim if succeeds {
+    any read_ride(_) returned model {
+      any io.write_stdout(printed) returned _ {
+        tells_of_clashes(model, options.sample_ms, printed, result)
+      }
+    }
+  }
+
   model = read_ride(options.ride)
   rider = choose_seat(model, options.seat)
   survey = clearance.survey(model, options.sample_ms)

@@ -209,3 +209,12 @@ pub fn Ride.sample_count(self, step_ms: SampleMs) -> Int { @schedule.end_ms.ceil
 pub fn Ride.sample_ms(self, sample: Int, step_ms: SampleMs) -> Int {
   min(sample * step_ms, @schedule.end_ms)
 }
+
+// However the ride's length and the step divide, sampling leaves out no part of the ride.
+pub proof fn samples_span_the_ride(ride: Ride, step_ms: SampleMs) {
+  claim ride.sample_count(step_ms) >= 2 and ride.sample_ms(0, step_ms) == 0
+  claim ride.sample_ms(ride.sample_count(step_ms) - 1, step_ms) == ride.schedule.end_ms
+  claim every sample in 1..ride.sample_count(step_ms) {
+    0 < ride.sample_ms(sample, step_ms) - ride.sample_ms(sample - 1, step_ms) <= step_ms
+  }
+}
