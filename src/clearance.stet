@@ -28,6 +28,11 @@ pub fn survey(ride: Ride, step_ms: SampleMs) -> Survey {
     approach.holds_at(ride, step_ms, sample)
   }
 
+  // No clash is made up.
+  claim every approach in result.approaches {
+    approach.is_founded(ride, step_ms, ride.sample_count(step_ms))
+  }
+
   clearance = ride.design.clearance_mm.units
   var approaches = all_pairs(ride.cars.size)
   for sample in 0..ride.sample_count(step_ms) {
@@ -35,8 +40,16 @@ pub fn survey(ride: Ride, step_ms: SampleMs) -> Survey {
       approach.holds_at(ride, step_ms, done)
     }
 
+    invariant every approach in approaches { approach.is_founded(ride, step_ms, sample) }
+
     discs = discs_at(ride, step_ms, sample)
+    spec before = approaches
     record(edit approaches, discs, ride.sample_ms(sample, step_ms), step_ms, clearance)
+    prove every at, approach in approaches {
+      if approach.gap <= 0 and before[at].gap > 0 {
+        touch_at(ride, step_ms, sample, approach.first, approach.second)
+      }
+    }
   }
 
   approaches.sort_by_int(approach => approach.gap)
@@ -65,6 +78,12 @@ spec fn Approach.holds_at(self, ride: Ride, step_ms: SampleMs, sample: Int) -> B
   true
 }
 
+// It's about two different cars, and is a clash only if they touch in one of the first samples.
+spec fn Approach.is_founded(self, ride: Ride, step_ms: SampleMs, samples: Int) -> Bool {
+  0 <= @first < @second < ride.cars.size
+    and (@gap > 0 or any sample in 0..samples { touch_at(ride, step_ms, sample, @first, @second) })
+}
+
 spec fn covers_all_pairs(approaches: [Approach], cars: Int) -> Bool {
   every second in 0..cars, first in 0..second {
     any approach in approaches { approach.first == first and approach.second == second }
@@ -73,6 +92,9 @@ spec fn covers_all_pairs(approaches: [Approach], cars: Int) -> Bool {
 
 fn all_pairs(cars: Int) -> List<Approach> {
   claim covers_all_pairs(result, cars)
+  claim every approach in result {
+    0 <= approach.first < approach.second < cars and approach.gap > 0
+  }
 
   var approaches = List<Approach>()
   for second in 0..cars {
@@ -95,6 +117,10 @@ fn record(edit approaches: List<Approach>, discs: [Disc], ms: Int, step_ms: Int,
       and approaches[at].second == before.second
       and approaches[at].gap
         == min(before.gap, gap_between(discs[before.first], discs[before.second]))
+  }
+
+  claim every approach in approaches {
+    gap_between(discs[approach.first], discs[approach.second]) returns _
   }
 
   for edit approach in approaches {

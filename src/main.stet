@@ -66,6 +66,12 @@ spec fn tells_of_clashes(model: Ride, step_ms: SampleMs, printed: [u8], exit_cod
   }
 }
 
+spec fn has_clash(model: Ride, step_ms: SampleMs) -> Bool {
+  any sample in 0..model.sample_count(step_ms), second in 0..model.cars.size, first in 0..second {
+    clearance.touch_at(model, step_ms, sample, first, second)
+  }
+}
+
 fn run(options: Options) -> u8 {
   claim if succeeds {
     any read_ride(_) returned model {
@@ -73,6 +79,10 @@ fn run(options: Options) -> u8 {
         tells_of_clashes(model, options.sample_ms, printed, result)
       }
     }
+  }
+
+  claim if succeeds {
+    result == 0 or any read_ride(_) returned model { has_clash(model, options.sample_ms) }
   }
 
   model = read_ride(options.ride)
