@@ -22,13 +22,21 @@ data Options {
 
 Options is cli.Cli { ride as "RIDE", out as "-o --out", seat as "--seat NAME" }
 
+// The picture is all that's ever saved, and never before the ride file has been accepted.
+claim never uses files except [files.read, save_picture]
+claim before save_picture(_, _, _) { read_ride returned _ }
+
 // The ways that a run can fail. Each one holds the message for the user.
 type Failure = bad_input(Text) | write_failed(Text)
 
 fn read_ride(file: cli.File) -> Ride {
   // The ride is built from the file's own design, as it was parsed.
   claim if succeeds {
-    any design.parse(_) returned described { identical(result.design, described) }
+    any io.read(path, _) returned contents {
+      any design.parse(parsed) returned described {
+        path == file.path() and parsed == contents and identical(result.design, described)
+      }
+    }
   }
 
   source = io.read(file.path()) catch e { fail Failure.bad_input("{e}") }
@@ -46,6 +54,13 @@ fn choose_seat(model: Ride, name: Text?) -> Seat {
 }
 
 fn save_picture(out: cli.File, source: cli.File, picture: Str) {
+  claim never uses files except [files.read, io.save_or_print]
+  claim before io.save_or_print(target, _) {
+    any io.is_same_file(first, second) returned is_same {
+      not is_same and target == first and second == source.path()
+    }
+  }
+
   is_source = io.is_same_file(out.path(), source.path()) catch e {
     fail Failure.write_failed("{e}")
   }
@@ -84,6 +99,10 @@ fn run(options: Options) -> u8 {
   claim if succeeds {
     result == 0 or any read_ride(_) returned model { has_clash(model, options.sample_ms) }
   }
+
+  // It's the ride file that the picture is kept from replacing.
+  claim before read_ride(file) { file == options.ride }
+  claim before save_picture(_, source, _) { source == options.ride }
 
   model = read_ride(options.ride)
   rider = choose_seat(model, options.seat)

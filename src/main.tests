@@ -1,5 +1,6 @@
 // These tests run the real main on a simulated machine.
-import server/scenarios { CommandResult, read_file, run_command }
+import file_details
+import server/scenarios { CommandResult, read_file, run_command, write_file }
 
 const cottages: Str = embed "../examples/cottages.json"
 const cottages_report: Str = embed "../examples/cottages.txt"
@@ -76,6 +77,18 @@ test "the picture never replaces the ride file" with scenarios {
   })
 }
 
+test "the picture never replaces the ride file through a link" with scenarios {
+  with_tool(() => {
+    file_details.make_symlink("ride.json", "link.json")
+    expect run_command(each("ride.json -o link.json", "link.json -o ride.json")) == CommandResult {
+      exit_code: 2,
+      stderr: "ride-preview: --out would overwrite the ride file\n",
+    }
+
+    expect read_file("ride.json") == cottages
+  })
+}
+
 test "a picture that can't be saved exits with 3" with scenarios {
   with_tool(() => {
     expect run_command("ride.json -o nowhere/ride.svg").exit_code == 3
@@ -88,5 +101,26 @@ test "a missing or faulty ride file exits with 2" with scenarios {
       == CommandResult { exit_code: 2, stderr: "ride-preview: \"x\": no such file or folder\n" }
     expect run_command("empty.json")
       == CommandResult { exit_code: 2, stderr: "ride-preview: empty.json: \"name\": is needed\n" }
+  })
+}
+
+test "a ride that can't land is refused with its reason" with scenarios {
+  with_tool(() => {
+    crawling = cottages.replace(`"rpm": 3.5`, `"rpm": "1/1000000"`)
+    write_file("slow.json", crawling.replace(`"stop_s": 6`, `"stop_s": 86399`))
+    expect run_command("slow.json") == CommandResult {
+      exit_code: 2,
+      stderr: "ride-preview: slow.json: the wheels would need over a day to land\n",
+    }
+  })
+}
+
+test "a run that's refused leaves the last picture alone" with scenarios {
+  with_tool(() => {
+    write_file("ride.svg", "the last picture")
+    mistake = each("empty.json", "ride.json --seat Rose", "ride.json --sample-ms 0")
+    result = run_command("{mistake} -o ride.svg")
+    expect result.exit_code == 2 and result.stdout == "" and result.stderr != ""
+    expect read_file("ride.svg") == "the last picture"
   })
 }
