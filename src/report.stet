@@ -118,7 +118,7 @@ fn clearance_section(ride: Ride, survey: Survey) -> Text {
   claim names_all_clashes(result.bytes, ride, survey)
 
   var section = "{clearance_heading(survey)}.\n"
-  tightest = survey.approaches.first() else return section
+  if survey.approaches.is_empty() { return section }
   listed = findings(ride, survey)
   for at, found in listed {
     invariant every done in listed[..at] { section.bytes.contains(done.text.bytes) }
@@ -133,7 +133,7 @@ fn clearance_section(ride: Ride, survey: Survey) -> Text {
   section.add(
     "  Sampled every {survey.step_ms} ms. A gap may be up to {rounded_up} mm less in between.\n"
   )
-  if 0.0 < F64(tightest.gap) <= blind_spot * 1000.0 {
+  if survey.approaches.any(approach => 0.0 < F64(approach.gap) <= blind_spot * 1000.0) {
     section.add("  WARNING: that's enough to hide a clash.\n")
   }
 

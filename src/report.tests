@@ -49,3 +49,38 @@ test "a ride with one car that stands still" {
 
     """
 }
+
+// Moon passes Post at 3 s, 7 s and 11 s, and overlaps it by 3 mm. `extra` may add more arms.
+fn flyby(extra: Str) -> Ride {
+  wheel = `
+    "wheel": { "name": "main", "rpm": 0, "braking_limit": 50, "arms": [
+      { "length_mm": 150, "car": { "name": "Post", "radius_mm": 33 } },
+      { "length_mm": 0, "wheel": { "name": "orbit", "rpm": 15, "braking_limit": 50, "arms": [
+        { "length_mm": 100, "car": { "name": "Moon", "radius_mm": 20 } }
+      ] } }
+      EXTRA
+    ] }
+    `
+  sketches.with_program(wheel.replace("EXTRA", extra))
+}
+
+test "a pair that meets several times is reported once, with no warning" {
+  report = report_on(flyby(""), 2)
+  expect report.contains(
+    "\n  CLASH: Post 1 and Moon 2.1 overlap by 3 mm at 3 s (too close 3 times)\n"
+  )
+  expect report.count("CLASH") == 1 and not report.contains("WARNING")
+}
+
+test "a clash that's found doesn't silence the warning about one that's missed" {
+  twins = `
+    , { "length_mm": 900, "wheel": { "name": "pair", "rpm": 0, "braking_limit": 1, "repeat": 2,
+      "arms": [{ "length_mm": 1, "car": { "name": "Twin", "radius_mm": 5 } }] } }
+    `
+  ride = flyby(twins)
+  expect report_on(ride, 2).contains("CLASH: Post 1 and Moon 2.1 ")
+
+  sparse = report_on(ride, 2000)
+  expect sparse.contains("CLASH: Twin 3.1 and Twin 3.2 ") and not sparse.contains("CLASH: Post")
+  expect sparse.contains("WARNING: that's enough to hide a clash.")
+}
