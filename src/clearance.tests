@@ -54,3 +54,28 @@ test "no car is faster than the bound that the blind spot rests on" (sketch: Ske
   cars = ride.at(Int(ms) * 7919 % ride.schedule.end_ms).cars
   expect cars.all(car => car.velocity.length() <= ride.speed_bound() + 1e-9)
 }
+
+test "spells are the runs of samples in which cars of unlike sizes are too close" {
+  ride = sketches.crowded()
+  moments = List.filled_by(ride.schedule.end_ms / 20 + 1, step => ride.at(step * 20))
+  found = survey(ride, 20)
+  expect found.approaches.count(approach => not approach.spells.is_empty()) == 4
+  expect found.approaches.map(approach => approach.gap).is_sorted()
+  for approach in found.approaches {
+    reach = F64(ride.cars[approach.first].radius) + F64(ride.cars[approach.second].radius)
+    var spells = List<Spell>(), was_close = false
+    for step, moment in moments {
+      (a, b) = (moment.cars[approach.first].position, moment.cars[approach.second].position)
+      gap = (((a.x - b.x).hypot(a.y - b.y) - reach) * 1000.0).round().to_int() else panic("small")
+      is_close = gap < 10_000
+      if is_close and not was_close { spells.push(Spell { from_ms: step * 20, to_ms: 0, gap }) }
+      if is_close and edit spells.last() is some(spell) {
+        (spell.to_ms, spell.gap) = (step * 20, min(spell.gap, gap))
+      }
+
+      was_close = is_close
+    }
+
+    expect approach.spells == spells
+  }
+}

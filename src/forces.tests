@@ -35,3 +35,22 @@ test "the peak is the cruise's, and is reached as the start ends" {
     and peak.at_ms == 2000
     and peak.top_speed.is_near(100.0 * pi, 1e-9)
 }
+
+test "each seat's peak is the strongest that its own path shows" {
+  ride = sketches.crowded()
+  found = peaks(ride, 100)
+  expect found.size == ride.seats.size
+  for index, seat in ride.seats {
+    peak = found[index]
+    expect sketches.force_from_path(ride, seat, peak.at_ms).length().is_near(peak.g, 1e-5)
+
+    var top_speed = 0.0
+    for ms in 0..=ride.schedule.end_ms by 100 {
+      expect sketches.force_from_path(ride, seat, ms).length() <= peak.g + 1e-5
+      step = ride.at(ms + 1).seat(seat).position - ride.at(ms - 1).seat(seat).position
+      top_speed = max(top_speed, step.length() * 500.0)
+    }
+
+    expect peak.top_speed.is_near(top_speed, 0.001)
+  }
+}

@@ -75,3 +75,60 @@ test "a seat's velocity and acceleration are those of its path" (sketch: Sketch,
     expect is_near((after.velocity - before.velocity).scale(5e5), now.acceleration, 0.05)
   }
 }
+
+// A place and a direction on the ground, for the plain model below.
+data Pose { x: F64, y: F64, degrees: F64 }
+
+fn Pose.turned(self, degrees: F64) -> Pose { Pose { ..self, degrees: @degrees + degrees } }
+
+fn Pose.forward(self, mm: F64) -> Pose {
+  radians = @degrees.to_radians()
+  Pose { ..self, x: @x + mm * radians.cos(), y: @y + mm * radians.sin() }
+}
+
+// Where a wheel's seats are at a time before the slowdown, straight from the ride file.
+fn plain_seats(wheel: Wheel, base: Pose, start_s: F64, time: F64) -> List<Pose> {
+  running = max(time - F64(wheel.wait_s), 0.0)
+  eased = min(running / start_s, 1.0)
+  full_speed_s = start_s * (eased.powi(3) - eased.powi(4) / 2.0) + max(running - start_s, 0.0)
+  hub = base.turned(F64(wheel.angle_deg) + 6.0 * wheel.rpm.rpm() * full_speed_s)
+
+  var seats = List<Pose>()
+  count = wheel.repeat * wheel.arms.size
+  for number in 0..count {
+    arm = wheel.arms[number % wheel.arms.size]
+    end = hub.turned(360.0 * F64(number) / F64(count)).forward(F64(arm.length_mm))
+    if arm.wheel is some(carried) { seats.append(plain_seats(carried, end, start_s, time)) }
+    if arm.car is some(car) {
+      for seat in car.seats {
+        place = end.forward(F64(seat.out_mm)).turned(90.0).forward(F64(seat.left_mm))
+        seats.push(place.turned(F64(seat.facing_deg) - 90.0))
+      }
+    }
+  }
+
+  seats
+}
+
+fn expect_plain_seats(ride: Ride, ms: Int) {
+  origin = Pose { x: 0.0, y: 0.0, degrees: 0.0 }
+  poses = plain_seats(ride.design.wheel, origin, F64(ride.design.program.start_s), F64(ms) / 1000.0)
+  expect poses.size == ride.seats.size
+  snapshot = ride.at(ms)
+  for index, pose in poses {
+    body = snapshot.seat(ride.seats[index])
+    expect is_near(body.position, vec2(pose.x, pose.y), 1e-6)
+    expect body.turning.angle.to_degrees().is_near(pose.degrees, 1e-6)
+  }
+}
+
+test "seats start and cruise as a plain reading of the file says" (sketch: Sketch, moment: u16) {
+  ride = sketch.build()
+  expect_plain_seats(ride, Int(moment) * 7919 % ride.schedule.slowdown_from_ms)
+}
+
+test "so do the seats of unlike wheels that are side by side" {
+  for ride in [sketches.with_program(mixed), sketches.crowded()] {
+    for ms in 0..=ride.schedule.slowdown_from_ms by 250 { expect_plain_seats(ride, ms) }
+  }
+}

@@ -1,6 +1,7 @@
 // Small rides for tests, from generated values or from a wheel's JSON.
 import ./design
-import ./ride { Ride }
+import ./motion { Point }
+import ./ride { Ride, Seat }
 
 type Rpm = Int where -40 <= it <= 40
 type Few = Int where 1 <= it <= 3
@@ -50,6 +51,18 @@ pub fn Sketch.build(self) -> Ride {
   if @third is some(level) { load = level.json(load) }
   if @second is some(level) { load = level.json(load) }
   with_program(@main.json(load), @start_s, @cruise_s - 1, @stop_s)
+}
+
+const crowded_source: Str = embed "../examples/crowded.json"
+
+// Unlike wheels side by side, with cars of three sizes, one clash and three near misses.
+pub fn crowded() -> Ride { ride.build(design.parse(crowded_source)) }
+
+// A seat's force in g and in the ground's axes, found from its path alone.
+pub fn force_from_path(model: Ride, seat: Seat, ms: Int) -> Point {
+  [before, now, after] =
+    [ms - 1, ms, ms + 1].map(at => model.at(at).seat(seat).position) else panic("there are three")
+  (now.scale(2.0) - before - after).scale(1e6 * F64(model.design.scale) / 9806.65)
 }
 
 // `members` is the design's "wheel", and any others apart from its name and program.
