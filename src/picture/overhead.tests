@@ -1,5 +1,7 @@
 import ../design
-import ../ride
+import ../ride { Ride }
+import ../sketches
+import ./viewer { Picture, is_near }
 
 const crowded: Str = embed "../../examples/crowded.json"
 
@@ -31,5 +33,110 @@ test "an arrow points away from where its seat's path bends on the page" {
     arrow_g = motion.heading(track[frame].degrees.to_radians()).scale(track[frame].size * 0.5)
     expect (arrow_g + full_size_g).length() < 0.002
     expect (track[frame].degrees - track[frame - 1].degrees).abs() <= 180.0
+  }
+}
+
+// Turns millimeters on the model into places on the page. The first roof gives the scale.
+data Plan { middle: Point, pixels_per_mm: F64 }
+
+fn plan_of(picture: Picture, model: Ride) -> Plan {
+  Plan {
+    middle: picture.pose(picture.only("class", "deck"), 0).origin,
+    pixels_per_mm: picture.pose(picture.all("href", "#roof")[0], 0).size
+      / F64(model.cars[0].radius),
+  }
+}
+
+// The place that's this far ahead of a part.
+fn Plan.ahead(self, body: Body, mm: F64) -> Point {
+  at = body.position + motion.heading(body.turning.angle).scale(mm)
+  @middle + vec2(at.x, -at.y).scale(@pixels_per_mm)
+}
+
+test "every arm on the page ends at a car or a hub of its own" {
+  model = sketches.crowded()
+  picture = viewer.show(model, model.seats[0])
+  (wheels, loads) =
+    (picture.all("class", "arm"), picture.all("class", "hub")[1..] + picture.all("href", "#roof"))
+  for ms in picture.moments() {
+    var ends = List<Point>()
+    for wheel in wheels {
+      for end in viewer.points(wheel.get("d")).filter(end => end.length() > 0.0) {
+        ends.push(picture.pose(wheel, ms).point(end.x, end.y))
+      }
+    }
+
+    // The Manor's arm has no length, so it shares an end with its hub.
+    places = loads.map(load => picture.pose(load, ms).origin)
+    expect ends.size == 9 and places.size == 10
+    expect places.all(place => ends.any(end => is_near(end, place, 0.4)))
+    expect ends.all(end => places.any(place => is_near(end, place, 0.4)))
+  }
+}
+
+test "each roof has its car's name, place, size and heading" {
+  model = sketches.crowded()
+  picture = viewer.show(model, model.seats[0])
+  (plan, roofs) = (plan_of(picture, model), picture.all("href", "#roof"))
+  titles = picture.elements.filter(element => element.tag == "title").map(title => title.text)
+  expect titles[1..] == model.cars.map(car => car.name) + model.seats.map(seat => seat.name)
+  expect roofs.size == model.cars.size
+  for ms in picture.moments() {
+    for index, body in model.at(ms).cars {
+      (pose, radius) = (picture.pose(roofs[index], ms), F64(model.cars[index].radius))
+      expect is_near(pose.origin, plan.ahead(body, 0.0), 0.2)
+      expect is_near(pose.point(1.0, 0.0), plan.ahead(body, radius), 0.2)
+    }
+  }
+}
+
+test "the gaze is the chosen rider's" {
+  model = sketches.crowded()
+  rider = model.seats[each(2, 8)]
+  picture = viewer.show(model, rider)
+  (plan, gaze) = (plan_of(picture, model), picture.only("href", "#gaze"))
+  for ms in picture.moments() {
+    (pose, body) = (picture.pose(gaze, ms), model.at(ms).seat(rider))
+    expect is_near(pose.origin, plan.ahead(body, 0.0), 0.2)
+    expect is_near(pose.point(50.0 * plan.pixels_per_mm, 0.0), plan.ahead(body, 50.0), 0.2)
+  }
+}
+
+test "each seat has an arrow that, read by the legend, is the force of its path" {
+  model = sketches.crowded()
+  picture = viewer.show(model, model.seats[0])
+  (plan, legend_g) = (plan_of(picture, model), picture.legend_g())
+  (dots, arrows) = (picture.all("class", "seat"), picture.all("href", "#arrow"))
+  expect dots.size == model.seats.size and arrows.size == model.seats.size + 1
+  expect picture.pose(arrows[model.seats.size], 0).size == 1.0
+  for ms in picture.moments() {
+    for index, seat in model.seats {
+      (place, arrow) = (plan.ahead(model.at(ms).seat(seat), 0.0), picture.pose(arrows[index], ms))
+      expect is_near(picture.pose(dots[index], ms).origin, place, 0.2)
+      expect is_near(arrow.origin, place, 0.2)
+
+      force = sketches.force_from_path(model, seat, ms)
+      expect is_near(arrow.point(legend_g, 0.0) - arrow.origin, vec2(force.x, -force.y), 0.001)
+    }
+  }
+}
+
+test "each seat follows its drawn path, at the head of its trail" {
+  model = sketches.crowded()
+  picture = viewer.show(model, model.seats[0])
+  (dots, trails) = (picture.all("class", "seat"), picture.all("class", "trail"))
+  expect trails.size == dots.size
+  for index, trail in trails {
+    line = viewer.points(picture.only("id", trail.get("href").trim_prefix("#")).get("points"))
+    dash = viewer.numbers(trail.get("stroke-dasharray"))[0]
+    var covered = 0.0
+    for frame, point in line {
+      ms = frame * picture.frame_ms
+      if frame > 0 { covered += (point - line[frame - 1]).length() }
+      if frame % 7 != 0 { continue }
+      on_page = picture.pose(trail, ms).point(point.x, point.y)
+      expect is_near(on_page, picture.pose(dots[index], ms).origin, 0.01)
+      expect (dash - trail.tracks[0].amounts(ms)[0]).is_near(covered, 0.06)
+    }
   }
 }
