@@ -1,3 +1,7 @@
+import ../ride { Ride }
+import ../sketches
+import ./viewer { Picture, is_near }
+
 // At (10, 0), and facing up the page.
 fn rider() -> Body { motion.ground().carry(vec2(10.0, 0.0), pi / 2.0) }
 
@@ -30,4 +34,121 @@ test "far things are painted first, and things behind aren't painted" {
 test "a close car that passes behind doesn't cross the window" {
   views: List<List<Placement>> = [[view_of(9.9, -5.0), view_of(10.1, -5.0)]]
   expect painting_order(views, 0).is_empty()
+}
+
+// Where the lantern's light hangs from its hook, and where the ball is in its dish.
+fn lantern_at(picture: Picture, ms: Int) -> Point {
+  pose = picture.pose(picture.only("href", "#lantern"), ms)
+  pose.point(0.0, 68.0) - pose.origin
+}
+
+fn ball_at(picture: Picture, ms: Int) -> Point {
+  picture.pose(picture.only("class", "ball"), ms).origin
+    - picture.pose(picture.only("href", "#dish"), ms).origin
+}
+
+fn window_middle(picture: Picture) -> Point {
+  picture.pose(picture.only("href", "#window-frame"), 0).origin
+}
+
+fn skyline_at(picture: Picture, ms: Int) -> F64 {
+  picture.pose(picture.only("fill", "url(#skyline)"), ms).origin.x - window_middle(picture).x
+}
+
+test "a rider who is driven round to the left is thrown right, and sees the skyline go right" {
+  wheel = `
+    "scale": 10,
+    "wheel": { "name": "main", "rpm": 30, "braking_limit": 30, "arms": [
+      { "length_mm": 100, "car": { "name": "Car", "radius_mm": 20, "seats": [{ "facing_deg": 90 }] } }
+    ] }
+    `
+  model = sketches.with_program(wheel)
+  picture = viewer.show(model, model.seats[0])
+
+  // The cruise's force is just over 1 g, and a tenth of a second is a twentieth of a turn.
+  expect is_near(lantern_at(picture, 5000), vec2(48.2, 47.9), 0.2)
+  expect is_near(ball_at(picture, 5000), vec2(28.0, 0.0), 0.1)
+  expect (skyline_at(picture, 5100) - skyline_at(picture, 5000)).is_near(60.0, 0.2)
+
+  // The ball rolls back, toward the foot of the page, at the start, and forward under the brakes.
+  expect ball_at(picture, 500).y > 1.0
+  expect ball_at(picture, model.schedule.end_ms - 500).y < -1.0
+  expect lantern_at(picture, model.schedule.end_ms + 500) == vec2(0.0, 68.0)
+}
+
+// The ways that are ahead of a rider and to the rider's right, on the ground.
+fn axes_of(model: Ride, seat: Seat, ms: Int) -> (Point, Point) {
+  angle = model.at(ms).seat(seat).turning.angle
+  (vec2(angle.cos(), angle.sin()), vec2(angle.sin(), -angle.cos()))
+}
+
+test "the lantern and the ball show the force of the chosen seat's path" {
+  model = sketches.crowded()
+  seat = model.seats[each(2, 7, 8)]
+  picture = viewer.show(model, seat)
+  for ms in picture.moments() {
+    (force, (ahead, right)) = (sketches.force_from_path(model, seat, ms), axes_of(model, seat, ms))
+    light = lantern_at(picture, ms)
+    expect (light.x / light.y).is_near(force.dot(right), 0.001)
+
+    ball_g = ball_at(picture, ms).scale(picture.legend_g() / 28.0)
+    expect is_near(ball_g, vec2(force.dot(right), -force.dot(ahead)), 0.001)
+  }
+}
+
+test "the skyline fills the window, and goes by once for each turn of the chosen seat" {
+  model = sketches.crowded()
+  seat = model.seats[each(2, 7, 8)]
+  picture = viewer.show(model, seat)
+  (pattern, strip) = (picture.only("id", "skyline"), picture.only("fill", "url(#skyline)"))
+  for ms in picture.moments() {
+    turns = model.at(ms).seat(seat).turning.angle / tau
+    expect skyline_at(picture, ms).is_near(turns * pattern.number("width"), 0.06)
+
+    left = skyline_at(picture, ms) + strip.number("x")
+    expect left <= -219.9 and left + strip.number("width") >= 219.9
+  }
+}
+
+// The cottages that are drawn at this time, in the order in which they're painted.
+fn cottages_at(picture: Picture, ms: Int) -> List<(Text, viewer.Pose)> {
+  var shown = List<(Text, viewer.Pose)>()
+  for slot in picture.elements {
+    if slot.tracks.is_empty() or not slot.link(ms).starts_with("#prop") { continue }
+    prop = picture.elements.find_where(element => "#{element.get("id")}" == slot.link(ms))
+      else panic("the prop is defined")
+    if picture.elements[prop + 1].get("href") == "#cottage" {
+      shown.push((picture.elements[prop + 2].text, picture.pose(slot, ms)))
+    }
+  }
+
+  shown
+}
+
+test "the chosen rider sees the other cars where they are, with the near ones in front" {
+  model = sketches.crowded()
+  seat = model.seats[each(2, 7, 8)]
+  picture = viewer.show(model, seat)
+  var sightings = 0
+  for moment in picture.moments() {
+    // Slots change hands on the frames themselves, so this looks just after one.
+    ms = moment + 1
+    (shown, (ahead, right)) = (cottages_at(picture, ms), axes_of(model, seat, ms))
+    expect shown.map(cottage => cottage.1.origin.y.round()).is_sorted()
+    for index, body in model.at(ms).cars {
+      car = model.cars[index]
+      drawn = shown.filter(cottage => cottage.0 == car.number)
+      sight = body.position - model.at(ms).seat(seat).position
+      x = sight.dot(right).atan2(sight.dot(ahead)) / tau * 1200.0
+      expect drawn.size <= if index == seat.car { 0 } else { 1 }
+      if index != seat.car and x.abs() < 220.0 { expect drawn.size == 1 }
+      for (_, pose) in drawn {
+        expect (pose.origin.x - window_middle(picture).x).is_near(x, 0.2)
+        expect pose.size.is_near(F64(car.radius) / sight.length() / tau * 1200.0, 0.05)
+        sightings += 1
+      }
+    }
+  }
+
+  expect sightings > 50
 }
