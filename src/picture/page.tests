@@ -1,4 +1,5 @@
 import ../sketches
+import ./viewer
 
 fn page_for(ride: Ride) -> Text { draw(ride, clearance.survey(ride, 50), ride.seats[0]) }
 
@@ -24,4 +25,29 @@ test "cars in the same place are drawn, and clashes that don't fit the page are 
   svg = page_for(sketches.with_program(wheel))
   expect has_only_finite_numbers(svg)
   expect svg.count("CLASH: Car ") == 6 and svg.contains("The report has 4 more.")
+}
+
+table Alert | label: Str  | class: Str  | ms: Int | cars: Str {
+  near_miss | "near miss" | "near-miss" | 5726    | "Hut 1.1 and Mill 2.1"
+  clash     | "clash"     | "clash"     | 10_050  | "Hut 1.3 and Mill 2.2"
+}
+
+test "the cars, the strip and the notes all use the legend's alert" {
+  (model, alert) = (sketches.crowded(), each(Alert.all))
+  picture = viewer.show(model, model.seats[0])
+  label = picture.elements.find_where(element => element.text == alert.label)
+    else panic("the legend has it")
+  drawing = picture.elements[label - 1].get("href")
+
+  var car = "", marked = List<Text>()
+  for element in picture.elements {
+    if element.tag == "title" { car = element.text }
+    if not element.tracks.is_empty() and element.link(alert.ms) == drawing { marked.push(car) }
+  }
+
+  expect marked.join(" and ") == alert.cars
+
+  color = picture.only("id", drawing.trim_prefix("#")).get("stroke")
+  expect artwork.text().contains(".mark.{alert.class} \{ stroke: {color} }")
+  expect picture.all("class", "note {alert.class}")[0].text.contains(alert.cars)
 }

@@ -1,0 +1,87 @@
+import ../motion { Point }
+import ../sketches
+import ./viewer { Element, Picture }
+
+// A chart's line, as times in milliseconds and values that are read off its scale. The force chart
+// is the first on the page.
+fn readings(picture: Picture, chart: Int, line: Element) -> List<(Int, F64)> {
+  frame = picture.all("class", "chart")[chart]
+  label = picture.all("text-anchor", "end")[chart].text
+  top = label.words().get(2)?.to_float() else panic("the scale is labeled")
+  expect line.parent == frame.parent
+  viewer.points(line.get("points"))
+    .map(point => (time_at(picture, point), top * (1.0 - point.y / frame.number("height"))))
+}
+
+fn time_at(picture: Picture, point: Point) -> Int {
+  share = point.x / picture.all("class", "chart")[0].number("width")
+  (share * F64(picture.duration_ms)).round().to_int() else panic("it's on the chart")
+}
+
+// A tenth of a pixel is about 8 ms on these charts.
+fn is_about(ms: Int, wanted: Int) -> Bool { (ms - wanted).abs() <= 5 }
+
+test "the force chart follows the chosen seat" {
+  model = sketches.crowded()
+  seat = model.seats[each(0..9)]
+  picture = viewer.show(model, seat)
+  found = readings(picture, 0, picture.all("class", "line")[0])
+  expect (found.size - 1) * picture.frame_ms == picture.duration_ms
+  for frame, (ms, g) in found {
+    expect is_about(ms, frame * picture.frame_ms)
+    expect g.is_near(
+      sketches.force_from_path(model, seat, frame * picture.frame_ms).length(),
+      0.001,
+    )
+  }
+}
+
+test "the speed chart has each wheel's own speed, in the color of its name" {
+  model = sketches.crowded()
+  picture = viewer.show(model, model.seats[0])
+  lines = picture.all("class", "line")[1..]
+  names = picture.elements.filter(element => element.tag == "tspan")
+  expect names.map(name => name.text) == ["village", "green", "millpond", "hill", "pivot"]
+  expect names.map(name => name.get("fill")) == lines.map(line => line.get("stroke"))
+  for index, rpm in [4.0, 28.0 / 3.0, 6.0, 5.0, 15.0] {
+    found = readings(picture, 1, lines[index])
+    for (ms, value) in found {
+      if 5000 <= ms <= 17_000 { expect value.is_near(rpm, 0.011) }
+      if ms >= 33_500 or (ms <= 1000 and names[index].text == "pivot") { expect value == 0.0 }
+    }
+  }
+}
+
+test "the playheads keep time, and the lighter bands are the cruise" {
+  model = sketches.crowded()
+  picture = viewer.show(model, model.seats[0])
+  chart = each(0, 1)
+  corner = picture.pose(picture.all("class", "chart")[chart], 0).origin
+  playhead = picture.all("class", "playhead")[chart]
+  for ms in picture.moments() {
+    expect is_about(time_at(picture, picture.pose(playhead, ms).origin - corner), ms)
+  }
+
+  expect viewer.numbers(picture.all("class", "cruise")[chart].get("d")) is [from, _, to, ..]
+    and is_about(time_at(picture, vec2(from, 0.0)), 5000)
+    and is_about(time_at(picture, vec2(to, 0.0)), 17_000)
+}
+
+// Whether a mark of this class covers that time on the strip.
+fn is_marked(picture: Picture, class: Str, ms: Int) -> Bool {
+  viewer.numbers(picture.only("class", class).get("d")).chunks(3).any(mark => {
+    time_at(picture, vec2(mark[0], 0.0)) <= ms <= time_at(picture, vec2(mark[2], 0.0))
+  })
+}
+
+test "the strip marks the clash as a clash, and the near misses as near misses" {
+  model = sketches.crowded()
+  picture = viewer.show(model, model.seats[0])
+  times = [0, 5726, 7500, 8970, 10_050, 15_000, 20_806, 33_500]
+  expect times.filter(ms => is_marked(picture, "mark clash", ms)) == [10_050]
+  expect times.filter(ms => is_marked(picture, "mark near-miss", ms)) == [5726, 8970, 20_806]
+
+  // A near miss can't cover a clash.
+  marks = picture.elements.filter(element => element.get("class").starts_with("mark "))
+  expect marks.map(mark => mark.get("class")) == ["mark near-miss", "mark clash"]
+}
