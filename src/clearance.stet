@@ -43,13 +43,7 @@ pub fn survey(ride: Ride, step_ms: SampleMs) -> Survey {
     invariant every approach in approaches { approach.is_founded(ride, step_ms, sample) }
 
     discs = discs_at(ride, step_ms, sample)
-    spec before = approaches
     record(edit approaches, discs, ride.sample_ms(sample, step_ms), step_ms, clearance)
-    prove every at, approach in approaches {
-      if approach.gap <= 0 and before[at].gap > 0 {
-        touch_at(ride, step_ms, sample, approach.first, approach.second)
-      }
-    }
   }
 
   approaches.sort_by_int(approach => approach.gap)

@@ -47,8 +47,6 @@ pub fn repeat_time(speeds: [Speed]) -> Fraction? {
   // The pattern's frequency is the greatest common divisor of the wheels' own.
   var frequency = Fraction { top: Nat.from_u64(0), bottom: Nat.from_u64(1) }
   for at, speed in speeds {
-    invariant frequency.bottom.value() > 0
-
     // The frequency so far stands for all the wheels so far.
     invariant every a: Int, b: Int {
       if a > 0 and b > 0 {

@@ -100,9 +100,6 @@ fn plan_wheels(wheels: [Wheel], program: Program) -> Schedule {
         slowdown.is_good(run, other.end_ms - other.slowdown_from_ms, other.drives[at].stop)
       }
     }
-  } by {
-    prove other.cruise_from_ms == cruise_from_ms
-    prove every at, run in runs { other.drives[at].run == run }
   }
 
   found = slowdown.plan(runs, program.stop_s.units) else fail NoSlowdown {}

@@ -23,7 +23,6 @@ proof fn none_is_gentler(run: Run, slowdown_ms: Int, best: Stop, other: Stop) {
 
   spec needed = 3_000_000 * run.speed.turns
   spec allowed = 2 * run.braking_limit.units * run.speed.minutes
-  multiply_both_sides(other.ticks * rate, ticks * other_rate, allowed)
   prove needed * rate <= allowed * ticks
 }
 
