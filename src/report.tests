@@ -84,3 +84,13 @@ test "a clash that's found doesn't silence the warning about one that's missed" 
   expect sparse.contains("CLASH: Twin 3.1 and Twin 3.2 ") and not sparse.contains("CLASH: Post")
   expect sparse.contains("WARNING: that's enough to hide a clash.")
 }
+
+test "each seat's line has its own peak, when cars have several seats" {
+  ride = sketches.crowded()
+  report = report_on(ride)
+  for index, peak in forces.peaks(ride, 100) {
+    force = "{peak.g.to_fixed(3)} g at {F64(peak.at_ms) / 1000.0} s"
+    speed = "top speed on the model {peak.top_speed.round()} mm/s"
+    expect report.contains("\n  {ride.seats[index].name}: {force} ({speed})\n")
+  }
+}

@@ -1,3 +1,4 @@
+import ../clearance { Approach, Spell }
 import ../design
 import ../ride { Ride }
 import ../sketches
@@ -139,4 +140,38 @@ test "each seat follows its drawn path, at the head of its trail" {
       expect (dash - trail.tracks[0].amounts(ms)[0]).is_near(covered, 0.06)
     }
   }
+}
+
+test "an alert outlasts its spell by 0.2 s, and a near miss never covers a clash" {
+  model = sketches.crowded()
+  shot = film.shoot(model)
+  clash = Approach {
+    first: 0,
+    second: 1,
+    gap: 0,
+    at_ms: 2000,
+    spells: [Spell { from_ms: 2000, to_ms: 2000, gap: 0 }],
+  }
+
+  near_miss = Approach {
+    first: 0,
+    second: 2,
+    gap: 1,
+    at_ms: 1000,
+    spells: [Spell { from_ms: 1000, to_ms: 3000, gap: 1 }],
+  }
+
+  approaches: List<Approach> = each([clash, near_miss], [near_miss, clash])
+  alerts = alerts_by_car(shot, Survey { approaches, step_ms: 2, clearance: 10 })[0]
+  expect [750, 800, 1750, 1800, 2199, 2250, 3199, 3250].map(
+    ms => alerts[ms / shot.timeline.frame_ms] else 0
+  ) == [0, 1, 1, 2, 2, 1, 1, 0]
+}
+
+// The tests above take this for granted, since the viewer doesn't trace shapes.
+test "the artwork's arrow and gaze point along their own x axes" {
+  model = sketches.crowded()
+  picture = viewer.show(model, model.seats[0])
+  expect picture.only("id", "arrow").get("d") == "M0-2.5H54V-8L72 0L54 8V2.5H0Z"
+  expect picture.only("id", "gaze").get("d") == "M0 0L36.6-82.2A90 90 0 0 1 36.6 82.2Z"
 }

@@ -1,0 +1,19 @@
+import ../sketches { Sketch }
+
+// A viewer draws straight lines between frames, so these would otherwise cut corners.
+test "no car turns more than 6 degrees between frames, unless they're 10 ms apart" (
+  sketch: Sketch,
+) {
+  ride = sketch.build()
+  if ride.cars.size > 30 { return }
+  shot = shoot(ride)
+  expect 10 <= shot.timeline.frame_ms <= 50
+  expect 0 <= shot.timeline.duration_ms() - ride.schedule.end_ms - 2000 < shot.timeline.frame_ms
+  if shot.timeline.frame_ms == 10 { return }
+  for frame in 1..shot.frames.size {
+    for index, car in shot.frames[frame].cars {
+      turned = car.turning.angle - shot.frames[frame - 1].cars[index].turning.angle
+      expect turned.abs().to_degrees() <= 6.000001
+    }
+  }
+}
