@@ -32,4 +32,8 @@
 - A force is the horizontal push that the rider feels, opposite to the seat's acceleration, in g.
 - The animation rests for 2 s after the ride, and then starts again. Its alerts show for 0.2 s either
   side of a near miss or a clash. Every car is drawn as a cottage.
+- If two cars touch at some point while they're too close, the picture marks that whole spell as a
+  clash, both on the cars and on the strip under the force chart.
+- Frames are 10 to 50 ms apart, so that nothing turns more than 6° between them. Where nested wheels'
+  speeds add up to over 100 rpm, it may turn more, and the animation cuts corners.
 - An unknown field in the ride file is a mistake.

@@ -73,24 +73,38 @@ about a minute, since every pair is checked.
 
 ## What's proved, and what's tested
 
-Proved, for every ride:
+Proved, for every ride file that's accepted, starting from its design as it was parsed:
 
+- Every copy of every wheel is built, and has a drive with that wheel's own speed, wait, braking
+  limit and loading positions. Every copy of every car is built, at its own size.
+- In the plan, each wheel takes `start_s` to start. The cruise begins as the last one reaches its
+  speed, and lasts `cruise_s`.
 - The plan lands each wheel exactly on a loading position as the ride ends.
 - Between any two moments of its planned braking, no wheel loses speed faster than its limit.
 - No shorter slowdown, in whole milliseconds and no less than `stop_s`, could do both with this
-  shape of braking. The search gives up only if no slowdown of up to a day could.
-- The repeat time is exact. The wheels have all made whole turns at its multiples, and at no other
-  time.
-- Every pair of cars is compared at every sample, and each pair whose measured gap is ever zero or
-  less is among the report's clashes.
+  shape of braking. Planning gives up only if no slowdown of up to a day could.
+- The repeat time is exact. The file's wheels have all made whole turns at its multiples, and at no
+  other time.
+- The samples run from the ride's start to its end, at most `--sample-ms` apart.
+- If two cars' measured gap is zero or less at any sample, the printed report says "CLASH" with both
+  their names, and the run's result is 1. If no gap ever is, it's 0. That covers runs that print
+  their whole report, and don't stop with 2 or 3.
 
+Also proved: the picture is the only file that's ever written. It's written only after the ride file
+was accepted, and after the system has said that `-o` names a different file.
+
+The proofs stop where floating point begins, and don't rule out a panic or running out of memory.
 Only tested:
 
-- That the animated motion, which uses floating point, follows the plan: each wheel's angle adds up
-  from its speed, it brakes within its limit, and every car ends on a platform.
-- Positions, forces, the times of the samples and the measuring of gaps.
-- Reading the ride file and listing its wheels, the wording of the report with its cars' names, and
-  the picture.
+- That the motion follows the plan. Each wheel's angle adds up from its speed, it brakes within its
+  limit, and every car ends on a platform.
+- Where each arm, car and seat is, against a plain model of the ride file, and that the forces are
+  those of each seat's path.
+- Measuring a gap, near misses, and the times and sizes that the report gives.
+- Parsing and refusing a ride file, making up the cars' names, and the rest of the report's wording.
+- The picture. Tests play its animation with a small viewer of their own, and compare the arms,
+  roofs, arrows, trails, alerts, inset and charts with the motion, mostly on examples/crowded.json.
+  No test uses a real browser, or looks at the scenery.
 
 Clearances are sampled, so the report says how much smaller a gap could be between samples, and
-warns if that could hide a clash.
+warns if that could hide a clash between any two cars. That bound and the warning are only tested.

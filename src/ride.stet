@@ -65,6 +65,8 @@ spec fn is_at(wheels: [Wheel], at: Int, wheel: Wheel) -> Bool {
 
 // `path` has the number of each arm on the way here. It's what tells the cars' names apart.
 fn Parts.add_wheel(edit self, wheel: Wheel, drive: Int, mount: Mount?, path: Str) {
+  // It adds a hub for each copy of a wheel. Counted from `drive`, that hub's drive has the same
+  // place as its wheel has in this wheel's family.
   claim @hubs.size == old @hubs.size + wheel.copies().size
   claim every at, hub in old @hubs { @hubs[at].drive == hub.drive }
   claim every at, built in wheel.copies() {
@@ -77,6 +79,7 @@ fn Parts.add_wheel(edit self, wheel: Wheel, drive: Int, mount: Mount?, path: Str
   hub = @hubs.size
   @hubs.push(Hub { drive, mount, loading_angle: F64(wheel.angle_deg).to_radians() })
   for round in 0..wheel.repeat {
+    // The claims above hold of the rounds so far, and in the inner loop, of the arms so far.
     spec rounds = [wheel] + design.repeated(wheel.arms.flat_map(arm => arm.copies()), round)
 
     invariant @hubs.size == hub + rounds.size
