@@ -95,6 +95,14 @@ test "a picture that can't be saved exits with 3" with scenarios {
   })
 }
 
+test "a clash is reported even if the picture can't be saved" with scenarios {
+  with_tool(() => {
+    result = run_command("crowded.json -o {each("nowhere/ride.svg", "ride.json/ride.svg")}")
+    expect result.exit_code == 3 and result.stderr.contains("ride.svg")
+    expect result.stdout.contains("CLASH: Hut 1.3 and Mill 2.2 ")
+  })
+}
+
 test "a missing or faulty ride file exits with 2" with scenarios {
   with_tool(() => {
     expect run_command("x")
