@@ -55,6 +55,7 @@ fn choose_seat(model: Ride, name: Text?) -> Seat {
 
 fn save_picture(out: cli.File, source: cli.File, picture: Str) {
   claim never uses files except [files.read, io.save_or_print]
+  claim if succeeds { io.save_or_print(out.path()) returned _ }
   claim before io.save_or_print(target, _) {
     any io.is_same_file(first, second) returned is_same {
       not is_same and target == first and second == source.path()
@@ -72,11 +73,11 @@ fn save_picture(out: cli.File, source: cli.File, picture: Str) {
   io.save_or_print(out.path(), add => add(picture)) catch e { fail Failure.write_failed("{e}") }
 }
 
-// If two cars touch at any sample, the report names both and the exit code is 1.
-spec fn tells_of_clashes(model: Ride, step_ms: SampleMs, printed: [u8], exit_code: Int) -> Bool {
+// If two cars touch at any sample, the report names both.
+spec fn tells_of_clashes(model: Ride, step_ms: SampleMs, printed: [u8]) -> Bool {
   every sample in 0..model.sample_count(step_ms), second in 0..model.cars.size, first in 0..second {
     if clearance.touch_at(model, step_ms, sample, first, second) {
-      printed.contains(report.clash_words(model, first, second)) and exit_code == 1
+      printed.contains(report.clash_words(model, first, second))
     }
   }
 }
@@ -91,14 +92,26 @@ fn run(options: Options) -> u8 {
   claim if succeeds {
     any read_ride(_) returned model {
       any io.write_stdout(printed) returned _ {
-        tells_of_clashes(model, options.sample_ms, printed, result)
+        tells_of_clashes(model, options.sample_ms, printed)
+          and result == if has_clash(model, options.sample_ms) { 1 } else { 0 }
       }
     }
   }
 
-  claim if succeeds {
-    result == 0 or any read_ride(_) returned model { has_clash(model, options.sample_ms) }
+  // Once a ride has been sampled, its clashes are sent to standard output, whatever else fails.
+  claim after clearance.survey(model, step_ms) returned _ {
+    io.write_stdout failed _
+      or any io.write_stdout(printed) returned _ { tells_of_clashes(model, step_ms, printed) }
   }
+
+  // Drawing can take a long time or run out of memory, so the report doesn't wait for it. Nor is
+  // the picture given up because the report couldn't be printed.
+  claim before page.draw(_, _, _) { io.write_stdout called }
+  claim after clearance.survey(_, _) returned _ {
+    if options.out is some(out) { save_picture(out) called }
+  }
+
+  claim if succeeds and options.out is some(out) { save_picture(out) returned _ }
 
   // It's the ride file that the picture is kept from replacing.
   claim before read_ride(file) { file == options.ride }
