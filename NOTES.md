@@ -28,6 +28,8 @@
 - Gaps are rounded to a micrometer. Cars that just touch clash, and cars that are exactly
   `clearance_mm` apart are clear.
 - Each pair of cars is reported once, at its closest, and the tightest pair comes first.
+- The report is printed before the picture is drawn. If one can't be written, the other still is, and
+  the exit code is 3 even if cars clash.
 - The picture is saved even if cars clash. It lists six findings at most, and the report has all.
 - A force is the horizontal push that the rider feels, opposite to the seat's acceleration, in g.
 - The animation rests for 2 s after the ride, and then starts again. Its alerts show for 0.2 s either

@@ -87,11 +87,12 @@ Proved, for every ride file that's accepted, starting from its design as it was 
   other time.
 - The samples run from the ride's start to its end, at most `--sample-ms` apart.
 - If two cars' measured gap is zero or less at any sample, the printed report says "CLASH" with both
-  their names, and the run's result is 1. If no gap ever is, it's 0. That covers runs that print
-  their whole report, and don't stop with 2 or 3.
+  their names, unless printing itself fails. A run that doesn't stop with 2 or 3 then has the result
+  1, and if no gap ever is, 0.
 
 Also proved: the picture is the only file that's ever written. It's written only after the ride file
-was accepted, and after the system has said that `-o` names a different file.
+was accepted, and after the system has said that `-o` names a different file. A run with `-o` has the
+result 0 or 1 only if that file was saved.
 
 The proofs stop where floating point begins, and don't rule out a panic or running out of memory.
 Only tested:

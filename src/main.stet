@@ -53,6 +53,16 @@ fn choose_seat(model: Ride, name: Text?) -> Seat {
     else fail Failure.bad_input("no seat is named \"{wanted}\" (the first is \"{first.name}\")")
 }
 
+fn check_not_source(out: cli.File, source: cli.File) {
+  is_source = io.is_same_file(out.path(), source.path()) catch e {
+    fail Failure.write_failed("{e}")
+  }
+
+  if is_source {
+    fail Failure.bad_input("--out would overwrite the ride file")
+  }
+}
+
 fn save_picture(out: cli.File, source: cli.File, picture: Str) {
   claim never uses files except [files.read, io.save_or_print]
   claim if succeeds { io.save_or_print(out.path()) returned _ }
@@ -62,14 +72,7 @@ fn save_picture(out: cli.File, source: cli.File, picture: Str) {
     }
   }
 
-  is_source = io.is_same_file(out.path(), source.path()) catch e {
-    fail Failure.write_failed("{e}")
-  }
-
-  if is_source {
-    fail Failure.bad_input("--out would overwrite the ride file")
-  }
-
+  check_not_source(out, source)
   io.save_or_print(out.path(), add => add(picture)) catch e { fail Failure.write_failed("{e}") }
 }
 
@@ -119,15 +122,24 @@ fn run(options: Options) -> u8 {
 
   model = read_ride(options.ride)
   rider = choose_seat(model, options.seat)
+  if options.out is some(out) {
+    // A wrong option is refused before any work. Trouble with the disk can wait for the save.
+    check_not_source(out, options.ride) catch :write_failed(_) {}
+  }
+
   survey = clearance.survey(model, options.sample_ms)
-  peaks = forces.peaks(model, options.sample_ms)
+  text = report.text(model, survey, forces.peaks(model, options.sample_ms))
+  prove tells_of_clashes(model, options.sample_ms, text.bytes)
+  prove has_clash(model, options.sample_ms)
+    == any approach in survey.approaches { approach.gap <= 0 }
+
+  var print_error: io.Error? = none
+  io.write_stdout(text) catch e { print_error = e }
   if options.out is some(out) {
     save_picture(out, options.ride, page.draw(model, survey, rider))
   }
 
-  io.write_stdout(report.text(model, survey, peaks)) catch e {
-    fail Failure.write_failed("the report is incomplete: {e}")
-  }
+  if print_error is some(e) { fail Failure.write_failed("the report is incomplete: {e}") }
 
   if survey.having(:clash).is_empty() { 0 } else { 1 }
 }
