@@ -54,3 +54,13 @@ test "each seat's peak is the strongest that its own path shows" {
     expect peak.top_speed.is_near(top_speed, 0.001)
   }
 }
+
+test "a jolt that falls between two samples is still the peak" {
+  // With no real limit, this wheel stops in 2/7 ms.
+  wheel = `
+    "wheel": { "name": "main", "rpm": 7, "braking_limit": 1000000,
+      "arms": [{ "length_mm": 100, "car": { "name": "Car", "radius_mm": 10 } }] }
+    `
+  braking_g = 1.5 * (7.0 * pi / 30.0) / (0.002 / 7.0) * 100.0 / 9806.65
+  expect peaks(sketches.with_program(wheel), 2)[0].g.is_near(braking_g, 0.001)
+}

@@ -53,6 +53,14 @@ pub fn Sketch.build(self) -> Ride {
   with_program(@main.json(load), @start_s, @cruise_s - 1, @stop_s)
 }
 
+// The same ride, with another start time, and another limit on its main wheel.
+pub fn with_ramps(model: Ride, start_ms: Int, braking_limit: design.BrakingLimit) -> Ride {
+  var changed = model.design
+  changed.program.start_s = design.Thousandths.units(start_ms)
+  changed.wheel.braking_limit = braking_limit
+  ride.build(changed)
+}
+
 const crowded_source: Str = embed "../examples/crowded.json"
 
 // Unlike wheels side by side, with cars of three sizes, one clash and three near misses.

@@ -17,3 +17,14 @@ test "no car turns more than 6 degrees between frames, unless they're 10 ms apar
     }
   }
 }
+
+test "a start that takes a twentieth of a second shows its jolt" {
+  wheel = `
+    "wheel": { "name": "main", "rpm": 6, "braking_limit": 2,
+      "arms": [{ "length_mm": 100, "car": { "name": "Car", "radius_mm": 10 } }] }
+    `
+
+  // The start peaks at 0.192 g, and the cruise has 0.004 g.
+  ride = sketches.with_ramps(sketches.with_program(wheel), start_ms: 50, braking_limit: 2)
+  expect shoot(ride).strongest_g().is_near(0.192, 0.01)
+}
