@@ -1,5 +1,5 @@
 import math { pi }
-import ./sketches
+import ./sketches { Abrupt }
 
 // Two riders 100 mm out at 30 rpm, on a 1:10 model. The first faces out, and the second forward.
 const roundabout = `
@@ -63,4 +63,20 @@ test "a jolt that falls between two samples is still the peak" {
     `
   braking_g = 1.5 * (7.0 * pi / 30.0) / (0.002 / 7.0) * 100.0 / 9806.65
   expect peaks(sketches.with_program(wheel), 2)[0].g.is_near(braking_g, 0.001)
+}
+
+test "no seat passes its peaks by 1%, whatever the ramps and the step" (
+  abrupt: Abrupt,
+  step_ms: SampleMs,
+) {
+  ride = abrupt.build()
+  if ride.cars.size > 12 { return }
+  found = peaks(ride, step_ms)
+  for time in sketches.probes(ride) {
+    snapshot = ride.at_seconds(time)
+    for index, seat in ride.seats {
+      expect felt(ride, snapshot.seat(seat)).length() <= 1.01 * found[index].g + 1e-6
+      expect snapshot.seat(seat).velocity.length() <= 1.01 * found[index].top_speed + 1e-6
+    }
+  }
 }

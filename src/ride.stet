@@ -138,7 +138,7 @@ fn Parts.add_car(edit self, car: design.Car, mount: Mount, path: Str) {
 
 pub fn Ride.at(self, ms: Int) -> Snapshot { @at_seconds(motion.seconds(ms)) }
 
-fn Ride.at_seconds(self, time: F64) -> Snapshot {
+pub fn Ride.at_seconds(self, time: F64) -> Snapshot {
   turnings = @schedule.drives.map(drive => motion.turning(drive, @schedule.end_ms, time))
   var hubs = List<Body>()
   for hub in @hubs {

@@ -61,6 +61,30 @@ pub fn with_ramps(model: Ride, start_ms: Int, braking_limit: design.BrakingLimit
   ride.build(changed)
 }
 
+type Power = Int where 0 <= it <= 6
+
+// A ride whose ramps last anything from microseconds to seconds.
+pub data Abrupt { sketch: Sketch, start: Power, braking: Power }
+
+pub fn Abrupt.build(self) -> Ride {
+  limit = design.Thousandths.units(10.pow(@braking + 3))
+  with_ramps(@sketch.build(), start_ms: 4.pow(@start), braking_limit: limit)
+}
+
+// Times in seconds, through the whole ride and through each wheel's start and braking.
+pub fn probes(model: Ride) -> List<F64> {
+  end = F64(model.schedule.end_ms) / 1000.0
+  var times = List.filled_by(211, at => end * F64(at) / 211.0)
+  for drive in model.schedule.drives {
+    for share in [0.13, 0.37, 0.5, 0.61, 0.89] {
+      times.push((F64(drive.wait_ms) + share * F64(drive.run.start_ms)) / 1000.0)
+      times.push(end - share * drive.stop.braking_seconds())
+    }
+  }
+
+  times
+}
+
 const crowded_source: Str = embed "../examples/crowded.json"
 
 // Unlike wheels side by side, with cars of three sizes, one clash and three near misses.
