@@ -36,6 +36,8 @@
   side of a near miss or a clash. Every car is drawn as a cottage.
 - If two cars touch at some point while they're too close, the picture marks that whole spell as a
   clash, both on the cars and on the strip under the force chart.
-- Frames are 10 to 50 ms apart, so that nothing turns more than 6° between them. Where nested wheels'
-  speeds add up to over 100 rpm, it may turn more, and the animation cuts corners.
+- Peak forces are also sampled at least 32 times in each start and each braking, however short, and
+  before anything has turned 2°, down to a step of 1 ms.
+- Frames are 10 to 50 ms apart. As far as that allows, nothing turns more than 6° between two, and
+  each start and braking gets ten.
 - An unknown field in the ride file is a mistake.

@@ -22,7 +22,7 @@ a web browser to see it move. In the inset, the lantern and the ball show how th
 |-|-|
 | `-o FILE` | Saves the picture. Without it, only the report is printed. |
 | `--seat NAME` | The seat that the inset looks from. The default is the first. |
-| `--sample-ms N` | Samples clearances and peak forces every N milliseconds. The default is 2. |
+| `--sample-ms N` | Samples clearances every N milliseconds, and peak forces at least as often. The default is 2. |
 
 It exits with 0 if no cars clash, 1 if some do, 2 for a mistake in the ride file or the options, and
 3 if its output can't be written.

@@ -45,7 +45,7 @@ test "each seat's peak is the strongest that its own path shows" {
     expect sketches.force_from_path(ride, seat, peak.at_ms).length().is_near(peak.g, 1e-5)
 
     var top_speed = 0.0
-    for ms in 0..=ride.schedule.end_ms by 100 {
+    for ms in 0..=ride.schedule.end_ms by 10 {
       expect sketches.force_from_path(ride, seat, ms).length() <= peak.g + 1e-5
       step = ride.at(ms + 1).seat(seat).position - ride.at(ms - 1).seat(seat).position
       top_speed = max(top_speed, step.length() * 500.0)

@@ -4,7 +4,7 @@
 // with y pointing up, so angles grow counterclockwise.
 import math { tau }
 import vectors { Vec2, vec2 }
-import ./schedule { Drive }
+import ./schedule { Drive, Schedule }
 
 pub type Point = Vec2<F64>
 
@@ -54,6 +54,25 @@ pub fn Body.spin(self, turning: Turning) -> Body {
 pub fn seconds(ms: Int) -> F64 { F64(ms) / 1000.0 }
 
 pub fn radians_per_second(drive: Drive) -> F64 { drive.run.speed.rpm() * tau / 60.0 }
+
+// A time in which a wheel is starting or braking.
+pub data Ramp { from: F64, to: F64 }
+
+pub fn ramps(schedule: Schedule) -> List<Ramp> {
+  end = seconds(schedule.end_ms)
+  var found = List<Ramp>()
+  for drive in schedule.drives {
+    if drive.run.speed.turns == 0 { continue }
+    found.push(Ramp {
+      from: seconds(drive.wait_ms),
+      to: seconds(drive.wait_ms + drive.run.start_ms),
+    })
+
+    found.push(Ramp { from: end - drive.stop.braking_seconds(), to: end })
+  }
+
+  found
+}
 
 // How a wheel is turning on the arm that carries it, in a ride that ends at `end_ms`.
 pub fn turning(drive: Drive, end_ms: Int, time: F64) -> Turning {

@@ -201,9 +201,10 @@ pub fn Ride.speed_bound(self) -> F64 {
   @cars.map(car => car.mount.bound(hubs).speed).max() else panic("a ride has a car")
 }
 
-// No part ever turns faster than this, in radians a second.
-pub fn Ride.spin_bound(self) -> F64 {
-  @hub_bounds().map(bound => bound.spin).max() else panic("a ride has a wheel")
+// No part ever turns this many degrees in less time. It's infinite if nothing turns.
+pub fn Ride.ms_to_turn(self, degrees: F64) -> F64 {
+  spin = @hub_bounds().map(bound => bound.spin).max() else panic("a ride has a wheel")
+  degrees / (spin.to_degrees() / 1000.0)
 }
 
 // Samples are a step apart, and include both the start and the end of the ride.

@@ -6,6 +6,9 @@ import ./animation { Timeline }
 
 const rest_ms = 2000  // The cars stay at their platforms for this long before the next ride.
 
+const degrees_per_frame = 6.0
+const frames_per_ramp = 10.0
+
 const palette: List<Text> = ["#ef6f7b", "#f2b84b", "#6fa8f0", "#6fd0a0", "#c08cf0", "#f09a5c"]
 
 pub data Film {
@@ -26,10 +29,15 @@ pub fn shoot(ride: Ride) -> Film {
   Film { ride, timeline, frames, car_colors }
 }
 
-// A viewer moves things in straight lines between frames, so a fast ride needs more of them.
+// A viewer moves things in straight lines between frames, so a fast ride needs more of them. So
+// does a quick start or stop, or its jolt could fall between two.
 fn frame_length_ms(ride: Ride) -> Int {
-  degrees_per_ms = ride.spin_bound().to_degrees() / 1000.0
-  (6.0 / degrees_per_ms).to_int_clamped(10, 50)
+  var ms = ride.ms_to_turn(degrees_per_frame)
+  for ramp in motion.ramps(ride.schedule) {
+    ms = min(ms, 1000.0 * (ramp.to - ramp.from) / frames_per_ramp)
+  }
+
+  ms.to_int_clamped(10, 50)
 }
 
 pub fn Film.seat_track(self, seat: Seat) -> List<Body> { @frames.map(frame => frame.seat(seat)) }
