@@ -175,3 +175,21 @@ test "the artwork's arrow and gaze point along their own x axes" {
   expect picture.only("id", "arrow").get("d") == "M0-2.5H54V-8L72 0L54 8V2.5H0Z"
   expect picture.only("id", "gaze").get("d") == "M0 0L36.6-82.2A90 90 0 0 1 36.6 82.2Z"
 }
+
+test "cars that are always close are shown to clash only when they touch" {
+  // The gap starts at 8 mm, and closes for a moment at 6 s and at 16 s.
+  wheel = `
+    "clearance_mm": 10,
+    "wheel": { "name": "main", "rpm": 0, "braking_limit": 2, "arms": [
+      { "length_mm": 22, "car": { "name": "Post", "radius_mm": 20 } },
+      { "length_mm": 22, "wheel": { "name": "orbit", "rpm": 6, "braking_limit": 2, "arms": [
+        { "length_mm": 4.01, "car": { "name": "Moon", "radius_mm": 20 } }
+      ] } }
+    ] }
+    `
+  model = sketches.with_program(wheel)
+  shot = film.shoot(model)
+  alerts = alerts_by_car(shot, clearance.survey(model, 10))[0]
+  expect [0, 6000, 11_000, 16_000, 20_000].map(ms => alerts[ms / shot.timeline.frame_ms] else 0)
+    == [1, 2, 1, 2, 1]
+}
