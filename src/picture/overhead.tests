@@ -1,7 +1,7 @@
 import ../clearance { Approach, Spell }
 import ../design
 import ../ride { Ride }
-import ../sketches
+import ../sketches { Sketch }
 import ./viewer { Picture, is_near }
 
 const crowded: Str = embed "../../examples/crowded.json"
@@ -192,4 +192,32 @@ test "cars that are always close are shown to clash only when they touch" {
   alerts = alerts_by_car(shot, clearance.survey(model, 10))[0]
   expect [0, 6000, 11_000, 16_000, 20_000].map(ms => alerts[ms / shot.timeline.frame_ms] else 0)
     == [1, 2, 1, 2, 1]
+}
+
+// The alert that a sketch's car has earned at one moment, or 0. Its cars are all 40 mm across.
+fn earned_alert(cars: [Body], car: Int) -> Int {
+  var worst = 0
+  for other, body in cars {
+    if other == car { continue }
+    gap = (body.position - cars[car].position).length().round_to(3) - 40.0
+    worst = max(worst, if gap <= 0.0 { 2 } else if gap < 5.0 { 1 } else { 0 })
+  }
+
+  worst
+}
+
+test "an alert is no milder than its car's gap, and no worse than a gap close in time" (
+  sketch: Sketch,
+) {
+  model = sketch.build()
+  if model.cars.size > 12 { return }
+  shot = film.shoot(model)
+  margin = 200.ceil_div(shot.timeline.frame_ms) + 1
+  for car, alerts in alerts_by_car(shot, clearance.survey(model, shot.timeline.frame_ms)) {
+    earned = shot.frames.map(frame => earned_alert(frame.cars, car))
+    for frame, alert in alerts {
+      expect (alert else 0) >= earned[frame]
+      expect earned[max(frame - margin, 0)..min(frame + margin + 1, earned.size)].has(alert else 0)
+    }
+  }
 }
