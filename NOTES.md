@@ -34,8 +34,6 @@
 - A force is the horizontal push that the rider feels, opposite to the seat's acceleration, in g.
 - The animation rests for 2 s after the ride, and then starts again. Its alerts show for 0.2 s either
   side of a near miss or a clash. Every car is drawn as a cottage.
-- If two cars touch at some point while they're too close, the picture marks that whole spell as a
-  clash, both on the cars and on the strip under the force chart.
 - Peak forces are also sampled at least 32 times in each start and each braking, however short, and
   before anything has turned 2°, down to a step of 1 ms.
 - Frames are 10 to 50 ms apart. As far as that allows, nothing turns more than 6° between two, and

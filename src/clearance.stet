@@ -4,7 +4,7 @@ import ./ride { Ride, SampleMs }
 
 pub type Verdict = clear | near_miss | clash
 
-// A run of samples in which two cars aren't clear of each other, and their least gap in it.
+// A run of samples in which two cars clash, or else nearly do, and their least gap in it.
 pub data Spell { from_ms: Int, to_ms: Int, gap: Int }
 
 // The least gap between two cars over the whole ride, and when it's first reached.
@@ -121,7 +121,7 @@ fn record(edit approaches: List<Approach>, discs: [Disc], ms: Int, step_ms: Int,
     gap = gap_between(discs[approach.first], discs[approach.second])
     if gap < approach.gap { (approach.gap, approach.at_ms) = (gap, ms) }
     if verdict(gap, clearance) is not :clear {
-      extend_spells(edit approach.spells, ms, gap, step_ms)
+      extend_spells(edit approach.spells, ms, gap, step_ms, clearance)
     }
   }
 }
@@ -150,8 +150,10 @@ fn gap_between(a: Disc, b: Disc) -> Int {
   distance - a.radius - b.radius
 }
 
-fn extend_spells(edit spells: List<Spell>, ms: Int, gap: Int, step_ms: Int) {
-  if edit spells.last() is some(spell) and ms - spell.to_ms <= step_ms {
+fn extend_spells(edit spells: List<Spell>, ms: Int, gap: Int, step_ms: Int, clearance: Int) {
+  if edit spells.last() is some(spell)
+      and ms - spell.to_ms <= step_ms
+      and verdict(spell.gap, clearance) == verdict(gap, clearance) {
     (spell.to_ms, spell.gap) = (ms, min(spell.gap, gap))
   } else {
     spells.push(Spell { from_ms: ms, to_ms: ms, gap })
@@ -169,6 +171,16 @@ pub fn Survey.having(self, wanted: Verdict) -> List<Approach> {
 }
 
 pub fn Survey.is_clash(self, spell: Spell) -> Bool { verdict(spell.gap, @clearance) is :clash }
+
+// How many times two cars come too close. Spells with no clear sample between them count as one.
+pub fn Survey.meetings(self, approach: Approach) -> Int {
+  var count = 0
+  for at, spell in approach.spells {
+    if at == 0 or spell.from_ms - approach.spells[at - 1].to_ms > @step_ms { count += 1 }
+  }
+
+  count
+}
 
 // The most that a gap can shrink between samples, in millimeters. The nearest sample is at most
 // half a step away, and two cars close at no more than twice the top speed.

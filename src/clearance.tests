@@ -28,7 +28,7 @@ test "a car that passes a post" {
   found = survey(flyby(case.post_radius), 2)
   expect found.having(case.verdict) is [approach] and approach.gap == case.gap
   expect found.approaches[0].at_ms == 3000
-  expect found.approaches[0].spells.size == if case.verdict == :clear { 0 } else { 3 }
+  expect found.meetings(found.approaches[0]) == if case.verdict == :clear { 0 } else { 3 }
 }
 
 test "each pair's gap matches a plain search" (sketch: Sketch) {
@@ -63,17 +63,20 @@ test "spells are the runs of samples in which cars of unlike sizes are too close
   expect found.approaches.map(approach => approach.gap).is_sorted()
   for approach in found.approaches {
     reach = F64(ride.cars[approach.first].radius) + F64(ride.cars[approach.second].radius)
-    var spells = List<Spell>(), was_close = false
+    var spells = List<Spell>(), was_close = false, was_touching = false
     for step, moment in moments {
       (a, b) = (moment.cars[approach.first].position, moment.cars[approach.second].position)
       gap = (((a.x - b.x).hypot(a.y - b.y) - reach) * 1000.0).round().to_int() else panic("small")
       is_close = gap < 10_000
-      if is_close and not was_close { spells.push(Spell { from_ms: step * 20, to_ms: 0, gap }) }
+      if is_close and (not was_close or was_touching != (gap <= 0)) {
+        spells.push(Spell { from_ms: step * 20, to_ms: 0, gap })
+      }
+
       if is_close and edit spells.last() is some(spell) {
         (spell.to_ms, spell.gap) = (step * 20, min(spell.gap, gap))
       }
 
-      was_close = is_close
+      (was_close, was_touching) = (is_close, gap <= 0)
     }
 
     expect approach.spells == spells

@@ -123,7 +123,7 @@ fn clearance_section(ride: Ride, survey: Survey) -> Text {
   for at, found in listed {
     invariant every done in listed[..at] { section.bytes.contains(done.text.bytes) }
 
-    times = found.approach.spells.size
+    times = survey.meetings(found.approach)
     repeats = if times > 1 { " (too close {times} times)" } else { "" }
     section.add("  {found.text}{repeats}\n")
   }

@@ -150,7 +150,10 @@ fn alerts_by_car(film: Film, survey: Survey) -> List<List<Int?>> {
     for spell in approach.spells {
       is_clash = survey.is_clash(spell)
       from = max(spell.from_ms - alert_margin_ms, 0) / frame_ms
-      to = (spell.to_ms + alert_margin_ms).ceil_div(frame_ms)
+
+      // Cars that end the ride too close stay that way while the animation rests.
+      outlasts_ride = spell.to_ms == film.ride.schedule.end_ms
+      to = if outlasts_ride { frames } else { (spell.to_ms + alert_margin_ms).ceil_div(frame_ms) }
       for car in [approach.first, approach.second] {
         for edit alert in alerts[car][from..to] {
           if is_clash { alert = clash_alert } else if alert is none { alert = near_miss_alert }
