@@ -85,3 +85,15 @@ test "the strip marks the clash as a clash, and the near misses as near misses" 
   marks = picture.elements.filter(element => element.get("class").starts_with("mark "))
   expect marks.map(mark => mark.get("class")) == ["mark near-miss", "mark clash"]
 }
+
+test "a rider on the ride's axis has a flat force chart" {
+  wheel = `
+    "wheel": { "name": "main", "rpm": 6, "braking_limit": 2, "arms": [
+      { "length_mm": 50, "wheel": { "name": "back", "rpm": 0, "braking_limit": 2, "angle_deg": 180,
+        "arms": [{ "length_mm": 50, "car": { "name": "Car", "radius_mm": 10 } }] } }
+    ] }
+    `
+  model = sketches.with_program(wheel)
+  line = viewer.show(model, model.seats[0]).all("class", "line")[0]
+  expect viewer.points(line.get("points")).all(point => point.y == height)
+}

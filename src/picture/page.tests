@@ -51,3 +51,12 @@ test "the cars, the strip and the notes all use the legend's alert" {
   expect artwork.text().contains(".mark.{alert.class} \{ stroke: {color} }")
   expect picture.all("class", "note {alert.class}")[0].text.contains(alert.cars)
 }
+
+test "a gentle ride's full-size arrow isn't labeled as no force" {
+  wheel = `
+    "wheel": { "name": "main", "rpm": 2, "braking_limit": 0.2,
+      "arms": [{ "length_mm": 100, "car": { "name": "Car", "radius_mm": 10 } }] }
+    `
+  model = sketches.with_program(wheel, start_s: 15)
+  expect viewer.show(model, model.seats[0]).legend_g() == 0.00045
+}
