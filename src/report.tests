@@ -94,3 +94,12 @@ test "each seat's line has its own peak, when cars have several seats" {
     expect report.contains("\n  {ride.seats[index].name}: {force} ({speed})\n")
   }
 }
+
+test "at any scale, each seat's force is printed to 5%" {
+  ride = sketches.crowded_at_scale(each(0..30))
+  peaks = forces.peaks(ride, 100)
+  for index, line in forces_section(ride, peaks).lines()[1..] {
+    expect line.cut(':').1?.words().first()?.to_float() is some(g)
+      and g.is_near(peaks[index].g, 0.05 * peaks[index].g)
+  }
+}

@@ -90,6 +90,13 @@ const crowded_source: Str = embed "../examples/crowded.json"
 // Unlike wheels side by side, with cars of three sizes, one clash and three near misses.
 pub fn crowded() -> Ride { ride.build(design.parse(crowded_source)) }
 
+// The same ride, with its strongest force anywhere from 0.00001 g to 6,000 g. `power` is up to 29.
+pub fn crowded_at_scale(power: Int) -> Ride {
+  var changed = design.parse(crowded_source)
+  changed.scale = design.Thousandths.units(2.pow(power))
+  ride.build(changed)
+}
+
 // A seat's force in g and in the ground's axes, found from its path alone.
 pub fn force_from_path(model: Ride, seat: Seat, ms: Int) -> Point {
   [before, now, after] =

@@ -60,3 +60,11 @@ test "a gentle ride's full-size arrow isn't labeled as no force" {
   model = sketches.with_program(wheel, start_s: 15)
   expect viewer.show(model, model.seats[0]).legend_g() == 0.00045
 }
+
+test "at any scale, the legend and the force chart give the strongest force to 5%" {
+  model = sketches.crowded_at_scale(each(0..30))
+  picture = viewer.show(model, model.seats[0])
+  strongest = sketches.force_from_path(model, model.seats[6], 9492).length()
+  expect picture.legend_g().is_near(strongest, 0.05 * strongest)
+  expect picture.all("text-anchor", "end")[0].text.words().get(2)?.to_float() == picture.legend_g()
+}
