@@ -32,6 +32,8 @@
   the exit code is 3 even if cars clash.
 - The picture is saved even if cars clash. It lists six findings at most, and the report has all.
 - A force is the horizontal push that the rider feels, opposite to the seat's acceleration, in g.
+- Forces and braking figures have three decimal places, or up to six if it takes that to show two
+  figures. A full-size arrow stands for the strongest force in any frame, and at least 0.00001 g.
 - The animation rests for 2 s after the ride, and then starts again. Its alerts show for 0.2 s either
   side of a near miss or a clash. Every car is drawn as a cottage.
 - Peak forces are also sampled at least 32 times in each start and each braking, however short, and

@@ -42,6 +42,17 @@ pub fn text(ride: Ride, survey: Survey, peaks: [Peak]) -> Text {
 // A count of thousandths, such as milliseconds, in whole units.
 pub fn thousandths(count: Int) -> Text { Thousandths.units(count).text().without_trailing_zeros() }
 
+// To three places, or to as many as six if it takes that to show two figures.
+pub fn rounded(amount: F64) -> Text {
+  if amount.round_to(6) == 0.0 { return "0.000" }
+  var places = 3
+  while places < 6 and amount * 10.0.powi(places) < 9.95 { places += 1 }
+  amount.to_fixed(places)
+}
+
+expect [12.3456, 0.0123, 0.00123, 0.001, 0.000004, 1e-15].map(rounded)
+  == ["12.346", "0.012", "0.0012", "0.0010", "0.000004", "0.000"]
+
 fn cruise_section(ride: Ride) -> Text {
   time = ride.repeat_time() else return "Cruise: no wheel turns.\n"
   var section = "Cruise: the pattern repeats every {exact_seconds(time)}.\n"
@@ -57,7 +68,7 @@ fn cruise_section(ride: Ride) -> Text {
 // Adds a rounded decimal to a time that isn't a whole number.
 pub fn exact_seconds(time: repeat.Fraction) -> Text {
   if not time.is_integer() and time.to_float() is some(seconds) {
-    return "{time} s (about {seconds.to_fixed(3)} s)"
+    return "{time} s (about {rounded(seconds)} s)"
   }
 
   "{time} s"
@@ -79,8 +90,8 @@ fn slowdown_section(design: Design, schedule: Schedule) -> Text {
 fn landing(drive: Drive) -> Text {
   if drive.run.speed.turns == 0 { return "stands still" }
   turns = turns_text(drive.stop.steps, drive.run.loading_positions)
-  braking = "brakes for the last {drive.stop.braking_seconds().to_fixed(3)} s"
-  peak = "{drive.peak_braking().to_fixed(3)} rpm/s"
+  braking = "brakes for the last {rounded(drive.stop.braking_seconds())} s"
+  peak = "{rounded(drive.peak_braking())} rpm/s"
   limit = thousandths(drive.run.braking_limit.units)
   "{braking} at up to {peak} (limit {limit}), and lands after {turns}"
 }
@@ -100,7 +111,7 @@ fn forces_section(ride: Ride, peaks: [Peak]) -> Text {
   var section = "Strongest sideways forces, {force_scale(ride)}:\n"
   for index, seat in ride.seats {
     peak = peaks[index]
-    force = "{peak.g.to_fixed(3)} g at {thousandths(peak.at_ms)} s"
+    force = "{rounded(peak.g)} g at {thousandths(peak.at_ms)} s"
     section.add(
       "  {seat.name}: {force} (top speed on the model {peak.top_speed.to_fixed(0)} mm/s)\n"
     )

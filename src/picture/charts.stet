@@ -44,7 +44,7 @@ pub fn wheel_speeds(film: Film) -> Html {
 pub fn rider_force(film: Film, survey: Survey, rider: Seat, strongest_g: F64) -> Html {
   g = film.seat_track(rider).map(body => forces.felt(film.ride, body).length())
   content: Html = "{line(g, strongest_g, "#8ff5e0")}{spell_marks(film, survey)}"
-  chart(film, "Force on this rider", "{strongest_g.to_fixed(3)} g", content)
+  chart(film, "Force on this rider", "{report.rounded(strongest_g)} g", content)
 }
 
 // Clashes come last, so that a near miss can't cover one.

@@ -9,6 +9,9 @@ const rest_ms = 2000  // The cars stay at their platforms for this long before t
 const degrees_per_frame = 6.0
 const frames_per_ramp = 10.0
 
+// The scale of forces is never finer than this, or rounding noise could fill it.
+const faintest_g = 0.00001
+
 const palette: List<Text> = ["#ef6f7b", "#f2b84b", "#6fa8f0", "#6fd0a0", "#c08cf0", "#f09a5c"]
 
 pub data Film {
@@ -58,7 +61,7 @@ pub fn Film.reach(self) -> F64 {
 
 // The strongest force on any seat in any frame, which sets the scale of the arrows.
 pub fn Film.strongest_g(self) -> F64 {
-  var strongest = 0.0
+  var strongest = faintest_g
   for frame in @frames {
     for seat in @ride.seats {
       strongest = max(strongest, forces.felt(@ride, frame.seat(seat)).length())

@@ -124,7 +124,7 @@ fn lantern(film: Film, pushes: [Point]) -> Html {
 
 // A ball in a dish, which rolls up for a push forward. It reaches the rim at `strongest_g`.
 fn meter(film: Film, pushes: [Point], strongest_g: F64) -> Html {
-  pixels_per_g = if strongest_g > 0.0 { 28.0 / strongest_g } else { 0.0 }
+  pixels_per_g = 28.0 / strongest_g
   rolls = pushes.map(push => Placement { at: vec2(-push.y, -push.x).scale(pixels_per_g) })
   ball = film.timeline.move(rolls, "<circle r='5' class='ball'/>")
   "<g transform='translate(172,82)'><use href='#dish'/>{ball}</g>"

@@ -201,7 +201,7 @@ fn View.arrow_track(self, seat: [Body], strongest_g: F64) -> List<Placement> {
       degrees += (pointing - degrees + 180.0).floor_mod(360.0) - 180.0
     }
 
-    size = if strongest_g > 0.0 { force.length() / strongest_g } else { 0.0 }
+    size = force.length() / strongest_g
     placements.push(Placement { at: @pixels(body.position), degrees, size })
   }
 

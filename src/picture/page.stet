@@ -45,7 +45,7 @@ fn summary(ride: Ride) -> Text {
 fn legend(ride: Ride, strongest_g: F64) -> Html {
   """
     <use href='#arrow' x='32' y='754'/>
-    <text x='112' y='759'>{strongest_g.to_fixed(3)} g</text>
+    <text x='112' y='759'>{report.rounded(strongest_g)} g</text>
     <text x='32' y='782'>Sideways force, {report.force_scale(ride)}</text>
     <use href='#alert1' transform='translate(690,754)scale(7)'/>
     <text x='708' y='759'>near miss</text>
