@@ -1,0 +1,73 @@
+#!/usr/bin/env python3
+# Draws rides with the built program, $PROGRAM, and measures them in a real browser.
+import html
+import itertools
+import json
+import os
+import pathlib
+import re
+import shutil
+import subprocess
+import sys
+
+CHROMIUM = shutil.which("chromium")
+if not CHROMIUM:
+    pathlib.Path(os.environ["SKIP_FILE"]).write_text("Chromium isn't installed")
+    sys.exit()
+
+
+def draw(ride):
+    pathlib.Path("ride.json").write_text(json.dumps(ride))
+    run = subprocess.run([os.environ["PROGRAM"], "ride.json", "-o", "ride.svg"],
+                         capture_output=True)
+    assert run.returncode in (0, 1), run
+    return pathlib.Path("ride.svg").read_text(encoding="utf-8")
+
+
+# Returns what `measure`, a JavaScript function, gives for each ride's paused picture.
+def in_browser(rides, measure):
+    page = pathlib.Path("page.html").absolute()
+    page.write_text("""<!doctype html><body style="margin: 0; width: 1280px"><script>
+      const found = %s.map(source => {
+        const svg = new DOMParser().parseFromString(source, "image/svg+xml").documentElement;
+        document.body.replaceChildren(svg);
+        svg.pauseAnimations();
+        return (%s)(svg);
+      });
+      document.body.textContent = JSON.stringify(found);
+    </script>""" % (json.dumps([draw(ride) for ride in rides]), measure))
+    run = subprocess.run([CHROMIUM, "--headless", "--no-sandbox", "--disable-gpu",
+                          "--disable-background-networking", "--user-data-dir=profile",
+                          "--dump-dom", page.as_uri()],
+                         capture_output=True, encoding="utf-8", timeout=120)
+    assert run.returncode == 0, run.stderr
+    return json.loads(html.unescape(re.search(r"<body[^>]*>(.*)</body>", run.stdout, re.S)[1]))
+
+
+# Every car clashes, so that their names are on the page.
+def named_ride(title, name, speeds):
+    arms = [{"length_mm": 10, "wheel": {
+        "name": name, "rpm": rpm, "braking_limit": 9,
+        "arms": [{"length_mm": 5, "car": {"name": name, "radius_mm": 20}}],
+    }} for rpm in speeds]
+    return {"name": title, "program": {"start_s": 1, "cruise_s": 0, "stop_s": 1},
+            "wheel": {"name": name, "rpm": 0, "braking_limit": 1, "arms": arms}}
+
+
+def check_labels(rides):
+    for boxes in in_browser(rides, """svg =>
+        [...svg.querySelectorAll("text:not(.number), [href='#window-frame']")].map(element =>
+          ({ text: element.textContent, ...element.getBoundingClientRect().toJSON() }))"""):
+        assert len(boxes) >= 14, boxes
+        for box in boxes:
+            assert 0 <= box["left"] < box["right"] <= 1280, f"off the page: {box['text']!a}"
+        for a, b in itertools.combinations(boxes, 2):
+            assert (a["right"] <= b["left"] or b["right"] <= a["left"]
+                    or a["bottom"] <= b["top"] or b["bottom"] <= a["top"]), \
+                f"{a['text']!a} runs into {b['text']!a}"
+
+
+check_labels([
+    named_ride("Village", "Honeysuckle Cottage", [20, 15]),
+    named_ride("Mrs Pennyweather's Magnificent Revolving Village of Cottages", "Hut", [20, 15]),
+])
