@@ -5,8 +5,10 @@ import itertools
 import json
 import os
 import pathlib
+import random
 import re
 import shutil
+import string
 import subprocess
 import sys
 
@@ -70,4 +72,20 @@ def check_labels(rides):
 check_labels([
     named_ride("Village", "Honeysuckle Cottage", [20, 15]),
     named_ride("Mrs Pennyweather's Magnificent Revolving Village of Cottages", "Hut", [20, 15]),
+])
+
+# Names of any length, in narrow and wide letters, with many wheels and long repeat times.
+rng = random.Random(1)
+ALPHABETS = [string.ascii_lowercase + "    ", string.ascii_uppercase, string.digits,
+             string.punctuation, "WM", "mw", "il", "tfr", "OQ", "ЖШщюёé", "回転木馬"]
+
+
+def any_name(alphabet):
+    return "A" + "".join(rng.choices(alphabet, k=rng.randrange(120)))
+
+
+check_labels([
+    named_ride(any_name(alphabet), any_name(alphabet),
+               [f"999983/{rng.randrange(40_000, 50_000)}" for _ in range(wheels)])
+    for alphabet in ALPHABETS for wheels in (2, 12)
 ])
