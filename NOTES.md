@@ -31,6 +31,7 @@
 - The report is printed before the picture is drawn. If one can't be written, the other still is, and
   the exit code is 3 even if cars clash.
 - The picture is saved even if cars clash. It lists six findings at most, and the report has all.
+- Text that wouldn't fit the picture is made smaller. The speed chart's colors repeat after six wheels.
 - A force is the horizontal push that the rider feels, opposite to the seat's acceleration, in g.
 - Forces and braking figures have three decimal places, or up to six if it takes that to show two
   figures. A full-size arrow stands for the strongest force in any frame, and at least 0.00001 g.

@@ -52,7 +52,8 @@ def named_ride(title, name, speeds):
         "name": name, "rpm": rpm, "braking_limit": 9,
         "arms": [{"length_mm": 5, "car": {"name": name, "radius_mm": 20}}],
     }} for rpm in speeds]
-    return {"name": title, "program": {"start_s": 1, "cruise_s": 0, "stop_s": 1},
+    return {"name": title, "clearance_mm": 1234.567,
+            "program": {"start_s": 1, "cruise_s": 0, "stop_s": 1},
             "wheel": {"name": name, "rpm": 0, "braking_limit": 1, "arms": arms}}
 
 

@@ -9,9 +9,11 @@ import ../report
 import ../ride { Seat }
 import ./animation { Placement, number }
 import ./film { Film }
+import ./label { Room, Style }
 
 const width = 440.0
 const height = 76.0
+const name_gap = 12.0
 
 const line_colors: List<Text> = ["#e2c07e", "#c08cf0", "#6fd0a0", "#6fa8f0", "#f09a5c", "#ef6f7b"]
 
@@ -20,7 +22,7 @@ pub fn wheel_speeds(film: Film) -> Html {
   plan = film.ride.schedule
   top_rpm =
     plan.drives.map(drive => drive.run.speed.rpm().abs()).max() else panic("a ride has a wheel")
-  var lines: Html = "", names: Html = ""
+  var lines: Html = "", names: Html = "", names_width = 0.0
   for index, drive in plan.drives {
     rpm = List.filled_by(film.timeline.frames, frame => {
       time = motion.seconds(frame * film.timeline.frame_ms)
@@ -29,15 +31,14 @@ pub fn wheel_speeds(film: Film) -> Html {
 
     color = line_colors[index % line_colors.size]
     lines.add(line(rpm, top_rpm, color))
-    names.add("<tspan dx='{if index == 0 { 0 } else { 12 }}' fill='{color}'>{drive.name}</tspan>")
+
+    gap = if index == 0 { 0.0 } else { name_gap }
+    names.add("<tspan dx='{gap}' fill='{color}'>{drive.name}</tspan>")
+    names_width += gap + Style.plain.width_of(drive.name)
   }
 
-  chart(
-    film,
-    "Wheel speeds",
-    "{number(top_rpm, 3)} rpm",
-    "{lines}<text y='{height + 17.0}'>{names}</text>",
-  )
+  key = Room { y: height + 17.0, width }.fit("<text>{names}</text>", names_width)
+  chart(film, "Wheel speeds", "{number(top_rpm, 3)} rpm", "{lines}{key}")
 }
 
 // The force on one rider, above a strip that marks when any cars are too close.

@@ -6,6 +6,7 @@ import ../ride { Ride, Seat }
 import ./charts
 import ./film
 import ./inset
+import ./label { Room, Style }
 import ./overhead
 
 const artwork: Html = embed "artwork.html"
@@ -13,19 +14,30 @@ const scenery: Html = embed "scenery.html"
 
 const most_findings = 6  // There is room on the page for this many lines about clearance.
 
+// How wide text may be on the left of the page, and on the right.
+const left_width = 760.0
+const right_width = 460.0
+
 pub fn draw(ride: Ride, survey: Survey, rider: Seat) -> Text {
   shot = film.shoot(ride)
   strongest_g = shot.strongest_g()
+  headings: List<Html> = [
+    Room { x: 32.0, y: 46.0, width: left_width }.write(ride.design.name, :title),
+    Room { x: 32.0, y: 70.0, width: left_width }.write(summary(ride), :plain),
+    Room { x: 810.0, y: 40.0, width: right_width }.write(
+      "Rider's view from {rider.name}",
+      :heading,
+    ),
+  ]
+
   page: Html = """
     <svg xmlns='http://www.w3.org/2000/svg' viewBox='0 0 1280 800'>
     <title>{ride.design.name}</title>
     {artwork}{scenery}
     <rect width='1280' height='800' class='page'/>
-    <text x='32' y='46' class='title'>{ride.design.name}</text>
-    <text x='32' y='70'>{summary(ride)}</text>
+    {headings}
     <g transform='translate(400,428)'>{overhead.draw(shot, survey, rider, strongest_g)}</g>
     {legend(ride, strongest_g)}
-    <text x='810' y='40' class='heading'>Rider's view from {rider.name}</text>
     <g transform='translate(1030,204)'>{inset.draw(shot, rider, strongest_g)}</g>
     <g transform='translate(810,376)'>{charts.rider_force(shot, survey, rider, strongest_g)}</g>
     <g transform='translate(810,504)'>{charts.wheel_speeds(shot)}</g>
@@ -54,17 +66,18 @@ fn legend(ride: Ride, strongest_g: F64) -> Html {
     """
 }
 
-table style(verdict: Verdict) -> Str {
-  :clash     => "note clash"
-  :near_miss => "note near-miss"
-  :clear     => "note"
+table style(verdict: Verdict) -> Style {
+  :clash     => :clash
+  :near_miss => :near_miss
+  :clear     => :note
 }
 
 fn clearance_notes(ride: Ride, survey: Survey) -> Html {
   findings = report.findings(ride, survey)
-  var notes: Html = "<text class='heading'>{report.clearance_heading(survey)}</text>"
+  var notes = Room { width: right_width }.write(report.clearance_heading(survey), :heading)
   for row, finding in findings.first_items(most_findings) {
-    notes.add("<text y='{24 + 20 * row}' class='{style(finding.verdict)}'>{finding.text}</text>\n")
+    room = Room { y: F64(24 + 20 * row), width: right_width }
+    notes.add(room.write(finding.text, style(finding.verdict)))
   }
 
   if findings.size > most_findings {
