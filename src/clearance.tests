@@ -82,3 +82,22 @@ test "spells are the runs of samples in which cars of unlike sizes are too close
     expect approach.spells == spells
   }
 }
+
+type Step = Int where 1 <= it <= 400
+
+test "no gap is smaller between samples than the blind spot allows" (
+  sketch: Sketch,
+  step_ms: Step,
+) {
+  ride = sketch.build()
+  if ride.cars.size > 8 { return }
+  (found, closer) = (survey(ride, step_ms), survey(ride, 7))
+  for approach in found.approaches {
+    finer = closer.approaches.first_where(
+      other => (other.first, other.second) == (approach.first, approach.second)
+    ) else panic("every pair is surveyed")
+
+    // Both gaps are rounded to a micrometer.
+    expect F64(approach.gap - finer.gap) <= 1000.0 * blind_spot_mm(ride, step_ms) + 1.0
+  }
+}

@@ -30,17 +30,19 @@ def draw(ride):
 def in_browser(rides, measure):
     page = pathlib.Path("page.html").absolute()
     page.write_text("""<!doctype html><body style="margin: 0; width: 1280px"><script>
-      const found = %s.map(source => {
+      const measureAll = () => %s.map(source => {
         const svg = new DOMParser().parseFromString(source, "image/svg+xml").documentElement;
         document.body.replaceChildren(svg);
         svg.pauseAnimations();
         return (%s)(svg);
       });
-      document.body.textContent = JSON.stringify(found);
+
+      // An animation that's added has no clock until the load event is over.
+      onload = () => setTimeout(() => document.body.textContent = JSON.stringify(measureAll()));
     </script>""" % (json.dumps([draw(ride) for ride in rides]), measure))
     run = subprocess.run([CHROMIUM, "--headless", "--no-sandbox", "--disable-gpu",
                           "--disable-background-networking", "--user-data-dir=profile",
-                          "--dump-dom", page.as_uri()],
+                          "--virtual-time-budget=60000", "--dump-dom", page.as_uri()],
                          capture_output=True, encoding="utf-8", timeout=120)
     assert run.returncode == 0, run.stderr
     return json.loads(html.unescape(re.search(r"<body[^>]*>(.*)</body>", run.stdout, re.S)[1]))
@@ -90,3 +92,16 @@ check_labels([
                [f"999983/{rng.randrange(40_000, 50_000)}" for _ in range(wheels)])
     for alphabet in ALPHABETS for wheels in (2, 12)
 ])
+
+# At 15 rpm, the car has made a quarter turn as its 2 s start ends, and it lands by 10 s.
+[places] = in_browser([{
+    "name": "One car", "program": {"start_s": 2, "cruise_s": 4, "stop_s": 4},
+    "wheel": {"name": "main", "rpm": 15, "braking_limit": 20,
+              "arms": [{"length_mm": 200, "car": {"name": "Car", "radius_mm": 86}}]},
+}], """svg => [0, 2, 3, 4, 11].map(time => {
+    svg.setCurrentTime(time);
+    const seat = svg.querySelector(".seat").getScreenCTM();
+    const deck = svg.querySelector(".deck").getScreenCTM();
+    return [Math.round(seat.e - deck.e), Math.round(deck.f - seat.f)];
+  })""")
+assert places == [[200, 0], [0, 200], [-200, 0], [0, -200], [200, 0]], places
