@@ -39,6 +39,11 @@ fn read_ride(file: cli.File) -> Ride {
     }
   }
 
+  // It's refused only if it can't be read, has a mistake in it or can't land.
+  claim if fails {
+    io.read failed _ or design.parse failed _ or ride.build failed _
+  }
+
   source = io.read(file.path()) catch e { fail Failure.bad_input("{e}") }
   described = design.parse(source) catch e { fail Failure.bad_input("{file.text()}: {e}") }
   ride.build(described) catch _ {
@@ -149,6 +154,10 @@ fn report_error(exit_code: u8, message: Str) -> u8 {
 }
 
 fn main() -> u8 {
+  // A run's result is the exit code, and a run that failed never passes for one that finished.
+  claim every run(_) returned code { result == code }
+  claim if run failed _ { result == 2 or result == 3 }
+
   options = cli.read<Options>("ride-preview") catch e { return cli.report(e) }
   run(options) catch failure {
     match failure {

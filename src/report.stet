@@ -173,6 +173,13 @@ pub fn findings(ride: Ride, survey: Survey) -> List<Finding> {
     }
   }
 
+  // No other pair is called a clash.
+  claim every line in result {
+    if line.verdict == :clash {
+      survey.approaches.has(line.approach) and line.approach.gap <= 0
+    }
+  }
+
   found = survey.having(:clash).map(approach => finding(ride, approach, :clash))
     + survey.having(:near_miss).map(approach => finding(ride, approach, :near_miss))
   if not found.is_empty() { return found }
