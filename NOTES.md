@@ -5,9 +5,21 @@
   per second, measured against the arm that carries it. It doesn't limit the force on a rider.
 - **Must a car return to its own platform?** By default, yes. A wheel whose arms repeat may be given
   several loading positions, and then a car may stop at the platform of an identical car.
-- **What can clash?** Only cars, each taken as a circle seen from above. Arms pass below the cars.
+- **What can clash?** Only cars, each taken as a circle seen from above. Arms pass below the cars,
+  so an arm that sweeps through a tower in the middle isn't reported. Checking arms and hubs would
+  need their heights in the ride file.
 - **How large may a number be?** The spec gives no limits, but the exact arithmetic needs some.
-  README.md lists them. The number of cars and seats has no limit, apart from memory.
+  README.md lists them. The number of cars and seats has no limit, apart from memory: 4,000 cars
+  take 0.7 GB, and that grows with the square. An hour of the example makes a 110 MB picture. The
+  alternative is to refuse a ride above some size.
+- **Should a clash that sampling could have hidden change the exit code?** It gets a warning in the
+  report, and the exit code stays 0. A script that reads only the code won't see it.
+- **How fast a ride must the picture follow?** Frames are at least 10 ms apart. Where nested speeds
+  add up to over 100 rpm the animation cuts corners, and at 6,000 rpm a car seems to stand still.
+  The jolt of a start or stop under 0.1 s may be drawn too weak or not at all, though the report has
+  it. The alternatives are slow motion or a much larger file.
+- **May the picture go to standard output?** `-o /dev/stdout` prints the report and then the SVG,
+  which together aren't a valid picture. The report could go to standard error in that case.
 
 ## Rules that must always hold
 1. Every wheel finishes exactly on a loading position, so every car ends at a platform.
@@ -28,15 +40,16 @@
 - Gaps are rounded to a micrometer. Cars that just touch clash, and cars that are exactly
   `clearance_mm` apart are clear.
 - Each pair of cars is reported once, at its closest, and the tightest pair comes first.
-- The report is printed before the picture is drawn. If one can't be written, the other still is, and
-  the exit code is 3 even if cars clash.
+- The report is printed before the picture is drawn. If one can't be written, the other still is,
+  and the exit code is 3 even if cars clash.
 - The picture is saved even if cars clash. It lists six findings at most, and the report has all.
-- Text that wouldn't fit the picture is made smaller. The speed chart's colors repeat after six wheels.
+- Text that wouldn't fit the picture is made smaller. The speed chart's colors repeat after six
+  wheels.
 - A force is the horizontal push that the rider feels, opposite to the seat's acceleration, in g.
 - Forces and braking figures have three decimal places, or up to six if it takes that to show two
   figures. A full-size arrow stands for the strongest force in any frame, and at least 0.00001 g.
-- The animation rests for 2 s after the ride, and then starts again. Its alerts show for 0.2 s either
-  side of a near miss or a clash. Every car is drawn as a cottage.
+- The animation rests for 2 s after the ride, and then starts again. Its alerts show for 0.2 s
+  either side of a near miss or a clash. Every car is drawn as a cottage.
 - Peak forces are also sampled at least 32 times in each start and each braking, however short, and
   before anything has turned 2°, down to a step of 1 ms.
 - Frames are 10 to 50 ms apart. As far as that allows, nothing turns more than 6° between two, and

@@ -87,12 +87,12 @@ Proved, for every ride file that's accepted, starting from its design as it was 
   other time.
 - The samples run from the ride's start to its end, at most `--sample-ms` apart.
 - If two cars' measured gap is zero or less at any sample, the printed report says "CLASH" with both
-  their names, unless printing itself fails. A run that doesn't stop with 2 or 3 then has the result
-  1, and if no gap ever is, 0.
+  their names, unless printing itself fails. A run that doesn't stop with 2 or 3 then exits with 1,
+  and if no gap ever is, with 0.
 
 Also proved: the picture is the only file that's ever written. It's written only after the ride file
-was accepted, and after the system has said that `-o` names a different file. A run with `-o` has the
-result 0 or 1 only if that file was saved.
+was accepted, and after the system has said that `-o` names a different file. A preview with `-o`
+exits with 0 or 1 only if that file was saved.
 
 The proofs stop where floating point begins, and don't rule out a panic or running out of memory.
 Only tested:
@@ -100,12 +100,14 @@ Only tested:
 - That the motion follows the plan. Each wheel's angle adds up from its speed, it brakes within its
   limit, and every car ends on a platform.
 - Where each arm, car and seat is, against a plain model of the ride file, and that the forces are
-  those of each seat's path.
+  those of each seat's path. On rides of up to 120 rpm, no force passes a seat's peak by 1%, however
+  quick the ramps.
 - Measuring a gap, near misses, and the times and sizes that the report gives.
 - Parsing and refusing a ride file, making up the cars' names, and the rest of the report's wording.
 - The picture. Tests play its animation with a small viewer of their own, and compare the arms,
   roofs, arrows, trails, alerts, inset and charts with the motion, mostly on examples/crowded.json.
-  No test uses a real browser, or looks at the scenery.
+  Where Chromium is installed, test/browser.py checks in it that the labels fit, and that one car
+  moves as it should. No test looks at the scenery.
 
 Clearances are sampled, so the report says how much smaller a gap could be between samples, and
 warns if that could hide a clash between any two cars. That bound and the warning are only tested.
