@@ -5,6 +5,17 @@ import server/scenarios { CommandResult, read_file, run_command, write_file }
 const cottages: Str = embed "../examples/cottages.json"
 const cottages_report: Str = embed "../examples/cottages.txt"
 const crowded: Str = embed "../examples/crowded.json"
+const crowded_700ms_report: Str = embed "../examples/crowded-700ms.txt"
+
+// Rose passes half a millimeter from Post, at 314 mm/s.
+const graze = `
+  { "name": "Graze", "clearance_mm": 0, "program": { "start_s": 1, "cruise_s": 2, "stop_s": 1 },
+    "wheel": { "name": "base", "rpm": 0, "braking_limit": 100, "arms": [
+      { "length_mm": 0, "wheel": { "name": "spinner", "rpm": 30, "braking_limit": 60,
+        "arms": [{ "length_mm": 100, "car": { "name": "Rose", "radius_mm": 10 } }] } },
+      { "length_mm": 120.5, "car": { "name": "Post", "radius_mm": 10 } }
+    ] } }
+  `
 
 fn with_tool(scene: fn()) {
   scenarios.run(
@@ -36,6 +47,57 @@ test "samples that are too far apart to rule out a clash get a warning" with sce
     result = run_command("crowded.json --sample-ms 3000")
     expect result.exit_code == 0
       and result.stdout.contains("WARNING: that's enough to hide a clash")
+  })
+}
+
+test "a clash that falls between samples doesn't pass as clear" with scenarios {
+  with_tool(() => {
+    expect run_command("crowded.json --sample-ms 700 -o ride.svg")
+      == CommandResult { exit_code: 4, stdout: crowded_700ms_report }
+    expect read_file("ride.svg") is some(svg)
+      and svg.contains("Sampled every 700 ms. A gap may be up to 122.662 mm less in between.")
+      and svg.contains("enough to hide a clash")
+  })
+}
+
+test "a clash that's found exits with 1, even with the warning" with scenarios {
+  with_tool(() => {
+    result = run_command("crowded.json --sample-ms 50")
+    expect result.exit_code == 1 and result.stdout.ends_with("""
+      Clearance: 1 clash and 3 near misses, with 10 mm wanted.
+        CLASH: Hut 1.3 and Mill 2.2 overlap by 1.388 mm at 10.05 s
+        near miss: Hut 1.1 and Mill 2.1 are 1.207 mm apart at 5.75 s
+        near miss: Hut 1.2 and Mill 2.2 are 4.323 mm apart at 20.8 s
+        near miss: Hut 1.3 and Manor 3.1.1 are 9.877 mm apart at 8.95 s
+        Sampled every 50 ms. A gap may be up to 8.762 mm less in between.
+        WARNING: that's enough to hide a clash.
+
+      """)
+  })
+}
+
+test "a narrow gap is clear only once the samples are close enough" with scenarios {
+  with_tool(() => {
+    write_file("graze.json", graze)
+    (coarse, fine) = (run_command("graze.json"), run_command("graze.json --sample-ms 1"))
+    expect coarse.exit_code == 4 and coarse.stdout.ends_with("""
+        closest: Rose 1.1 and Post 2 are 0.5 mm apart at 1.5 s
+        Sampled every 2 ms. A gap may be up to 0.629 mm less in between.
+        WARNING: that's enough to hide a clash.
+
+      """)
+    expect fine.exit_code == 0 and fine.stdout.ends_with("""
+        closest: Rose 1.1 and Post 2 are 0.5 mm apart at 1.5 s
+        Sampled every 1 ms. A gap may be up to 0.315 mm less in between.
+
+      """)
+  })
+}
+
+test "exit codes 2 and 3 come before the warning's" with scenarios {
+  with_tool(() => {
+    expect run_command("crowded.json --sample-ms 700 --seat Rose").exit_code == 2
+    expect run_command("crowded.json --sample-ms 700 -o nowhere/ride.svg").exit_code == 3
   })
 }
 
