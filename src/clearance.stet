@@ -28,7 +28,7 @@ pub fn survey(ride: Ride, step_ms: SampleMs) -> Survey {
     approach.holds_at(ride, step_ms, sample)
   }
 
-  // No clash is made up.
+  // No clash or other approach is made up.
   claim every approach in result.approaches {
     approach.is_founded(ride, step_ms, ride.sample_count(step_ms))
   }
@@ -50,11 +50,18 @@ pub fn survey(ride: Ride, step_ms: SampleMs) -> Survey {
   Survey { approaches, step_ms, clearance }
 }
 
-// Whether two cars touch or overlap at that sample.
-pub spec fn touch_at(ride: Ride, step_ms: SampleMs, sample: Int, first: Int, second: Int) -> Bool {
+// Whether two cars' gap is at most `margin` at that sample. With a margin of 0, they touch.
+pub spec fn are_within(
+  ride: Ride,
+  step_ms: SampleMs,
+  sample: Int,
+  first: Int,
+  second: Int,
+  margin: Int,
+) -> Bool {
   if discs_at(ride, step_ms, sample) returns discs {
     if 0 <= first < discs.size and 0 <= second < discs.size {
-      if gap_between(discs[first], discs[second]) returns gap { return gap <= 0 }
+      if gap_between(discs[first], discs[second]) returns gap { return gap <= margin }
     }
   }
 
@@ -72,10 +79,11 @@ spec fn Approach.holds_at(self, ride: Ride, step_ms: SampleMs, sample: Int) -> B
   true
 }
 
-// It's about two different cars, and is a clash only if they touch in one of the first samples.
+// It's about two different cars, which come this close in one of the first samples, if any.
 spec fn Approach.is_founded(self, ride: Ride, step_ms: SampleMs, samples: Int) -> Bool {
   0 <= @first < @second < ride.cars.size
-    and (@gap > 0 or any sample in 0..samples { touch_at(ride, step_ms, sample, @first, @second) })
+    and (@gap == Int.max_value() and samples == 0
+      or any sample in 0..samples { are_within(ride, step_ms, sample, @first, @second, @gap) })
 }
 
 spec fn covers_all_pairs(approaches: [Approach], cars: Int) -> Bool {
@@ -87,7 +95,7 @@ spec fn covers_all_pairs(approaches: [Approach], cars: Int) -> Bool {
 fn all_pairs(cars: Int) -> List<Approach> {
   claim covers_all_pairs(result, cars)
   claim every approach in result {
-    0 <= approach.first < approach.second < cars and approach.gap > 0
+    0 <= approach.first < approach.second < cars and approach.gap == Int.max_value()
   }
 
   var approaches = List<Approach>()
@@ -186,4 +194,9 @@ pub fn Survey.meetings(self, approach: Approach) -> Int {
 // half a step away, and two cars close at no more than twice the top speed.
 pub fn blind_spot_mm(ride: Ride, step_ms: Int) -> F64 {
   ride.speed_bound() * motion.seconds(step_ms)
+}
+
+// The widest gap at a sample that could close before the next. A huge step can close any gap.
+pub fn widest_unsafe_gap(ride: Ride, step_ms: Int) -> Int {
+  (blind_spot_mm(ride, step_ms) * 1000.0).to_int_clamped(0)
 }

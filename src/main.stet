@@ -84,16 +84,22 @@ fn save_picture(out: cli.File, source: cli.File, picture: Str) {
 // If two cars touch at any sample, the report names both.
 spec fn tells_of_clashes(model: Ride, step_ms: SampleMs, printed: [u8]) -> Bool {
   every sample in 0..model.sample_count(step_ms), second in 0..model.cars.size, first in 0..second {
-    if clearance.touch_at(model, step_ms, sample, first, second) {
+    if clearance.are_within(model, step_ms, sample, first, second, 0) {
       printed.contains(report.clash_words(model, first, second))
     }
   }
 }
 
-spec fn has_clash(model: Ride, step_ms: SampleMs) -> Bool {
+spec fn has_gap_within(model: Ride, step_ms: SampleMs, margin: Int) -> Bool {
   any sample in 0..model.sample_count(step_ms), second in 0..model.cars.size, first in 0..second {
-    clearance.touch_at(model, step_ms, sample, first, second)
+    clearance.are_within(model, step_ms, sample, first, second, margin)
   }
+}
+
+// A ride passes only if every gap, at every sample, is too wide to close in between.
+spec fn earned_code(model: Ride, step_ms: SampleMs, unsafe_gap: Int) -> Int {
+  if has_gap_within(model, step_ms, 0) { return 1 }
+  if has_gap_within(model, step_ms, unsafe_gap) { 4 } else { 0 }
 }
 
 fn run(options: Options) -> u8 {
@@ -101,7 +107,11 @@ fn run(options: Options) -> u8 {
     any read_ride(_) returned model {
       any io.write_stdout(printed) returned _ {
         tells_of_clashes(model, options.sample_ms, printed)
-          and result == if has_clash(model, options.sample_ms) { 1 } else { 0 }
+          and result == earned_code(
+            model,
+            options.sample_ms,
+            clearance.widest_unsafe_gap(model, options.sample_ms),
+          )
       }
     }
   }
@@ -135,7 +145,7 @@ fn run(options: Options) -> u8 {
   survey = clearance.survey(model, options.sample_ms)
   text = report.text(model, survey, forces.peaks(model, options.sample_ms))
   prove tells_of_clashes(model, options.sample_ms, text.bytes)
-  prove has_clash(model, options.sample_ms)
+  prove has_gap_within(model, options.sample_ms, 0)
     == any approach in survey.approaches { approach.gap <= 0 }
 
   var print_error: io.Error? = none

@@ -94,6 +94,27 @@ test "a narrow gap is clear only once the samples are close enough" with scenari
   })
 }
 
+type Step = Int where 1 <= it <= 3000
+type Hundredths = Int where -300 <= it <= 300
+
+// Rose's path passes `gap` from Post. Post's arm is turned, so that the two are closest at any
+// time.
+test "exit code 0 means that no cars touch, even between samples" (
+  gap: Hundredths,
+  degrees: u8,
+  step_ms: Step,
+) with scenarios {
+  with_tool(() => {
+    moved = graze.replace("120.5", (120.0 + F64(gap) / 100.0).to_fixed(2))
+    write_file("graze.json", moved.replace(`"rpm": 30`, "\"angle_deg\": {degrees}, \"rpm\": 30"))
+    result = run_command("graze.json --sample-ms {step_ms}")
+    expect result.exit_code != 0 or gap > 0
+
+    (clashes, warns) = (result.stdout.contains("CLASH"), result.stdout.contains("WARNING"))
+    expect result.exit_code == if clashes { 1 } else if warns { 4 } else { 0 }
+  })
+}
+
 test "exit codes 2 and 3 come before the warning's" with scenarios {
   with_tool(() => {
     expect run_command("crowded.json --sample-ms 700 --seat Rose").exit_code == 2

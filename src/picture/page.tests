@@ -1,4 +1,5 @@
-import ../sketches
+import ../forces
+import ../sketches { Sketch }
 import ./viewer
 
 fn page_for(ride: Ride) -> Text { draw(ride, clearance.survey(ride, 50), ride.seats[0]) }
@@ -67,4 +68,37 @@ test "at any scale, the legend and the force chart give the strongest force to 5
   strongest = sketches.force_from_path(model, model.seats[6], 9492).length()
   expect picture.legend_g().is_near(strongest, 0.05 * strongest)
   expect picture.all("text-anchor", "end")[0].text.words().get(2)?.to_float() == picture.legend_g()
+}
+
+type Step = Int where 1 <= it <= 3000
+
+test "the picture has the report's warning and its figures, or else no warning" (
+  sketch: Sketch,
+  step_ms: Step,
+) {
+  model = sketch.build()
+  if model.cars.size > 8 or model.schedule.end_ms > 60_000 { return }
+  expect_warning_as_reported(model, step_ms)
+}
+
+test "the warning is shown however many findings there are" {
+  wheel = `
+    "wheel": { "name": "main", "rpm": 6, "braking_limit": 9, "repeat": 12,
+      "arms": [{ "length_mm": 100, "car": { "name": "Car", "radius_mm": RADIUS } }] }
+    `
+  model = sketches.with_program(wheel.replace("RADIUS", each("10", "25", "27")))
+  expect_warning_as_reported(model, each(2, 2000, Int.max_value()))
+}
+
+fn expect_warning_as_reported(model: Ride, step_ms: Int) {
+  survey = clearance.survey(model, step_ms)
+  printed = report.text(model, survey, List.filled(model.seats.size, forces.Peak {}))
+  shown = viewer.parse(draw(model, survey, model.seats[0])).elements
+    .filter(element => element.tag == "text")
+    .map(element => element.text.replace("&#39;", "'"))
+  if printed.contains("WARNING") {
+    for line in printed.lines().last_items(2) { expect shown.has(line.trim()) }
+  } else {
+    expect not shown.any(text => text.contains("WARNING"))
+  }
 }

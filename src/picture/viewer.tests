@@ -71,7 +71,10 @@ pub fn points(text: Str) -> List<Point> {
 pub data Picture { elements: List<Element>, duration_ms: Int, frame_ms: Int }
 
 pub fn show(model: Ride, rider: Seat) -> Picture {
-  svg = page.draw(model, clearance.survey(model, 10), rider)
+  parse(page.draw(model, clearance.survey(model, 10), rider))
+}
+
+pub fn parse(svg: Str) -> Picture {
   var picture = Picture { elements: [], duration_ms: 0, frame_ms: 0 }, open = List<Int>()
   for piece in svg.split('<') {
     (tag, some(text)) = piece.cut('>') else continue
