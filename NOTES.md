@@ -12,8 +12,6 @@
   README.md lists them. The number of cars and seats has no limit, apart from memory: 4,000 cars
   take 0.7 GB, and that grows with the square. An hour of the example makes a 110 MB picture. The
   alternative is to refuse a ride above some size.
-- **Should a clash that sampling could have hidden change the exit code?** It gets a warning in the
-  report, and the exit code stays 0. A script that reads only the code won't see it.
 - **How fast a ride must the picture follow?** Frames are at least 10 ms apart. Where nested speeds
   add up to over 100 rpm the animation cuts corners, and at 6,000 rpm a car seems to stand still.
   The jolt of a start or stop under 0.1 s may be drawn too weak or not at all, though the report has
@@ -29,6 +27,8 @@
 4. If two cars touch at any sample, the report says so and names both.
 5. The forces that are shown are those of the motion that is shown.
 6. A ride file with a mistake in it is refused with a reason, and is never overwritten.
+7. Exit code 0 means that no two cars touch, at a sample or between samples.
+8. The picture warns of a hidden clash exactly when the report does.
 
 ## Other rules
 - Wheels ease in and out of both starting and braking, so forces never jump.
@@ -43,6 +43,7 @@
 - The report is printed before the picture is drawn. If one can't be written, the other still is,
   and the exit code is 3 even if cars clash.
 - The picture is saved even if cars clash. It lists six findings at most, and the report has all.
+- The page is 1,280 by 800, and grows taller if its right side needs the room.
 - Text that wouldn't fit the picture is made smaller. The speed chart's colors repeat after six
   wheels.
 - A force is the horizontal push that the rider feels, opposite to the seat's acceleration, in g.

@@ -24,8 +24,15 @@ a web browser to see it move. In the inset, the lantern and the ball show how th
 | `--seat NAME` | The seat that the inset looks from. The default is the first. |
 | `--sample-ms N` | Samples clearances every N milliseconds, and peak forces at least as often. The default is 2. |
 
-It exits with 0 if no cars clash, 1 if some do, 2 for a mistake in the ride file or the options, and
-3 if its output can't be written.
+| Exit code | |
+|-|-|
+| 0 | No two cars touch, at a sample or between samples. |
+| 1 | Some cars clash. |
+| 2 | There's a mistake in the ride file or the options. |
+| 3 | The report or the picture couldn't be written. |
+| 4 | No clash was found, but one could hide between samples. The report and the picture both warn of it. Try a smaller `--sample-ms`, or widen the gap. |
+
+2 and 3 come before the others.
 
 ## The ride file
 
@@ -87,8 +94,9 @@ Proved, for every ride file that's accepted, starting from its design as it was 
   other time.
 - The samples run from the ride's start to its end, at most `--sample-ms` apart.
 - If two cars' measured gap is zero or less at any sample, the printed report says "CLASH" with both
-  their names, unless printing itself fails. A run that doesn't stop with 2 or 3 then exits with 1,
-  and if no gap ever is, with 0.
+  their names, unless printing itself fails. A run that doesn't stop with 2 or 3 then exits with 1.
+  If no gap ever is, it exits with 4 if some measured gap is within the blind spot, and with 0 if
+  none is.
 
 Also proved: the picture is the only file that's ever written. It's written only after the ride file
 was accepted, and after the system has said that `-o` names a different file. A preview with `-o`
@@ -109,5 +117,6 @@ Only tested:
   Where Chromium is installed, test/browser.py checks in it that the labels fit, and that one car
   moves as it should. No test looks at the scenery.
 
-Clearances are sampled, so the report says how much smaller a gap could be between samples, and
-warns if that could hide a clash between any two cars. That bound and the warning are only tested.
+Clearances are sampled, so the report says how much smaller a gap could be between samples, which is
+the blind spot. That no gap shrinks by more is only tested, so the same goes for what exit code 0
+says about the time between samples. That the report and the picture warn together is tested too.

@@ -22,6 +22,8 @@ pub fn verdict(gap: Int, clearance: Int) -> Verdict {
 }
 
 pub fn survey(ride: Ride, step_ms: SampleMs) -> Survey {
+  claim result.step_ms == step_ms
+
   // No pair of cars is left out, and none is closer at any sample than the survey says.
   claim covers_all_pairs(result.approaches, ride.cars.size)
   claim every approach in result.approaches, sample in 0..ride.sample_count(step_ms) {
@@ -188,6 +190,15 @@ pub fn Survey.meetings(self, approach: Approach) -> Int {
   }
 
   count
+}
+
+// Whether two cars that never touch at a sample might touch between two.
+pub fn Survey.could_hide_clash(self, ride: Ride) -> Bool {
+  claim result
+    == any approach in @approaches { 0 < approach.gap <= widest_unsafe_gap(ride, @step_ms) }
+
+  unsafe_gap = widest_unsafe_gap(ride, @step_ms)
+  @approaches.any(approach => 0 < approach.gap <= unsafe_gap)
 }
 
 // The most that a gap can shrink between samples, in millimeters. The nearest sample is at most

@@ -1,7 +1,7 @@
 // ride-preview RIDE [-o PICTURE.svg]
 //
 // Reads a ride's description, prints a report on it and can save an animated picture. Exits with 1
-// if two cars clash.
+// if two cars clash, and with 4 if they might between samples.
 import cli
 import io
 import system
@@ -148,6 +148,10 @@ fn run(options: Options) -> u8 {
   prove has_gap_within(model, options.sample_ms, 0)
     == any approach in survey.approaches { approach.gap <= 0 }
 
+  spec unsafe_gap = clearance.widest_unsafe_gap(model, options.sample_ms)
+  prove has_gap_within(model, options.sample_ms, unsafe_gap)
+    == any approach in survey.approaches { approach.gap <= unsafe_gap }
+
   var print_error: io.Error? = none
   io.write_stdout(text) catch e { print_error = e }
   if options.out is some(out) {
@@ -156,7 +160,8 @@ fn run(options: Options) -> u8 {
 
   if print_error is some(e) { fail Failure.write_failed("the report is incomplete: {e}") }
 
-  if survey.having(:clash).is_empty() { 0 } else { 1 }
+  if not survey.having(:clash).is_empty() { return 1 }
+  if survey.could_hide_clash(model) { 4 } else { 0 }
 }
 
 fn report_error(exit_code: u8, message: Str) -> u8 {

@@ -45,7 +45,7 @@ test "a clash names both cars, and exits with 1" with scenarios {
 test "samples that are too far apart to rule out a clash get a warning" with scenarios {
   with_tool(() => {
     result = run_command("crowded.json --sample-ms 3000")
-    expect result.exit_code == 0
+    expect result.exit_code == 4
       and result.stdout.contains("WARNING: that's enough to hide a clash")
   })
 }
@@ -144,7 +144,7 @@ test "the rider's seat is chosen by name" with scenarios {
 
 test "the arrows' scale doesn't depend on how often clearances are sampled" with scenarios {
   with_tool(() => {
-    expect run_command("crowded.json -o ride.svg --sample-ms 9223372036854775807").exit_code == 0
+    expect run_command("crowded.json -o ride.svg --sample-ms 9223372036854775807").exit_code == 4
     expect read_file("ride.svg") is some(svg) and svg.contains(">0.223 g<")
   })
 }

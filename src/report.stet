@@ -6,6 +6,8 @@ import ./repeat
 import ./ride { Ride }
 import ./schedule { Drive, Schedule }
 
+pub const hidden_clash_warning = "WARNING: that's enough to hide a clash."
+
 // The start of a line that names two cars. The last space keeps "Car 10" from passing for "Car 1".
 pub spec fn clash_words(ride: Ride, first: Int, second: Int) -> [u8] {
   if not (0 <= first < ride.cars.size and 0 <= second < ride.cars.size) { return [] }
@@ -139,16 +141,15 @@ fn clearance_section(ride: Ride, survey: Survey) -> Text {
     section.add("  {found.text}{repeats}\n")
   }
 
+  section.add("  {sampling_note(ride, survey)}\n")
+  if survey.could_hide_clash(ride) { section.add("  {hidden_clash_warning}\n") }
+  section
+}
+
+pub fn sampling_note(ride: Ride, survey: Survey) -> Text {
   blind_spot = clearance.blind_spot_mm(ride, survey.step_ms)
   rounded_up = ((blind_spot * 1000.0).ceil() / 1000.0).to_fixed(3)
-  section.add(
-    "  Sampled every {survey.step_ms} ms. A gap may be up to {rounded_up} mm less in between.\n"
-  )
-  if survey.approaches.any(approach => 0.0 < F64(approach.gap) <= blind_spot * 1000.0) {
-    section.add("  WARNING: that's enough to hide a clash.\n")
-  }
-
-  section
+  "Sampled every {survey.step_ms} ms. A gap may be up to {rounded_up} mm less in between."
 }
 
 pub fn clearance_heading(survey: Survey) -> Text {

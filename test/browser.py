@@ -18,16 +18,16 @@ if not CHROMIUM:
     sys.exit()
 
 
-def draw(ride):
+def draw(ride, options):
     pathlib.Path("ride.json").write_text(json.dumps(ride))
-    run = subprocess.run([os.environ["PROGRAM"], "ride.json", "-o", "ride.svg"],
+    run = subprocess.run([os.environ["PROGRAM"], "ride.json", "-o", "ride.svg", *options],
                          capture_output=True)
     assert run.returncode in (0, 1), run
     return pathlib.Path("ride.svg").read_text(encoding="utf-8")
 
 
 # Returns what `measure`, a JavaScript function, gives for each ride's paused picture.
-def in_browser(rides, measure):
+def in_browser(rides, measure, options=()):
     page = pathlib.Path("page.html").absolute()
     page.write_text("""<!doctype html><body style="margin: 0; width: 1280px"><script>
       const measureAll = () => %s.map(source => {
@@ -39,7 +39,7 @@ def in_browser(rides, measure):
 
       // An animation that's added has no clock until the load event is over.
       onload = () => setTimeout(() => document.body.textContent = JSON.stringify(measureAll()));
-    </script>""" % (json.dumps([draw(ride) for ride in rides]), measure))
+    </script>""" % (json.dumps([draw(ride, options) for ride in rides]), measure))
     run = subprocess.run([CHROMIUM, "--headless", "--no-sandbox", "--disable-gpu",
                           "--disable-background-networking", "--user-data-dir=profile",
                           "--virtual-time-budget=60000", "--dump-dom", page.as_uri()],
@@ -59,23 +59,33 @@ def named_ride(title, name, speeds):
             "wheel": {"name": name, "rpm": 0, "braking_limit": 1, "arms": arms}}
 
 
-def check_labels(rides):
-    for boxes in in_browser(rides, """svg =>
-        [...svg.querySelectorAll("text:not(.number), [href='#window-frame']")].map(element =>
-          ({ text: element.textContent, ...element.getBoundingClientRect().toJSON() }))"""):
+# Returns the text of each ride's labels.
+def check_labels(rides, options=()):
+    pages = in_browser(rides, """svg =>
+        [...svg.querySelectorAll(".page, text:not(.number), [href='#window-frame']")].map(element =>
+          ({ text: element.textContent, ...element.getBoundingClientRect().toJSON() }))""", options)
+    for page, *boxes in pages:
         assert len(boxes) >= 14, boxes
         for box in boxes:
             assert 0 <= box["left"] < box["right"] <= 1280, f"off the page: {box['text']!a}"
+            assert 0 <= box["top"] < box["bottom"] <= page["bottom"], f"cut off: {box['text']!a}"
         for a, b in itertools.combinations(boxes, 2):
             assert (a["right"] <= b["left"] or b["right"] <= a["left"]
                     or a["bottom"] <= b["top"] or b["bottom"] <= a["top"]), \
                 f"{a['text']!a} runs into {b['text']!a}"
+    return [[box["text"] for box in boxes] for boxes in pages]
 
 
 check_labels([
     named_ride("Village", "Honeysuckle Cottage", [20, 15]),
     named_ride("Mrs Pennyweather's Magnificent Revolving Village of Cottages", "Hut", [20, 15]),
 ])
+
+# The fullest page has more findings than it lists, and a warning about the car that stands apart.
+fullest = named_ride("Village", "Honeysuckle Cottage", [20] * 12)
+fullest["wheel"]["arms"].append({"length_mm": 90, "car": {"name": "Post", "radius_mm": 5}})
+[labels] = check_labels([fullest], ["--sample-ms", str(2**63 - 1)])
+assert "WARNING: that's enough to hide a clash." in labels and "The report has 72 more." in labels
 
 # Names of any length, in narrow and wide letters, with many wheels and long repeat times.
 rng = random.Random(1)

@@ -23,6 +23,7 @@
   .mark.near-miss { stroke: #ffd23c }
   .mark.clash { stroke: #ff3b3b }
   .note { font-size: 12px }
+  .note.warning { fill: #ffa24a }
   .note.near-miss { fill: #ffd23c }
   .note.clash { fill: #ff7b7b }
 </style>

@@ -8,6 +8,7 @@ pub table Style | class: Str       | font_px: F64 {
   heading       | "heading"        | 14.0
   plain         | ""               | 13.0
   note          | "note"           | 12.0
+  warning       | "note warning"   | 12.0
   near_miss     | "note near-miss" | 12.0
   clash         | "note clash"     | 12.0
 }

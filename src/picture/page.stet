@@ -12,7 +12,11 @@ import ./overhead
 const artwork: Html = embed "artwork.html"
 const scenery: Html = embed "scenery.html"
 
-const most_findings = 6  // There is room on the page for this many lines about clearance.
+const most_findings = 6  // The page lists this many pairs of cars, and the report has the rest.
+const note_spacing = 20.0
+
+// The page grows taller than this if its right side needs the room.
+const least_height = 800.0
 
 // How wide text may be on the left of the page, and on the right.
 const left_width = 760.0
@@ -30,18 +34,20 @@ pub fn draw(ride: Ride, survey: Survey, rider: Seat) -> Text {
     ),
   ]
 
+  (notes, notes_y) = (clearance_notes(ride, survey), 634.0)
+  height = max(notes_y + note_spacing * F64(notes.size), least_height)
   page: Html = """
-    <svg xmlns='http://www.w3.org/2000/svg' viewBox='0 0 1280 800'>
+    <svg xmlns='http://www.w3.org/2000/svg' viewBox='0 0 1280 {height}'>
     <title>{ride.design.name}</title>
     {artwork}{scenery}
-    <rect width='1280' height='800' class='page'/>
+    <rect width='1280' height='{height}' class='page'/>
     {headings}
     <g transform='translate(400,428)'>{overhead.draw(shot, survey, rider, strongest_g)}</g>
     {legend(ride, strongest_g)}
     <g transform='translate(1030,204)'>{inset.draw(shot, rider, strongest_g)}</g>
     <g transform='translate(810,376)'>{charts.rider_force(shot, survey, rider, strongest_g)}</g>
     <g transform='translate(810,504)'>{charts.wheel_speeds(shot)}</g>
-    <g transform='translate(810,634)'>{clearance_notes(ride, survey)}</g>
+    <g transform='translate(810,{notes_y})'>{notes}</g>
     </svg>
 
     """
@@ -72,18 +78,24 @@ table style(verdict: Verdict) -> Style {
   :clear     => :note
 }
 
-fn clearance_notes(ride: Ride, survey: Survey) -> Html {
+// The warning comes first, since it qualifies the heading's count of clashes.
+fn clearance_notes(ride: Ride, survey: Survey) -> List<Html> {
+  var lines: List<(Text, Style)> = [(report.clearance_heading(survey), :heading)]
+  if survey.could_hide_clash(ride) {
+    lines.push((report.sampling_note(ride, survey), :warning))
+    lines.push((report.hidden_clash_warning, :warning))
+  }
+
   findings = report.findings(ride, survey)
-  var notes = Room { width: right_width }.write(report.clearance_heading(survey), :heading)
-  for row, finding in findings.first_items(most_findings) {
-    room = Room { y: F64(24 + 20 * row), width: right_width }
-    notes.add(room.write(finding.text, style(finding.verdict)))
+  for finding in findings.first_items(most_findings) {
+    lines.push((finding.text, style(finding.verdict)))
   }
 
   if findings.size > most_findings {
-    more = findings.size - most_findings
-    notes.add("<text y='{24 + 20 * most_findings}' class='note'>The report has {more} more.</text>")
+    lines.push(("The report has {findings.size - most_findings} more.", :note))
   }
 
-  notes
+  List.filled_by(lines.size, row => {
+    Room { y: note_spacing * F64(row), width: right_width }.write(lines[row].0, lines[row].1)
+  })
 }
