@@ -58,6 +58,9 @@ fn choose_seat(model: Ride, name: Text?) -> Seat {
     else fail Failure.bad_input("no seat is named \"{wanted}\" (the first is \"{first.name}\")")
 }
 
+fn standard_output() -> Path { "/dev/stdout" }
+fn null_device() -> Path { "/dev/null" }
+
 fn check_not_source(out: cli.File, source: cli.File) {
   is_source = io.is_same_file(out.path(), source.path()) catch e {
     fail Failure.write_failed("{e}")
@@ -75,6 +78,12 @@ fn save_picture(out: cli.File, source: cli.File, picture: Str) {
     any io.is_same_file(first, second) returned is_same {
       not is_same and target == first and second == source.path()
     }
+  }
+
+  // The picture is never mixed with the report, unless both are thrown away.
+  claim before io.save_or_print(target, _) {
+    io.is_same_file(target, standard_output()) returned false
+      or io.is_same_file(target, null_device()) returned true
   }
 
   check_not_source(out, source)
