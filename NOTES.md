@@ -16,8 +16,6 @@
   add up to over 100 rpm the animation cuts corners, and at 6,000 rpm a car seems to stand still.
   The jolt of a start or stop under 0.1 s may be drawn too weak or not at all, though the report has
   it. The alternatives are slow motion or a much larger file.
-- **May the picture go to standard output?** `-o /dev/stdout` prints the report and then the SVG,
-  which together aren't a valid picture. The report could go to standard error in that case.
 
 ## Rules that must always hold
 1. Every wheel finishes exactly on a loading position, so every car ends at a platform.
@@ -42,6 +40,8 @@
 - Each pair of cars is reported once, at its closest, and the tightest pair comes first.
 - The report is printed before the picture is drawn. If one can't be written, the other still is,
   and the exit code is 3 even if cars clash.
+- A terminal or a socket counts as standard output's file, so `-o` can't name it. `/dev/null` works by
+  any name, even `/dev/stdout` when the report goes there.
 - The picture is saved even if cars clash. It lists six findings at most, and the report has all.
 - The page is 1,280 by 800, and grows taller if its right side needs the room.
 - Text that wouldn't fit the picture is made smaller. The speed chart's colors repeat after six

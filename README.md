@@ -20,7 +20,7 @@ a web browser to see it move. In the inset, the lantern and the ball show how th
 
 | Option | |
 |-|-|
-| `-o FILE` | Saves the picture. Without it, only the report is printed. |
+| `-o FILE` | Saves the picture. Without it, only the report is printed. It can't be the ride file or standard output, but `/dev/null` always works. |
 | `--seat NAME` | The seat that the inset looks from. The default is the first. |
 | `--sample-ms N` | Samples clearances every N milliseconds, and peak forces at least as often. The default is 2. |
 
@@ -99,8 +99,8 @@ Proved, for every ride file that's accepted, starting from its design as it was 
   none is.
 
 Also proved: the picture is the only file that's ever written. It's written only after the ride file
-was accepted, and after the system has said that `-o` names a different file. A preview with `-o`
-exits with 0 or 1 only if that file was saved.
+was accepted, and after the system has said that `-o` names a different file, which isn't standard
+output unless it's `/dev/null`. A preview with `-o` exits with 0, 1 or 4 only if that file was saved.
 
 The proofs stop where floating point begins, and don't rule out a panic or running out of memory.
 Only tested:

@@ -61,12 +61,16 @@ fn choose_seat(model: Ride, name: Text?) -> Seat {
 fn standard_output() -> Path { "/dev/stdout" }
 fn null_device() -> Path { "/dev/null" }
 
-fn check_not_source(out: cli.File, source: cli.File) {
-  is_source = io.is_same_file(out.path(), source.path()) catch e {
-    fail Failure.write_failed("{e}")
+fn is_same_file(first: Path, second: Path) -> Bool {
+  io.is_same_file(first, second) catch e { fail Failure.write_failed("{e}") }
+}
+
+fn check_out(out: cli.File, source: cli.File) {
+  if is_same_file(out.path(), standard_output()) and not is_same_file(out.path(), null_device()) {
+    fail Failure.bad_input("--out would mix the picture with the report on standard output")
   }
 
-  if is_source {
+  if is_same_file(out.path(), source.path()) {
     fail Failure.bad_input("--out would overwrite the ride file")
   }
 }
@@ -86,7 +90,7 @@ fn save_picture(out: cli.File, source: cli.File, picture: Str) {
       or io.is_same_file(target, null_device()) returned true
   }
 
-  check_not_source(out, source)
+  check_out(out, source)
   io.save_or_print(out.path(), add => add(picture)) catch e { fail Failure.write_failed("{e}") }
 }
 
@@ -148,7 +152,7 @@ fn run(options: Options) -> u8 {
   rider = choose_seat(model, options.seat)
   if options.out is some(out) {
     // A wrong option is refused before any work. Trouble with the disk can wait for the save.
-    check_not_source(out, options.ride) catch :write_failed(_) {}
+    check_out(out, options.ride) catch :write_failed(_) {}
   }
 
   survey = clearance.survey(model, options.sample_ms)
