@@ -50,3 +50,10 @@ test "a wheel that can't land within a day has no plan" {
   crawling = Run { ..six_rpm(1), speed: Speed { turns: 1, minutes: 1_000_000 } }
   expect plan([crawling], longest_ms - 1000) is none
 }
+
+// Its braking takes all but 0.75 s of a day, which leaves it little choice of where to stop.
+test "a wheel that couldn't land in exactly a day may still land sooner" {
+  run = Run { ..six_rpm(0.001), speed: Speed { turns: 115_199, minutes: 2000 } }
+  expect plan([run], longest_ms) is none
+  expect plan([run], 1000) is some(sooner) and sooner.ms == 86_399_459
+}
