@@ -78,6 +78,9 @@ Numbers have up to three decimal places and go up to a million, but times stop a
 to a million. Wheels nest up to about 40 deep. A dozen cars take under a second. A thousand take
 about a minute, since every pair is checked.
 
+A ride is refused if its wheels can't all land in a slowdown of up to a day. The refusal names the
+first wheel in the file that couldn't land in exactly a day.
+
 ## What's proved, and what's tested
 
 Proved, for every ride file that's accepted, starting from its design as it was parsed:
@@ -111,6 +114,7 @@ Only tested:
   those of each seat's path. On rides of up to 120 rpm, no force passes a seat's peak by 1%, however
   quick the ramps.
 - Measuring a gap, near misses, and the times and sizes that the report gives.
+- That a ride which can't land is refused within two seconds, and which wheel is named.
 - Parsing and refusing a ride file, making up the cars' names, and the rest of the report's wording.
 - The picture. Tests play its animation with a small viewer of their own, and compare the arms,
   roofs, arrows, trails, alerts, inset and charts with the motion, mostly on examples/crowded.json.

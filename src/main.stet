@@ -46,8 +46,9 @@ fn read_ride(file: cli.File) -> Ride {
 
   source = io.read(file.path()) catch e { fail Failure.bad_input("{e}") }
   described = design.parse(source) catch e { fail Failure.bad_input("{file.text()}: {e}") }
-  ride.build(described) catch _ {
-    fail Failure.bad_input("{file.text()}: the wheels would need over a day to land")
+  ride.build(described) catch e {
+    advice = "change the rpm or braking_limit of \"{e.wheel}\""
+    fail Failure.bad_input("{file.text()}: the wheels would need over a day to land: {advice}")
   }
 }
 

@@ -201,7 +201,8 @@ test "a ride that can't land is refused with its reason" with scenarios {
     write_file("slow.json", crawling.replace(`"stop_s": 6`, `"stop_s": 86399`))
     expect run_command("slow.json") == CommandResult {
       exit_code: 2,
-      stderr: "ride-preview: slow.json: the wheels would need over a day to land\n",
+      stderr: "ride-preview: slow.json: the wheels would need over a day to land: "
+        + "change the rpm or braking_limit of \"turntable\"\n",
     }
   })
 }

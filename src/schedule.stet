@@ -8,7 +8,8 @@ pub data Drive { name: Text, wait_ms: Int, run: Run, stop: Stop }
 // The drives are in the order of `Wheel.family`.
 pub data Schedule { drives: List<Drive>, cruise_from_ms: Int, slowdown_from_ms: Int, end_ms: Int }
 
-pub data NoSlowdown {}
+// It names the first wheel that couldn't land in a slowdown of exactly a day.
+pub data NoSlowdown { wheel: Text }
 
 // The drive is this wheel's, with the wait, speed and limits that the designer gave it.
 pub spec fn Drive.belongs_to(self, wheel: Wheel) -> Bool {
@@ -42,9 +43,7 @@ pub spec fn Schedule.cruises_as_asked(self, program: Program) -> Bool {
 pub spec fn Schedule.stops_soonest(self, program: Program) -> Bool {
   @end_ms - @slowdown_from_ms >= program.stop_s.units
     and every ms in program.stop_s.units..@end_ms - @slowdown_from_ms {
-      any drive in @drives {
-        every stop: Stop { not slowdown.is_good(drive.run, ms, stop) }
-      }
+      any drive in @drives { slowdown.cannot_land(drive.run, ms) }
     }
 }
 
@@ -102,7 +101,11 @@ fn plan_wheels(wheels: [Wheel], program: Program) -> Schedule {
     }
   }
 
-  found = slowdown.plan(runs, program.stop_s.units) else fail NoSlowdown {}
+  found = slowdown.plan(runs, program.stop_s.units) else {
+    stuck = slowdown.first_stuck(runs) else panic("a slowdown of a day was ruled out")
+    fail NoSlowdown { wheel: wheels[stuck].name }
+  }
+
   var drives = List<Drive>()
   for at, wheel in wheels {
     drives.push(Drive {

@@ -23,5 +23,12 @@ test "a schedule that was worked out by hand" {
 
 test "a ride that couldn't land within a day of braking is refused" {
   crawling = staggered.replace(`"rpm": 6`, `"rpm": "1/1000000"`)
-  expect sketches.with_program(crawling, stop_s: 86_399) fails NoSlowdown { .. }
+  expect sketches.with_program(crawling, stop_s: 86_399) fails NoSlowdown { wheel: "main" }
+}
+
+test "a refusal names a carried wheel only if the one that carries it could land" {
+  carried = staggered.replace(`"rpm": -12`, `"rpm": "1/1000000"`)
+  both = carried.replace(`"rpm": 6`, `"rpm": "1/1000000"`)
+  expect sketches.with_program(carried) fails NoSlowdown { wheel: "late" }
+  expect sketches.with_program(both) fails NoSlowdown { wheel: "main" }
 }

@@ -73,13 +73,12 @@ pub proof fn never_brakes_too_hard(run: Run, stop: Stop, from: Int, to: Int, par
   mul_monotonic(3 * speed, 2 * run.braking_limit.units * run.speed.minutes * stop.ticks, span)
 }
 
-// The gentlest way for a wheel to land at the end of a slowdown, if its braking limit allows one.
-fn Run.stop_in(self, slowdown_ms: Millis) -> Stop? {
-  claim if result is some(stop) { is_good(self, slowdown_ms, stop) }
-  claim if result is none {
-    every stop: Stop { not is_good(self, slowdown_ms, stop) }
-  }
+pub spec fn cannot_land(run: Run, slowdown_ms: Int) -> Bool {
+  every stop: Stop { not is_good(run, slowdown_ms, stop) }
+}
 
+// The gentlest way for a wheel to land at the end of a slowdown, whatever its braking limit.
+fn Run.stop_in(self, slowdown_ms: Millis) -> Stop {
   if @speed.turns == 0 {
     return Stop { ticks: slowdown_ms, ticks_per_ms: 1, steps: 0 }
   }
@@ -92,17 +91,32 @@ fn Run.stop_in(self, slowdown_ms: Millis) -> Stop? {
   least = (@start_ms + 2 * @full_speed_ms + slowdown_ms) * ticks_per_ms
   steps = least.ceil_div(double_step)
   ticks = slowdown_ms * ticks_per_ms - (steps * double_step - least)
+  Stop { ticks, ticks_per_ms, steps }
+}
 
-  needed = i128(@speed.turns) * ticks_per_ms * 1_500_000
-  allowed = i128(@braking_limit.units) * @speed.minutes * ticks
-  best = Stop { ticks, ticks_per_ms, steps }
-  if needed <= allowed { return best }
+// How much longer the slowdown has to be, at the least, for the wheel to land within its limit.
+fn Run.shortfall_ms(self, slowdown_ms: Millis) -> Int {
+  claim result >= 0
+  claim if result == 0 { is_good(self, slowdown_ms, @stop_in(slowdown_ms)) }
+  claim every ms in slowdown_ms..slowdown_ms + result { cannot_land(self, ms) }
 
-  prove every stop: Stop { not is_good(self, slowdown_ms, stop) } by {
-    if is_good(self, slowdown_ms, stop) { none_is_gentler(self, slowdown_ms, best, stop) }
+  best = @stop_in(slowdown_ms)
+  needed = i128(@speed.turns) * best.ticks_per_ms * 1_500_000
+  allowed_per_tick = i128(@braking_limit.units) * @speed.minutes
+  missing = needed - allowed_per_tick * best.ticks
+  if missing <= 0 { return 0 }
+
+  // A millisecond more of slowdown allows at most two more of braking, which covers half as much.
+  shortfall = (missing - 1) / (allowed_per_tick * 2 * best.ticks_per_ms) + 1
+  prove every ms in slowdown_ms..slowdown_ms + shortfall, stop: Stop {
+    not is_good(self, ms, stop)
+  } by {
+    if is_good(self, ms, stop) {
+      none_is_gentler(self, slowdown_ms, best, ms - slowdown_ms, stop)
+    }
   }
 
-  none
+  Int(shortfall)
 }
 
 // Finds the shortest slowdown of at least `least_ms` in which every wheel can land. Returns none
@@ -120,22 +134,34 @@ pub fn plan(runs: [Run], least_ms: Millis) -> Slowdown? {
   } else {
     longest_ms + 1
   }) {
-    any run in runs {
-      every stop: Stop { not is_good(run, ms, stop) }
-    }
+    any run in runs { cannot_land(run, ms) }
   }
 
-  for ms in least_ms..longest_ms + 1 {
-    if stops_in(runs, ms) is some(stops) { return Slowdown { ms, stops } }
+  var ms: Int = least_ms
+  while ms <= longest_ms {
+    invariant ms >= least_ms
+    invariant every tried in least_ms..ms {
+      any run in runs { cannot_land(run, tried) }
+    }
+
+    shortfall = runs.map(run => run.shortfall_ms(ms)).max() else 0
+    if shortfall == 0 {
+      return Slowdown { ms, stops: runs.map(run => run.stop_in(ms)) }
+    }
+
+    ms += shortfall
   }
 
   none
 }
 
-fn stops_in(runs: [Run], slowdown_ms: Millis) -> List<Stop>? {
-  var stops = List<Stop>()
-  for run in runs { stops.push(try run.stop_in(slowdown_ms)) }
-  stops
+// The first wheel that couldn't land in a slowdown of exactly a day. There's one whenever there's
+// no plan, but a ride that has one may still land sooner.
+pub fn first_stuck(runs: [Run]) -> Int? {
+  claim if result is some(at) { 0 <= at < runs.size and cannot_land(runs[at], longest_ms) }
+  claim every at in 0..(result else runs.size) { not cannot_land(runs[at], longest_ms) }
+
+  runs.find_where(run => run.shortfall_ms(longest_ms) > 0)
 }
 
 pub fn Stop.braking_seconds(self) -> F64 { F64(@ticks) / F64(@ticks_per_ms) / 1000.0 }
