@@ -207,6 +207,50 @@ test "a ride that can't land is refused with its reason" with scenarios {
   })
 }
 
+const two_huts = `
+  { "name": "Two Huts", "program": { "start_s": 1, "cruise_s": 2, "stop_s": 1 },
+    "wheel": { "name": "base", "rpm": 5, "braking_limit": 5, "arms": [
+      { "length_mm": 100, "car": { "name": "Hut", "radius_mm": 20, "seats": SEATS } },
+      { "length_mm": 200, "car": { "name": "Hut 1 seat", "radius_mm": 20 } }
+    ] } }
+  `
+
+test "a ride in which two seats get the same name is refused" with scenarios {
+  with_tool(() => {
+    write_file("huts.json", two_huts.replace("SEATS", `[{}, { "out_mm": 10 }]`))
+    expect run_command("huts.json") == CommandResult {
+      exit_code: 2,
+      stderr: "ride-preview: huts.json: two seats would be named \"Hut 1 seat 2\"\n",
+    }
+  })
+}
+
+test "a name that only looks like another car's seat is accepted" with scenarios {
+  with_tool(() => {
+    write_file("huts.json", two_huts.replace("SEATS", `[{}]`))
+    expect run_command("huts.json") == CommandResult {
+      stdout: """
+        Two Huts: 2 cars, 2 seats
+
+        Cruise: the pattern repeats every 12 s.
+          base: 5 rpm, 1 turn in that time
+
+        Slowdown: from 3 s to 13.25 s, which is 9.25 s longer than asked.
+          base: brakes for the last 1.500 s at up to 5.000 rpm/s (limit 5), and lands after 1 turn
+
+        Strongest sideways forces, on the model:
+          Hut 1: 0.0080 g at 0.502 s (top speed on the model 52 mm/s)
+          Hut 1 seat 2: 0.016 g at 0.506 s (top speed on the model 105 mm/s)
+
+        Clearance: 0 clashes and 0 near misses, with 5 mm wanted.
+          closest: Hut 1 and Hut 1 seat 2 are 260 mm apart at 0 s
+          Sampled every 2 ms. A gap may be up to 0.210 mm less in between.
+
+        """,
+    }
+  })
+}
+
 test "a run that's refused leaves the last picture alone" with scenarios {
   with_tool(() => {
     write_file("ride.svg", "the last picture")
