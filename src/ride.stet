@@ -36,6 +36,13 @@ pub type Ride {
   // Every copy of every car is on the ride, at its own size.
   claim @cars.map(car => car.radius) == @design.wheel.cars().map(car => car.radius_mm)
 
+  // A seat's name, in the report or after --seat, can mean only one seat.
+  claim have_own_names(@seats)
+
+spec fn have_own_names(seats: [Seat]) -> Bool {
+  every second in 0..seats.size, first in 0..second { seats[first].name != seats[second].name }
+}
+
 spec fn are_driven(numbers: [Int], drives: [Drive], wheels: [Wheel]) -> Bool {
   numbers.size == wheels.size and every at, wheel in wheels {
     0 <= numbers[at] < drives.size and drives[numbers[at]].belongs_to(wheel)
