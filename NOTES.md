@@ -27,6 +27,7 @@
 6. A ride file with a mistake in it is refused with a reason, and is never overwritten.
 7. Exit code 0 means that no two cars touch, at a sample or between samples.
 8. The picture warns of a hidden clash exactly when the report does.
+9. No two seats have the same name.
 
 ## Other rules
 - Wheels ease in and out of both starting and braking, so forces never jump.

@@ -71,7 +71,9 @@ a web browser to see it move. In the inset, the lantern and the ball show how th
 | `color` | Such as `"#ef6f7b"`. | chosen for you |
 | `seats` | Each has `out_mm` and `left_mm` from the car's middle, and `facing_deg` to the left of straight out. | one in the middle |
 
-Cars are numbered by their arms, so Rose 2.1 is on the first arm of the wheel on the second arm.
+Cars are numbered by their arms, so Rose 2.1 is on the first arm of the wheel on the second arm. A car
+with several seats has "Rose 2.1 seat 1" and so on. A ride in which two seats would get the same name
+is refused.
 
 Numbers have up to three decimal places and go up to a million, but times stop at a day, `repeat` at
 1,000 and angles at ±360. A speed may have six places, and in lowest terms its top and bottom go up
@@ -87,6 +89,7 @@ Proved, for every ride file that's accepted, starting from its design as it was 
 
 - Every copy of every wheel is built, and has a drive with that wheel's own speed, wait, braking
   limit and loading positions. Every copy of every car is built, at its own size.
+- No two seats have the same name.
 - In the plan, each wheel takes `start_s` to start. The cruise begins as the last one reaches its
   speed, and lasts `cruise_s`.
 - The plan lands each wheel exactly on a loading position as the ride ends.

@@ -10,7 +10,8 @@ import ./design
 import ./forces
 import ./picture/page
 import ./report
-import ./ride { Ride, SampleMs, Seat }
+import ./ride { Ride, SampleMs, Seat, SharedName }
+import ./schedule { NoSlowdown }
 
 // Previews a fairground ride that's built from arms turning on arms.
 data Options {
@@ -39,7 +40,7 @@ fn read_ride(file: cli.File) -> Ride {
     }
   }
 
-  // It's refused only if it can't be read, has a mistake in it or can't land.
+  // It's refused only if it can't be read, has a mistake in it or can't be built.
   claim if fails {
     io.read failed _ or design.parse failed _ or ride.build failed _
   }
@@ -47,8 +48,13 @@ fn read_ride(file: cli.File) -> Ride {
   source = io.read(file.path()) catch e { fail Failure.bad_input("{e}") }
   described = design.parse(source) catch e { fail Failure.bad_input("{file.text()}: {e}") }
   ride.build(described) catch e {
-    advice = "change the rpm or braking_limit of \"{e.wheel}\""
-    fail Failure.bad_input("{file.text()}: the wheels would need over a day to land: {advice}")
+    reason = match e {
+      NoSlowdown(stuck) => "the wheels would need over a day to land: "
+        + "change the rpm or braking_limit of \"{stuck.wheel}\""
+      SharedName(shared) => "two seats would be named \"{shared.name}\""
+    }
+
+    fail Failure.bad_input("{file.text()}: {reason}")
   }
 }
 

@@ -20,6 +20,8 @@ pub data Car { name: Text, number: Text, mount: Mount, radius: design.Radius, co
 
 pub data Seat { name: Text, car: Int, offset: Point, facing: F64 }
 
+pub data SharedName { name: Text }
+
 // Only `build` can make one, so its claims hold for the ride that's reported and drawn.
 pub type Ride {
   pub readonly design: Design,
@@ -57,13 +59,30 @@ pub data Snapshot { hubs: List<Body>, cars: List<Body> }
 
 pub fn build(design: Design) -> Ride {
   claim if succeeds { identical(result.design, design) }
-  claim if fails { schedule.plan failed _ }
+  claim if fails { schedule.plan failed _ or check_names failed _ }
 
   planned = schedule.plan(design)
   var parts = Parts {}
   parts.add_wheel(design.wheel, 0, none, "")
   Parts { hubs, cars, seats } = take parts
+  check_names(seats)
   Ride { design, schedule: planned, hubs, cars, seats }
+}
+
+// A car's own name may end like a seat's, as "Hut 1 seat" does.
+fn check_names(seats: [Seat]) {
+  claim succeeds == have_own_names(seats)
+
+  var names = Set<Text>()
+  for at, seat in seats {
+    invariant have_own_names(seats[..at])
+    invariant every name: Text {
+      names.has(name) == any done in 0..at { seats[done].name == name }
+    }
+
+    if names.has(seat.name) { fail SharedName { name: seat.name } }
+    names.add(seat.name)
+  }
 }
 
 spec fn is_at(wheels: [Wheel], at: Int, wheel: Wheel) -> Bool {
