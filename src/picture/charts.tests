@@ -1,4 +1,5 @@
 import ../motion { Point }
+import ../ride { Ride }
 import ../sketches
 import ./viewer { Element, Picture }
 
@@ -96,4 +97,25 @@ test "a rider on the ride's axis has a flat force chart" {
   model = sketches.with_program(wheel)
   line = viewer.show(model, model.seats[0]).all("class", "line")[0]
   expect viewer.points(line.get("points")).all(point => point.y == height)
+}
+
+// A turntable at 3 rpm that carries a wheel for each name. Each is 3 rpm faster than the last.
+fn gardens(names: [Text]) -> Ride {
+  arms = List.filled_by(names.size, at => """
+    \{ "length_mm": 900, "wheel": \{
+      "name": "{names[at]}", "rpm": {6 + 3 * at}, "braking_limit": 40,
+      "arms": [\{ "length_mm": 30, "car": \{ "name": "Hut", "radius_mm": 20 } }] } }
+    """)
+  sketches.with_program("""
+    "wheel": \{ "name": "turntable", "rpm": 3, "braking_limit": 40, "arms": [{arms.join(", ")}] }
+    """)
+}
+
+test "nine wheels have nine colors, and names at full size" {
+  model = gardens(List.filled_by(8, at => "garden wheel {at}"))
+  picture = viewer.show(model, model.seats[0])
+  expect Set.of(picture.all("class", "line")[1..].map(line => line.get("stroke"))).size == 9
+
+  names = picture.elements.filter(element => element.tag == "tspan")
+  expect names.map(name => picture.pose(name, 0).size) == List.filled(9, 1.0)
 }
