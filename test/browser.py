@@ -103,6 +103,13 @@ check_labels([
     for alphabet in ALPHABETS for wheels in (2, 12)
 ])
 
+# A name of 16 letters in the speed chart's key is no smaller than any fixed text.
+keyed = [named_ride("Key", letter * 16, [20] * wheels) for letter in "Wmn" for wheels in (1, 11, 14)]
+check_labels(keyed)
+for sizes in in_browser(keyed, """svg => [...svg.querySelectorAll("tspan")].map(name =>
+        parseFloat(getComputedStyle(name).fontSize) * name.getScreenCTM().a)"""):
+    assert len(sizes) in (2, 12) and min(sizes) >= 12, sizes
+
 # At 15 rpm, the car has made a quarter turn as its 2 s start ends, and it lands by 10 s.
 [places] = in_browser([{
     "name": "One car", "program": {"start_s": 2, "cruise_s": 4, "stop_s": 4},

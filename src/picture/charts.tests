@@ -119,3 +119,44 @@ test "nine wheels have nine colors, and names at full size" {
   names = picture.elements.filter(element => element.tag == "tspan")
   expect names.map(name => picture.pose(name, 0).size) == List.filled(9, 1.0)
 }
+
+type Carried = Int where 1 <= it <= 15
+type NameLength = Int where 1 <= it <= 16
+type Letter = Int where 0 <= it < 52
+
+const letters = "WMmwabcdefghijklnopqrstuvxyzABCDEFGHIJKLNOPQRSTUVXYZ"
+
+fn look(element: Element) -> (Text, Text) {
+  (element.get("stroke"), element.get("stroke-dasharray"))
+}
+
+test "the first twelve wheels each have a line and a readable entry that match, and no other" (
+  carried: Carried,
+  length: NameLength,
+  letter: Letter,
+) {
+  names = List.filled_by(carried, at => letters[(letter + at) % 52..][..1].repeat(length))
+  model = gardens(names)
+  picture = viewer.show(model, model.seats[0])
+  (lines, swatches) = (picture.all("class", "line")[1..], picture.all("class", "swatch"))
+  entries = picture.elements.filter(element => element.tag == "tspan")
+  charted = min(carried + 1, 12)
+  expect entries.map(entry => entry.text) == ["turntable"] + names.first_items(11)
+  expect Set.of(lines.map(line => line.get("stroke"))).size == charted
+  expect swatches.map(look) == lines.map(look)
+  for index, entry in entries {
+    (name, swatch) = (picture.pose(entry, 0), picture.pose(swatches[index], 0))
+    expect name.size == 1.0 and entry.get("fill") == lines[index].get("stroke")
+    expect viewer.is_near(swatch.origin, name.origin, 30.0) and swatch.origin.y == name.origin.y
+
+    (_, cruising) = readings(picture, 1, lines[index])[5000 / picture.frame_ms]
+    expect cruising.is_near(3.0 * F64(index + 1), 0.03)
+  }
+
+  // The scale fits the wheels that are charted.
+  expect picture.all("text-anchor", "end")[1].text == "0 to {3 * charted} rpm"
+
+  notes = picture.elements.filter(element => element.text.ends_with(" left out."))
+  expect notes.map(note => note.text.words().first()?.to_int())
+    == if carried > 11 { [carried - 11] } else { [] }
+}
