@@ -45,8 +45,10 @@
   any name, even `/dev/stdout` when the report goes there.
 - The picture is saved even if cars clash. It lists six findings at most, and the report has all.
 - The page is 1,280 by 800, and grows taller if its right side needs the room.
-- Text that wouldn't fit the picture is made smaller. The speed chart's colors repeat after six
-  wheels.
+- Text that wouldn't fit the picture is made smaller. In the speed chart's key, that's only a name
+  that's wider than the chart, and never one of up to 16 letters.
+- The speed chart has the file's first twelve wheels, and is scaled to the fastest of those. Its key
+  says how many are left out.
 - A force is the horizontal push that the rider feels, opposite to the seat's acceleration, in g.
 - Forces and braking figures have three decimal places, or up to six if it takes that to show two
   figures. A full-size arrow stands for the strongest force in any frame, and at least 0.00001 g.

@@ -17,7 +17,7 @@
   .ball { fill: #8ff5e0 }
   .chart { fill: #1b2342 }
   .cruise { fill: #252f55 }
-  .line { fill: none; stroke-width: 2; stroke-linejoin: round }
+  .line, .swatch { fill: none; stroke-width: 2; stroke-linejoin: round }
   .playhead { stroke: #fff; stroke-width: 1.5 }
   .mark { stroke-width: 4; stroke-linecap: round }
   .mark.near-miss { stroke: #ffd23c }

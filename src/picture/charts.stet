@@ -13,38 +13,87 @@ import ./label { Room, Style }
 
 const width = 440.0
 const height = 76.0
+
+// An entry in the key is a sample of the line, and then the wheel's name.
+const swatch_width = 22.0
+const name_x = 28.0
 const name_gap = 12.0
 
-const line_colors: List<Text> = ["#e2c07e", "#c08cf0", "#6fd0a0", "#6fa8f0", "#f09a5c", "#ef6f7b"]
+data Pen { color: Str, dashes: Str = "none" }
+
+const force_pen = Pen { color: "#8ff5e0" }
+
+// One for each wheel that's charted. Twelve colors alone would be hard to tell apart.
+const pens = [
+  Pen { color: "#e2c07e" },
+  Pen { color: "#c08cf0" },
+  Pen { color: "#6fd0a0" },
+  Pen { color: "#6fa8f0" },
+  Pen { color: "#f09a5c" },
+  Pen { color: "#ef6f7b" },
+  Pen { color: "#f4f4f4", dashes: "9 4" },
+  Pen { color: "#2ee6f0", dashes: "9 4" },
+  Pen { color: "#ff5ce1", dashes: "9 4" },
+  Pen { color: "#e4f03c", dashes: "2 3" },
+  Pen { color: "#3fd03f", dashes: "2 3" },
+  Pen { color: "#ff5a36", dashes: "2 3" },
+]
 
 // Each wheel's speed on its arm, whichever way it turns.
 pub fn wheel_speeds(film: Film) -> Html {
   plan = film.ride.schedule
-  top_rpm =
-    plan.drives.map(drive => drive.run.speed.rpm().abs()).max() else panic("a ride has a wheel")
-  var lines: Html = "", names: Html = "", names_width = 0.0
-  for index, drive in plan.drives {
+  drives = plan.drives.first_items(pens.size)
+  top_rpm = drives.map(drive => drive.run.speed.rpm().abs()).max() else panic("a ride has a wheel")
+  var lines: Html = ""
+  for index, drive in drives {
     rpm = List.filled_by(film.timeline.frames, frame => {
       time = motion.seconds(frame * film.timeline.frame_ms)
       motion.turning(drive, plan.end_ms, time).speed.abs() * 60.0 / tau
     })
 
-    color = line_colors[index % line_colors.size]
-    lines.add(line(rpm, top_rpm, color))
-
-    gap = if index == 0 { 0.0 } else { name_gap }
-    names.add("<tspan dx='{gap}' fill='{color}'>{drive.name}</tspan>")
-    names_width += gap + Style.plain.width_of(drive.name)
+    lines.add(line(rpm, top_rpm, pens[index]))
   }
 
-  key = Room { y: height + 17.0, width }.fit("<text>{names}</text>", names_width)
-  chart(film, "Wheel speeds", "{number(top_rpm, 3)} rpm", "{lines}{key}")
+  chart(film, "Wheel speeds", "{number(top_rpm, 3)} rpm", lines)
+}
+
+// The rows of the speed chart's key. It has as many columns as its widest name allows.
+pub fn speed_key(film: Film) -> List<Html> {
+  all = film.ride.schedule.drives
+  drives = all.first_items(pens.size)
+  widest =
+    drives.map(drive => Style.plain.width_of(drive.name)).max() else panic("a ride has a wheel")
+  column_width = name_x + widest + name_gap
+  columns = (width / column_width).to_int_clamped(1)
+
+  var rows: List<Html> = List.filled(drives.size.ceil_div(columns), "")
+  for index, drive in drives {
+    x = number(column_width * F64(index % columns))
+    rows[index / columns].add(
+      "<g transform='translate({x},0)'>{key_entry(drive.name, pens[index])}</g>"
+    )
+  }
+
+  if all.size > drives.size {
+    left_out = (all.size - drives.size).with_noun("more wheel is", "more wheels are")
+    rows.push("<text class='note'>{left_out} left out.</text>")
+  }
+
+  rows
+}
+
+fn key_entry(name: Str, pen: Pen) -> Html {
+  text: Html = "<text><tspan fill='{pen.color}'>{name}</tspan></text>"
+  """
+    <path d='M0,-4H{swatch_width}' class='swatch' stroke='{pen.color}' stroke-dasharray='{pen.dashes}'/>
+    {Room { x: name_x, width: width - name_x }.fit(text, Style.plain.width_of(name))}
+    """
 }
 
 // The force on one rider, above a strip that marks when any cars are too close.
 pub fn rider_force(film: Film, survey: Survey, rider: Seat, strongest_g: F64) -> Html {
   g = film.seat_track(rider).map(body => forces.felt(film.ride, body).length())
-  content: Html = "{line(g, strongest_g, "#8ff5e0")}{spell_marks(film, survey)}"
+  content: Html = "{line(g, strongest_g, force_pen)}{spell_marks(film, survey)}"
   chart(film, "Force on this rider", "{report.rounded(strongest_g)} g", content)
 }
 
@@ -64,13 +113,17 @@ fn spell_marks(film: Film, survey: Survey) -> Html {
 fn x_at(film: Film, ms: Int) -> Text { number(width * F64(ms) / F64(film.timeline.duration_ms())) }
 
 // One value for each frame. `top` is at the top of the chart.
-fn line(values: [F64], top: F64, color: Str) -> Html {
+fn line(values: [F64], top: F64, pen: Pen) -> Html {
   points = List.filled_by(values.size, frame => {
     share = if top > 0.0 { values[frame] / top } else { 0.0 }
     animation.coordinates(vec2(width * F64(frame) / F64(values.size - 1), height * (1.0 - share)))
   })
 
-  "<polyline points='{points.join(" ")}' class='line' stroke='{color}'/>\n"
+  """
+    <polyline points='{points.join(" ")}'
+      class='line' stroke='{pen.color}' stroke-dasharray='{pen.dashes}'/>
+
+    """
 }
 
 // The cruise has a lighter background than the start and the slowdown.

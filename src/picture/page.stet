@@ -13,7 +13,8 @@ const artwork: Html = embed "artwork.html"
 const scenery: Html = embed "scenery.html"
 
 const most_findings = 6  // The page lists this many pairs of cars, and the report has the rest.
-const note_spacing = 20.0
+const key_y = 600.0
+const row_height = 20.0
 
 // The page grows taller than this if its right side needs the room.
 const least_height = 800.0
@@ -34,8 +35,9 @@ pub fn draw(ride: Ride, survey: Survey, rider: Seat) -> Text {
     ),
   ]
 
-  (notes, notes_y) = (clearance_notes(ride, survey), 634.0)
-  height = max(notes_y + note_spacing * F64(notes.size), least_height)
+  (key, notes) = (charts.speed_key(shot), clearance_notes(ride, survey))
+  notes_y = key_y + row_height * (F64(key.size) + 0.5)
+  height = max(notes_y + row_height * F64(notes.size), least_height)
   page: Html = """
     <svg xmlns='http://www.w3.org/2000/svg' viewBox='0 0 1280 {height}'>
     <title>{ride.design.name}</title>
@@ -47,11 +49,18 @@ pub fn draw(ride: Ride, survey: Survey, rider: Seat) -> Text {
     <g transform='translate(1030,204)'>{inset.draw(shot, rider, strongest_g)}</g>
     <g transform='translate(810,376)'>{charts.rider_force(shot, survey, rider, strongest_g)}</g>
     <g transform='translate(810,504)'>{charts.wheel_speeds(shot)}</g>
-    <g transform='translate(810,{notes_y})'>{notes}</g>
+    {rows(key, key_y)}{rows(notes, notes_y)}
     </svg>
 
     """
   page.xml()
+}
+
+// Stacks lines of text on the right of the page.
+fn rows(lines: [Html], top: F64) -> List<Html> {
+  List.filled_by(lines.size, row => {
+    "<g transform='translate(810,{top + row_height * F64(row)})'>{lines[row]}</g>\n"
+  })
 }
 
 fn summary(ride: Ride) -> Text {
@@ -80,22 +89,21 @@ table style(verdict: Verdict) -> Style {
 
 // The warning comes first, since it qualifies the heading's count of clashes.
 fn clearance_notes(ride: Ride, survey: Survey) -> List<Html> {
-  var lines: List<(Text, Style)> = [(report.clearance_heading(survey), :heading)]
+  room = Room { width: right_width }
+  var notes: List<Html> = [room.write(report.clearance_heading(survey), :heading)]
   if survey.could_hide_clash(ride) {
-    lines.push((report.sampling_note(ride, survey), :warning))
-    lines.push((report.hidden_clash_warning, :warning))
+    notes.push(room.write(report.sampling_note(ride, survey), :warning))
+    notes.push(room.write(report.hidden_clash_warning, :warning))
   }
 
   findings = report.findings(ride, survey)
   for finding in findings.first_items(most_findings) {
-    lines.push((finding.text, style(finding.verdict)))
+    notes.push(room.write(finding.text, style(finding.verdict)))
   }
 
   if findings.size > most_findings {
-    lines.push(("The report has {findings.size - most_findings} more.", :note))
+    notes.push(room.write("The report has {findings.size - most_findings} more.", :note))
   }
 
-  List.filled_by(lines.size, row => {
-    Room { y: note_spacing * F64(row), width: right_width }.write(lines[row].0, lines[row].1)
-  })
+  notes
 }
