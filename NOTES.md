@@ -48,7 +48,7 @@
 - Text that wouldn't fit the picture is made smaller. In the speed chart's key, that's only a name
   that's wider than the chart, and never one of up to 16 letters.
 - The speed chart has the file's first twelve wheels, and is scaled to the fastest of those. Its key
-  says how many are left out.
+  says how many are left out. Wheels that turn alike share a track, so each line also has one dot.
 - A force is the horizontal push that the rider feels, opposite to the seat's acceleration, in g.
 - Forces and braking figures have three decimal places, or up to six if it takes that to show two
   figures. A full-size arrow stands for the strongest force in any frame, and at least 0.00001 g.

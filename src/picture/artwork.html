@@ -18,6 +18,7 @@
   .chart { fill: #1b2342 }
   .cruise { fill: #252f55 }
   .line, .swatch { fill: none; stroke-width: 2; stroke-linejoin: round }
+  .dot { stroke: #11162a }
   .playhead { stroke: #fff; stroke-width: 1.5 }
   .mark { stroke-width: 4; stroke-linecap: round }
   .mark.near-miss { stroke: #ffd23c }

@@ -4,7 +4,7 @@ import math { tau }
 import vectors { vec2 }
 import ../clearance { Survey }
 import ../forces
-import ../motion
+import ../motion { Point }
 import ../report
 import ../ride { Seat }
 import ./animation { Placement, number }
@@ -44,17 +44,22 @@ pub fn wheel_speeds(film: Film) -> Html {
   plan = film.ride.schedule
   drives = plan.drives.first_items(pens.size)
   top_rpm = drives.map(drive => drive.run.speed.rpm().abs()).max() else panic("a ride has a wheel")
-  var lines: Html = ""
+  var lines: Html = "", dots: Html = ""
   for index, drive in drives {
     rpm = List.filled_by(film.timeline.frames, frame => {
       time = motion.seconds(frame * film.timeline.frame_ms)
       motion.turning(drive, plan.end_ms, time).speed.abs() * 60.0 / tau
     })
 
-    lines.add(line(rpm, top_rpm, pens[index]))
+    points = plot(rpm, top_rpm)
+    lines.add(line(points, pens[index]))
+
+    // Wheels that turn alike hide each other's lines, so each has a dot at a time of its own.
+    at = points[plan.end_ms * (index + 1) / (drives.size + 1) / film.timeline.frame_ms]
+    dots.add(dot(at, pens[index]))
   }
 
-  chart(film, "Wheel speeds", "{number(top_rpm, 3)} rpm", lines)
+  chart(film, "Wheel speeds", "{number(top_rpm, 3)} rpm", "{lines}{dots}")
 }
 
 // The rows of the speed chart's key. It has as many columns as its widest name allows.
@@ -93,7 +98,7 @@ fn key_entry(name: Str, pen: Pen) -> Html {
 // The force on one rider, above a strip that marks when any cars are too close.
 pub fn rider_force(film: Film, survey: Survey, rider: Seat, strongest_g: F64) -> Html {
   g = film.seat_track(rider).map(body => forces.felt(film.ride, body).length())
-  content: Html = "{line(g, strongest_g, force_pen)}{spell_marks(film, survey)}"
+  content: Html = "{line(plot(g, strongest_g), force_pen)}{spell_marks(film, survey)}"
   chart(film, "Force on this rider", "{report.rounded(strongest_g)} g", content)
 }
 
@@ -113,17 +118,23 @@ fn spell_marks(film: Film, survey: Survey) -> Html {
 fn x_at(film: Film, ms: Int) -> Text { number(width * F64(ms) / F64(film.timeline.duration_ms())) }
 
 // One value for each frame. `top` is at the top of the chart.
-fn line(values: [F64], top: F64, pen: Pen) -> Html {
-  points = List.filled_by(values.size, frame => {
+fn plot(values: [F64], top: F64) -> List<Point> {
+  List.filled_by(values.size, frame => {
     share = if top > 0.0 { values[frame] / top } else { 0.0 }
-    animation.coordinates(vec2(width * F64(frame) / F64(values.size - 1), height * (1.0 - share)))
+    vec2(width * F64(frame) / F64(values.size - 1), height * (1.0 - share))
   })
+}
 
+fn line(points: [Point], pen: Pen) -> Html {
   """
-    <polyline points='{points.join(" ")}'
+    <polyline points='{points.map(animation.coordinates).join(" ")}'
       class='line' stroke='{pen.color}' stroke-dasharray='{pen.dashes}'/>
 
     """
+}
+
+fn dot(at: Point, pen: Pen) -> Html {
+  "<circle cx='{number(at.x)}' cy='{number(at.y)}' r='3.5' class='dot' fill='{pen.color}'/>"
 }
 
 // The cruise has a lighter background than the start and the slowdown.

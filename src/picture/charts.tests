@@ -1,4 +1,3 @@
-import ../motion { Point }
 import ../ride { Ride }
 import ../sketches
 import ./viewer { Element, Picture }
@@ -99,11 +98,11 @@ test "a rider on the ride's axis has a flat force chart" {
   expect viewer.points(line.get("points")).all(point => point.y == height)
 }
 
-// A turntable at 3 rpm that carries a wheel for each name. Each is 3 rpm faster than the last.
-fn gardens(names: [Text]) -> Ride {
+// A turntable at 3 rpm that carries a wheel for each name. The first turns at 6 rpm.
+fn gardens(names: [Text], rpm_apart: Int = 3) -> Ride {
   arms = List.filled_by(names.size, at => """
     \{ "length_mm": 900, "wheel": \{
-      "name": "{names[at]}", "rpm": {6 + 3 * at}, "braking_limit": 40,
+      "name": "{names[at]}", "rpm": {6 + rpm_apart * at}, "braking_limit": 40,
       "arms": [\{ "length_mm": 30, "car": \{ "name": "Hut", "radius_mm": 20 } }] } }
     """)
   sketches.with_program("""
@@ -159,4 +158,17 @@ test "the first twelve wheels each have a line and a readable entry that match, 
   notes = picture.elements.filter(element => element.text.ends_with(" left out."))
   expect notes.map(note => note.text.words().first()?.to_int())
     == if carried > 11 { [carried - 11] } else { [] }
+}
+
+test "each line has a dot that no other covers, even if the wheels turn alike" {
+  model = gardens(List.filled(11, "garden"), rpm_apart: each(0, 3))
+  picture = viewer.show(model, model.seats[0])
+  (lines, dots) = (picture.all("class", "line")[1..], picture.all("class", "dot"))
+  expect dots.map(each => each.get("fill")) == lines.map(each => each.get("stroke"))
+
+  places = dots.map(each => vec2(each.number("cx"), each.number("cy")))
+  for index, place in places {
+    expect viewer.points(lines[index].get("points")).has(place)
+    expect places.count(other => viewer.is_near(other, place, 8.0)) == 1
+  }
 }
