@@ -19,6 +19,8 @@
   .cruise { fill: #252f55 }
   .line, .swatch { fill: none; stroke-width: 2; stroke-linejoin: round }
   .dot { stroke: #11162a }
+  .ticks { stroke: #566294 }
+  .time { font-size: 12px; text-anchor: middle }
   .playhead { stroke: #fff; stroke-width: 1.5 }
   .mark { stroke-width: 4; stroke-linecap: round }
   .mark.near-miss { stroke: #ffd23c }

@@ -14,6 +14,10 @@ import ./label { Room, Style }
 const width = 440.0
 const height = 76.0
 
+// Along a chart, ticks and their labels are at most this far apart.
+const tick_spacing = 30.0
+const label_spacing = 150.0
+
 // An entry in the key is a sample of the line, and then the wheel's name.
 const swatch_width = 22.0
 const name_x = 28.0
@@ -137,6 +141,28 @@ fn dot(at: Point, pen: Pen) -> Html {
   "<circle cx='{number(at.x)}' cy='{number(at.y)}' r='3.5' class='dot' fill='{pen.color}'/>"
 }
 
+// The marks stop where the ride does, and leave out the closing rest.
+fn time_axis(film: Film) -> Html {
+  end_ms = film.ride.schedule.end_ms
+  var ticks = "", labels: Html = ""
+  for ms in 0..=end_ms by round_step_ms(film, tick_spacing) {
+    ticks.add("M{x_at(film, ms)},{height}V{height + 4.0}")
+  }
+
+  for ms in 0..=end_ms by round_step_ms(film, label_spacing) {
+    x = x_at(film, ms)
+    ticks.add("M{x},0V{height + 11.0}")
+    labels.add("<text x='{x}' y='{height + 23.0}' class='time'>{report.thousandths(ms)} s</text>")
+  }
+
+  "<path d='{ticks}' class='ticks'/>{labels}"
+}
+
+fn round_step_ms(film: Film, pixels: F64) -> Int {
+  ms = (F64(film.timeline.duration_ms()) * pixels / width).to_int() else panic("it's on the chart")
+  label.round_number(ms)
+}
+
 // The cruise has a lighter background than the start and the slowdown.
 fn chart(film: Film, title: Str, top: Str, content: Html) -> Html {
   plan = film.ride.schedule
@@ -150,7 +176,7 @@ fn chart(film: Film, title: Str, top: Str, content: Html) -> Html {
     <text x='{width}' y='-10' text-anchor='end'>0 to {top}</text>
     <rect width='{width}' height='{height}' class='chart'/>
     <path d='M{from},0H{to}V{height}H{from}Z' class='cruise'/>
-    {content}
+    {time_axis(film)}{content}
     {film.timeline.move(sweep, "<path d='M0,0V{height}' class='playhead'/>")}
     """
 }

@@ -1,5 +1,5 @@
 import ../ride { Ride }
-import ../sketches
+import ../sketches { Sketch }
 import ./viewer { Element, Picture }
 
 // A chart's line, as times in milliseconds and values that are read off its scale. The force chart
@@ -65,6 +65,45 @@ test "the playheads keep time, and the lighter bands are the cruise" {
   expect viewer.numbers(picture.all("class", "cruise")[chart].get("d")) is [from, _, to, ..]
     and is_about(time_at(picture, vec2(from, 0.0)), 5000)
     and is_about(time_at(picture, vec2(to, 0.0)), 17_000)
+}
+
+// Each chart's labeled times, in milliseconds. The playhead has to be at each when its time comes.
+fn checked_times(picture: Picture, chart: Int) -> List<Int> {
+  playhead = picture.all("class", "playhead")[chart]
+  ticks = picture.all("class", "ticks")[chart]
+  lines =
+    viewer.numbers(ticks.get("d")).chunks(3).filter(tick => tick[1] == 0.0).map(tick => tick[0])
+  labels = picture.all("class", "time").filter(each => each.parent == ticks.parent)
+  expect labels.map(each => each.number("x")) == lines
+  labels.map(each => {
+    ms = viewer.milliseconds(each.text)
+    x = picture.pose(each, 0).point(each.number("x"), 0.0).x
+    expect picture.pose(playhead, ms).origin.x.is_near(x, 0.11)
+    ms
+  })
+}
+
+test "both charts are marked in seconds" {
+  model = sketches.crowded()
+  (picture, chart) = (viewer.show(model, model.seats[0]), each(0, 1))
+  expect checked_times(picture, chart) == [0, 10_000, 20_000, 30_000]
+
+  ticks = viewer.numbers(picture.all("class", "ticks")[chart].get("d")).chunks(3).list()
+  expect ticks.count(tick => tick[1] == height) == 17
+  for index, tick in ticks[..17] {
+    expect is_about(time_at(picture, vec2(tick[0], 0.0)), 2000 * index)
+  }
+}
+
+test "the seconds are evenly spaced from the ride's start to its end" (sketch: Sketch) {
+  model = sketch.build()
+  if model.cars.size > 4 or model.schedule.end_ms > 100_000 { return }
+  picture = viewer.show(model, model.seats[0])
+  for chart in [0, 1] {
+    times = checked_times(picture, chart)
+    expect 2 <= times.size <= 8
+    expect times == List.filled_by(model.schedule.end_ms / times[1] + 1, at => at * times[1])
+  }
 }
 
 // Whether a mark of this class covers that time on the strip.

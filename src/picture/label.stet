@@ -39,3 +39,14 @@ fn ems(c: Char) -> F64 {
     else => 1.1
   }
 }
+
+// The largest of 1, 2, 5, 10, 20, 50 and so on that's within the limit.
+pub fn round_number(limit: Int) -> Int {
+  require limit >= 1
+
+  var power = 1
+  while power <= limit / 10 { power *= 10 }
+  if 5 * power <= limit { 5 * power } else if 2 * power <= limit { 2 * power } else { power }
+}
+
+expect [1, 2, 4, 5, 9, 10, 199, 200, 5000].map(round_number) == [1, 2, 2, 5, 5, 10, 100, 200, 5000]

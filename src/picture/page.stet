@@ -13,7 +13,7 @@ const artwork: Html = embed "artwork.html"
 const scenery: Html = embed "scenery.html"
 
 const most_findings = 6  // The page lists this many pairs of cars, and the report has the rest.
-const key_y = 600.0
+const key_y = 634.0
 const row_height = 20.0
 
 // The page grows taller than this if its right side needs the room.
@@ -48,7 +48,7 @@ pub fn draw(ride: Ride, survey: Survey, rider: Seat) -> Text {
     {legend(ride, strongest_g)}
     <g transform='translate(1030,204)'>{inset.draw(shot, rider, strongest_g)}</g>
     <g transform='translate(810,376)'>{charts.rider_force(shot, survey, rider, strongest_g)}</g>
-    <g transform='translate(810,504)'>{charts.wheel_speeds(shot)}</g>
+    <g transform='translate(810,514)'>{charts.wheel_speeds(shot)}</g>
     {rows(key, key_y)}{rows(notes, notes_y)}
     </svg>
 

@@ -60,6 +60,12 @@ pub fn numbers(text: Str) -> List<F64> {
   text.split_in(separators).filter_map(part => part.to_float())
 }
 
+// Reads a time such as "10.05 s".
+pub fn milliseconds(text: Str) -> Int {
+  seconds = text.strip_suffix(" s")?.to_float() else panic("not a time")
+  (seconds * 1000.0).round().to_int() else panic("not a time")
+}
+
 const separators = ascii_set(" ,MLHVZ")
 
 pub fn points(text: Str) -> List<Point> {
