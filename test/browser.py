@@ -62,8 +62,9 @@ def named_ride(title, name, speeds):
 # Returns the text of each ride's labels.
 def check_labels(rides, options=()):
     pages = in_browser(rides, """svg =>
-        [...svg.querySelectorAll(".page, text:not(.number), [href='#window-frame']")].map(element =>
-          ({ text: element.textContent, ...element.getBoundingClientRect().toJSON() }))""", options)
+        [...svg.querySelectorAll(".page, text:not(.number, defs *), [href='#window-frame']")]
+          .map(each => ({ text: each.textContent, ...each.getBoundingClientRect().toJSON() }))""",
+                       options)
     for page, *boxes in pages:
         assert len(boxes) >= 14, boxes
         for box in boxes:
@@ -111,14 +112,23 @@ for sizes in in_browser(keyed, """svg => [...svg.querySelectorAll("tspan")].map(
     assert len(sizes) in (2, 12) and min(sizes) >= 12, sizes
 
 # At 15 rpm, the car has made a quarter turn as its 2 s start ends, and it lands by 10 s.
-[places] = in_browser([{
+ONE_CAR = {
     "name": "One car", "program": {"start_s": 2, "cruise_s": 4, "stop_s": 4},
     "wheel": {"name": "main", "rpm": 15, "braking_limit": 20,
               "arms": [{"length_mm": 200, "car": {"name": "Car", "radius_mm": 86}}]},
-}], """svg => [0, 2, 3, 4, 11].map(time => {
+}
+[places] = in_browser([ONE_CAR], """svg => [0, 2, 3, 4, 11].map(time => {
     svg.setCurrentTime(time);
     const seat = svg.querySelector(".seat").getScreenCTM();
     const deck = svg.querySelector(".deck").getScreenCTM();
     return [Math.round(seat.e - deck.e), Math.round(deck.f - seat.f)];
   })""")
 assert places == [[200, 0], [0, 200], [-200, 0], [0, -200], [200, 0]], places
+
+# The clock runs, holds the end through the 2 s rest, and starts again with the ride.
+[readings] = in_browser([ONE_CAR], """svg => [0, 2.01, 3.76, 10.01, 11.99, 12.51].map(time => {
+    svg.setCurrentTime(time);
+    return [...svg.querySelectorAll(".place use")]
+      .map(digit => svg.querySelector(digit.href.animVal).textContent).join("");
+  })""")
+assert readings == ["0000", "2000", "3750", "10000", "10000", "0500"], readings

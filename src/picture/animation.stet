@@ -49,7 +49,12 @@ pub fn Timeline.relay(self, prefix: Literal, choices: [Int?], tracks: [List<Plac
   transform(keys.map(key => key.1), timing, @switch(prefix, choices))
 }
 
-fn Timeline.key_time(self, frame: Int) -> Text { number(F64(frame) / F64(@frames - 1), 6) }
+// It's never late for its frame, and is under a millisecond early, however long the animation is.
+fn Timeline.key_time(self, frame: Int) -> Text {
+  places = max("{@duration_ms()}".size, 6)
+  parts = 10.pow(places)
+  number(F64(frame * parts / (@frames - 1)) / F64(parts), places)
+}
 
 fn transform(placements: [Placement], timing: Str, content: Html) -> Html {
   tracks: List<(Str, Str, List<Text>)> = [

@@ -14,6 +14,7 @@
   .number { text-anchor: middle; font-size: 11px; font-weight: bold; fill: #11162a }
   .seat { fill: #fff; stroke: #11162a; stroke-width: 1.5 }
   .heading { font-size: 14px; fill: #fdf0d0 }
+  .clock { font-size: 22px; fill: #fdf0d0 }
   .ball { fill: #8ff5e0 }
   .chart { fill: #1b2342 }
   .cruise { fill: #252f55 }

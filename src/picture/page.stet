@@ -4,6 +4,7 @@ import ../clearance { Survey, Verdict }
 import ../report
 import ../ride { Ride, Seat }
 import ./charts
+import ./clock
 import ./film
 import ./inset
 import ./label { Room, Style }
@@ -45,6 +46,7 @@ pub fn draw(ride: Ride, survey: Survey, rider: Seat) -> Text {
     <rect width='1280' height='{height}' class='page'/>
     {headings}
     <g transform='translate(400,428)'>{overhead.draw(shot, survey, rider, strongest_g)}</g>
+    <g transform='translate(32,116)'>{clock.draw(shot)}</g>
     {legend(ride, strongest_g)}
     <g transform='translate(1030,204)'>{inset.draw(shot, rider, strongest_g)}</g>
     <g transform='translate(810,376)'>{charts.rider_force(shot, survey, rider, strongest_g)}</g>
