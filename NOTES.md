@@ -54,6 +54,7 @@
   figures. A full-size arrow stands for the strongest force in any frame, and at least 0.00001 g.
 - The animation rests for 2 s after the ride, and then starts again. Its alerts show for 0.2 s
   either side of a near miss or a clash. Every car is drawn as a cottage.
+- The scale bar is 1, 2 or 5 times a power of ten millimeters on the model, whatever `scale` is.
 - The clock gives each frame's time in seconds, to three places, so it moves a frame at a time.
 - The charts are marked in round numbers of seconds up to the ride's end, and not in the rest.
 - Peak forces are also sampled at least 32 times in each start and each braking, however short, and

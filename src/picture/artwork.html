@@ -4,6 +4,7 @@
   .page { fill: #11162a }
   .deck { fill: #1b2342; stroke: #39446f; stroke-width: 10 }
   .bulb { fill: #ffe3a1 }
+  .scale-bar { fill: none; stroke: #aab4d4; stroke-width: 1.5 }
   .platform { fill: #252f55; stroke: #7f8bbb; stroke-dasharray: 4 4 }
   .arm, .arm-edge { fill: none; stroke: #b8955a; stroke-linecap: round }
   .arm-edge { stroke: #11162a }

@@ -8,10 +8,15 @@ import ../motion { Body, Point }
 import ../ride { Seat }
 import ./animation { Placement, number }
 import ./film { Film }
+import ./label
 
 const ride_radius = 286.0
 const deck_radius = 338.0
 const trail_length = 220.0
+const longest_scale_bar = 150.0
+
+// The smallest rides need a scale bar of under a micrometer.
+type Millionths = Decimal(6)
 
 // An alert shows for this long either side of its spell, so that a brief one can be seen.
 const alert_margin_ms = 200
@@ -27,6 +32,7 @@ pub fn draw(film: Film, survey: Survey, rider: Seat, strongest_g: F64) -> Html {
   view = View { film, pixels_per_mm: ride_radius / film.reach() }
   layers: List<Html> = [
     deck(),
+    view.scale_bar(),
     view.platforms(),
     view.paths(),
     view.arms(),
@@ -55,6 +61,18 @@ fn deck() -> Html {
   })
 
   "<circle r='{deck_radius}' class='deck'/>{bulbs}\n"
+}
+
+// It stands in the corner above the deck, on the right.
+fn View.scale_bar(self) -> Html {
+  limit = (1e6 * longest_scale_bar / @pixels_per_mm).to_int() else panic("arms are short")
+  mm = Millionths.units(label.round_number(limit))
+  """
+    <g transform='translate(216,-330)'>
+    <path d='M0,-6V0H{number(F64(mm) * @pixels_per_mm)}V-6' class='scale-bar'/>
+    <text y='18' class='note'>{mm.text().without_trailing_zeros()} mm on the model</text></g>
+
+    """
 }
 
 fn View.platforms(self) -> Html {

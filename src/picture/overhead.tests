@@ -91,6 +91,38 @@ test "each roof has its car's name, place, size and heading" {
   }
 }
 
+// The length that the scale bar is labeled with, and how long it is on the page.
+fn scale_bar_of(picture: Picture) -> (Text, F64) {
+  at = picture.elements.find_where(element => element.get("class") == "scale-bar")
+    else panic("the page has a scale bar")
+  (bar, caption) = (picture.elements[at], picture.elements[at + 1])
+  [from, _, _, to, _] = viewer.numbers(bar.get("d")) else panic("the bar has two ends")
+  (caption.text.trim_suffix(" mm on the model"), (to - from) * picture.pose(bar, 0).size)
+}
+
+test "the scale bar is a round length, to the cars' own scale" {
+  model = sketches.crowded()
+  picture = viewer.show(model, model.seats[0])
+  (mm, pixels) = scale_bar_of(picture)
+  expect mm == "100" and pixels.is_near(100.0 * plan_of(picture, model).pixels_per_mm, 0.1)
+}
+
+test "at any size, the scale bar measures how far a car is from the middle" {
+  length = design.Thousandths.units(3.pow(each(0..19)))
+  model = sketches.with_program("""
+    "scale": 24, "wheel": \{ "name": "main", "rpm": 6, "braking_limit": 9,
+      "arms": [\{ "length_mm": {length}, "car": \{ "name": "Car", "radius_mm": 0.001 } }] }
+    """)
+  picture = viewer.show(model, model.seats[0])
+  (caption, pixels) = scale_bar_of(picture)
+  expect ["1", "2", "5"].has(caption.replace("0", "").replace(".", "")) and 60.0 <= pixels <= 150.0
+
+  arm = picture.pose(picture.only("class", "seat"), 0).origin
+    - picture.pose(picture.only("class", "deck"), 0).origin
+  expect caption.to_float() is some(mm)
+    and (arm.length() / pixels * mm).is_near(F64(length), 0.002 * F64(length))
+}
+
 test "the gaze is the chosen rider's" {
   model = sketches.crowded()
   rider = model.seats[each(2, 8)]
