@@ -52,6 +52,7 @@
 - A force is the horizontal push that the rider feels, opposite to the seat's acceleration, in g.
 - Forces and braking figures have three decimal places, or up to six if it takes that to show two
   figures. A full-size arrow stands for the strongest force in any frame, and at least 0.00001 g.
+  At that force, the middle of the inset's ball is on the rim of its dish.
 - The animation rests for 2 s after the ride, and then starts again. Its alerts show for 0.2 s
   either side of a near miss or a clash. Every car is drawn as a cottage.
 - The scale bar is 1, 2 or 5 times a power of ten millimeters on the model, whatever `scale` is.

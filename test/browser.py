@@ -63,14 +63,19 @@ def named_ride(title, name, speeds):
 def check_labels(rides, options=()):
     pages = in_browser(rides, """svg =>
         [...svg.querySelectorAll(".page, text:not(.number, defs *), [href='#window-frame']")]
-          .map(each => ({ text: each.textContent, ...each.getBoundingClientRect().toJSON() }))""",
-                       options)
+          .map(each => ({ text: each.textContent, is_inset: each.matches(".dish-label"),
+                          ...each.getBoundingClientRect().toJSON() }))""", options)
     for page, *boxes in pages:
         assert len(boxes) >= 14, boxes
         for box in boxes:
             assert 0 <= box["left"] < box["right"] <= 1280, f"off the page: {box['text']!a}"
             assert 0 <= box["top"] < box["bottom"] <= page["bottom"], f"cut off: {box['text']!a}"
         for a, b in itertools.combinations(boxes, 2):
+            # The dish's labels belong inside the window, whose frame is drawn after them.
+            if a["is_inset"] and b["text"] == "":
+                assert (b["left"] < a["left"] and a["right"] < b["right"]
+                        and b["top"] < a["top"] and a["bottom"] < b["bottom"]), a
+                continue
             assert (a["right"] <= b["left"] or b["right"] <= a["left"]
                     or a["bottom"] <= b["top"] or b["bottom"] <= a["top"]), \
                 f"{a['text']!a} runs into {b['text']!a}"

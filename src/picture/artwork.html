@@ -17,6 +17,9 @@
   .heading { font-size: 14px; fill: #fdf0d0 }
   .clock { font-size: 22px; fill: #fdf0d0 }
   .ball { fill: #8ff5e0 }
+  .dish-label { font-size: 12px; fill: #fdf0d0; stroke: #11162a; stroke-width: 3; paint-order: stroke }
+  .forward { text-anchor: middle }
+  .rim { text-anchor: end }
   .chart { fill: #1b2342 }
   .cruise { fill: #252f55 }
   .line, .swatch { fill: none; stroke-width: 2; stroke-linejoin: round }

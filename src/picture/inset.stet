@@ -6,6 +6,7 @@ import math { pi, tau }
 import vectors { vec2 }
 import ../forces
 import ../motion { Body, Point }
+import ../report
 import ../ride { Seat }
 import ./animation { Placement, number }
 import ./film { Film }
@@ -17,6 +18,7 @@ const skyline_width = 1200.0
 const pixels_per_radian = skyline_width / tau
 
 const lamp_count = 16
+const dish_radius = 35.0  // This is the scenery's #dish.
 
 // Something that stands on the deck. Its drawing is about two units wide, and stands on its origin.
 data Prop { drawing: Html, unit_mm: F64, track: List<Point> }
@@ -122,10 +124,15 @@ fn lantern(film: Film, pushes: [Point]) -> Html {
   "<g transform='translate(-150,-150)'>{film.timeline.move(swings, "<use href='#lantern'/>")}</g>"
 }
 
-// A ball in a dish, which rolls up for a push forward. It reaches the rim at `strongest_g`.
+// A ball in a dish, which rolls up for a push forward. Its middle is on the rim at `strongest_g`.
 fn meter(film: Film, pushes: [Point], strongest_g: F64) -> Html {
-  pixels_per_g = 28.0 / strongest_g
+  pixels_per_g = dish_radius / strongest_g
   rolls = pushes.map(push => Placement { at: vec2(-push.y, -push.x).scale(pixels_per_g) })
   ball = film.timeline.move(rolls, "<circle r='5' class='ball'/>")
-  "<g transform='translate(172,82)'><use href='#dish'/>{ball}</g>"
+  """
+    <g transform='translate(172,82)'><use href='#dish'/>
+    <text y='-47' class='dish-label forward'>forward</text>
+    <text x='-34' y='38' class='dish-label rim'>rim: {report.rounded(strongest_g)} g</text>
+    {ball}</g>
+    """
 }

@@ -47,6 +47,15 @@ fn ball_at(picture: Picture, ms: Int) -> Point {
     - picture.pose(picture.only("href", "#dish"), ms).origin
 }
 
+// The dish's scale, as it's read from its rim and that rim's label.
+fn g_per_pixel(picture: Picture) -> F64 {
+  dish = picture.elements.find_where(element => element.get("id") == "dish")
+    else panic("the dish is defined")
+  ["rim:", g, "g"] =
+    picture.only("class", "dish-label rim").text.words().list() else panic("the rim is labeled")
+  (g.to_float() else panic("not a force")) / picture.elements[dish + 1].number("r")
+}
+
 fn window_middle(picture: Picture) -> Point {
   picture.pose(picture.only("href", "#window-frame"), 0).origin
 }
@@ -67,12 +76,16 @@ test "a rider who is driven round to the left is thrown right, and sees the skyl
 
   // The cruise's force is just over 1 g, and a tenth of a second is a twentieth of a turn.
   expect is_near(lantern_at(picture, 5000), vec2(48.2, 47.9), 0.2)
-  expect is_near(ball_at(picture, 5000), vec2(28.0, 0.0), 0.1)
+  expect is_near(ball_at(picture, 5000), vec2(35.0, 0.0), 0.1)
   expect (skyline_at(picture, 5100) - skyline_at(picture, 5000)).is_near(60.0, 0.2)
 
   // The ball rolls back, toward the foot of the page, at the start, and forward under the brakes.
   expect ball_at(picture, 500).y > 1.0
   expect ball_at(picture, model.schedule.end_ms - 500).y < -1.0
+
+  forward = picture.only("class", "dish-label forward")
+  expect forward.text == "forward" and forward.get("x") == "" and forward.number("y") < -35.0
+  expect forward.parent == picture.only("href", "#dish").parent
   expect lantern_at(picture, model.schedule.end_ms + 500) == vec2(0.0, 68.0)
 }
 
@@ -91,7 +104,7 @@ test "the lantern and the ball show the force of the chosen seat's path" {
     light = lantern_at(picture, ms)
     expect (light.x / light.y).is_near(force.dot(right), 0.001)
 
-    ball_g = ball_at(picture, ms).scale(picture.legend_g() / 28.0)
+    ball_g = ball_at(picture, ms).scale(g_per_pixel(picture))
     expect is_near(ball_g, vec2(force.dot(right), -force.dot(ahead)), 0.001)
   }
 }

@@ -59,5 +59,6 @@
   </g>
   <g id="dish" stroke="#7f8bbb">
     <circle r="35" fill="#11162a" fill-opacity=".85"/><path d="M-35 0H35M0-35V35" opacity=".5"/>
+    <path d="M-5-36L0-43L5-36Z" fill="#fdf0d0" stroke="none"/>
   </g>
 </defs>
