@@ -1,21 +1,7 @@
 # Notes
 
 ## Open questions about the spec
-- **What is a braking limit?** Taken as each wheel's own limit on how fast it loses speed, in rpm
-  per second, measured against the arm that carries it. It doesn't limit the force on a rider.
-- **Must a car return to its own platform?** By default, yes. A wheel whose arms repeat may be given
-  several loading positions, and then a car may stop at the platform of an identical car.
-- **What can clash?** Only cars, each taken as a circle seen from above. Arms pass below the cars,
-  so an arm that sweeps through a tower in the middle isn't reported. Checking arms and hubs would
-  need their heights in the ride file.
-- **How large may a number be?** The spec gives no limits, but the exact arithmetic needs some.
-  README.md lists them. The number of cars and seats has no limit, apart from memory: 4,000 cars
-  take 0.7 GB, and that grows with the square. An hour of the example makes a 110 MB picture. The
-  alternative is to refuse a ride above some size.
-- **How fast a ride must the picture follow?** Frames are at least 10 ms apart. Where nested speeds
-  add up to over 100 rpm the animation cuts corners, and at 6,000 rpm a car seems to stand still.
-  The jolt of a start or stop under 0.1 s may be drawn too weak or not at all, though the report has
-  it. The alternatives are slow motion or a much larger file.
+None.
 
 ## Rules that must always hold
 1. Every wheel finishes exactly on a loading position, so every car ends at a platform.
@@ -26,7 +12,8 @@
 5. The forces that are shown are those of the motion that is shown.
 6. A ride file with a mistake in it is refused with a reason, and is never overwritten.
 7. Exit code 0 means that no two cars touch, at a sample or between samples.
-8. The picture warns of a hidden clash exactly when the report does.
+8. The picture warns of a hidden clash exactly when the report does, and its clock, seconds and
+   scale bar are true to the motion that is shown.
 9. No two seats have the same name.
 
 ## Other rules

@@ -6,7 +6,8 @@ speeds and a program, and it:
 - works out when the cruising pattern repeats, as an exact fraction;
 - adjusts the slowdown so that the cars return to their platforms, within each wheel's braking limit;
 - reports the strongest force on each seat, and any cars that clash or nearly do;
-- draws an animated SVG, with the seats' paths, force arrows and a rider's-eye inset.
+- draws an animated SVG, with the seats' paths, force arrows, a rider's-eye inset, a clock, a scale
+  bar, and charts of the rider's force and of up to twelve wheels' speeds.
 
 ## Running it
 
@@ -75,13 +76,24 @@ Cars are numbered by their arms, so Rose 2.1 is on the first arm of the wheel on
 with several seats has "Rose 2.1 seat 1" and so on. A ride in which two seats would get the same name
 is refused.
 
-Numbers have up to three decimal places and go up to a million, but times stop at a day, `repeat` at
-1,000 and angles at ±360. A speed may have six places, and in lowest terms its top and bottom go up
-to a million. Wheels nest up to about 40 deep. A dozen cars take under a second. A thousand take
-about a minute, since every pair is checked.
+## Limits
 
-A ride is refused if its wheels can't all land in a slowdown of up to a day. The refusal names the
-first wheel in the file that couldn't land in exactly a day.
+- **Braking.** A braking limit is each wheel's own, in rpm per second, measured against the arm that
+  carries it. It doesn't limit the force on a rider.
+- **Landing.** By default, each car returns to its own platform. With several `loading_positions`, it
+  may stop at an identical car's. A ride is refused if its wheels can't all land in a slowdown of up
+  to a day, and the refusal names the first wheel in the file that couldn't in exactly a day.
+- **Clashes.** Only cars can clash, each taken as a circle seen from above. Arms and hubs aren't
+  checked, so an arm that sweeps through a tower in the middle isn't reported.
+- **Numbers** have up to three decimal places and go up to a million, but times stop at a day,
+  `repeat` at 1,000 and angles at ±360. A speed may have six places, and in lowest terms its top and
+  bottom go up to a million. Wheels nest up to about 40 deep.
+- **Size.** A ride's size has no limit, apart from time and memory. A dozen cars take under a second.
+  Every pair is checked, so a thousand take about a minute, and 4,000 take 0.7 GB. An hour of the
+  example makes a 110 MB picture.
+- **Frames** are at least 10 ms apart. Where nested speeds add up to over 100 rpm the animation cuts
+  corners, and at 6,000 rpm a car seems to stand still. The jolt of a start or stop under 0.1 s may be
+  drawn too weak or not at all, though the report has it.
 
 ## What's proved, and what's tested
 
@@ -118,11 +130,13 @@ Only tested:
   quick the ramps.
 - Measuring a gap, near misses, and the times and sizes that the report gives.
 - That a ride which can't land is refused within two seconds, and which wheel is named.
+- That an `-o` which is standard output is refused before the report is printed.
 - Parsing and refusing a ride file, making up the cars' names, and the rest of the report's wording.
 - The picture. Tests play its animation with a small viewer of their own, and compare the arms,
-  roofs, arrows, trails, alerts, inset and charts with the motion, mostly on examples/crowded.json.
-  Where Chromium is installed, test/browser.py checks in it that the labels fit, and that one car
-  moves as it should. No test looks at the scenery.
+  roofs, arrows, trails, alerts, inset, charts, clock and scale bar with the motion, mostly on
+  examples/crowded.json. Where Chromium is installed, test/browser.py checks in it that the labels
+  fit, that the key is readable, and that one car and the clock move as they should. No test looks at
+  the scenery.
 
 Clearances are sampled, so the report says how much smaller a gap could be between samples, which is
 the blind spot. That no gap shrinks by more is only tested, so the same goes for what exit code 0
