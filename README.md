@@ -90,7 +90,7 @@ is refused.
   bottom go up to a million. Wheels nest up to about 40 deep.
 - **Size.** A ride's size has no limit, apart from time and memory. A dozen cars take under a second.
   Every pair is checked, so a thousand take about a minute, and 4,000 take 0.7 GB. An hour of the
-  example makes a 110 MB picture.
+  example makes a 116 MB picture.
 - **Frames** are at least 10 ms apart. Where nested speeds add up to over 100 rpm the animation cuts
   corners, and at 6,000 rpm a car seems to stand still. The jolt of a start or stop under 0.1 s may be
   drawn too weak or not at all, though the report has it.
