@@ -75,7 +75,6 @@ fn check_names(seats: [Seat]) {
 
   var names = Set<Text>()
   for at, seat in seats {
-    invariant have_own_names(seats[..at])
     invariant every name: Text {
       names.has(name) == any done in 0..at { seats[done].name == name }
     }

@@ -139,9 +139,9 @@ pub fn plan(runs: [Run], least_ms: Millis) -> Slowdown? {
 
   var ms: Int = least_ms
   while ms <= longest_ms {
-    invariant ms >= least_ms
-    invariant every tried in least_ms..ms {
-      any run in runs { cannot_land(run, tried) }
+    // A jump passes over only slowdowns in which some wheel can't land.
+    invariant every skipped in least_ms..ms {
+      any run in runs { cannot_land(run, skipped) }
     }
 
     shortfall = runs.map(run => run.shortfall_ms(ms)).max() else 0

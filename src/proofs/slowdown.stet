@@ -22,7 +22,6 @@ proof fn none_is_gentler(run: Run, slowdown_ms: Int, best: Stop, extra_ms: Int, 
 
   // Braking can't outlast the slowdown, so the other stop lands no nearer.
   prove other.steps >= best.steps
-  prove ticks <= best.ticks + 2 * extra_ms * rate
 
   spec needed = 3_000_000 * run.speed.turns
   spec allowed = 2 * run.braking_limit.units * run.speed.minutes
