@@ -8,13 +8,16 @@ None.
 2. No wheel ever slows down faster than its braking limit.
 3. The repeat time is exact: every wheel has then made a whole number of turns, and at no earlier
    time have they all.
-4. If two cars touch at any sample, the report says so and names both.
+4. If a checked pair of parts touches at any sample, the report says CLASH and names both.
 5. The forces that are shown are those of the motion that is shown.
 6. A ride file with a mistake in it is refused with a reason, and is never overwritten.
-7. Exit code 0 means that no two cars touch, at a sample or between samples.
+7. Exit code 0 means that no checked pair touches, at a sample or between samples.
 8. The picture warns of a hidden clash exactly when the report does, and its clock, seconds and
    scale bar are true to the motion that is shown.
-9. No two seats have the same name.
+9. No two seats have the same name. Nor do two parts of a ride with any column, post or fence.
+10. Columns, posts, the fence and arms' widths never change the plan or the forces, and never remove
+    a clash between cars.
+11. On a ride with no column, post or fence, only cars are checked, and a car may share an arm's name.
 
 ## Other rules
 - Wheels ease in and out of both starting and braking, so forces never jump.
@@ -23,9 +26,14 @@ None.
 - The cruise begins when the last wheel to start has reached its speed.
 - The repeat time waits for each car to be back in its own place, even if identical cars make the
   ride look the same sooner. A ride on which nothing turns has none.
-- Gaps are rounded to a micrometer. Cars that just touch clash, and cars that are exactly
-  `clearance_mm` apart are clear.
-- Each pair of cars is reported once, at its closest, and the tightest pair comes first.
+- Gaps are rounded to a micrometer, and the half that an arm's width can leave is rounded up. Parts
+  that just touch clash, and parts that are exactly `clearance_mm` apart are clear.
+- Each pair is reported once, at its closest, and the tightest pair comes first. Equal gaps go by the
+  later part, and then the earlier. A line names its earlier part first.
+- Parts go in this order: cars, columns, arms, posts, fence. Within a kind they go by number (main,
+  1, 1.1, 1.2, 2), and posts as listed.
+- An arm of length 0 is still a part, and the wheel on it is still nested one deeper.
+- Only a part that's there takes a name, so a post may be "fence" on a ride that has none.
 - The report is printed before the picture is drawn. If one can't be written, the other still is,
   and the exit code is 3 even if cars clash.
 - A terminal or a socket counts as standard output's file, so `-o` can't name it. `/dev/null` works by
