@@ -1,22 +1,23 @@
-// Samples the ride, and finds how close each pair of cars comes. Gaps are in whole micrometers.
-import ./motion { Point }
+// Samples the ride, and finds how close each pair of parts comes. Gaps are in whole micrometers.
+import ./motion
+import ./part { Shape, gap_between }
 import ./ride { Ride, SampleMs }
 
 pub type Verdict = clear | near_miss | clash
 
-// A run of samples in which two cars clash, or else nearly do, and their least gap in it.
+// A run of samples in which two parts clash, or else nearly do, and their least gap in it.
 pub data Spell { from_ms: Int, to_ms: Int, gap: Int }
 
-// The least gap between two cars over the whole ride, and when it's first reached.
+// The least gap between two parts over the whole ride, and when it's first reached.
 pub data Approach { first: Int, second: Int, gap: Int, at_ms: Int, spells: List<Spell> = [] }
 
 pub data Survey {
-  approaches: List<Approach>,  // One for each pair of cars, tightest first.
+  approaches: List<Approach>,  // One for each pair of parts, tightest first.
   step_ms: SampleMs,
   clearance: Int,
 }
 
-// Cars that just touch count as clashing.
+// Parts that just touch count as clashing.
 pub fn verdict(gap: Int, clearance: Int) -> Verdict {
   if gap <= 0 { :clash } else if gap < clearance { :near_miss } else { :clear }
 }
@@ -24,8 +25,8 @@ pub fn verdict(gap: Int, clearance: Int) -> Verdict {
 pub fn survey(ride: Ride, step_ms: SampleMs) -> Survey {
   claim result.step_ms == step_ms
 
-  // No pair of cars is left out, and none is closer at any sample than the survey says.
-  claim covers_all_pairs(result.approaches, ride.cars.size)
+  // No pair of parts is left out, and none is closer at any sample than the survey says.
+  claim covers_all_pairs(result.approaches, ride.parts.size)
   claim every approach in result.approaches, sample in 0..ride.sample_count(step_ms) {
     approach.holds_at(ride, step_ms, sample)
   }
@@ -36,7 +37,7 @@ pub fn survey(ride: Ride, step_ms: SampleMs) -> Survey {
   }
 
   clearance = ride.design.clearance_mm.units
-  var approaches = all_pairs(ride.cars.size)
+  var approaches = all_pairs(ride.parts.size)
   for sample in 0..ride.sample_count(step_ms) {
     invariant every approach in approaches, done in 0..sample {
       approach.holds_at(ride, step_ms, done)
@@ -44,15 +45,15 @@ pub fn survey(ride: Ride, step_ms: SampleMs) -> Survey {
 
     invariant every approach in approaches { approach.is_founded(ride, step_ms, sample) }
 
-    discs = discs_at(ride, step_ms, sample)
-    record(edit approaches, discs, ride.sample_ms(sample, step_ms), step_ms, clearance)
+    shapes = shapes_at(ride, step_ms, sample)
+    record(edit approaches, shapes, ride.sample_ms(sample, step_ms), step_ms, clearance)
   }
 
   approaches.sort_by_int(approach => approach.gap)
   Survey { approaches, step_ms, clearance }
 }
 
-// Whether two cars' gap is at most `margin` at that sample. With a margin of 0, they touch.
+// Whether two parts' gap is at most `margin` at that sample. With a margin of 0, they touch.
 pub spec fn are_within(
   ride: Ride,
   step_ms: SampleMs,
@@ -61,47 +62,47 @@ pub spec fn are_within(
   second: Int,
   margin: Int,
 ) -> Bool {
-  if discs_at(ride, step_ms, sample) returns discs {
-    if 0 <= first < discs.size and 0 <= second < discs.size {
-      if gap_between(discs[first], discs[second]) returns gap { return gap <= margin }
+  if shapes_at(ride, step_ms, sample) returns shapes {
+    if 0 <= first < shapes.size and 0 <= second < shapes.size {
+      if gap_between(shapes[first], shapes[second]) returns gap { return gap <= margin }
     }
   }
 
   false
 }
 
-// The two cars are no closer than this approach's gap at that sample.
+// The two parts are no closer than this approach's gap at that sample.
 spec fn Approach.holds_at(self, ride: Ride, step_ms: SampleMs, sample: Int) -> Bool {
-  if discs_at(ride, step_ms, sample) returns discs {
-    if 0 <= @first < discs.size and 0 <= @second < discs.size {
-      if gap_between(discs[@first], discs[@second]) returns gap { return @gap <= gap }
+  if shapes_at(ride, step_ms, sample) returns shapes {
+    if 0 <= @first < shapes.size and 0 <= @second < shapes.size {
+      if gap_between(shapes[@first], shapes[@second]) returns gap { return @gap <= gap }
     }
   }
 
   true
 }
 
-// It's about two different cars, which come this close in one of the first samples, if any.
+// It's about two different parts, which come this close in one of the first samples, if any.
 spec fn Approach.is_founded(self, ride: Ride, step_ms: SampleMs, samples: Int) -> Bool {
-  0 <= @first < @second < ride.cars.size
+  0 <= @first < @second < ride.parts.size
     and (@gap == Int.max_value() and samples == 0
       or any sample in 0..samples { are_within(ride, step_ms, sample, @first, @second, @gap) })
 }
 
-spec fn covers_all_pairs(approaches: [Approach], cars: Int) -> Bool {
-  every second in 0..cars, first in 0..second {
+spec fn covers_all_pairs(approaches: [Approach], parts: Int) -> Bool {
+  every second in 0..parts, first in 0..second {
     any approach in approaches { approach.first == first and approach.second == second }
   }
 }
 
-fn all_pairs(cars: Int) -> List<Approach> {
-  claim covers_all_pairs(result, cars)
+fn all_pairs(parts: Int) -> List<Approach> {
+  claim covers_all_pairs(result, parts)
   claim every approach in result {
-    0 <= approach.first < approach.second < cars and approach.gap == Int.max_value()
+    0 <= approach.first < approach.second < parts and approach.gap == Int.max_value()
   }
 
   var approaches = List<Approach>()
-  for second in 0..cars {
+  for second in 0..parts {
     for first in 0..second {
       invariant every done in 0..first {
         any approach in approaches { approach.first == done and approach.second == second }
@@ -114,21 +115,21 @@ fn all_pairs(cars: Int) -> List<Approach> {
   approaches
 }
 
-fn record(edit approaches: List<Approach>, discs: [Disc], ms: Int, step_ms: Int, clearance: Int) {
+fn record(edit approaches: List<Approach>, shapes: [Shape], ms: Int, step_ms: Int, clearance: Int) {
   claim approaches.size == (old approaches).size
   claim every at, before in old approaches {
     approaches[at].first == before.first
       and approaches[at].second == before.second
       and approaches[at].gap
-        == min(before.gap, gap_between(discs[before.first], discs[before.second]))
+        == min(before.gap, gap_between(shapes[before.first], shapes[before.second]))
   }
 
   claim every approach in approaches {
-    gap_between(discs[approach.first], discs[approach.second]) returns _
+    gap_between(shapes[approach.first], shapes[approach.second]) returns _
   }
 
   for edit approach in approaches {
-    gap = gap_between(discs[approach.first], discs[approach.second])
+    gap = gap_between(shapes[approach.first], shapes[approach.second])
     if gap < approach.gap { (approach.gap, approach.at_ms) = (gap, ms) }
     if verdict(gap, clearance) is not :clear {
       extend_spells(edit approach.spells, ms, gap, step_ms, clearance)
@@ -136,28 +137,16 @@ fn record(edit approaches: List<Approach>, discs: [Disc], ms: Int, step_ms: Int,
   }
 }
 
-data Disc { center: Point, radius: Int }
+fn shapes_at(ride: Ride, step_ms: SampleMs, sample: Int) -> List<Shape> {
+  claim result.size == ride.parts.size
 
-fn discs_at(ride: Ride, step_ms: SampleMs, sample: Int) -> List<Disc> {
-  claim result.size == ride.cars.size
-
-  // Each disc is its own car's size, and is where that car is at the sample's time.
-  claim every at, car in ride.cars {
-    result[at].radius == car.radius.units
-      and identical(result[at].center, ride.at(ride.sample_ms(sample, step_ms)).cars[at].position)
+  // Each shape is its own part's, at the sample's time.
+  claim every at, part in ride.parts {
+    identical(result[at], ride.shape(part, ride.at(ride.sample_ms(sample, step_ms))))
   }
 
-  bodies = ride.at(ride.sample_ms(sample, step_ms)).cars
-  List.filled_by(bodies.size, car => Disc {
-    center: bodies[car].position,
-    radius: ride.cars[car].radius.units,
-  })
-}
-
-// Rounding keeps two cars that are a fixed distance apart from flickering between verdicts.
-fn gap_between(a: Disc, b: Disc) -> Int {
-  distance = ((a.center - b.center).length() * 1000.0).round().to_int() else panic("arms are short")
-  distance - a.radius - b.radius
+  snapshot = ride.at(ride.sample_ms(sample, step_ms))
+  ride.parts.map(part => ride.shape(part, snapshot))
 }
 
 fn extend_spells(edit spells: List<Spell>, ms: Int, gap: Int, step_ms: Int, clearance: Int) {
@@ -172,7 +161,7 @@ fn extend_spells(edit spells: List<Spell>, ms: Int, gap: Int, step_ms: Int, clea
 
 // The approaches that have this verdict, tightest first.
 pub fn Survey.having(self, wanted: Verdict) -> List<Approach> {
-  // Two cars that touch are always among the clashes, whatever clearance was asked for.
+  // Two parts that touch are always among the clashes, whatever clearance was asked for.
   claim if wanted == :clash {
     every approach in @approaches { result.has(approach) == (approach.gap <= 0) }
   }
@@ -182,7 +171,7 @@ pub fn Survey.having(self, wanted: Verdict) -> List<Approach> {
 
 pub fn Survey.is_clash(self, spell: Spell) -> Bool { verdict(spell.gap, @clearance) is :clash }
 
-// How many times two cars come too close. Spells with no clear sample between them count as one.
+// How many times two parts come too close. Spells with no clear sample between them count as one.
 pub fn Survey.meetings(self, approach: Approach) -> Int {
   var count = 0
   for at, spell in approach.spells {
@@ -192,7 +181,7 @@ pub fn Survey.meetings(self, approach: Approach) -> Int {
   count
 }
 
-// Whether two cars that never touch at a sample might touch between two.
+// Whether two parts that never touch at a sample might touch between two.
 pub fn Survey.could_hide_clash(self, ride: Ride) -> Bool {
   claim result
     == any approach in @approaches { 0 < approach.gap <= widest_unsafe_gap(ride, @step_ms) }
@@ -202,7 +191,7 @@ pub fn Survey.could_hide_clash(self, ride: Ride) -> Bool {
 }
 
 // The most that a gap can shrink between samples, in millimeters. The nearest sample is at most
-// half a step away, and two cars close at no more than twice the top speed.
+// half a step away, and two parts close at no more than twice the top speed.
 pub fn blind_spot_mm(ride: Ride, step_ms: Int) -> F64 {
   ride.speed_bound() * motion.seconds(step_ms)
 }

@@ -1,7 +1,7 @@
 // ride-preview RIDE [-o PICTURE.svg]
 //
 // Reads a ride's description, prints a report on it and can save an animated picture. Exits with 1
-// if two cars clash, and with 4 if they might between samples.
+// if two parts clash, and with 4 if they might between samples.
 import cli
 import io
 import system
@@ -101,9 +101,11 @@ fn save_picture(out: cli.File, source: cli.File, picture: Str) {
   io.save_or_print(out.path(), add => add(picture)) catch e { fail Failure.write_failed("{e}") }
 }
 
-// If two cars touch at any sample, the report names both.
+// If two parts touch at any sample, the report names both.
 spec fn tells_of_clashes(model: Ride, step_ms: SampleMs, printed: [u8]) -> Bool {
-  every sample in 0..model.sample_count(step_ms), second in 0..model.cars.size, first in 0..second {
+  every sample in 0..model.sample_count(
+    step_ms
+  ), second in 0..model.parts.size, first in 0..second {
     if clearance.are_within(model, step_ms, sample, first, second, 0) {
       printed.contains(report.clash_words(model, first, second))
     }
@@ -111,7 +113,7 @@ spec fn tells_of_clashes(model: Ride, step_ms: SampleMs, printed: [u8]) -> Bool 
 }
 
 spec fn has_gap_within(model: Ride, step_ms: SampleMs, margin: Int) -> Bool {
-  any sample in 0..model.sample_count(step_ms), second in 0..model.cars.size, first in 0..second {
+  any sample in 0..model.sample_count(step_ms), second in 0..model.parts.size, first in 0..second {
     clearance.are_within(model, step_ms, sample, first, second, margin)
   }
 }

@@ -8,13 +8,13 @@ import ./schedule { Drive, Schedule }
 
 pub const hidden_clash_warning = "WARNING: that's enough to hide a clash."
 
-// The start of a line that names two cars. The last space keeps "Car 10" from passing for "Car 1".
+// The start of a line that names two parts. The last space keeps "Car 10" from passing for "Car 1".
 pub spec fn clash_words(ride: Ride, first: Int, second: Int) -> [u8] {
-  if not (0 <= first < ride.cars.size and 0 <= second < ride.cars.size) { return [] }
+  if not (0 <= first < ride.parts.size and 0 <= second < ride.parts.size) { return [] }
   "CLASH: ".bytes
-    + ride.cars[first].name.bytes
+    + ride.parts[first].name.bytes
     + " and ".bytes
-    + ride.cars[second].name.bytes
+    + ride.parts[second].name.bytes
     + " ".bytes
 }
 
@@ -161,9 +161,9 @@ pub fn clearance_heading(survey: Survey) -> Text {
 
 pub data Finding { verdict: Verdict, approach: Approach, text: Text }
 
-// Every clash, and then every near miss. If there are none, the closest that any two cars come.
+// Every clash, and then every near miss. If there are none, the closest that any two parts come.
 pub fn findings(ride: Ride, survey: Survey) -> List<Finding> {
-  // Every pair of cars that touch gets a line, which calls it a clash.
+  // Every pair of parts that touch gets a line, which calls it a clash.
   claim every approach in survey.approaches {
     if approach.gap <= 0 {
       any line in result {
@@ -199,7 +199,7 @@ fn finding(ride: Ride, approach: Approach, verdict: Verdict) -> Finding {
     result.text.bytes.starts_with(clash_words(ride, approach.first, approach.second))
   }
 
-  names = "{ride.cars[approach.first].name} and {ride.cars[approach.second].name}"
+  names = "{ride.parts[approach.first].name} and {ride.parts[approach.second].name}"
   gap = match approach.gap {
     0 => "touch"
     _ if approach.gap < 0 => "overlap by {thousandths(-approach.gap)} mm"

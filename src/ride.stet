@@ -4,6 +4,7 @@ import math { tau }
 import vectors { vec2 }
 import ./design { Design, Wheel }
 import ./motion { Body, Point }
+import ./part { Part, Shape }
 import ./repeat
 import ./schedule { Drive, Schedule }
 
@@ -29,6 +30,7 @@ pub type Ride {
   pub readonly hubs: List<Hub>,
   pub readonly cars: List<Car>,
   pub readonly seats: List<Seat>,
+  pub readonly parts: List<Part>,
 }
   claim @schedule.follows(@design)
 
@@ -51,8 +53,8 @@ spec fn are_driven(numbers: [Int], drives: [Drive], wheels: [Wheel]) -> Bool {
   }
 }
 
-// A ride's parts, while they're being put together.
-data Parts { hubs: List<Hub> = [], cars: List<Car> = [], seats: List<Seat> = [] }
+// A ride, while it's being put together.
+data Assembly { hubs: List<Hub> = [], cars: List<Car> = [], seats: List<Seat> = [] }
 
 // The ride's hubs and cars at one moment, in the ride's own order.
 pub data Snapshot { hubs: List<Body>, cars: List<Body> }
@@ -62,11 +64,12 @@ pub fn build(design: Design) -> Ride {
   claim if fails { schedule.plan failed _ or check_names failed _ }
 
   planned = schedule.plan(design)
-  var parts = Parts {}
-  parts.add_wheel(design.wheel, 0, none, "")
-  Parts { hubs, cars, seats } = take parts
+  var assembly = Assembly {}
+  assembly.add_wheel(design.wheel, 0, none, "")
+  parts = assembly.parts()
+  Assembly { hubs, cars, seats } = take assembly
   check_names(seats)
-  Ride { design, schedule: planned, hubs, cars, seats }
+  Ride { design, schedule: planned, hubs, cars, seats, parts }
 }
 
 // A car's own name may end like a seat's, as "Hut 1 seat" does.
@@ -89,7 +92,7 @@ spec fn is_at(wheels: [Wheel], at: Int, wheel: Wheel) -> Bool {
 }
 
 // `path` has the number of each arm on the way here. It's what tells the cars' names apart.
-fn Parts.add_wheel(edit self, wheel: Wheel, drive: Int, mount: Mount?, path: Str) {
+fn Assembly.add_wheel(edit self, wheel: Wheel, drive: Int, mount: Mount?, path: Str) {
   // It adds a hub for each copy of a wheel. Counted from `drive`, that hub's drive has the same
   // place as its wheel has in this wheel's family.
   claim @hubs.size == old @hubs.size + wheel.copies().size
@@ -147,7 +150,7 @@ fn Parts.add_wheel(edit self, wheel: Wheel, drive: Int, mount: Mount?, path: Str
   }
 }
 
-fn Parts.add_car(edit self, car: design.Car, mount: Mount, path: Str) {
+fn Assembly.add_car(edit self, car: design.Car, mount: Mount, path: Str) {
   name = "{car.name} {path}"
   for index, seat in car.seats {
     @seats.push(Seat {
@@ -159,6 +162,13 @@ fn Parts.add_car(edit self, car: design.Car, mount: Mount, path: Str) {
   }
 
   @cars.push(Car { name, number: path, mount, radius: car.radius_mm, color: car.color })
+}
+
+fn Assembly.parts(self) -> List<Part> {
+  List.filled_by(@cars.size, index => {
+    car = @cars[index]
+    Part { name: car.name, kind: :car, index, width: 2 * car.radius.units }
+  })
 }
 
 pub fn Ride.at(self, ms: Int) -> Snapshot { @at_seconds(motion.seconds(ms)) }
@@ -179,6 +189,10 @@ fn Mount.body(self, hubs: [Body]) -> Body { hubs[@hub].carry(@offset, @angle) }
 
 // The seat's own x axis points the way that its rider faces.
 pub fn Snapshot.seat(self, seat: Seat) -> Body { @cars[seat.car].carry(seat.offset, seat.facing) }
+
+pub fn Ride.shape(self, part: Part, snapshot: Snapshot) -> Shape {
+  Shape { kind: part.kind, center: snapshot.cars[part.index].position, width: part.width }
+}
 
 pub fn Ride.repeat_time(self) -> repeat.Fraction? {
   claim (result is none) == every wheel in @design.wheel.kinds() { wheel.rpm.turns == 0 }

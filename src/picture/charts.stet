@@ -99,7 +99,7 @@ fn key_entry(name: Str, pen: Pen) -> Html {
     """
 }
 
-// The force on one rider, above a strip that marks when any cars are too close.
+// The force on one rider, above a strip that marks when any parts are too close.
 pub fn rider_force(film: Film, survey: Survey, rider: Seat, strongest_g: F64) -> Html {
   g = film.seat_track(rider).map(body => forces.felt(film.ride, body).length())
   content: Html = "{line(plot(g, strongest_g), force_pen)}{spell_marks(film, survey)}"

@@ -136,7 +136,7 @@ fn View.arms(self) -> Html {
 
 fn View.cars(self, survey: Survey) -> Html {
   timeline = @film.timeline
-  alerts = alerts_by_car(@film, survey)
+  alerts = alerts_by_part(@film, survey)
   var cars: Html = ""
   for index, car in @film.ride.cars {
     places = @film.frames.map(frame => @place(frame.cars[index]))
@@ -160,20 +160,20 @@ fn View.cars(self, survey: Survey) -> Html {
   cars
 }
 
-// The worst alert for each car in each frame.
-fn alerts_by_car(film: Film, survey: Survey) -> List<List<Int?>> {
+// The worst alert for each part in each frame.
+fn alerts_by_part(film: Film, survey: Survey) -> List<List<Int?>> {
   (frame_ms, frames) = (film.timeline.frame_ms, film.timeline.frames)
-  var alerts: List<List<Int?>> = List.filled(film.ride.cars.size, List.filled(frames, none))
+  var alerts: List<List<Int?>> = List.filled(film.ride.parts.size, List.filled(frames, none))
   for approach in survey.approaches {
     for spell in approach.spells {
       is_clash = survey.is_clash(spell)
       from = max(spell.from_ms - alert_margin_ms, 0) / frame_ms
 
-      // Cars that end the ride too close stay that way while the animation rests.
+      // Parts that end the ride too close stay that way while the animation rests.
       outlasts_ride = spell.to_ms == film.ride.schedule.end_ms
       to = if outlasts_ride { frames } else { (spell.to_ms + alert_margin_ms).ceil_div(frame_ms) }
-      for car in [approach.first, approach.second] {
-        for edit alert in alerts[car][from..to] {
+      for part in [approach.first, approach.second] {
+        for edit alert in alerts[part][from..to] {
           if is_clash { alert = clash_alert } else if alert is none { alert = near_miss_alert }
         }
       }

@@ -9,7 +9,7 @@ const crowded: Str = embed "../../examples/crowded.json"
 test "both cars of a near miss or a clash are marked" {
   model = ride.build(design.parse(crowded))
   shot = film.shoot(model)
-  alerts = alerts_by_car(shot, clearance.survey(model, 10))
+  alerts = alerts_by_part(shot, clearance.survey(model, 10))
   for (ms, expected) in [(0, ""), (5726, "1.1=1 2.1=1 "), (10_050, "1.3=2 2.2=2 ")] {
     var marked = ""
     for index, car in model.cars {
@@ -194,7 +194,7 @@ test "an alert outlasts its spell by 0.2 s, and a near miss never covers a clash
   }
 
   approaches: List<Approach> = each([clash, near_miss], [near_miss, clash])
-  alerts = alerts_by_car(shot, Survey { approaches, step_ms: 2, clearance: 10 })[0]
+  alerts = alerts_by_part(shot, Survey { approaches, step_ms: 2, clearance: 10 })[0]
   expect [750, 800, 1750, 1800, 2199, 2250, 3199, 3250].map(
     ms => alerts[ms / shot.timeline.frame_ms] else 0
   ) == [0, 1, 1, 2, 2, 1, 1, 0]
@@ -221,7 +221,7 @@ test "cars that are always close are shown to clash only when they touch" {
     `
   model = sketches.with_program(wheel)
   shot = film.shoot(model)
-  alerts = alerts_by_car(shot, clearance.survey(model, 10))[0]
+  alerts = alerts_by_part(shot, clearance.survey(model, 10))[0]
   expect [0, 6000, 11_000, 16_000, 20_000].map(ms => alerts[ms / shot.timeline.frame_ms] else 0)
     == [1, 2, 1, 2, 1]
 }
@@ -245,7 +245,7 @@ test "an alert is no milder than its car's gap, and no worse than a gap close in
   if model.cars.size > 12 { return }
   shot = film.shoot(model)
   margin = 200.ceil_div(shot.timeline.frame_ms) + 1
-  for car, alerts in alerts_by_car(shot, clearance.survey(model, shot.timeline.frame_ms)) {
+  for car, alerts in alerts_by_part(shot, clearance.survey(model, shot.timeline.frame_ms)) {
     earned = shot.frames.map(frame => earned_alert(frame.cars, car))
     for frame, alert in alerts {
       expect (alert else 0) >= earned[frame]

@@ -13,7 +13,7 @@ import ./overhead
 const artwork: Html = embed "artwork.html"
 const scenery: Html = embed "scenery.html"
 
-const most_findings = 6  // The page lists this many pairs of cars, and the report has the rest.
+const most_findings = 6  // The page lists this many pairs of parts, and the report has the rest.
 const key_y = 634.0
 const row_height = 20.0
 
