@@ -1,6 +1,6 @@
-// Samples the ride, and finds how close each pair of parts comes. Gaps are in whole micrometers.
+// Samples the ride, and finds how close each checked pair comes. Gaps are in whole micrometers.
 import ./motion
-import ./part { Shape, gap_between }
+import ./part { Part, Shape, gap_between, is_checked }
 import ./ride { Ride, SampleMs }
 
 pub type Verdict = clear | near_miss | clash
@@ -12,7 +12,7 @@ pub data Spell { from_ms: Int, to_ms: Int, gap: Int }
 pub data Approach { first: Int, second: Int, gap: Int, at_ms: Int, spells: List<Spell> = [] }
 
 pub data Survey {
-  approaches: List<Approach>,  // One for each pair of parts, tightest first.
+  approaches: List<Approach>,  // One for each pair that's checked, tightest first.
   step_ms: SampleMs,
   clearance: Int,
 }
@@ -25,8 +25,8 @@ pub fn verdict(gap: Int, clearance: Int) -> Verdict {
 pub fn survey(ride: Ride, step_ms: SampleMs) -> Survey {
   claim result.step_ms == step_ms
 
-  // No pair of parts is left out, and none is closer at any sample than the survey says.
-  claim covers_all_pairs(result.approaches, ride.parts.size)
+  // No checked pair is left out, and none is closer at any sample than the survey says.
+  claim covers_checked_pairs(result.approaches, ride.parts)
   claim every approach in result.approaches, sample in 0..ride.sample_count(step_ms) {
     approach.holds_at(ride, step_ms, sample)
   }
@@ -37,7 +37,7 @@ pub fn survey(ride: Ride, step_ms: SampleMs) -> Survey {
   }
 
   clearance = ride.design.clearance_mm.units
-  var approaches = all_pairs(ride.parts.size)
+  var approaches = checked_pairs(ride.parts)
   for sample in 0..ride.sample_count(step_ms) {
     invariant every approach in approaches, done in 0..sample {
       approach.holds_at(ride, step_ms, done)
@@ -53,7 +53,12 @@ pub fn survey(ride: Ride, step_ms: SampleMs) -> Survey {
   Survey { approaches, step_ms, clearance }
 }
 
-// Whether two parts' gap is at most `margin` at that sample. With a margin of 0, they touch.
+spec fn is_checked_pair(parts: [Part], first: Int, second: Int) -> Bool {
+  0 <= first < second < parts.size and is_checked(parts[first], parts[second])
+}
+
+// Whether two parts are checked, and their gap is at most `margin` at that sample. With a margin of
+// 0, they touch.
 pub spec fn are_within(
   ride: Ride,
   step_ms: SampleMs,
@@ -63,7 +68,7 @@ pub spec fn are_within(
   margin: Int,
 ) -> Bool {
   if shapes_at(ride, step_ms, sample) returns shapes {
-    if 0 <= first < shapes.size and 0 <= second < shapes.size {
+    if is_checked_pair(ride.parts, first, second) and second < shapes.size {
       if gap_between(shapes[first], shapes[second]) returns gap { return gap <= margin }
     }
   }
@@ -82,33 +87,39 @@ spec fn Approach.holds_at(self, ride: Ride, step_ms: SampleMs, sample: Int) -> B
   true
 }
 
-// It's about two different parts, which come this close in one of the first samples, if any.
+// It's about a checked pair, which comes this close in one of the first samples, if any.
 spec fn Approach.is_founded(self, ride: Ride, step_ms: SampleMs, samples: Int) -> Bool {
-  0 <= @first < @second < ride.parts.size
+  is_checked_pair(ride.parts, @first, @second)
     and (@gap == Int.max_value() and samples == 0
       or any sample in 0..samples { are_within(ride, step_ms, sample, @first, @second, @gap) })
 }
 
-spec fn covers_all_pairs(approaches: [Approach], parts: Int) -> Bool {
-  every second in 0..parts, first in 0..second {
-    any approach in approaches { approach.first == first and approach.second == second }
+spec fn covers_checked_pairs(approaches: [Approach], parts: [Part]) -> Bool {
+  every second in 0..parts.size, first in 0..second {
+    if is_checked(parts[first], parts[second]) {
+      any approach in approaches { approach.first == first and approach.second == second }
+    }
   }
 }
 
-fn all_pairs(parts: Int) -> List<Approach> {
-  claim covers_all_pairs(result, parts)
+fn checked_pairs(parts: [Part]) -> List<Approach> {
+  claim covers_checked_pairs(result, parts)
   claim every approach in result {
-    0 <= approach.first < approach.second < parts and approach.gap == Int.max_value()
+    is_checked_pair(parts, approach.first, approach.second) and approach.gap == Int.max_value()
   }
 
   var approaches = List<Approach>()
-  for second in 0..parts {
+  for second in 0..parts.size {
     for first in 0..second {
       invariant every done in 0..first {
-        any approach in approaches { approach.first == done and approach.second == second }
+        if is_checked(parts[done], parts[second]) {
+          any approach in approaches { approach.first == done and approach.second == second }
+        }
       }
 
-      approaches.push(Approach { first, second, gap: Int.max_value(), at_ms: 0 })
+      if is_checked(parts[first], parts[second]) {
+        approaches.push(Approach { first, second, gap: Int.max_value(), at_ms: 0 })
+      }
     }
   }
 

@@ -21,7 +21,12 @@ pub data Design {
   wheel: Wheel,
   clearance_mm: Length = 5,  // Cars that pass closer than this have a near miss.
   scale: Scale = 1,          // Forces are given for a ride that's this many times the model's size.
+  posts: List<Post> = [],
+  fence_radius_mm: Radius?,
 }
+
+// Measured from the middle of the ride. Seen from above, x runs right and y runs up.
+pub data Post { name: Name, x_mm: Offset, y_mm: Offset, radius_mm: Radius }
 
 pub data Program {
   start_s: RampSeconds,  // How long each wheel takes to reach its speed.

@@ -27,3 +27,25 @@ test "each mistake is refused with its reason" {
   mistake = each(Mistake.all)
   expect refusal(cottages.replace(mistake.right, mistake.wrong)).contains(mistake.reason)
 }
+
+const fenced = `
+  "fence_radius_mm": 370,
+  "posts": [{ "name": "lamp", "x_mm": -1000000, "y_mm": 1000000, "radius_mm": 6 }],
+  "scale"
+  `
+
+table FixedMistake | right: Str         | wrong: Str     | reason: Str {
+  no_fence         | "370"              | "0"            | "fence_radius_mm"
+  no_post          | ": 6"              | ": 0"          | "posts[0].radius_mm"
+  far_left         | "-1000000"         | "-1000000.001" | "posts[0].x_mm"
+  far_up           | " 1000000"         | " 1000000.001" | "posts[0].y_mm"
+  no_place         | `"y_mm": 1000000,` | ""             | "y_mm"
+  no_name          | "lamp"             | " "            | "one line of text"
+}
+
+test "so is each mistake in a post or the fence" {
+  mistake = each(FixedMistake.all)
+  expect refusal(cottages.replace(`"scale"`, fenced)) == "accepted"
+  expect refusal(cottages.replace(`"scale"`, fenced.replace(mistake.right, mistake.wrong)))
+    .contains(mistake.reason)
+}

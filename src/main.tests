@@ -260,3 +260,37 @@ test "a run that's refused leaves the last picture alone" with scenarios {
     expect read_file("ride.svg") == "the last picture"
   })
 }
+
+fn expect_report(source: Str, exit_code: u8, report: Str) {
+  with_tool(() => {
+    write_file("case.json", source)
+    expect run_command("case.json") == CommandResult { exit_code, stdout: report }
+  })
+}
+
+test "a post that a car could touch between samples gets the warning" with scenarios {
+  source = `
+    { "name": "Graze", "clearance_mm": 0, "program": { "start_s": 1, "cruise_s": 2, "stop_s": 1 },
+      "posts": [{ "name": "lamp", "x_mm": -120.5, "y_mm": 0, "radius_mm": 10 }],
+      "wheel": { "name": "spinner", "rpm": 30, "braking_limit": 60,
+        "arms": [{ "length_mm": 100, "car": { "name": "Rose", "radius_mm": 10 } }] } }
+    `
+  expect_report(source, 4, """
+    Graze: 1 car, 1 seat
+
+    Cruise: the pattern repeats every 2 s.
+      spinner: 30 rpm, 1 turn in that time
+
+    Slowdown: from 3 s to 4.875 s, which is 0.875 s longer than asked.
+      spinner: brakes for the last 0.750 s at up to 60.000 rpm/s (limit 60), and lands after 2 turns
+
+    Strongest sideways forces, on the model:
+      Rose 1: 0.101 g at 1 s (top speed on the model 314 mm/s)
+
+    Clearance: 0 clashes and 0 near misses, with 0 mm wanted.
+      closest: Rose 1 and lamp are 0.5 mm apart at 1.5 s
+      Sampled every 2 ms. A gap may be up to 0.629 mm less in between.
+      WARNING: that's enough to hide a clash.
+
+    """)
+}

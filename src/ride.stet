@@ -66,7 +66,7 @@ pub fn build(design: Design) -> Ride {
   planned = schedule.plan(design)
   var assembly = Assembly {}
   assembly.add_wheel(design.wheel, 0, none, "")
-  parts = assembly.parts()
+  parts = assembly.parts(design)
   Assembly { hubs, cars, seats } = take assembly
   check_names(seats)
   Ride { design, schedule: planned, hubs, cars, seats, parts }
@@ -164,11 +164,21 @@ fn Assembly.add_car(edit self, car: design.Car, mount: Mount, path: Str) {
   @cars.push(Car { name, number: path, mount, radius: car.radius_mm, color: car.color })
 }
 
-fn Assembly.parts(self) -> List<Part> {
-  List.filled_by(@cars.size, index => {
-    car = @cars[index]
-    Part { name: car.name, kind: :car, index, width: 2 * car.radius.units }
-  })
+fn Assembly.parts(self, design: Design) -> List<Part> {
+  var parts = List<Part>()
+  for index, car in @cars {
+    parts.push(Part { name: car.name, kind: :car, index, width: 2 * car.radius.units })
+  }
+
+  for index, post in design.posts {
+    parts.push(Part { name: post.name, kind: :post, index, width: 2 * post.radius_mm.units })
+  }
+
+  if design.fence_radius_mm is some(radius) {
+    parts.push(Part { name: "fence", kind: :fence, width: 2 * radius.units })
+  }
+
+  parts
 }
 
 pub fn Ride.at(self, ms: Int) -> Snapshot { @at_seconds(motion.seconds(ms)) }
@@ -191,7 +201,13 @@ fn Mount.body(self, hubs: [Body]) -> Body { hubs[@hub].carry(@offset, @angle) }
 pub fn Snapshot.seat(self, seat: Seat) -> Body { @cars[seat.car].carry(seat.offset, seat.facing) }
 
 pub fn Ride.shape(self, part: Part, snapshot: Snapshot) -> Shape {
-  Shape { kind: part.kind, center: snapshot.cars[part.index].position, width: part.width }
+  center = match part.kind {
+    :car => snapshot.cars[part.index].position
+    :post => vec2(F64(@design.posts[part.index].x_mm), F64(@design.posts[part.index].y_mm))
+    :fence => vec2(0.0, 0.0)
+  }
+
+  Shape { kind: part.kind, center, width: part.width }
 }
 
 pub fn Ride.repeat_time(self) -> repeat.Fraction? {
