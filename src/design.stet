@@ -48,7 +48,7 @@ pub data Wheel {
     // Otherwise a wheel could stop with its cars between the platforms.
     repeat % loading_positions == 0, "loading_positions must divide repeat"
 
-pub data Arm { length_mm: Length, car: Car?, wheel: Wheel? }
+pub data Arm { length_mm: Length, width_mm: Length = 0, car: Car?, wheel: Wheel? }
   where (car is none) != (wheel is none), "an arm carries either a car or a wheel"
 
 pub data Car { name: Name, radius_mm: Radius, color: colors.Color?, seats: List<Seat> = [Seat {}] }
@@ -71,6 +71,9 @@ fn Seat.is_within(self, radius: Radius) -> Bool {
 
 // Unknown fields are refused, so that a misspelled one can't go unnoticed.
 pub fn parse(source: [u8]) -> Design { json.decode_strict<Design>(source) }
+
+// Whether the ride has anything but its cars to run into.
+pub fn Design.has_obstacles(self) -> Bool { not @posts.is_empty() or @fence_radius_mm is not none }
 
 // This wheel, and then the wheels of each of its arms in turn. Copies of a wheel are listed once.
 pub spec fn Wheel.kinds(self) -> [Wheel] { [self] + @arms.flat_map(arm => arm.kinds()) }

@@ -294,3 +294,70 @@ test "a post that a car could touch between samples gets the warning" with scena
 
     """)
 }
+
+test "an arm that sweeps through a post clashes" with scenarios {
+  source = `
+    { "name": "Lamp", "program": { "start_s": 1, "cruise_s": 2, "stop_s": 1 },
+      "posts": [{ "name": "lamp", "x_mm": 0, "y_mm": 50, "radius_mm": 3 }],
+      "wheel": { "name": "spinner", "rpm": 30, "braking_limit": 60, "arms": [
+        { "length_mm": 100, "width_mm": 8, "car": { "name": "Rose", "radius_mm": 10 } }
+      ] } }
+    `
+  expect_report(source, 1, """
+    Lamp: 1 car, 1 seat
+
+    Cruise: the pattern repeats every 2 s.
+      spinner: 30 rpm, 1 turn in that time
+
+    Slowdown: from 3 s to 4.875 s, which is 0.875 s longer than asked.
+      spinner: brakes for the last 0.750 s at up to 60.000 rpm/s (limit 60), and lands after 2 turns
+
+    Strongest sideways forces, on the model:
+      Rose 1: 0.101 g at 1 s (top speed on the model 314 mm/s)
+
+    Clearance: 1 clash and 0 near misses, with 5 mm wanted.
+      CLASH: arm 1 and lamp overlap by 7 mm at 1 s (too close 2 times)
+      Sampled every 2 ms. A gap may be up to 0.629 mm less in between.
+
+    """)
+}
+
+test "cars and arms clash with the fence, but posts don't" with scenarios {
+  source = `
+    { "name": "Fenced", "program": { "start_s": 1, "cruise_s": 2, "stop_s": 1 },
+      "fence_radius_mm": 110,
+      "posts": [
+        { "name": "gate", "x_mm": 77, "y_mm": 78, "radius_mm": 5 },
+        { "name": "sign", "x_mm": 80, "y_mm": 80, "radius_mm": 5 }
+      ],
+      "wheel": { "name": "base", "rpm": 0, "braking_limit": 60, "arms": [
+        { "length_mm": 100, "width_mm": 16, "car": { "name": "Rose", "radius_mm": 10 } },
+        { "length_mm": 100, "car": { "name": "Oak", "radius_mm": 10 } },
+        { "length_mm": 150, "car": { "name": "Stray", "radius_mm": 10 } },
+        { "length_mm": 95, "car": { "name": "Elm", "radius_mm": 10 } }
+      ] } }
+    `
+  expect_report(source, 1, """
+    Fenced: 4 cars, 4 seats
+
+    Cruise: no wheel turns.
+
+    Slowdown: from 3 s to 4 s.
+      base: stands still
+
+    Strongest sideways forces, on the model:
+      Rose 1: 0.000 g at 0 s (top speed on the model 0 mm/s)
+      Oak 2: 0.000 g at 0 s (top speed on the model 0 mm/s)
+      Stray 3: 0.000 g at 0 s (top speed on the model 0 mm/s)
+      Elm 4: 0.000 g at 0 s (top speed on the model 0 mm/s)
+
+    Clearance: 4 clashes and 1 near miss, with 5 mm wanted.
+      CLASH: Stray 3 and fence overlap by 50 mm at 0 s
+      CLASH: arm 3 and fence overlap by 40 mm at 0 s
+      CLASH: Rose 1 and fence touch at 0 s
+      CLASH: Oak 2 and fence touch at 0 s
+      near miss: arm 1 and fence are 2 mm apart at 0 s
+      Sampled every 2 ms. A gap may be up to 0.000 mm less in between.
+
+    """)
+}

@@ -3,37 +3,54 @@
 import ./motion { Point }
 
 // A ride's parts go in this order.
-pub type Kind = car | post | fence
+pub type Kind = car | arm | post | fence
 
 pub data Part {
   name: Text,
   kind: Kind,
-  index: Int = 0,  // Its place among the ride's cars or posts.
+  index: Int = 0,  // Its place among the ride's cars, arms or posts.
   width: Int,      // A round part's is its diameter.
 }
 
 // `first` is the earlier part.
 pub fn is_checked(first: Part, second: Part) -> Bool {
   match (first.kind, second.kind) {
-    (:car, :car | :post | :fence) => true
+    (:car, :car) => true
+    (:car | :arm, :post | :fence) => true
     else => false
   }
 }
 
-// A part at one moment, seen from above.
-pub data Shape { kind: Kind, center: Point, width: Int }
+// A part at one moment, seen from above. Its edge is half its width from the line between `from`
+// and `to`. Only an arm's two ends differ.
+pub data Shape { kind: Kind, from: Point, to: Point, width: Int }
 
-// `first` is the earlier part of a pair that's checked.
+// `first` is the earlier part of a pair that's checked, so they aren't both arms.
 pub fn gap_between(first: Shape, second: Shape) -> Int {
-  match second.kind {
-    :fence => rounded_gap(-first.center.length(), first.width - second.width)
-    else => rounded_gap((first.center - second.center).length(), first.width + second.width)
+  widths = first.width + second.width
+  match (first.kind, second.kind) {
+    (_, :fence) => rounded_gap(-first.farthest_end(), first.width - second.width)
+    (:arm, _) => rounded_gap(first.line_distance(second.to), widths)
+    else => rounded_gap((first.to - second.to).length(), widths)
   }
+}
+
+fn Shape.farthest_end(self) -> F64 { max(@from.length(), @to.length()) }
+
+// How far a point is from the nearest one between the shape's ends.
+fn Shape.line_distance(self, point: Point) -> F64 {
+  (line, offset) = (@to - @from, point - @from)
+  along = offset.dot(line)
+  if along <= 0.0 { return offset.length() }
+  if along >= line.length_squared() { return (point - @to).length() }
+  offset.cross(line).abs() / line.length()
 }
 
 // What's left of a distance without half of `widths`. Rounding keeps two parts that are a fixed
 // distance apart from flickering between verdicts.
 fn rounded_gap(distance_mm: F64, widths: Int) -> Int {
-  distance = (distance_mm * 1000.0).round().to_int() else panic("arms are short")
-  distance - widths / 2
+  // An odd width leaves half a micrometer. A shade less is taken, or noise would break the tie.
+  odd_half = if (widths & 1) == 0 { 0.0 } else { 0.4999 }
+  distance = (distance_mm * 1000.0 - odd_half).round().to_int() else panic("arms are short")
+  distance - (widths >> 1)
 }

@@ -16,6 +16,9 @@ pub data Mount { hub: Int, offset: Point, angle: F64 }
 // Only the main wheel has no mount. A hub comes after the one that carries it.
 pub data Hub { drive: Int, mount: Mount?, loading_angle: F64 }
 
+// Arms are numbered as cars are. One comes just before those of the wheel that it carries.
+pub data Arm { number: Text, end: Mount, width: design.Length }
+
 // A car's name ends with its number, such as 2.3 for the third arm of the wheel on the second.
 pub data Car { name: Text, number: Text, mount: Mount, radius: design.Radius, color: colors.Color? }
 
@@ -28,6 +31,7 @@ pub type Ride {
   pub readonly design: Design,
   pub readonly schedule: Schedule,
   pub readonly hubs: List<Hub>,
+  pub readonly arms: List<Arm>,
   pub readonly cars: List<Car>,
   pub readonly seats: List<Seat>,
   pub readonly parts: List<Part>,
@@ -54,7 +58,12 @@ spec fn are_driven(numbers: [Int], drives: [Drive], wheels: [Wheel]) -> Bool {
 }
 
 // A ride, while it's being put together.
-data Assembly { hubs: List<Hub> = [], cars: List<Car> = [], seats: List<Seat> = [] }
+data Assembly {
+  hubs: List<Hub> = [],
+  arms: List<Arm> = [],
+  cars: List<Car> = [],
+  seats: List<Seat> = [],
+}
 
 // The ride's hubs and cars at one moment, in the ride's own order.
 pub data Snapshot { hubs: List<Body>, cars: List<Body> }
@@ -67,9 +76,9 @@ pub fn build(design: Design) -> Ride {
   var assembly = Assembly {}
   assembly.add_wheel(design.wheel, 0, none, "")
   parts = assembly.parts(design)
-  Assembly { hubs, cars, seats } = take assembly
+  Assembly { hubs, arms, cars, seats } = take assembly
   check_names(seats)
-  Ride { design, schedule: planned, hubs, cars, seats, parts }
+  Ride { design, schedule: planned, hubs, arms, cars, seats, parts }
 }
 
 // A car's own name may end like a seat's, as "Hut 1 seat" does.
@@ -141,6 +150,7 @@ fn Assembly.add_wheel(edit self, wheel: Wheel, drive: Int, mount: Mount?, path: 
       number = round * wheel.arms.size + index
       angle = tau * F64(number) / F64(wheel.repeat * wheel.arms.size)
       end = Mount { hub, offset: motion.heading(angle).scale(F64(arm.length_mm)), angle }
+      @arms.push(Arm { number: "{path}{number + 1}", end, width: arm.width_mm })
       if arm.car is some(car) { @add_car(car, end, "{path}{number + 1}") }
       if arm.wheel is some(carried) {
         @add_wheel(carried, next_drive, end, "{path}{number + 1}.")
@@ -170,6 +180,13 @@ fn Assembly.parts(self, design: Design) -> List<Part> {
     parts.push(Part { name: car.name, kind: :car, index, width: 2 * car.radius.units })
   }
 
+  // Arms aren't checked against cars or each other.
+  if not design.has_obstacles() { return parts }
+
+  for index, arm in @arms {
+    parts.push(Part { name: "arm {arm.number}", kind: :arm, index, width: arm.width.units })
+  }
+
   for index, post in design.posts {
     parts.push(Part { name: post.name, kind: :post, index, width: 2 * post.radius_mm.units })
   }
@@ -197,17 +214,21 @@ pub fn Ride.at_seconds(self, time: F64) -> Snapshot {
 
 fn Mount.body(self, hubs: [Body]) -> Body { hubs[@hub].carry(@offset, @angle) }
 
+pub fn Snapshot.end_of(self, arm: Arm) -> Point { arm.end.body(@hubs).position }
+
 // The seat's own x axis points the way that its rider faces.
 pub fn Snapshot.seat(self, seat: Seat) -> Body { @cars[seat.car].carry(seat.offset, seat.facing) }
 
 pub fn Ride.shape(self, part: Part, snapshot: Snapshot) -> Shape {
-  center = match part.kind {
+  to = match part.kind {
     :car => snapshot.cars[part.index].position
+    :arm => snapshot.end_of(@arms[part.index])
     :post => vec2(F64(@design.posts[part.index].x_mm), F64(@design.posts[part.index].y_mm))
     :fence => vec2(0.0, 0.0)
   }
 
-  Shape { kind: part.kind, center, width: part.width }
+  from = if part.kind is :arm { snapshot.hubs[@arms[part.index].end.hub].position } else { to }
+  Shape { kind: part.kind, from, to, width: part.width }
 }
 
 pub fn Ride.repeat_time(self) -> repeat.Fraction? {
