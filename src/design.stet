@@ -41,8 +41,9 @@ pub data Wheel {
   arms: List<Arm>,
   repeat: Count = 1,  // The list of arms goes round the wheel this many times.
   loading_positions: Count = 1,
-  wait_s: Seconds = 0,     // How long the wheel stands still before it starts.
-  angle_deg: Degrees = 0,  // Where the first arm points at loading.
+  wait_s: Seconds = 0,        // How long the wheel stands still before it starts.
+  angle_deg: Degrees = 0,     // Where the first arm points at loading.
+  column_radius_mm: Radius?,  // A round column stands on each copy's hub.
 }
   where not arms.is_empty(), "a wheel needs at least one arm",
     // Otherwise a wheel could stop with its cars between the platforms.
@@ -73,7 +74,11 @@ fn Seat.is_within(self, radius: Radius) -> Bool {
 pub fn parse(source: [u8]) -> Design { json.decode_strict<Design>(source) }
 
 // Whether the ride has anything but its cars to run into.
-pub fn Design.has_obstacles(self) -> Bool { not @posts.is_empty() or @fence_radius_mm is not none }
+pub fn Design.has_obstacles(self) -> Bool {
+  not @posts.is_empty()
+    or @fence_radius_mm is not none
+    or @wheel.family().any(wheel => wheel.column_radius_mm is not none)
+}
 
 // This wheel, and then the wheels of each of its arms in turn. Copies of a wheel are listed once.
 pub spec fn Wheel.kinds(self) -> [Wheel] { [self] + @arms.flat_map(arm => arm.kinds()) }

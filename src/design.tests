@@ -19,6 +19,7 @@ table Mistake | right: Str               | wrong: Str                           
   odd_stops   | `"loading_positions": 4` | `"loading_positions": 3`                  | "must divide repeat"
   bare_arm    | `{ "length_mm": 200,`    | `{ "length_mm": 1 }, { "length_mm": 200,` | "a car or a wheel"
   thin_arm    | `"length_mm": 200`       | `"length_mm": 200, "width_mm": -1`        | "wheel.arms[0].width_mm"
+  no_column   | `"wait_s": 2`            | `"column_radius_mm": 0`                   | "wheel.column_radius_mm"
   loose_seat  | `"out_mm": 22`           | `"out_mm": 39`                            | "a seat is outside its car"
   blank_name  | `"Rose"`                 | `" "`                                     | "one line of text"
   two_lines   | `"Rose"`                 | `"Ro\nse"`                                | "one line of text"

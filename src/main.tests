@@ -6,6 +6,8 @@ const cottages: Str = embed "../examples/cottages.json"
 const cottages_report: Str = embed "../examples/cottages.txt"
 const crowded: Str = embed "../examples/crowded.json"
 const crowded_700ms_report: Str = embed "../examples/crowded-700ms.txt"
+const fenced: Str = embed "../examples/fenced.json"
+const fenced_report: Str = embed "../examples/fenced.txt"
 
 // Rose passes half a millimeter from Post, at 314 mm/s.
 const graze = `
@@ -360,4 +362,82 @@ test "cars and arms clash with the fence, but posts don't" with scenarios {
       Sampled every 2 ms. A gap may be up to 0.000 mm less in between.
 
     """)
+}
+
+test "a column clashes with cars, and with arms that are nested at least as deeply" with scenarios {
+  source = `
+    { "name": "Overreach", "program": { "start_s": 1, "cruise_s": 2, "stop_s": 1 },
+      "wheel": { "name": "turntable", "rpm": 10, "braking_limit": 60, "column_radius_mm": 20,
+        "arms": [
+          { "length_mm": 60, "width_mm": 10, "wheel": {
+            "name": "garden", "rpm": -30, "braking_limit": 60, "column_radius_mm": 8, "arms": [
+              { "length_mm": 120, "width_mm": 6, "car": { "name": "Rose", "radius_mm": 15 } }
+            ] } },
+          { "length_mm": 60, "wheel": {
+            "name": "well", "rpm": 0, "braking_limit": 60, "column_radius_mm": 8,
+            "arms": [{ "length_mm": 0, "car": { "name": "Tower", "radius_mm": 4 } }] } }
+        ] } }
+    `
+  expect_report(source, 1, """
+    Overreach: 2 cars, 2 seats
+
+    Cruise: the pattern repeats every 6 s.
+      turntable: 10 rpm, 1 turn in that time
+      garden: -30 rpm, 3 turns in that time
+      well: 0 rpm, 0 turns in that time
+
+    Slowdown: from 3 s to 6.875 s, which is 2.875 s longer than asked.
+      turntable: brakes for the last 0.750 s at up to 20.000 rpm/s (limit 60), and lands after 1 turn
+      garden: brakes for the last 0.750 s at up to 60.000 rpm/s (limit 60), and lands after 3 turns
+      well: stands still
+
+    Strongest sideways forces, on the model:
+      Rose 1.1: 0.062 g at 6.222 s (top speed on the model 314 mm/s)
+      Tower 2.1: 0.013 g at 6.488 s (top speed on the model 63 mm/s)
+
+    Clearance: 4 clashes and 0 near misses, with 5 mm wanted.
+      CLASH: Rose 1.1 and column 2 overlap by 23 mm at 1.5 s (too close 3 times)
+      CLASH: main column and arm 1.1 overlap by 23 mm at 1.5 s (too close 3 times)
+      CLASH: Rose 1.1 and Tower 2.1 overlap by 19 mm at 1.5 s (too close 3 times)
+      CLASH: column 2 and arm 1.1 overlap by 11 mm at 1.5 s (too close 3 times)
+      Sampled every 2 ms. A gap may be up to 1.131 mm less in between.
+
+    """)
+}
+
+test "a column isn't checked against anything on its own axle" with scenarios {
+  source = `
+    { "name": "One Axle", "program": { "start_s": 1, "cruise_s": 2, "stop_s": 1 },
+      "wheel": { "name": "base", "rpm": 5, "braking_limit": 60, "column_radius_mm": 30, "arms": [
+        { "length_mm": 0, "wheel": {
+          "name": "spinner", "rpm": 25, "braking_limit": 60, "column_radius_mm": 12, "arms": [
+            { "length_mm": 0, "car": { "name": "Tower", "radius_mm": 15 } },
+            { "length_mm": 100, "width_mm": 8, "car": { "name": "Rose", "radius_mm": 10 } }
+          ] } }
+      ] } }
+    `
+  expect_report(source, 0, """
+    One Axle: 2 cars, 2 seats
+
+    Cruise: the pattern repeats every 12 s.
+      base: 5 rpm, 1 turn in that time
+      spinner: 25 rpm, 5 turns in that time
+
+    Slowdown: from 3 s to 12.563 s, which is 8.563 s longer than asked.
+      base: brakes for the last 0.126 s at up to 59.524 rpm/s (limit 60), and lands after 1 turn
+      spinner: brakes for the last 4.926 s at up to 7.613 rpm/s (limit 60), and lands after 4 turns
+
+    Strongest sideways forces, on the model:
+      Tower 1.1: 0.000 g at 0 s (top speed on the model 0 mm/s)
+      Rose 1.2: 0.101 g at 1 s (top speed on the model 314 mm/s)
+
+    Clearance: 0 clashes and 0 near misses, with 5 mm wanted.
+      closest: Rose 1.2 and main column are 60 mm apart at 0 s
+      Sampled every 2 ms. A gap may be up to 0.629 mm less in between.
+
+    """)
+}
+
+test "the example with every kind of part" with scenarios {
+  expect_report(fenced, 0, fenced_report)
 }

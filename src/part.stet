@@ -3,20 +3,24 @@
 import ./motion { Point }
 
 // A ride's parts go in this order.
-pub type Kind = car | arm | post | fence
+pub type Kind = car | column | arm | post | fence
 
 pub data Part {
   name: Text,
   kind: Kind,
-  index: Int = 0,  // Its place among the ride's cars, arms or posts.
-  width: Int,      // A round part's is its diameter.
+  index: Int = 0,     // Its place among the ride's cars, arms or posts. A column has its hub's.
+  width: Int,         // A round part's is its diameter.
+  axle: Int? = none,  // The wheel's axle that it's on, if any.
+  depth: Int = 0,     // How deeply a column's or an arm's wheel is nested.
 }
 
 // `first` is the earlier part.
 pub fn is_checked(first: Part, second: Part) -> Bool {
   match (first.kind, second.kind) {
     (:car, :car) => true
-    (:car | :arm, :post | :fence) => true
+    (:car | :column | :arm, :post | :fence) => true
+    (:car | :column, :column) => first.axle != second.axle
+    (:column, :arm) => first.axle != second.axle and first.depth <= second.depth
     else => false
   }
 }
@@ -31,6 +35,7 @@ pub fn gap_between(first: Shape, second: Shape) -> Int {
   match (first.kind, second.kind) {
     (_, :fence) => rounded_gap(-first.farthest_end(), first.width - second.width)
     (:arm, _) => rounded_gap(first.line_distance(second.to), widths)
+    (_, :arm) => rounded_gap(second.line_distance(first.to), widths)
     else => rounded_gap((first.to - second.to).length(), widths)
   }
 }

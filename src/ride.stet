@@ -10,11 +10,20 @@ import ./schedule { Drive, Schedule }
 
 pub type SampleMs = Int where it >= 1
 
-// The end of an arm, in the axes of the hub that it belongs to.
-pub data Mount { hub: Int, offset: Point, angle: F64 }
+// The end of an arm, in the axes of the hub that it belongs to. If the arm has no length, its
+// end is still on that hub's axle.
+pub data Mount { hub: Int, offset: Point, angle: F64, axle: Int? }
 
 // Only the main wheel has no mount. A hub comes after the one that carries it.
-pub data Hub { drive: Int, mount: Mount?, loading_angle: F64 }
+pub data Hub {
+  drive: Int,
+  mount: Mount?,
+  loading_angle: F64,
+  number: Text,  // That of the arm that carries it.
+  depth: Int,    // How many wheels it's carried by.
+  axle: Int,     // An axle is known by the first hub that's on it.
+  column_radius: design.Radius?,
+}
 
 // Arms are numbered as cars are. One comes just before those of the wheel that it carries.
 pub data Arm { number: Text, end: Mount, width: design.Length }
@@ -114,7 +123,17 @@ fn Assembly.add_wheel(edit self, wheel: Wheel, drive: Int, mount: Mount?, path: 
     == (old @cars).map(car => car.radius) + wheel.cars().map(car => car.radius_mm)
 
   hub = @hubs.size
-  @hubs.push(Hub { drive, mount, loading_angle: F64(wheel.angle_deg).to_radians() })
+  axle = mount?.axle else hub
+  @hubs.push(Hub {
+    drive,
+    mount,
+    loading_angle: F64(wheel.angle_deg).to_radians(),
+    number: path.trim_suffix("."),
+    depth: if mount is some(base) { @hubs[base.hub].depth + 1 } else { 0 },
+    axle,
+    column_radius: wheel.column_radius_mm,
+  })
+
   for round in 0..wheel.repeat {
     // The claims above hold of the rounds so far, and in the inner loop, of the arms so far.
     spec rounds = [wheel] + design.repeated(wheel.arms.flat_map(arm => arm.copies()), round)
@@ -149,7 +168,8 @@ fn Assembly.add_wheel(edit self, wheel: Wheel, drive: Int, mount: Mount?, path: 
 
       number = round * wheel.arms.size + index
       angle = tau * F64(number) / F64(wheel.repeat * wheel.arms.size)
-      end = Mount { hub, offset: motion.heading(angle).scale(F64(arm.length_mm)), angle }
+      offset = motion.heading(angle).scale(F64(arm.length_mm))
+      end = Mount { hub, offset, angle, axle: if arm.length_mm == 0 { axle } else { none } }
       @arms.push(Arm { number: "{path}{number + 1}", end, width: arm.width_mm })
       if arm.car is some(car) { @add_car(car, end, "{path}{number + 1}") }
       if arm.wheel is some(carried) {
@@ -177,14 +197,24 @@ fn Assembly.add_car(edit self, car: design.Car, mount: Mount, path: Str) {
 fn Assembly.parts(self, design: Design) -> List<Part> {
   var parts = List<Part>()
   for index, car in @cars {
-    parts.push(Part { name: car.name, kind: :car, index, width: 2 * car.radius.units })
+    width = 2 * car.radius.units
+    parts.push(Part { name: car.name, kind: :car, index, width, axle: car.mount.axle })
   }
 
   // Arms aren't checked against cars or each other.
   if not design.has_obstacles() { return parts }
 
+  for index, hub in @hubs {
+    radius = hub.column_radius else continue
+    name: Text = if hub.mount is none { "main column" } else { "column {hub.number}" }
+    width = 2 * radius.units
+    parts.push(Part { name, kind: :column, index, width, axle: hub.axle, depth: hub.depth })
+  }
+
   for index, arm in @arms {
-    parts.push(Part { name: "arm {arm.number}", kind: :arm, index, width: arm.width.units })
+    hub = @hubs[arm.end.hub]
+    (name, width) = ("arm {arm.number}", arm.width.units)
+    parts.push(Part { name, kind: :arm, index, width, axle: hub.axle, depth: hub.depth })
   }
 
   for index, post in design.posts {
@@ -222,6 +252,7 @@ pub fn Snapshot.seat(self, seat: Seat) -> Body { @cars[seat.car].carry(seat.offs
 pub fn Ride.shape(self, part: Part, snapshot: Snapshot) -> Shape {
   to = match part.kind {
     :car => snapshot.cars[part.index].position
+    :column => snapshot.hubs[part.index].position
     :arm => snapshot.end_of(@arms[part.index])
     :post => vec2(F64(@design.posts[part.index].x_mm), F64(@design.posts[part.index].y_mm))
     :fence => vec2(0.0, 0.0)
