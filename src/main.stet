@@ -51,7 +51,7 @@ fn read_ride(file: cli.File) -> Ride {
     reason = match e {
       NoSlowdown(stuck) => "the wheels would need over a day to land: "
         + "change the rpm or braking_limit of \"{stuck.wheel}\""
-      SharedName(shared) => "two seats would be named \"{shared.name}\""
+      SharedName(shared) => "two {shared.owners} would be named \"{shared.name}\""
     }
 
     fail Failure.bad_input("{file.text()}: {reason}")

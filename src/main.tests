@@ -441,3 +441,62 @@ test "a column isn't checked against anything on its own axle" with scenarios {
 test "the example with every kind of part" with scenarios {
   expect_report(fenced, 0, fenced_report)
 }
+
+// One car on one arm, with any more fields for the ride and for its wheel.
+fn spinner(ride_fields: Str, wheel_fields: Str = "", car: Str = "Rose") -> Text {
+  """
+    \{ "name": "Spinner", {ride_fields} "program": \{ "start_s": 1, "cruise_s": 2, "stop_s": 1 },
+      "wheel": \{ "name": "spinner", "rpm": 30, "braking_limit": 60, {wheel_fields}
+        "arms": [\{ "length_mm": 100, "car": \{ "name": "{car}", "radius_mm": 10 } }] } }
+    """
+}
+
+fn posts_named(names: [Str]) -> Text {
+  posts = names.map(name => `{ "x_mm": 200, "y_mm": 0, "radius_mm": 10, "name": "` + name + `" }`)
+  "\"posts\": [{posts.join(", ")}],"
+}
+
+const a_fence = `"fence_radius_mm": 300,`
+const a_column = `"column_radius_mm": 5,`
+
+test "a ride with a column, post or fence is refused if two parts share a name" with scenarios {
+  (source, name) = each(
+    (spinner(posts_named(["Rose 1"])), "Rose 1"),
+    (spinner(posts_named(["arm 1"])), "arm 1"),
+    (spinner(posts_named(["lamp", "sign", "lamp"])), "lamp"),
+    (spinner(posts_named(["fence"]) + a_fence), "fence"),
+    (spinner(posts_named(["main column"]), a_column), "main column"),
+    (spinner(a_fence, car: "arm"), "arm 1"),
+    (spinner("", a_column, car: "arm"), "arm 1"),
+  )
+
+  with_tool(() => {
+    write_file("twins.json", source)
+    expect run_command("twins.json") == CommandResult {
+      exit_code: 2,
+      stderr: "ride-preview: twins.json: two parts would be named \"{name}\"\n",
+    }
+  })
+}
+
+test "a part may have the name of one that isn't there, or isn't checked" with scenarios {
+  source = each(
+    spinner(posts_named(["fence", "main column", "arm 2", "Rose"])),
+    spinner("", car: "arm"),
+    spinner(posts_named([]), car: "arm").replace(`"length_mm"`, `"width_mm": 8, "length_mm"`),
+  )
+
+  with_tool(() => {
+    write_file("names.json", source)
+    expect run_command("names.json").exit_code == 0
+  })
+}
+
+test "a column with no radius is refused" with scenarios {
+  with_tool(() => {
+    write_file("thin.json", spinner("", `"column_radius_mm": 0,`))
+    result = run_command("thin.json")
+    expect result.exit_code == 2 and result.stdout == ""
+    expect result.stderr.contains("column_radius_mm")
+  })
+}

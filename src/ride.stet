@@ -33,7 +33,8 @@ pub data Car { name: Text, number: Text, mount: Mount, radius: design.Radius, co
 
 pub data Seat { name: Text, car: Int, offset: Point, facing: F64 }
 
-pub data SharedName { name: Text }
+// `owners` is "seats" or "parts".
+pub data SharedName { name: Text, owners: Text }
 
 // Only `build` can make one, so its claims hold for the ride that's reported and drawn.
 pub type Ride {
@@ -54,10 +55,13 @@ pub type Ride {
   claim @cars.map(car => car.radius) == @design.wheel.cars().map(car => car.radius_mm)
 
   // A seat's name, in the report or after --seat, can mean only one seat.
-  claim have_own_names(@seats)
+  claim are_distinct(@seats.map(seat => seat.name))
 
-spec fn have_own_names(seats: [Seat]) -> Bool {
-  every second in 0..seats.size, first in 0..second { seats[first].name != seats[second].name }
+  // A name in a finding can mean only one part.
+  claim are_distinct(@parts.map(part => part.name))
+
+spec fn are_distinct(names: [Text]) -> Bool {
+  every second in 0..names.size, first in 0..second { names[first] != names[second] }
 }
 
 spec fn are_driven(numbers: [Int], drives: [Drive], wheels: [Wheel]) -> Bool {
@@ -86,22 +90,24 @@ pub fn build(design: Design) -> Ride {
   assembly.add_wheel(design.wheel, 0, none, "")
   parts = assembly.parts(design)
   Assembly { hubs, arms, cars, seats } = take assembly
-  check_names(seats)
+
+  // A car's own name may end like a seat's, as "Hut 1 seat" does.
+  check_names(seats.map(seat => seat.name), "seats")
+  check_names(parts.map(part => part.name), "parts")
   Ride { design, schedule: planned, hubs, arms, cars, seats, parts }
 }
 
-// A car's own name may end like a seat's, as "Hut 1 seat" does.
-fn check_names(seats: [Seat]) {
-  claim succeeds == have_own_names(seats)
+fn check_names(names: [Text], owners: Str) {
+  claim succeeds == are_distinct(names)
 
-  var names = Set<Text>()
-  for at, seat in seats {
-    invariant every name: Text {
-      names.has(name) == any done in 0..at { seats[done].name == name }
+  var seen = Set<Text>()
+  for at, name in names {
+    invariant every other: Text {
+      seen.has(other) == any done in 0..at { names[done] == other }
     }
 
-    if names.has(seat.name) { fail SharedName { name: seat.name } }
-    names.add(seat.name)
+    if seen.has(name) { fail SharedName { name, owners } }
+    seen.add(name)
   }
 }
 
