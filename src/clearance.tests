@@ -1,4 +1,4 @@
-import ./sketches { Sketch }
+import ./sketches { Furnished, Sketch }
 
 // Moon circles 100 mm from the middle, and passes Post, which stands still 150 mm out.
 fn flyby(post_radius: Str) -> Ride {
@@ -89,7 +89,14 @@ test "no gap is smaller between samples than the blind spot allows" (
   sketch: Sketch,
   step_ms: Step,
 ) {
-  ride = sketch.build()
+  expect_gaps_within_blind_spot(sketch.build(), step_ms)
+}
+
+test "nor is a gap to a column, an arm, a post or the fence" (drawn: Furnished, step_ms: Step) {
+  expect_gaps_within_blind_spot(drawn.build(), step_ms)
+}
+
+fn expect_gaps_within_blind_spot(ride: Ride, step_ms: Step) {
   if ride.cars.size > 8 { return }
   (found, closer) = (survey(ride, step_ms), survey(ride, 7))
   for approach in found.approaches {

@@ -103,3 +103,22 @@ test "at any scale, each seat's force is printed to 5%" {
       and g.is_near(peaks[index].g, 0.05 * peaks[index].g)
   }
 }
+
+test "there's only one car, if its column is on its own axle" {
+  wheel = `
+    "wheel": { "name": "main", "rpm": 5, "braking_limit": 9, "column_radius_mm": 20,
+      "arms": [{ "length_mm": LENGTH, "car": { "name": "Car", "radius_mm": 1 } }] }
+    `
+  (length, line) = each(
+    ("0", "Clearance: there's only one car."),
+    ("0.001", "CLASH: Car 1 and main column overlap by 20.999 mm at 0 s"),
+  )
+
+  expect report_on(sketches.with_program(wheel.replace("LENGTH", length))).contains(line)
+}
+
+test "equal gaps go by number, so arm 10 comes after arm 9" {
+  fenced = ride.build(Design { ..ring("1").design, fence_radius_mm: 100 })
+  expect report_on(fenced).lines().filter(line => line.contains(": arm ")).map(line => copy line)
+    == List.filled_by(12, arm => "  CLASH: arm {arm + 1} and fence touch at 0 s")
+}

@@ -1,4 +1,5 @@
 // Small rides for tests, from generated values or from a wheel's JSON.
+import random
 import ./design
 import ./motion { Point }
 import ./ride { Ride, Seat }
@@ -83,6 +84,46 @@ pub fn probes(model: Ride) -> List<F64> {
   }
 
   times
+}
+
+// A drawn ride with unlike wheels side by side, many arms of length 0, and any of the other parts.
+pub data Furnished { seed: u32 }
+
+pub fn Furnished.build(self) -> Ride {
+  var rng = random.new(@seed), posts = List<Text>()
+  for post in 0..rng.below(3) {
+    (x, y, radius) = (rng.below(601) - 300, rng.below(601) - 300, 1 + rng.below(30))
+    posts.push("""
+      \{ "name": "post {9 - post}", "x_mm": {x}, "y_mm": {y}, "radius_mm": {radius} }
+      """)
+  }
+
+  fence = maybe_length(edit rng, "fence_radius_mm", 500)
+  with_program("\"posts\": [{posts.join(", ")}], {fence} {any_wheel(edit rng, 2)}", 1, 1, 1)
+}
+
+// Half the time, it's left out.
+fn maybe_length(edit rng: random.Rng, field: Str, most_mm: Int) -> Text {
+  if rng.below(2) == 0 { return "" }
+  "\"{field}\": {design.Thousandths.units(1 + rng.below(1000 * most_mm))},"
+}
+
+fn any_wheel(edit rng: random.Rng, levels: Int) -> Text {
+  var arms = List<Text>()
+  count = 1 + rng.below(2)
+  for _ in 0..count {
+    length = if rng.below(3) == 0 { 0 } else { rng.below(200) }
+    load: Text = if levels > 0 and rng.below(3) > 0 { any_wheel(edit rng, levels - 1) } else { car }
+    arms.push("\{ \"length_mm\": {length}, {maybe_length(edit rng, "width_mm", 60)} {load} }")
+  }
+
+  """
+    "wheel": \{
+      "name": "wheel", "rpm": {10 * (rng.below(7) - 3)}, "braking_limit": 60,
+      "angle_deg": {rng.below(360)}, "repeat": {if count == 1 { 1 + rng.below(3) } else { 1 }},
+      {maybe_length(edit rng, "column_radius_mm", 40)} "arms": [{arms.join(", ")}]
+    }
+    """
 }
 
 const crowded_source: Str = embed "../examples/crowded.json"
