@@ -30,8 +30,14 @@ pub fn is_checked(first: Part, second: Part) -> Bool {
 pub data Shape { kind: Kind, from: Point, to: Point, width: Int }
 
 // `first` is the earlier part of a pair that's checked, so they aren't both arms.
-pub fn gap_between(first: Shape, second: Shape) -> Int {
+pub inline fn gap_between(first: Shape, second: Shape) -> Int {
   widths = first.width + second.width
+
+  // Nearly all of a large ride's time goes on pairs of cars, so they skip the other cases.
+  if second.kind is :car {
+    return whole(1000.0 * (first.to - second.to).length()) - (widths >> 1)
+  }
+
   match (first.kind, second.kind) {
     (_, :fence) => rounded_gap(-first.farthest_end(), first.width - second.width)
     (:arm, _) => rounded_gap(first.line_distance(second.to), widths)
@@ -56,6 +62,7 @@ fn Shape.line_distance(self, point: Point) -> F64 {
 fn rounded_gap(distance_mm: F64, widths: Int) -> Int {
   // An odd width leaves half a micrometer. A shade less is taken, or noise would break the tie.
   odd_half = if (widths & 1) == 0 { 0.0 } else { 0.4999 }
-  distance = (distance_mm * 1000.0 - odd_half).round().to_int() else panic("arms are short")
-  distance - (widths >> 1)
+  whole(1000.0 * distance_mm - odd_half) - (widths >> 1)
 }
+
+fn whole(micrometers: F64) -> Int { micrometers.round().to_int() else panic("arms are short") }
