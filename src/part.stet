@@ -46,6 +46,11 @@ pub inline fn gap_between(first: Shape, second: Shape) -> Int {
   }
 }
 
+pub fn Shape.radius_mm(self) -> F64 { F64(@width) / 2000.0 }
+
+// How far from the ride's middle it reaches.
+pub fn Shape.reach_mm(self) -> F64 { @farthest_end() + @radius_mm() }
+
 fn Shape.farthest_end(self) -> F64 { max(@from.length(), @to.length()) }
 
 // How far a point is from the nearest one between the shape's ends.

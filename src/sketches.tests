@@ -131,7 +131,13 @@ const crowded_source: Str = embed "../examples/crowded.json"
 // Unlike wheels side by side, with cars of three sizes, one clash and three near misses.
 pub fn crowded() -> Ride { ride.build(design.parse(crowded_source)) }
 
-// The same ride, with its strongest force anywhere from 0.00001 g to 6,000 g. `power` is up to 29.
+const fenced_source: Str = embed "../examples/fenced.json"
+
+// A ride with every kind of part, and room for them all.
+pub fn fenced() -> Ride { ride.build(design.parse(fenced_source)) }
+
+// The crowded ride, with its strongest force anywhere from 0.00001 g to 6,000 g. `power` is up
+// to 29.
 pub fn crowded_at_scale(power: Int) -> Ride {
   var changed = design.parse(crowded_source)
   changed.scale = design.Thousandths.units(2.pow(power))

@@ -6,8 +6,12 @@
   .bulb { fill: #ffe3a1 }
   .scale-bar { fill: none; stroke: #aab4d4; stroke-width: 1.5 }
   .platform { fill: #252f55; stroke: #7f8bbb; stroke-dasharray: 4 4 }
-  .arm, .arm-edge { fill: none; stroke: #b8955a; stroke-linecap: round }
+  .arm, .beam, .arm-edge { fill: none; stroke: #b8955a; stroke-linecap: round }
   .arm-edge { stroke: #11162a }
+  .beam-line { stroke: #e2c07e }
+  .column { fill: #d9def0; fill-opacity: .55; stroke: #f2f4fc }
+  .post { fill: #7fc4e8; fill-opacity: .55; stroke: #bfe6fa }
+  .fence { fill: none; stroke: #e9dcc0; stroke-width: 2 }
   .hub { fill: #e2c07e; stroke: #11162a; stroke-width: 1.5 }
   .pin { fill: #5c4724 }
   .path { fill: none; opacity: .24 }

@@ -1,6 +1,7 @@
 // The ride at each frame of the animation, which all parts of the picture share.
 import ../forces
 import ../motion { Body }
+import ../part { Part, Shape }
 import ../ride { Ride, Seat, Snapshot }
 import ./animation { Timeline }
 
@@ -45,15 +46,20 @@ fn frame_length_ms(ride: Ride) -> Int {
 
 pub fn Film.seat_track(self, seat: Seat) -> List<Body> { @frames.map(frame => frame.seat(seat)) }
 
-// How far from the middle the ride ever reaches, in millimeters.
+pub fn Film.part_track(self, part: Part) -> List<Shape> {
+  @frames.map(frame => @ride.shape(part, frame))
+}
+
+// How far from the middle any part ever reaches, in millimeters.
 pub fn Film.reach(self) -> F64 {
   var reach = 0.0
   for frame in @frames {
-    for index, car in frame.cars {
-      reach = max(reach, car.position.length() + F64(@ride.cars[index].radius))
-    }
+    for part in @ride.parts { reach = max(reach, @ride.shape(part, frame).reach_mm()) }
 
-    for hub in frame.hubs { reach = max(reach, hub.position.length()) }
+    // Arms are drawn even on a ride where they aren't among the parts.
+    for arm in @ride.arms {
+      reach = max(reach, frame.end_of(arm).length() + F64(arm.width) / 2.0)
+    }
   }
 
   reach

@@ -5,7 +5,7 @@ import vectors { vec2 }
 import ../clearance { Survey }
 import ../forces
 import ../motion { Body, Point }
-import ../ride { Seat }
+import ../ride { Arm, Seat }
 import ./animation { Placement, number }
 import ./film { Film }
 import ./label
@@ -37,6 +37,7 @@ pub fn draw(film: Film, survey: Survey, rider: Seat, strongest_g: F64) -> Html {
     view.paths(),
     view.arms(),
     view.cars(survey),
+    view.obstacles(),
     view.gaze(rider),
     view.arrows(strongest_g),
   ]
@@ -113,25 +114,67 @@ fn View.paths(self) -> Html {
   "{faint}{bright}"
 }
 
+// An arm with a width is drawn to scale. Any other is a spoke, whose width means nothing.
 fn View.arms(self) -> Html {
   ride = @film.ride
   var spokes: List<Text> = List.filled(ride.hubs.size, "")
-  for mount in ride.hubs.filter_map(hub => hub.mount) + ride.cars.map(car => car.mount) {
-    spokes[mount.hub].add("M0,0L{animation.coordinates(@pixels(mount.offset))}")
+  var beams: List<Html> = List.filled(ride.hubs.size, "")
+  for arm in ride.arms {
+    if arm.width == 0 {
+      spokes[arm.end.hub].add(@line(arm))
+    } else {
+      width = F64(arm.width) * @pixels_per_mm
+      beams[arm.end.hub].add("""
+        <path d='{@line(arm)}' class='arm-edge' stroke-width='{number(width + 2.0, 2)}'/>
+        <path d='{@line(arm)}' class='beam' stroke-width='{number(width, 2)}'/>
+        <path d='{@line(arm)}' class='beam-line'/>
+
+        """)
+    }
   }
 
   var arms: Html = ""
   for index, hub in ride.hubs {
     width = if hub.mount is none { 11 } else { 6 }
-    wheel: Html = """
-      <path d='{spokes[index]}' class='arm-edge' stroke-width='{width + 3}'/>
+    var wheel: Html = """
+      {beams[index]}<path d='{spokes[index]}' class='arm-edge' stroke-width='{width + 3}'/>
       <path d='{spokes[index]}' class='arm' stroke-width='{width}'/>
-      <circle r='{width + 4}' class='hub'/><circle r='2.5' class='pin'/>
+
       """
+
+    // A cap would make a thin column look wider than it is.
+    if hub.column_radius is none {
+      wheel.add("<circle r='{width + 4}' class='hub'/><circle r='2.5' class='pin'/>")
+    }
+
     arms.add(@film.timeline.move(@film.frames.map(frame => @place(frame.hubs[index])), wheel))
   }
 
   arms
+}
+
+// A path along the arm, in its hub's axes.
+fn View.line(self, arm: Arm) -> Text { "M0,0L{animation.coordinates(@pixels(arm.end.offset))}" }
+
+// The columns, the posts and the fence. They're see-through, so that they never hide a car.
+fn View.obstacles(self) -> Html {
+  var obstacles: Html = ""
+  for part in @film.ride.parts {
+    if part.kind is :car | :arm { continue }
+    shape = @film.ride.shape(part, @film.frames[0])
+    radius = shape.radius_mm() * @pixels_per_mm
+    drawing: Html =
+      "<circle r='{number(radius, 2)}' class='{part.kind.name}'><title>{part.name}</title></circle>"
+    if part.kind is :column {
+      places = @film.part_track(part).map(now => Placement { at: @pixels(now.to) })
+      obstacles.add(@film.timeline.move(places, drawing))
+    } else {
+      at = animation.coordinates(@pixels(shape.to))
+      obstacles.add("<g transform='translate({at})'>{drawing}</g>\n")
+    }
+  }
+
+  obstacles
 }
 
 fn View.cars(self, survey: Survey) -> Html {

@@ -1,7 +1,7 @@
 import ../clearance { Approach, Spell }
 import ../design
 import ../ride { Ride }
-import ../sketches { Sketch }
+import ../sketches { Furnished, Sketch }
 import ./viewer { Picture, is_near }
 
 const crowded: Str = embed "../../examples/crowded.json"
@@ -252,4 +252,58 @@ test "an alert is no milder than its car's gap, and no worse than a gap close in
       expect earned[max(frame - margin, 0)..min(frame + margin + 1, earned.size)].has(alert else 0)
     }
   }
+}
+
+fn Plan.has_circle(
+  self,
+  picture: Picture,
+  circle: viewer.Element,
+  ms: Int,
+  at: Point,
+  mm: F64,
+) -> Bool {
+  pose = picture.pose(circle, ms)
+  is_near(pose.origin, @middle + vec2(at.x, -at.y).scale(@pixels_per_mm), 0.2)
+    and (circle.number("r") * pose.size).is_near(mm * @pixels_per_mm, 0.1)
+}
+
+test "columns, posts, the fence and arms' widths are drawn to the cars' scale" {
+  model = sketches.fenced()
+  picture = viewer.show(model, model.seats[0])
+  plan = plan_of(picture, model)
+  expect plan.has_circle(picture, picture.only("class", "fence"), 0, vec2(0.0, 0.0), 370.0)
+  expect picture.all("class", "post") is [pole, booth]
+    and plan.has_circle(picture, pole, 0, vec2(0.0, 350.0), 6.0)
+    and plan.has_circle(picture, booth, 0, vec2(-300.0, -300.0), 40.0)
+
+  (columns, beams) = (picture.all("class", "column"), picture.all("class", "beam"))
+  expect columns.size == 5 and beams.size == 4
+  for ms in picture.moments() {
+    for index, hub in model.at(ms).hubs {
+      radius = if index == 0 { 60.0 } else { 12.0 }
+      expect plan.has_circle(picture, columns[index], ms, hub.position, radius)
+      if index == 0 { continue }
+      beam = beams[index - 1]
+      expect beam.number("stroke-width").is_near(16.0 * plan.pixels_per_mm, 0.01)
+      expect viewer.points(beam.get("d")) is [_, end]
+        and is_near(picture.pose(beam, ms).point(end.x, end.y), plan.ahead(hub, 0.0), 0.3)
+    }
+  }
+}
+
+test "the view just holds whichever part reaches farthest" {
+  (outer, inner, arm, reach) = each(
+    (`"fence_radius_mm": 50,`, "", "", 110.0),
+    (`"fence_radius_mm": 500,`, "", "", 500.0),
+    (`"posts": [{ "name": "Far", "x_mm": -300, "y_mm": 400, "radius_mm": 20 }],`, "", "", 520.0),
+    ("", `"column_radius_mm": 300,`, "", 300.0),
+    ("", "", `"width_mm": 300,`, 250.0),
+  )
+
+  model = sketches.with_program("""
+    {outer} "wheel": \{ "name": "main", "rpm": 6, "braking_limit": 9, {inner}
+      "arms": [\{ "length_mm": 100, {arm} "car": \{ "name": "Car", "radius_mm": 10 } }] }
+    """)
+  plan = plan_of(viewer.show(model, model.seats[0]), model)
+  expect (reach * plan.pixels_per_mm).is_near(286.0, 0.3)
 }
