@@ -14,6 +14,9 @@
   .fence { fill: none; stroke: #e9dcc0; stroke-width: 2 }
   .hub { fill: #e2c07e; stroke: #11162a; stroke-width: 1.5 }
   .pin { fill: #5c4724 }
+  .halo { fill: none; stroke-linecap: round; stroke-opacity: .7 }
+  .halo.near-miss { stroke: #ffd23c }
+  .halo.clash { stroke: #ff3b3b }
   .path { fill: none; opacity: .24 }
   .trail { fill: none; stroke-width: 2.5; stroke-linejoin: round; opacity: .8 }
   .number { text-anchor: middle; font-size: 11px; font-weight: bold; fill: #11162a }

@@ -25,19 +25,22 @@ const alert_margin_ms = 200
 const near_miss_alert = 1
 const clash_alert = 2
 
+const least_halo = 7.0  // The alert of a thin column, arm or post reaches this far from its middle.
+
 data View { film: read Film, pixels_per_mm: F64 }
 
 // A force of `strongest_g` gets a full-size arrow.
 pub fn draw(film: Film, survey: Survey, rider: Seat, strongest_g: F64) -> Html {
   view = View { film, pixels_per_mm: ride_radius / film.reach() }
+  alerts = alerts_by_part(film, survey)
   layers: List<Html> = [
     deck(),
     view.scale_bar(),
     view.platforms(),
     view.paths(),
-    view.arms(),
-    view.cars(survey),
-    view.obstacles(),
+    view.arms(alerts),
+    view.cars(alerts),
+    view.obstacles(alerts),
     view.gaze(rider),
     view.arrows(strongest_g),
   ]
@@ -115,7 +118,7 @@ fn View.paths(self) -> Html {
 }
 
 // An arm with a width is drawn to scale. Any other is a spoke, whose width means nothing.
-fn View.arms(self) -> Html {
+fn View.arms(self, alerts: [List<Int?>]) -> Html {
   ride = @film.ride
   var spokes: List<Text> = List.filled(ride.hubs.size, "")
   var beams: List<Html> = List.filled(ride.hubs.size, "")
@@ -133,6 +136,15 @@ fn View.arms(self) -> Html {
     }
   }
 
+  var halos: List<Html> = List.filled(ride.hubs.size, "")
+  for index, part in ride.parts {
+    if part.kind is not :arm { continue }
+    arm = ride.arms[part.index]
+    width = number(F64(arm.width) * @pixels_per_mm + 2.0 * least_halo)
+    outline: Html = "<path d='{@line(arm)}' stroke-width='{width}'/>"
+    halos[arm.end.hub].add(@halo(index, alerts[index], outline))
+  }
+
   var arms: Html = ""
   for index, hub in ride.hubs {
     width = if hub.mount is none { 11 } else { 6 }
@@ -147,6 +159,7 @@ fn View.arms(self) -> Html {
       wheel.add("<circle r='{width + 4}' class='hub'/><circle r='2.5' class='pin'/>")
     }
 
+    wheel.add(halos[index])
     arms.add(@film.timeline.move(@film.frames.map(frame => @place(frame.hubs[index])), wheel))
   }
 
@@ -156,15 +169,33 @@ fn View.arms(self) -> Html {
 // A path along the arm, in its hub's axes.
 fn View.line(self, arm: Arm) -> Text { "M0,0L{animation.coordinates(@pixels(arm.end.offset))}" }
 
+// The artwork's alerts are discs, so an arm or the fence has two of its own, along `outline`.
+fn View.halo(self, part: Int, alerts: [Int?], outline: Html) -> Html {
+  if alerts.all(alert => alert is none) { return "" }
+  """
+    <defs><g id='halo{2 * part + near_miss_alert}' class='halo near-miss'>{outline}</g>
+    <g id='halo{2 * part + clash_alert}' class='halo clash'>{outline}</g></defs>
+    {@film.timeline.switch("halo", alerts.map(alert => alert.map(kind => 2 * part + kind)))}
+    """
+}
+
 // The columns, the posts and the fence. They're see-through, so that they never hide a car.
-fn View.obstacles(self) -> Html {
+fn View.obstacles(self, alerts: [List<Int?>]) -> Html {
   var obstacles: Html = ""
-  for part in @film.ride.parts {
+  for index, part in @film.ride.parts {
     if part.kind is :car | :arm { continue }
     shape = @film.ride.shape(part, @film.frames[0])
     radius = shape.radius_mm() * @pixels_per_mm
-    drawing: Html =
-      "<circle r='{number(radius, 2)}' class='{part.kind.name}'><title>{part.name}</title></circle>"
+    alert: Html = if part.kind is :fence {
+      @halo(index, alerts[index], "<circle r='{number(radius, 2)}' stroke-width='9'/>")
+    } else {
+      disc = @film.timeline.switch("alert", alerts[index])
+      "<g transform='scale({number(max(radius, least_halo), 2)})'>{disc}</g>"
+    }
+
+    drawing: Html = """
+      {alert}<circle r='{number(radius, 2)}' class='{part.kind.name}'><title>{part.name}</title></circle>
+      """
     if part.kind is :column {
       places = @film.part_track(part).map(now => Placement { at: @pixels(now.to) })
       obstacles.add(@film.timeline.move(places, drawing))
@@ -177,9 +208,8 @@ fn View.obstacles(self) -> Html {
   obstacles
 }
 
-fn View.cars(self, survey: Survey) -> Html {
+fn View.cars(self, alerts: [List<Int?>]) -> Html {
   timeline = @film.timeline
-  alerts = alerts_by_part(@film, survey)
   var cars: Html = ""
   for index, car in @film.ride.cars {
     places = @film.frames.map(frame => @place(frame.cars[index]))

@@ -2,6 +2,7 @@ import ../clearance { Approach, Spell }
 import ../design
 import ../ride { Ride }
 import ../sketches { Furnished, Sketch }
+import ./page
 import ./viewer { Picture, is_near }
 
 const crowded: Str = embed "../../examples/crowded.json"
@@ -306,4 +307,72 @@ test "the view just holds whichever part reaches farthest" {
     """)
   plan = plan_of(viewer.show(model, model.seats[0]), model)
   expect (reach * plan.pixels_per_mm).is_near(286.0, 0.3)
+}
+
+// An alert on the page: a disc or a ring about one place, or a line between two.
+data Light { form: Text, is_clash: Bool, from: Point, to: Point }
+
+fn lights_at(picture: Picture, ms: Int) -> List<Light> {
+  var lights = List<Light>()
+  for slot in picture.elements {
+    if slot.tag != "use" or slot.tracks.is_empty() { continue }
+    (link, pose) = (slot.link(ms), picture.pose(slot, ms))
+    if link.starts_with("#alert") {
+      lights.push(Light {
+        form: "disc",
+        is_clash: link == "#alert2",
+        from: pose.origin,
+        to: pose.origin,
+      })
+    } else if link.starts_with("#halo") {
+      at = picture.elements.find_where(element => element.get("id") == link[1..])
+        else panic("the halo is defined")
+      (halo, outline) = (picture.elements[at], picture.elements[at + 1])
+      end = viewer.points(outline.get("d")).last() else vec2(0.0, 0.0)
+      is_clash = halo.get("class") == "halo clash"
+      lights.push(Light {
+        form: outline.tag,
+        is_clash,
+        from: pose.origin,
+        to: pose.point(end.x, end.y),
+      })
+    }
+  }
+
+  lights
+}
+
+test "both parts of a finding light up, and no other part does" (drawn: Furnished, moment: u16) {
+  model = drawn.build()
+  if model.cars.size > 4 { return }
+  survey = clearance.survey(model, 50)
+  picture = viewer.parse(page.draw(model, survey, model.seats[0]))
+  middle = picture.pose(picture.only("class", "deck"), 0).origin
+  scale = 286.0 / film.shoot(model).reach()
+  ms = Int(moment) * 7919 % (model.schedule.end_ms / picture.frame_ms) * picture.frame_ms + 1
+  var lights = lights_at(picture, ms)
+  for index, part in model.parts {
+    // An alert fills each frame that has any of the 0.2 s either side of its spell.
+    spells = survey.approaches
+      .filter(approach => approach.first == index or approach.second == index)
+      .flat_map(approach => approach.spells)
+      .filter(spell => spell.from_ms - 200 - picture.frame_ms < ms - 1 < spell.to_ms + 200)
+    if spells.is_empty() { continue }
+    shape = model.shape(part, model.at(ms))
+    form = match part.kind {
+      :arm => "path"
+      :fence => "circle"
+      else => "disc"
+    }
+
+    at = lights.find_where(
+      light => light.form == form
+        and light.is_clash == spells.any(spell => spell.gap <= 0)
+        and is_near(light.from, middle + vec2(shape.from.x, -shape.from.y).scale(scale), 0.5)
+        and is_near(light.to, middle + vec2(shape.to.x, -shape.to.y).scale(scale), 0.5)
+    ) else panic("the part isn't lit")
+    _ = lights.remove(at)
+  }
+
+  expect lights.is_empty()
 }

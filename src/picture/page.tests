@@ -50,6 +50,7 @@ test "the cars, the strip and the notes all use the legend's alert" {
 
   color = picture.only("id", drawing.trim_prefix("#")).get("stroke")
   expect artwork.text().contains(".mark.{alert.class} \{ stroke: {color} }")
+  expect artwork.text().contains(".halo.{alert.class} \{ stroke: {color} }")
   expect picture.all("class", "note {alert.class}")[0].text.contains(alert.cars)
 }
 
