@@ -14,6 +14,7 @@ const ride_radius = 286.0
 const deck_radius = 338.0
 const trail_length = 220.0
 const longest_scale_bar = 150.0
+const small_car = 16.0  // A car with less radius than this has its number above it.
 
 // The smallest rides need a scale bar of under a micrometer.
 type Millionths = Decimal(6)
@@ -25,7 +26,7 @@ const alert_margin_ms = 200
 const near_miss_alert = 1
 const clash_alert = 2
 
-const least_halo = 7.0  // The alert of a thin column, arm or post reaches this far from its middle.
+const least_halo = 7.0  // However thin a part is, its alert reaches this far from its middle.
 
 data View { film: read Film, pixels_per_mm: F64 }
 
@@ -43,6 +44,7 @@ pub fn draw(film: Film, survey: Survey, rider: Seat, strongest_g: F64) -> Html {
     view.obstacles(alerts),
     view.gaze(rider),
     view.arrows(strongest_g),
+    view.numbers(),
   ]
 
   Html.join(layers)
@@ -189,8 +191,7 @@ fn View.obstacles(self, alerts: [List<Int?>]) -> Html {
     alert: Html = if part.kind is :fence {
       @halo(index, alerts[index], "<circle r='{number(radius, 2)}' stroke-width='9'/>")
     } else {
-      disc = @film.timeline.switch("alert", alerts[index])
-      "<g transform='scale({number(max(radius, least_halo), 2)})'>{disc}</g>"
+      @round_alert(alerts[index], radius)
     }
 
     drawing: Html = """
@@ -216,21 +217,43 @@ fn View.cars(self, alerts: [List<Int?>]) -> Html {
     roof: Html = "<use href='#roof' fill='{@film.car_colors[index]}'/>"
     turning = timeline.move(places.map(place => Placement { ..place, at: vec2(0.0, 0.0) }), roof)
 
-    // A seat in the middle of the car would cover the number.
-    has_middle_seat =
-      @film.ride.seats.any(seat => seat.car == index and @pixels(seat.offset).length() < 8.0)
-
-    // Only the roof turns, so that the number stays upright.
     cottage: Html = """
-      <title>{car.name}</title>
-      <g transform='scale({number(@car_radius(index), 2)})'>
-      {timeline.switch("alert", alerts[index])}{turning}</g>
-      <text y='{if has_middle_seat { -8 } else { 4 }}' class='number'>{car.number}</text>
+      <title>{car.name}</title>{@round_alert(alerts[index], @car_radius(index))}
+      <g transform='scale({number(@car_radius(index), 2)})'>{turning}</g>
       """
     cars.add(timeline.move(places.map(place => Placement { at: place.at }), cottage))
   }
 
   cars
+}
+
+fn View.round_alert(self, alerts: [Int?], radius: F64) -> Html {
+  size = number(max(radius, least_halo), 2)
+  "<g transform='scale({size})'>{@film.timeline.switch("alert", alerts)}</g>"
+}
+
+// They're a layer of their own, so that no arrow or other part covers one.
+fn View.numbers(self) -> Html {
+  var numbers: Html = ""
+  for index, car in @film.ride.cars {
+    // A number would hide a small car, or a seat in the middle of a larger one.
+    radius = @car_radius(index)
+    has_middle_seat =
+      @film.ride.seats.any(seat => seat.car == index and @pixels(seat.offset).length() < 8.0)
+    y = if radius < small_car {
+      -max(radius, least_halo) - 4.0
+    } else if has_middle_seat {
+      -8.0
+    } else {
+      4.0
+    }
+
+    places = @film.frames.map(frame => Placement { at: @pixels(frame.cars[index].position) })
+    text: Html = "<text y='{number(y)}' class='number outlined'>{car.number}</text>"
+    numbers.add(@film.timeline.move(places, text))
+  }
+
+  numbers
 }
 
 // The worst alert for each part in each frame.

@@ -376,3 +376,27 @@ test "both parts of a finding light up, and no other part does" (drawn: Furnishe
 
   expect lights.is_empty()
 }
+
+test "24 small cars each have a light, upright number, which nothing is painted over" {
+  wheel = `
+    "wheel": { "name": "main", "rpm": 6, "braking_limit": 9, "repeat": 24, "column_radius_mm": 9,
+      "arms": [{ "length_mm": 300, "car": { "name": "Cup", "radius_mm": 8 } }] }
+    `
+  model = sketches.with_program(wheel)
+  picture = viewer.show(model, model.seats[0])
+  (plan, numbers) = (plan_of(picture, model), picture.all("class", "number outlined"))
+  expect numbers.map(text => text.text) == model.cars.map(car => car.number)
+  for ms in picture.moments() {
+    for index, body in model.at(ms).cars {
+      pose = picture.pose(numbers[index], ms)
+      expect is_near(pose.origin, plan.ahead(body, 0.0), 0.2)
+      expect pose.degrees == 0.0 and pose.size == 1.0 and -13.0 < numbers[index].number("y") < -9.0
+    }
+  }
+
+  classes = picture.elements.map(element => element.get("class"))
+  expect classes.find("number outlined") is some(first)
+    and not classes[first..].any(class => ["seat", "column", "arm", "trail"].has(class))
+  expect picture.elements.first_where(element => element.tag == "style") is some(style)
+    and style.text.contains(".outlined \{ font-size: 12px; fill: #fff; stroke: #11162a;")
+}
