@@ -53,6 +53,7 @@ None.
 - From above, an arm with no width is a spoke that isn't to scale. Columns and posts are see-through.
 - From above, cars' numbers are white with a dark edge, on top of all else. A small car's is just
   above it. A part that's too small to see still has an alert that shows.
+- A post's name is above or below it, and moves out along a line if an earlier name is in the way.
 - The scale bar is 1, 2 or 5 times a power of ten millimeters on the model, whatever `scale` is.
 - The clock gives each frame's time in seconds, to three places, so it moves a frame at a time.
 - The charts are marked in round numbers of seconds up to the ride's end, and not in the rest.

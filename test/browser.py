@@ -109,6 +109,19 @@ check_labels([
     for alphabet in ALPHABETS for wheels in (2, 12)
 ])
 
+
+def posted_ride(names, x, y, radius):
+    return {**named_ride("Posts", "Hut", [20, 15]), "posts": [
+        {"name": f"{name} {index}", "x_mm": x + 3 * index, "y_mm": y, "radius_mm": radius}
+        for index, name in enumerate(names)]}
+
+
+# Posts that crowd together at any edge of the view, or fill it, have names that can all be read.
+check_labels([
+    posted_ride([any_name(alphabet) for alphabet in ALPHABETS] + ["pole"] * 3, x, y, 5)
+    for x in (-900, 0, 900) for y in (-900, 0, 900)
+] + [posted_ride(["big top"], 0, 0, 900)])
+
 # A name of 16 letters in the speed chart's key is no smaller than any fixed text.
 keyed = [named_ride("Key", letter * 16, [20] * wheels) for letter in "Wmn" for wheels in (1, 11, 14)]
 check_labels(keyed)

@@ -21,6 +21,8 @@
   .trail { fill: none; stroke-width: 2.5; stroke-linejoin: round; opacity: .8 }
   .number { text-anchor: middle; font-size: 11px; font-weight: bold; fill: #11162a }
   .outlined { font-size: 12px; fill: #fff; stroke: #11162a; stroke-width: 3.5; stroke-linejoin: round; paint-order: stroke }
+  .post-name { text-anchor: middle; fill: #bfe6fa }
+  .leader { stroke: #bfe6fa; opacity: .6 }
   .seat { fill: #fff; stroke: #11162a; stroke-width: 1.5 }
   .heading { font-size: 14px; fill: #fdf0d0 }
   .clock { font-size: 22px; fill: #fdf0d0 }

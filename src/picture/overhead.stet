@@ -9,6 +9,7 @@ import ../ride { Arm, Seat }
 import ./animation { Placement, number }
 import ./film { Film }
 import ./label
+import ./post_names
 
 const ride_radius = 286.0
 const deck_radius = 338.0
@@ -44,6 +45,7 @@ pub fn draw(film: Film, survey: Survey, rider: Seat, strongest_g: F64) -> Html {
     view.obstacles(alerts),
     view.gaze(rider),
     view.arrows(strongest_g),
+    view.post_names(),
     view.numbers(),
   ]
 
@@ -207,6 +209,14 @@ fn View.obstacles(self, alerts: [List<Int?>]) -> Html {
   }
 
   obstacles
+}
+
+fn View.post_names(self) -> Html {
+  post_names.draw(@film.ride.design.posts.map(post => post_names.Post {
+    name: post.name,
+    at: @pixels(vec2(F64(post.x_mm), F64(post.y_mm))),
+    radius: F64(post.radius_mm) * @pixels_per_mm,
+  }))
 }
 
 fn View.cars(self, alerts: [List<Int?>]) -> Html {
