@@ -54,6 +54,8 @@ None.
 - From above, cars' numbers are white with a dark edge, on top of all else. A small car's is just
   above it. A part that's too small to see still has an alert that shows.
 - A post's name is above or below it, and moves out along a line if an earlier name is in the way.
+- In the inset, columns and posts run out of the top of the window, and the fence isn't shown. One
+  that the rider is inside fills the view, but isn't drawn if it's a column on the car's own axle.
 - The scale bar is 1, 2 or 5 times a power of ten millimeters on the model, whatever `scale` is.
 - The clock gives each frame's time in seconds, to three places, so it moves a frame at a time.
 - The charts are marked in round numbers of seconds up to the ride's end, and not in the rest.

@@ -21,16 +21,15 @@ const lamp_count = 16
 const dish_radius = 35.0  // This is the scenery's #dish.
 
 // Something that stands on the deck. Its drawing is about two units wide, and stands on its origin.
-data Prop { drawing: Html, unit_mm: F64, track: List<Point> }
+data Prop { drawing: Html, view: List<Placement> }
 
 pub fn draw(film: Film, seat: Seat, strongest_g: F64) -> Html {
   rider = film.seat_track(seat)
-  eye_mm = F64(film.ride.cars[seat.car].radius)
   pushes = rider.map(body => forces.felt_by_rider(film.ride, body))
   """
     <g clip-path='url(#window)'>
     <use href='#sky'/>{skyline(film, rider)}<use href='#floor'/>
-    {scene(film, rider, eye_mm, props(film, seat))}
+    {scene(film, props(film, seat, rider))}
     {lantern(film, pushes)}{meter(film, pushes, strongest_g)}
     </g>
     <use href='#window-frame' stroke='{film.car_colors[seat.car]}'/>
@@ -47,8 +46,10 @@ fn skyline(film: Film, rider: [Body]) -> Html {
   )
 }
 
-// The other cars, and a ring of lamps round the deck.
-fn props(film: Film, seat: Seat) -> List<Prop> {
+// The other cars, the columns and posts, and a ring of lamps round the deck.
+fn props(film: Film, seat: Seat, rider: [Body]) -> List<Prop> {
+  own_car = film.ride.cars[seat.car]
+  eye_mm = F64(own_car.radius)
   var found = List<Prop>()
   for index, car in film.ride.cars {
     if index == seat.car { continue }
@@ -57,16 +58,36 @@ fn props(film: Film, seat: Seat) -> List<Prop> {
         <use href='#cottage' fill='{film.car_colors[index]}'/>
         <text transform='translate(0,-1.3)scale(.025)' class='number'>{car.number}</text>
         """,
-      unit_mm: F64(car.radius),
-      track: film.frames.map(frame => frame.cars[index].position),
+      view: List.filled_by(rider.size, frame => {
+        project(rider[frame], eye_mm, film.frames[frame].cars[index].position, F64(car.radius))
+      }),
+    })
+  }
+
+  for part in film.ride.parts {
+    if part.kind is not :column | :post { continue }
+    track = film.part_track(part)
+    radius = track[0].radius_mm()
+
+    // A seat that's within a column on its car's own axle is taken to be on top of it.
+    if part.kind is :column and part.axle == own_car.mount.axle and seat.offset.length() <= radius {
+      continue
+    }
+
+    color = if part.kind is :column { "#d9def0" } else { "#7fc4e8" }
+    found.push(Prop {
+      drawing: "<use href='#pillar' fill='{color}'/>",
+      view: List.filled_by(rider.size, frame => {
+        project_pillar(rider[frame], eye_mm, track[frame].to, radius)
+      }),
     })
   }
 
   reach = film.reach()
   for lamp in 0..lamp_count {
     at = motion.heading(tau * (F64(lamp) + 0.5) / F64(lamp_count)).scale(1.3 * reach)
-    track = List.filled(film.frames.size, at)
-    found.push(Prop { drawing: "<use href='#lamp'/>", unit_mm: 0.1 * reach, track })
+    view = rider.map(body => project(body, eye_mm, at, 0.1 * reach))
+    found.push(Prop { drawing: "<use href='#lamp'/>", view })
   }
 
   found
@@ -74,15 +95,14 @@ fn props(film: Film, seat: Seat) -> List<Prop> {
 
 // SVG paints in a fixed order. So the props are only defined, and a stack of slots shows them,
 // with the farthest in the first slot.
-fn scene(film: Film, rider: [Body], eye_mm: F64, props: [Prop]) -> Html {
-  views = props.map(prop => List.filled_by(rider.size, frame => {
-    project(rider[frame], eye_mm, prop.track[frame], prop.unit_mm)
-  }))
+fn scene(film: Film, take props: List<Prop>) -> Html {
+  var definitions: Html = "", views = List<List<Placement>>()
+  for prop in take props {
+    definitions.add("<g id='prop{views.size}'>{prop.drawing}</g>")
+    views.push(prop.view)
+  }
 
-  var definitions: Html = ""
-  for index, prop in props { definitions.add("<g id='prop{index}'>{prop.drawing}</g>") }
-
-  orders = List.filled_by(rider.size, frame => painting_order(views, frame))
+  orders = List.filled_by(film.frames.size, frame => painting_order(views, frame))
   depth = orders.map(order => order.size).max() else panic("a film has frames")
   slots = List.filled_by(
     depth,
@@ -91,14 +111,36 @@ fn scene(film: Film, rider: [Body], eye_mm: F64, props: [Prop]) -> Html {
   "<defs>{definitions}</defs>{slots}"
 }
 
+// In the rider's own axes, where x is forward and y is to the left.
+fn seen_by(rider: Body, at: Point) -> Point {
+  (at - rider.position).rotate(motion.heading(-rider.turning.angle))
+}
+
 fn project(rider: Body, eye_mm: F64, at: Point, unit_mm: F64) -> Placement {
-  seen = (at - rider.position).rotate(motion.heading(-rider.turning.angle))
+  seen = seen_by(rider, at)
 
   // In a clash the eye can be inside another car, which then just fills the view.
   pixels_per_mm = pixels_per_radian / max(seen.length(), unit_mm / 2.0)
   Placement {
     at: vec2(-seen.y.atan2(seen.x) * pixels_per_radian, eye_mm * pixels_per_mm),
     size: unit_mm * pixels_per_mm,
+  }
+}
+
+// A column or a post is placed by its two edges. A wide one's middle is farther off than some of
+// what it hides, but its edges never are.
+fn project_pillar(rider: Body, eye_mm: F64, at: Point, radius_mm: F64) -> Placement {
+  seen = seen_by(rider, at)
+  edge_mm = max(seen.length_squared() - radius_mm * radius_mm, 0.0).sqrt()
+
+  // Once it's this close, its foot is far below the window.
+  foot = eye_mm * pixels_per_radian / max(edge_mm, eye_mm / 100.0)
+
+  // In a clash the eye can be inside it, and then it fills the view.
+  if edge_mm == 0.0 { return Placement { at: vec2(0.0, foot), size: half_width } }
+  Placement {
+    at: vec2(-seen.y.atan2(seen.x) * pixels_per_radian, foot),
+    size: radius_mm.atan2(edge_mm) * pixels_per_radian,
   }
 }
 

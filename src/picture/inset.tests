@@ -123,16 +123,20 @@ test "the skyline fills the window, and goes by once for each turn of the chosen
   }
 }
 
-// The cottages that are drawn at this time, in the order in which they're painted.
-fn cottages_at(picture: Picture, ms: Int) -> List<(Text, viewer.Pose)> {
+// The cottages and pillars that are drawn at this time, in the order in which they're painted. A
+// cottage goes by its number.
+fn props_at(picture: Picture, ms: Int) -> List<(Text, viewer.Pose)> {
   var shown = List<(Text, viewer.Pose)>()
   for slot in picture.elements {
     if slot.tracks.is_empty() or not slot.link(ms).starts_with("#prop") { continue }
     prop = picture.elements.find_where(element => "#{element.get("id")}" == slot.link(ms))
       else panic("the prop is defined")
-    if picture.elements[prop + 1].get("href") == "#cottage" {
+    drawing = picture.elements[prop + 1].get("href")
+    if drawing == "#cottage" {
       shown.push((picture.elements[prop + 2].text, picture.pose(slot, ms)))
     }
+
+    if drawing == "#pillar" { shown.push(("pillar", picture.pose(slot, ms))) }
   }
 
   shown
@@ -146,7 +150,7 @@ test "the chosen rider sees the other cars where they are, with the near ones in
   for moment in picture.moments() {
     // Slots change hands on the frames themselves, so this looks just after one.
     ms = moment + 1
-    (shown, (ahead, right)) = (cottages_at(picture, ms), axes_of(model, seat, ms))
+    (shown, (ahead, right)) = (props_at(picture, ms), axes_of(model, seat, ms))
     expect shown.map(cottage => cottage.1.origin.y.round()).is_sorted()
     for index, body in model.at(ms).cars {
       car = model.cars[index]
@@ -164,4 +168,71 @@ test "the chosen rider sees the other cars where they are, with the near ones in
   }
 
   expect sightings > 50
+}
+
+// How far a line of sight goes before it meets a circle, if it does.
+fn distance_along(sight: Point, center: Point, radius: F64) -> F64? {
+  (along, aside) = (center.dot(sight), center.cross(sight))
+  if along < 0.0 or aside.abs() > radius { return none }
+  along - (radius * radius - aside * aside).sqrt()
+}
+
+test "a column or a post shows wherever it's the first thing in the rider's line of sight" {
+  var design = sketches.fenced().design
+  edit garden = design.wheel.arms[0].wheel else panic("the arm has a wheel")
+  edit rose = garden.arms[0].car else panic("that has a car")
+  rose.seats[0].facing_deg = each(0, 180)
+  model = ride.build(design)
+  picture = viewer.show(model, model.seats[0])
+  middle = window_middle(picture).x
+  var seen = 0, hidden = 0
+  for moment in picture.moments() {
+    (shown, now) = (props_at(picture, moment + 1), model.at(moment + 1))
+    eye = now.seat(model.seats[0])
+    circles = model.parts[1..]
+      .filter(part => part.kind is :car | :column | :post)
+      .map(part => model.shape(part, now))
+    for x in -210..=210 by 7 {
+      sight = motion.heading(eye.turning.angle - F64(x) * tau / 1200.0)
+
+      // A cottage is drawn a little narrower than its circle, so an edge could be seen either way.
+      [thin, wide] = [0.85, 1.05].map(
+        share => circles
+          .filter_map(
+            shape => distance_along(sight, shape.to - eye.position, share * shape.radius_mm())
+              .map(mm => (mm, shape.kind != :car))
+          )
+          .sorted_by(hit => hit.0)
+          .map(hit => hit.1)
+      ) else panic("there are two")
+      if thin != wide { continue }
+
+      top = shown.last_where(prop => (prop.1.origin.x - middle - F64(x)).abs() < prop.1.size)
+      expect (top is some(prop) and prop.0 == "pillar") == (thin.first() == true)
+      if thin.first() == true { seen += 1 } else if thin.has(true) { hidden += 1 }
+    }
+  }
+
+  expect seen > 50 and hidden > 20
+}
+
+test "a wide column hides a car that's behind its edge, though nearer than its middle" {
+  column = project_pillar(rider(), 20.0, vec2(10.0, 110.0), 100.0)
+  car = project(rider(), 20.0, vec2(102.0, 50.0), 3.0)
+  expect column.size.is_near((100.0 / 110.0).asin() * pixels_per_radian, 1e-9)
+  expect car.at.x + car.size < column.size and painting_order([[column], [car]], 0) == [1, 0]
+}
+
+test "a column that the rider is inside fills the view, unless it's on the car's own axle" {
+  (length, seat_out, sizes) = each(("10", "0", "220"), ("0", "0", ""), ("0", "-40", "100"))
+  wheel = `
+    "wheel": { "name": "main", "rpm": 6, "braking_limit": 9, "column_radius_mm": 20, "arms": [
+      { "length_mm": LENGTH, "car": { "name": "Car", "radius_mm": 50, "seats": [{ "out_mm": OUT }] } }
+    ] }
+    `
+  model = sketches.with_program(wheel.replace("LENGTH", length).replace("OUT", seat_out))
+  picture = viewer.show(model, model.seats[0])
+  shown = props_at(picture, 3001)
+  expect shown.map(prop => "{prop.1.size}").join(" ") == sizes
+  expect shown.all(prop => prop.1.origin.x == window_middle(picture).x)
 }

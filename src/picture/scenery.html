@@ -47,6 +47,13 @@
     <path d="M-.6-.76h.3v.34h-.3ZM.3-.76h.3v.34h-.3ZM-.45-.76v.34M.45-.76v.34M-.6-.59h.3M.3-.59h.3"
       fill="#ffd873" stroke="#6b4a32" stroke-width=".03"/>
   </g>
+  <!-- A column or a post. The ride file gives no height, so it runs out of the top of the window. -->
+  <g id="pillar">
+    <path d="M-1-9999V0A1 .13 0 0 0 1 0V-9999Z"/>
+    <path d="M-1-9999V0L-.88 .06V-9999Z" fill="#11162a" opacity=".3"/>
+    <path d="M-.7-9999V.09H-.35V-9999Z" fill="#fff" opacity=".35"/>
+    <path d="M.4-9999V.119A1 .13 0 0 0 1 0V-9999Z" fill="#11162a" opacity=".3"/>
+  </g>
   <g id="lamp">
     <path d="M-.12 0L-.035-.3V-2.2H.035V-.3L.12 0Z" fill="#161b36"/>
     <circle cy="-2.3" r=".6" fill="url(#glow)"/><circle cy="-2.3" r=".15" fill="#fff4d6"/>
