@@ -31,6 +31,11 @@ pub fn survey(ride: Ride, step_ms: SampleMs) -> Survey {
     approach.holds_at(ride, step_ms, sample)
   }
 
+  // Whatever else the ride has, every two cars are among them.
+  claim every second in 0..ride.cars.size, first in 0..second {
+    any approach in result.approaches { approach.first == first and approach.second == second }
+  }
+
   // No clash or other approach is made up.
   claim every approach in result.approaches {
     approach.is_founded(ride, step_ms, ride.sample_count(step_ms))

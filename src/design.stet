@@ -73,13 +73,6 @@ fn Seat.is_within(self, radius: Radius) -> Bool {
 // Unknown fields are refused, so that a misspelled one can't go unnoticed.
 pub fn parse(source: [u8]) -> Design { json.decode_strict<Design>(source) }
 
-// Whether the ride has anything but its cars to run into.
-pub fn Design.has_obstacles(self) -> Bool {
-  not @posts.is_empty()
-    or @fence_radius_mm is not none
-    or @wheel.family().any(wheel => wheel.column_radius_mm is not none)
-}
-
 // This wheel, and then the wheels of each of its arms in turn. Copies of a wheel are listed once.
 pub spec fn Wheel.kinds(self) -> [Wheel] { [self] + @arms.flat_map(arm => arm.kinds()) }
 
@@ -101,6 +94,15 @@ pub spec fn Wheel.cars(self) -> [Car] { repeated(@arms.flat_map(arm => arm.cars(
 
 pub spec fn Arm.cars(self) -> [Car] {
   if @wheel is some(carried) { carried.cars() } else if @car is some(car) { [car] } else { [] }
+}
+
+// The width of every arm that's built, each just before those of the wheel that it carries.
+pub spec fn Wheel.widths(self) -> [Length] {
+  repeated(@arms.flat_map(arm => arm.widths()), @repeat)
+}
+
+pub spec fn Arm.widths(self) -> [Length] {
+  if @wheel is some(carried) { [@width_mm] + carried.widths() } else { [@width_mm] }
 }
 
 pub spec fn repeated<T: Exact>(items: [T], times: Int) -> [T] {

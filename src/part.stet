@@ -14,8 +14,25 @@ pub data Part {
   depth: Int = 0,     // How deeply a column's or an arm's wheel is nested.
 }
 
+pub spec fn Part.stands_for(self, kind: Kind, index: Int, width: Int) -> Bool {
+  @kind == kind and @index == index and @width == width
+}
+
+// The rules as README.md gives them, for two parts in either order.
+spec fn Part.is_checked_against(self, other: Part) -> Bool {
+  if @kind is :car and other.kind is :car { return true }
+  if other.kind is :post | :fence { return @kind is :car | :column | :arm }
+  @kind is :column
+    and @axle != other.axle
+    and (other.kind is :car | :column or other.depth >= @depth)
+}
+
 // `first` is the earlier part.
 pub fn is_checked(first: Part, second: Part) -> Bool {
+  claim if Int(first.kind) <= Int(second.kind) {
+    result == (first.is_checked_against(second) or second.is_checked_against(first))
+  }
+
   match (first.kind, second.kind) {
     (:car, :car) => true
     (:car | :column | :arm, :post | :fence) => true

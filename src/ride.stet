@@ -4,7 +4,7 @@ import math { tau }
 import vectors { vec2 }
 import ./design { Design, Wheel }
 import ./motion { Body, Point }
-import ./part { Part, Shape }
+import ./part { Kind, Part, Shape }
 import ./repeat
 import ./schedule { Drive, Schedule }
 
@@ -54,11 +54,48 @@ pub type Ride {
   // Every copy of every car is on the ride, at its own size.
   claim @cars.map(car => car.radius) == @design.wheel.cars().map(car => car.radius_mm)
 
+  // So is every copy of every column and arm.
+  claim every at, wheel in @design.wheel.copies() {
+    at < @hubs.size and @hubs[at].column_radius == wheel.column_radius_mm
+  }
+
+  claim @arms.map(arm => arm.width) == @design.wheel.widths()
+
+  claim lists_all(@parts, @design, @hubs, @arms, @cars)
+  claim are_in_order(@parts, :fence)
+
   // A seat's name, in the report or after --seat, can mean only one seat.
   claim are_distinct(@seats.map(seat => seat.name))
 
   // A name in a finding can mean only one part.
   claim are_distinct(@parts.map(part => part.name))
+
+// Nothing that could clash is left out of the parts, and each has its own size. The cars are first.
+spec fn lists_all(parts: [Part], design: Design, hubs: [Hub], arms: [Arm], cars: [Car]) -> Bool {
+  cars.size <= parts.size
+    and (every at, car in cars {
+      parts[at].name == car.name and parts[at].stands_for(:car, at, 2 * car.radius.units)
+    })
+    and (every at, hub in hubs {
+      if hub.column_radius is some(radius) { lists(parts, :column, at, 2 * radius.units) }
+    })
+    and (parts.size == cars.size
+      or every at, arm in arms { lists(parts, :arm, at, arm.width.units) })
+    and (every at, post in design.posts { lists(parts, :post, at, 2 * post.radius_mm.units) })
+    and (design.fence_radius_mm is not some(fence) or lists(parts, :fence, 0, 2 * fence.units))
+}
+
+spec fn lists(parts: [Part], kind: Kind, index: Int, width: Int) -> Bool {
+  any part in parts { part.stands_for(kind, index, width) }
+}
+
+// Parts go by kind, as `is_checked` and `gap_between` expect, and none is of a kind after `last`.
+spec fn are_in_order(parts: [Part], last: Kind) -> Bool {
+  (every part in parts { Int(part.kind) <= Int(last) })
+    and every second in 0..parts.size, first in 0..second {
+      Int(parts[first].kind) <= Int(parts[second].kind)
+    }
+}
 
 spec fn are_distinct(names: [Text]) -> Bool {
   every second in 0..names.size, first in 0..second { names[first] != names[second] }
@@ -120,13 +157,19 @@ fn Assembly.add_wheel(edit self, wheel: Wheel, drive: Int, mount: Mount?, path: 
   // It adds a hub for each copy of a wheel. Counted from `drive`, that hub's drive has the same
   // place as its wheel has in this wheel's family.
   claim @hubs.size == old @hubs.size + wheel.copies().size
-  claim every at, hub in old @hubs { @hubs[at].drive == hub.drive }
+  claim every at, hub in old @hubs { identical(@hubs[at], hub) }
   claim every at, built in wheel.copies() {
     is_at(wheel.kinds(), @hubs[old @hubs.size + at].drive - drive, built)
   }
 
+  claim every at, built in wheel.copies() {
+    @hubs[old @hubs.size + at].column_radius == built.column_radius_mm
+  }
+
   claim @cars.map(car => car.radius)
     == (old @cars).map(car => car.radius) + wheel.cars().map(car => car.radius_mm)
+
+  claim @arms.map(arm => arm.width) == (old @arms).map(arm => arm.width) + wheel.widths()
 
   hub = @hubs.size
   axle = mount?.axle else hub
@@ -145,7 +188,7 @@ fn Assembly.add_wheel(edit self, wheel: Wheel, drive: Int, mount: Mount?, path: 
     spec rounds = [wheel] + design.repeated(wheel.arms.flat_map(arm => arm.copies()), round)
 
     invariant @hubs.size == hub + rounds.size
-    invariant every at, before in old @hubs { @hubs[at].drive == before.drive }
+    invariant every at, before in old @hubs { identical(@hubs[at], before) }
     invariant every at, built in rounds {
       is_at(wheel.kinds(), @hubs[hub + at].drive - drive, built)
     }
@@ -154,13 +197,18 @@ fn Assembly.add_wheel(edit self, wheel: Wheel, drive: Int, mount: Mount?, path: 
       == (old @cars).map(car => car.radius)
         + design.repeated(wheel.arms.flat_map(arm => arm.cars()), round).map(car => car.radius_mm)
 
+    invariant every at, built in rounds { @hubs[hub + at].column_radius == built.column_radius_mm }
+    invariant @arms.map(arm => arm.width)
+      == (old @arms).map(arm => arm.width)
+        + design.repeated(wheel.arms.flat_map(arm => arm.widths()), round)
+
     var next_drive = drive + 1
     for index, arm in wheel.arms {
       spec done = rounds + wheel.arms[..index].flat_map(each => each.copies())
 
       invariant next_drive == drive + 1 + wheel.arms[..index].flat_map(each => each.kinds()).size
       invariant @hubs.size == hub + done.size
-      invariant every at, before in old @hubs { @hubs[at].drive == before.drive }
+      invariant every at, before in old @hubs { identical(@hubs[at], before) }
       invariant every at, built in done {
         is_at(wheel.kinds(), @hubs[hub + at].drive - drive, built)
       }
@@ -171,6 +219,12 @@ fn Assembly.add_wheel(edit self, wheel: Wheel, drive: Int, mount: Mount?, path: 
             design.repeated(wheel.arms.flat_map(each => each.cars()), round)
               + wheel.arms[..index].flat_map(each => each.cars())
           ).map(car => car.radius_mm)
+
+      invariant every at, built in done { @hubs[hub + at].column_radius == built.column_radius_mm }
+      invariant @arms.map(each => each.width)
+        == (old @arms).map(each => each.width)
+          + design.repeated(wheel.arms.flat_map(each => each.widths()), round)
+          + wheel.arms[..index].flat_map(each => each.widths())
 
       number = round * wheel.arms.size + index
       angle = tau * F64(number) / F64(wheel.repeat * wheel.arms.size)
@@ -201,16 +255,24 @@ fn Assembly.add_car(edit self, car: design.Car, mount: Mount, path: Str) {
 }
 
 fn Assembly.parts(self, design: Design) -> List<Part> {
+  claim lists_all(result, design, @hubs, @arms, @cars)
+  claim are_in_order(result, :fence)
+
   var parts = List<Part>()
   for index, car in @cars {
+    invariant are_in_order(parts, :car)
+
     width = 2 * car.radius.units
     parts.push(Part { name: car.name, kind: :car, index, width, axle: car.mount.axle })
   }
 
   // Arms aren't checked against cars or each other.
-  if not design.has_obstacles() { return parts }
+  has_column = @hubs.any(hub => hub.column_radius is not none)
+  if not has_column and design.posts.is_empty() and design.fence_radius_mm is none { return parts }
 
   for index, hub in @hubs {
+    invariant are_in_order(parts, :column)
+
     radius = hub.column_radius else continue
     name: Text = if hub.mount is none { "main column" } else { "column {hub.number}" }
     width = 2 * radius.units
@@ -218,12 +280,16 @@ fn Assembly.parts(self, design: Design) -> List<Part> {
   }
 
   for index, arm in @arms {
+    invariant are_in_order(parts, :arm)
+
     hub = @hubs[arm.end.hub]
     (name, width) = ("arm {arm.number}", arm.width.units)
     parts.push(Part { name, kind: :arm, index, width, axle: hub.axle, depth: hub.depth })
   }
 
   for index, post in design.posts {
+    invariant are_in_order(parts, :post)
+
     parts.push(Part { name: post.name, kind: :post, index, width: 2 * post.radius_mm.units })
   }
 
@@ -256,6 +322,9 @@ pub fn Snapshot.end_of(self, arm: Arm) -> Point { arm.end.body(@hubs).position }
 pub fn Snapshot.seat(self, seat: Seat) -> Body { @cars[seat.car].carry(seat.offset, seat.facing) }
 
 pub fn Ride.shape(self, part: Part, snapshot: Snapshot) -> Shape {
+  claim result.kind == part.kind and result.width == part.width
+  claim if part.kind is :car { identical(result.to, snapshot.cars[part.index].position) }
+
   to = match part.kind {
     :car => snapshot.cars[part.index].position
     :column => snapshot.hubs[part.index].position
