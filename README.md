@@ -5,7 +5,8 @@ speeds and a program, and it:
 
 - works out when the cruising pattern repeats, as an exact fraction;
 - adjusts the slowdown so that the cars return to their platforms, within each wheel's braking limit;
-- reports the strongest force on each seat, and any cars that clash or nearly do;
+- reports the strongest force on each seat, and any cars, columns, arms, posts or fence that clash or
+  nearly do;
 - draws an animated SVG, with the seats' paths, force arrows, a rider's-eye inset, a clock, a scale
   bar, and charts of the rider's force and of up to twelve wheels' speeds.
 
@@ -15,9 +16,11 @@ Build it with `stet build`, and then:
 
     tmp/main examples/cottages.json -o tmp/cottages.svg
     tmp/main examples/crowded.json -o tmp/crowded.svg --seat "Hut 1.3 seat 2"
+    tmp/main examples/fenced.json -o tmp/fenced.svg
 
-The first prints [this report](examples/cottages.txt), and the second finds a clash. Open the SVG in
-a web browser to see it move. In the inset, the lantern and the ball show how the rider is thrown.
+The first prints [this report](examples/cottages.txt), the second finds a clash, and the third has
+every kind of part. Open the SVG in a web browser to see it move. In the inset, the lantern and the
+ball show how the rider is thrown.
 
 | Option | |
 |-|-|
@@ -27,8 +30,8 @@ a web browser to see it move. In the inset, the lantern and the ball show how th
 
 | Exit code | |
 |-|-|
-| 0 | No two cars touch, at a sample or between samples. |
-| 1 | Some cars clash. |
+| 0 | No checked pair touches, at a sample or between samples. |
+| 1 | Some parts clash. |
 | 2 | There's a mistake in the ride file or the options. |
 | 3 | The report or the picture couldn't be written. |
 | 4 | No clash was found, but one could hide between samples. The report and the picture both warn of it. Try a smaller `--sample-ms`, or widen the gap. |
@@ -53,8 +56,10 @@ a web browser to see it move. In the inset, the lantern and the ball show how th
 
 | Field | Meaning | Default |
 |-|-|-|
-| `clearance_mm` | Cars that pass closer than this have a near miss. | 5 |
+| `clearance_mm` | Parts that pass closer than this have a near miss. | 5 |
 | `scale` | Forces are given for a ride this many times the model's size, at the same rpm. | 1 |
+| `posts` | Fixed circles, each with a `name`, `x_mm`, `y_mm` and `radius_mm`. From the ride's middle, x runs right in the picture, where `angle_deg` 0 points, and y runs up. | none |
+| `fence_radius_mm` | A circular fence about the ride's middle. | none |
 | **Program** | | |
 | `start_s` | How long each wheel takes to reach its speed. | |
 | `cruise_s` | How long all the wheels then run at full speed. | |
@@ -67,6 +72,9 @@ a web browser to see it move. In the inset, the lantern and the ball show how th
 | `loading_positions` | How many evenly spaced angles it may stop at. It must divide `repeat`. | 1 |
 | `wait_s` | How long it stands still before it starts. | 0 |
 | `angle_deg` | Where its first arm points at loading, counterclockwise from the arm that carries it. | 0 |
+| `column_radius_mm` | Stands a round column on each copy's hub. | none |
+| **Arm** | | |
+| `width_mm` | The arm covers everything within half this of the line from its hub to its end. | 0 |
 | **Car** | | |
 | `radius_mm` | A circle that holds the whole car. | |
 | `color` | Such as `"#ef6f7b"`. | chosen for you |
@@ -76,6 +84,26 @@ Cars are numbered by their arms, so Rose 2.1 is on the first arm of the wheel on
 with several seats has "Rose 2.1 seat 1" and so on. A ride in which two seats would get the same name
 is refused.
 
+Cars, columns, arms, posts and the fence are all *parts*. "arm 2.1" carries Rose 2.1. A column is
+"main column", or "column 2" for the wheel on arm 2. A post has its given name, and the fence is
+"fence". A ride with any column, post or fence is refused if two parts would get the same name.
+
+## What's checked
+
+- Every two cars.
+- Each car, column and arm against each post and the fence. The gap to the fence is its radius less
+  the part's farthest reach from the middle, so a part that's wholly outside clashes.
+- Each column against each car and each other column.
+- Each column against the arms of each wheel that's nested at least as deeply as its own.
+
+These pairs **aren't checked**, and can pass through each other without being reported:
+
+- An arm and a car, or two arms.
+- A column and the arms of a wheel that's nested less deeply than its own, which pass underneath.
+- A column and anything on its own axle. Wheels and cars that are joined only by arms of length 0
+  share an axle, and a wheel's column and arms are on that wheel's axle.
+- Two posts, or a post and the fence.
+
 ## Limits
 
 - **Braking.** A braking limit is each wheel's own, in rpm per second, measured against the arm that
@@ -83,14 +111,14 @@ is refused.
 - **Landing.** By default, each car returns to its own platform. With several `loading_positions`, it
   may stop at an identical car's. A ride is refused if its wheels can't all land in a slowdown of up
   to a day, and the refusal names the first wheel in the file that couldn't in exactly a day.
-- **Clashes.** Only cars can clash, each taken as a circle seen from above. Arms and hubs aren't
-  checked, so an arm that sweeps through a tower in the middle isn't reported.
+- **Clashes.** Parts are compared as they're seen from above, with no heights. A car is taken as a
+  circle, and a hub without a column has no size.
 - **Numbers** have up to three decimal places and go up to a million, but times stop at a day,
   `repeat` at 1,000 and angles at ±360. A speed may have six places, and in lowest terms its top and
   bottom go up to a million. Wheels nest up to about 40 deep.
 - **Size.** A ride's size has no limit, apart from time and memory. A dozen cars take under a second.
-  Every pair is checked, so a thousand take about a minute, and 4,000 take 0.7 GB. An hour of the
-  example makes a 116 MB picture.
+  Every two are checked, so a thousand take about a minute, and 4,000 take 0.7 GB. An hour of the
+  first example makes a 127 MB picture.
 - **Frames** are at least 10 ms apart. Where nested speeds add up to over 100 rpm the animation cuts
   corners, and at 6,000 rpm a car seems to stand still. The jolt of a start or stop under 0.1 s may be
   drawn too weak or not at all, though the report has it.
@@ -100,8 +128,12 @@ is refused.
 Proved, for every ride file that's accepted, starting from its design as it was parsed:
 
 - Every copy of every wheel is built, and has a drive with that wheel's own speed, wait, braking
-  limit and loading positions. Every copy of every car is built, at its own size.
-- No two seats have the same name.
+  limit and loading positions. Every copy of every car, column and arm is built, at its own size.
+- Every car, column, post and fence is among the parts that are sampled, at its own size. So is every
+  arm, if the ride has any column, post or fence.
+- No two seats have the same name, and nor do two of those parts.
+- Just the pairs under "What's checked" are sampled, given each part's axle and how deeply it's
+  nested. Working those two out is only tested. Every two cars are sampled, whatever else is there.
 - In the plan, each wheel takes `start_s` to start. The cruise begins as the last one reaches its
   speed, and lasts `cruise_s`.
 - The plan lands each wheel exactly on a loading position as the ride ends.
@@ -111,8 +143,8 @@ Proved, for every ride file that's accepted, starting from its design as it was 
 - The repeat time is exact. The file's wheels have all made whole turns at its multiples, and at no
   other time.
 - The samples run from the ride's start to its end, at most `--sample-ms` apart.
-- If two cars' measured gap is zero or less at any sample, the printed report says "CLASH" with both
-  their names, unless printing itself fails. A run that doesn't stop with 2 or 3 then exits with 1.
+- If a checked pair's measured gap is zero or less at any sample, the printed report says "CLASH"
+  with both names, unless printing itself fails. A run that doesn't stop with 2 or 3 then exits with 1.
   If no gap ever is, it exits with 4 if some measured gap is within the blind spot, and with 0 if
   none is.
 
@@ -128,15 +160,17 @@ Only tested:
 - Where each arm, car and seat is, against a plain model of the ride file, and that the forces are
   those of each seat's path. On rides of up to 120 rpm, no force passes a seat's peak by 1%, however
   quick the ramps.
-- Measuring a gap, near misses, and the times and sizes that the report gives.
+- Measuring a gap, near misses, and the times and sizes that the report gives. The pairs, their gaps
+  and their order are compared with a plain model, on drawn rides with every kind of part.
+- That columns, posts, the fence and widths don't change the plan, the forces or two cars' gap.
 - That a ride which can't land is refused within two seconds, and which wheel is named.
 - That an `-o` which is standard output is refused before the report is printed.
-- Parsing and refusing a ride file, making up the cars' names, and the rest of the report's wording.
+- Parsing and refusing a ride file, making up the parts' names, and the rest of the report's wording.
 - The picture. Tests play its animation with a small viewer of their own, and compare the arms,
-  roofs, arrows, trails, alerts, inset, charts, clock and scale bar with the motion, mostly on
-  examples/crowded.json. Where Chromium is installed, test/browser.py checks in it that the labels
-  fit, that the key is readable, and that one car and the clock move as they should. No test looks at
-  the scenery.
+  roofs, columns, posts, fence, arrows, trails, alerts, inset, charts, clock and scale bar with the
+  motion, mostly on the examples. Where Chromium is installed, test/browser.py checks in it that the
+  labels and posts' names fit, that the key is readable, and that one car and the clock move as they
+  should. No test looks at the scenery.
 
 Clearances are sampled, so the report says how much smaller a gap could be between samples, which is
 the blind spot. That no gap shrinks by more is only tested, so the same goes for what exit code 0

@@ -19,7 +19,7 @@ pub data Design {
   name: Name,
   program: Program,
   wheel: Wheel,
-  clearance_mm: Length = 5,  // Cars that pass closer than this have a near miss.
+  clearance_mm: Length = 5,  // Parts that pass closer than this have a near miss.
   scale: Scale = 1,          // Forces are given for a ride that's this many times the model's size.
   posts: List<Post> = [],
   fence_radius_mm: Radius?,
