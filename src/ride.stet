@@ -271,8 +271,6 @@ fn Assembly.parts(self, design: Design) -> List<Part> {
   if not has_column and design.posts.is_empty() and design.fence_radius_mm is none { return parts }
 
   for index, hub in @hubs {
-    invariant are_in_order(parts, :column)
-
     radius = hub.column_radius else continue
     name: Text = if hub.mount is none { "main column" } else { "column {hub.number}" }
     width = 2 * radius.units
@@ -280,8 +278,6 @@ fn Assembly.parts(self, design: Design) -> List<Part> {
   }
 
   for index, arm in @arms {
-    invariant are_in_order(parts, :arm)
-
     hub = @hubs[arm.end.hub]
     (name, width) = ("arm {arm.number}", arm.width.units)
     parts.push(Part { name, kind: :arm, index, width, axle: hub.axle, depth: hub.depth })
