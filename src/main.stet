@@ -101,11 +101,10 @@ fn save_picture(out: cli.File, source: cli.File, picture: Str) {
   io.save_or_print(out.path(), add => add(picture)) catch e { fail Failure.write_failed("{e}") }
 }
 
-// If two parts touch at any sample, the report names both.
+// If a checked pair touches at any sample, the report names both.
 spec fn tells_of_clashes(model: Ride, step_ms: SampleMs, printed: [u8]) -> Bool {
-  every sample in 0..model.sample_count(
-    step_ms
-  ), second in 0..model.parts.size, first in 0..second {
+  parts = model.parts.size
+  every sample in 0..model.sample_count(step_ms), second in 0..parts, first in 0..second {
     if clearance.are_within(model, step_ms, sample, first, second, 0) {
       printed.contains(report.clash_words(model, first, second))
     }

@@ -44,7 +44,7 @@ pub type Ride {
   pub readonly arms: List<Arm>,
   pub readonly cars: List<Car>,
   pub readonly seats: List<Seat>,
-  pub readonly parts: List<Part>,
+  pub readonly parts: List<Part>,  // Just the cars, if the ride has no column, post or fence.
 }
   claim @schedule.follows(@design)
 
