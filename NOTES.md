@@ -1,14 +1,17 @@
 # Notes
 
 ## Open questions about the spec
-None.
+- Should `--top N` be able to leave out a clash? It was asked to list "just the N tightest findings",
+  but SPEC.md says "Any sampled clash is reported with both cars named" (rule 4). For now the spec
+  wins: a ride with more than N clashes lists them all, and no near misses.
 
 ## Rules that must always hold
 1. Every wheel finishes exactly on a loading position, so every car ends at a platform.
 2. No wheel ever slows down faster than its braking limit.
 3. The repeat time is exact: every wheel has then made a whole number of turns, and at no earlier
    time have they all.
-4. If a checked pair of parts touches at any sample, the report says CLASH and names both.
+4. If a checked pair of parts touches at any sample, the report says CLASH and names both, whatever
+   `--top` is.
 5. The forces that are shown are those of the motion that is shown.
 6. A ride file with a mistake in it is refused with a reason, and is never overwritten.
 7. Exit code 0 means that no checked pair touches, at a sample or between samples.
@@ -18,6 +21,10 @@ None.
 10. Columns, posts, the fence and arms' widths never change the plan or the forces, and never remove
     a clash between cars.
 11. On a ride with no column, post or fence, only cars are checked, and a car may share an arm's name.
+12. The findings that are listed and the number that's left out add up to the heading's counts.
+    Without `--top`, the report leaves none out.
+13. `--top` changes only the report's list of findings and its "more not listed" line. The heading,
+    the warning, the other sections, the picture and the exit code are the same for every N.
 
 ## Other rules
 - Wheels ease in and out of both starting and braking, so forces never jump.
@@ -38,7 +45,8 @@ None.
   and the exit code is 3 even if cars clash.
 - A terminal or a socket counts as standard output's file, so `-o` can't name it. `/dev/null` works by
   any name, even `/dev/stdout` when the report goes there.
-- The picture is saved even if cars clash. It lists six findings at most, and the report has all.
+- The picture is saved even if cars clash. It lists six findings at most, and counts the rest in the
+  report's words, as in "1,200 more not listed."
 - The page is 1,280 by 800, and grows taller if its right side needs the room.
 - Text that wouldn't fit the picture is made smaller. In the speed chart's key, that's only a name
   that's wider than the chart, and never one of up to 16 letters.
