@@ -146,6 +146,10 @@ fn clearance_section(ride: Ride, survey: Survey) -> Text {
   section
 }
 
+pub fn left_out_note(count: Int) -> Text { "{count.with_commas()} more not listed." }
+
+expect [1, 1200].map(left_out_note) == ["1 more not listed.", "1,200 more not listed."]
+
 pub fn sampling_note(ride: Ride, survey: Survey) -> Text {
   blind_spot = clearance.blind_spot_mm(ride, survey.step_ms)
   rounded_up = ((blind_spot * 1000.0).ceil() / 1000.0).to_fixed(3)

@@ -91,7 +91,7 @@ check_labels([
 fullest = named_ride("Village", "Honeysuckle Cottage", [20] * 12)
 fullest["wheel"]["arms"].append({"length_mm": 90, "car": {"name": "Post", "radius_mm": 5}})
 [labels] = check_labels([fullest], ["--sample-ms", str(2**63 - 1)])
-assert "WARNING: that's enough to hide a clash." in labels and "The report has 72 more." in labels
+assert "WARNING: that's enough to hide a clash." in labels and "72 more not listed." in labels
 
 # Names of any length, in narrow and wide letters, with many wheels and long repeat times.
 rng = random.Random(1)

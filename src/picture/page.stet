@@ -13,7 +13,7 @@ import ./overhead
 const artwork: Html = embed "artwork.html"
 const scenery: Html = embed "scenery.html"
 
-const most_findings = 6  // The page lists this many pairs of parts, and the report has the rest.
+const most_findings = 6  // The page lists this many pairs of parts, and counts the rest.
 const key_y = 634.0
 const row_height = 20.0
 
@@ -104,7 +104,7 @@ fn clearance_notes(ride: Ride, survey: Survey) -> List<Html> {
   }
 
   if findings.size > most_findings {
-    notes.push(room.write("The report has {findings.size - most_findings} more.", :note))
+    notes.push(room.write(report.left_out_note(findings.size - most_findings), :note))
   }
 
   notes

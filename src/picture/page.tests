@@ -25,7 +25,7 @@ test "cars in the same place are drawn, and clashes that don't fit the page are 
     `
   svg = page_for(sketches.with_program(wheel))
   expect has_only_finite_numbers(svg)
-  expect svg.count("CLASH: Car ") == 6 and svg.contains("The report has 4 more.")
+  expect svg.count("CLASH: Car ") == 6 and svg.contains(">4 more not listed.<")
 }
 
 table Alert | label: Str  | class: Str  | ms: Int | cars: Str {
