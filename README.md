@@ -27,6 +27,7 @@ ball show how the rider is thrown.
 | `-o FILE` | Saves the picture. Without it, only the report is printed. It can't be the ride file or standard output, but `/dev/null` always works. |
 | `--seat NAME` | The seat that the inset looks from. The default is the first. |
 | `--sample-ms N` | Samples clearances every N milliseconds, and peak forces at least as often. The default is 2. |
+| `--top N` | The report lists just the N tightest findings, and says how many more there are. A clash is never left out, so if there are more than N clashes, it lists them all. N is a whole number, at least 1. The heading's counts, the warning, the picture and the exit code don't change. |
 
 | Exit code | |
 |-|-|

@@ -2,6 +2,7 @@
 //
 // Reads a ride's description, prints a report on it and can save an animated picture. Exits with 1
 // if two parts clash, and with 4 if they might between samples.
+import big
 import cli
 import io
 import system
@@ -13,15 +14,20 @@ import ./report
 import ./ride { Ride, SampleMs, Seat, SharedName }
 import ./schedule { NoSlowdown }
 
+type Top = big.Integer where it.sign() > 0, "must be at least 1"
+
 // Previews a fairground ride that's built from arms turning on arms.
 data Options {
   ride: cli.File,  // the ride's description, in JSON
   out: cli.File?,  // save an animated SVG here
   seat: Text?,  // show the view from this seat, as the report names it (default: the first)
   sample_ms: SampleMs = 2,  // check clearances every N milliseconds
+  top: Top?,  // list just the N tightest findings, but never leave out a clash
 }
 
-Options is cli.Cli { ride as "RIDE", out as "-o --out", seat as "--seat NAME" }
+Options is cli.Cli {
+  ride as "RIDE", out as "-o --out", seat as "--seat NAME", top as "--top N"
+}
 
 // The picture is all that's ever saved, and never before the ride file has been accepted.
 claim never uses files except [files.read, save_picture]
@@ -164,7 +170,8 @@ fn run(options: Options) -> u8 {
   }
 
   survey = clearance.survey(model, options.sample_ms)
-  text = report.text(model, survey, forces.peaks(model, options.sample_ms))
+  top = options.top?.to_int()  // One that's too large for an Int leaves nothing out.
+  text = report.text(model, survey, forces.peaks(model, options.sample_ms), top)
   prove tells_of_clashes(model, options.sample_ms, text.bytes)
   prove has_gap_within(model, options.sample_ms, 0)
     == any approach in survey.approaches { approach.gap <= 0 }

@@ -26,7 +26,7 @@ pub spec fn names_all_clashes(report: [u8], ride: Ride, survey: Survey) -> Bool 
   }
 }
 
-pub fn text(ride: Ride, survey: Survey, peaks: [Peak]) -> Text {
+pub fn text(ride: Ride, survey: Survey, peaks: [Peak], top: Int? = none) -> Text {
   claim names_all_clashes(result.bytes, ride, survey)
 
   counts = "{ride.cars.size.with_noun("car", "cars")}, {ride.seats.size.with_noun("seat", "seats")}"
@@ -35,7 +35,7 @@ pub fn text(ride: Ride, survey: Survey, peaks: [Peak]) -> Text {
     cruise_section(ride),
     slowdown_section(ride.design, ride.schedule),
     forces_section(ride, peaks),
-    clearance_section(ride, survey),
+    clearance_section(ride, survey, top),
   ]
 
   sections.join("\n")
@@ -127,12 +127,12 @@ pub fn force_scale(ride: Ride) -> Text {
   if scale == 1 { "on the model" } else { "at {thousandths(scale.units)} times the model's size" }
 }
 
-fn clearance_section(ride: Ride, survey: Survey) -> Text {
+fn clearance_section(ride: Ride, survey: Survey, top: Int?) -> Text {
   claim names_all_clashes(result.bytes, ride, survey)
 
   var section = "{clearance_heading(survey)}.\n"
   if survey.approaches.is_empty() { return section }
-  listed = findings(ride, survey)
+  Shortlist { listed, left_out } = shortlist(ride, survey, top)
   for at, found in listed {
     invariant every done in listed[..at] { section.bytes.contains(done.text.bytes) }
 
@@ -141,6 +141,7 @@ fn clearance_section(ride: Ride, survey: Survey) -> Text {
     section.add("  {found.text}{repeats}\n")
   }
 
+  if left_out > 0 { section.add("  {left_out_note(left_out)}\n") }
   section.add("  {sampling_note(ride, survey)}\n")
   if survey.could_hide_clash(ride) { section.add("  {hidden_clash_warning}\n") }
   section
@@ -189,6 +190,16 @@ pub fn findings(ride: Ride, survey: Survey) -> List<Finding> {
     + survey.having(:near_miss).map(approach => finding(ride, approach, :near_miss))
   if not found.is_empty() { return found }
   survey.approaches.first_items(1).map(approach => finding(ride, approach, :clear))
+}
+
+data Shortlist { listed: List<Finding>, left_out: Int }
+
+// The `top` tightest findings, or every clash if there are more of those. A clash is always named.
+fn shortlist(ride: Ride, survey: Survey, top: Int?) -> Shortlist {
+  var listed = findings(ride, survey)
+  total = listed.size
+  if top is some(wanted) { listed.truncate(max(wanted, survey.having(:clash).size)) }
+  Shortlist { left_out: total - listed.size, listed }
 }
 
 table label(verdict: Verdict) -> Str {

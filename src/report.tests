@@ -1,7 +1,7 @@
 import ./sketches
 
-fn report_on(ride: Ride, step_ms: Int = 100) -> Text {
-  text(ride, clearance.survey(ride, step_ms), forces.peaks(ride, step_ms))
+fn report_on(ride: Ride, step_ms: Int = 100, top: Int? = none) -> Text {
+  text(ride, clearance.survey(ride, step_ms), forces.peaks(ride, step_ms), top)
 }
 
 // Twelve cars in a ring, whose neighbors' middles are 51.764 mm apart.
@@ -34,7 +34,7 @@ test "a ride with one car that stands still" {
     "wheel": { "name": "main", "rpm": 0, "braking_limit": 1,
       "arms": [{ "length_mm": 10, "car": { "name": "Car", "radius_mm": 1 } }] }
     `
-  expect report_on(sketches.with_program(wheel)) == """
+  expect report_on(sketches.with_program(wheel), top: each(none, 1)) == """
     test: 1 car, 1 seat
 
     Cruise: no wheel turns.
@@ -121,4 +121,45 @@ test "equal gaps go by number, so arm 10 comes after arm 9" {
   fenced = ride.build(Design { ..ring("1").design, fence_radius_mm: 100 })
   expect report_on(fenced).lines().filter(line => line.contains(": arm ")).map(line => copy line)
     == List.filled_by(12, arm => "  CLASH: arm {arm + 1} and fence touch at 0 s")
+}
+
+test "a short list still has every clash, and then has no room for near misses" {
+  ringed = ride.build(Design { ..ring("26").design, clearance_mm: 50 })
+  (top, near_misses, left_out) = each((1, 0, 12), (11, 0, 12), (12, 0, 12), (13, 1, 11))
+  report = report_on(ringed, top: top)
+  expect report.contains("\nClearance: 12 clashes and 12 near misses, with 50 mm wanted.\n")
+  expect report.count("\n  CLASH: ") == 12 and report.count("\n  near miss: ") == near_misses
+  expect report.contains("\n  {left_out} more not listed.\n")
+}
+
+test "a list that's all clashes isn't shortened" {
+  expect report_on(ring("26"), top: 1) == report_on(ring("26"))
+}
+
+// A plain model of --top, which works on the lines of the whole report.
+fn shortened(report: Str, top: Int) -> Text {
+  var kept = "", seen = 0, left_out = 0
+  for line in report.lines() {
+    is_near_miss = line.starts_with("  near miss: ")
+    if is_near_miss or line.starts_with("  CLASH: ") { seen += 1 }
+    if line.starts_with("  Sampled every ") and left_out > 0 {
+      kept.add("  {left_out.with_commas()} more not listed.\n")
+    }
+
+    if is_near_miss and seen > top { left_out += 1 } else { kept.add("{line}\n") }
+  }
+
+  kept
+}
+
+type SmallTop = Int where 1 <= it <= 30
+
+test "a shortened report is the whole one, less its widest near misses" (
+  drawn: sketches.Furnished,
+  clearance_mm: u8,
+  top: SmallTop,
+) {
+  wanted = Thousandths.units(1000 * Int(clearance_mm))
+  model = ride.build(Design { ..drawn.build().design, clearance_mm: wanted })
+  expect report_on(model, top: top) == shortened(report_on(model), top)
 }
