@@ -14,7 +14,7 @@ import ./report
 import ./ride { Ride, SampleMs, Seat, SharedName }
 import ./schedule { NoSlowdown }
 
-type Top = big.Integer where it.sign() > 0, "must be at least 1"
+type Positive = big.Integer where it.sign() > 0, "must be at least 1"
 
 // Previews a fairground ride that's built from arms turning on arms.
 data Options {
@@ -22,7 +22,7 @@ data Options {
   out: cli.File?,  // save an animated SVG here
   seat: Text?,  // show the view from this seat, as the report names it (default: the first)
   sample_ms: SampleMs = 2,  // check clearances every N milliseconds
-  top: Top?,  // list just the N tightest findings, but never leave out a clash
+  top: Positive?,  // list just the N tightest findings, but never leave out a clash
 }
 
 Options is cli.Cli {

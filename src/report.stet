@@ -8,6 +8,9 @@ import ./schedule { Drive, Schedule }
 
 pub const hidden_clash_warning = "WARNING: that's enough to hide a clash."
 
+// How many findings the report is asked to list.
+pub type Top = Int where it >= 1
+
 // The start of a line that names two parts. The last space keeps "Car 10" from passing for "Car 1".
 pub spec fn clash_words(ride: Ride, first: Int, second: Int) -> [u8] {
   if not (0 <= first < ride.parts.size and 0 <= second < ride.parts.size) { return [] }
@@ -26,7 +29,7 @@ pub spec fn names_all_clashes(report: [u8], ride: Ride, survey: Survey) -> Bool 
   }
 }
 
-pub fn text(ride: Ride, survey: Survey, peaks: [Peak], top: Int? = none) -> Text {
+pub fn text(ride: Ride, survey: Survey, peaks: [Peak], top: Top? = none) -> Text {
   claim names_all_clashes(result.bytes, ride, survey)
 
   counts = "{ride.cars.size.with_noun("car", "cars")}, {ride.seats.size.with_noun("seat", "seats")}"
@@ -127,8 +130,12 @@ pub fn force_scale(ride: Ride) -> Text {
   if scale == 1 { "on the model" } else { "at {thousandths(scale.units)} times the model's size" }
 }
 
-fn clearance_section(ride: Ride, survey: Survey, top: Int?) -> Text {
+fn clearance_section(ride: Ride, survey: Survey, top: Top?) -> Text {
   claim names_all_clashes(result.bytes, ride, survey)
+
+  // The heading and the warning are there whatever `top` is.
+  claim result.bytes.starts_with(clearance_heading(survey).bytes)
+  claim if survey.could_hide_clash(ride) { result.bytes.contains(hidden_clash_warning.bytes) }
 
   var section = "{clearance_heading(survey)}.\n"
   if survey.approaches.is_empty() { return section }
@@ -179,6 +186,12 @@ pub fn findings(ride: Ride, survey: Survey) -> List<Finding> {
     }
   }
 
+  // The clashes come first.
+  claim result.size >= survey.having(:clash).size
+  claim every at, approach in survey.having(:clash) {
+    result[at] == finding(ride, approach, :clash)
+  }
+
   // No other pair is called a clash.
   claim every line in result {
     if line.verdict == :clash {
@@ -194,8 +207,36 @@ pub fn findings(ride: Ride, survey: Survey) -> List<Finding> {
 
 data Shortlist { listed: List<Finding>, left_out: Int }
 
-// The `top` tightest findings, or every clash if there are more of those. A clash is always named.
-fn shortlist(ride: Ride, survey: Survey, top: Int?) -> Shortlist {
+// The `top` tightest findings, or every clash if there are more of those.
+fn shortlist(ride: Ride, survey: Survey, top: Top?) -> Shortlist {
+  // The list is the start of the whole one, and only `top` shortens it.
+  claim result.listed == findings(ride, survey).first_items(result.listed.size)
+  claim if top is none { result.left_out == 0 }
+
+  // What's listed and what's left out add up to the heading's counts.
+  spec clashes = survey.having(:clash).size
+  spec counted = clashes + survey.having(:near_miss).size
+  claim if counted > 0 {
+    result.listed.size + result.left_out == counted
+  } else {
+    result.left_out == 0
+  }
+
+  // It's as long as was asked, and only clashes make it longer.
+  claim if top is some(wanted) {
+    result.listed.size >= min(wanted, counted)
+      and every at, line in result.listed { at < wanted or line.approach.gap <= 0 }
+  }
+
+  // No clash is left out.
+  claim every approach in survey.approaches {
+    if approach.gap <= 0 {
+      any line in result.listed {
+        line.text.bytes.starts_with(clash_words(ride, approach.first, approach.second))
+      }
+    }
+  }
+
   var listed = findings(ride, survey)
   total = listed.size
   if top is some(wanted) { listed.truncate(max(wanted, survey.having(:clash).size)) }

@@ -1,6 +1,6 @@
 import ./sketches
 
-fn report_on(ride: Ride, step_ms: Int = 100, top: Int? = none) -> Text {
+fn report_on(ride: Ride, step_ms: Int = 100, top: Top? = none) -> Text {
   text(ride, clearance.survey(ride, step_ms), forces.peaks(ride, step_ms), top)
 }
 
