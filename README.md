@@ -147,7 +147,10 @@ Proved, for every ride file that's accepted, starting from its design as it was 
 - If a checked pair's measured gap is zero or less at any sample, the printed report says "CLASH"
   with both names, unless printing itself fails. A run that doesn't stop with 2 or 3 then exits with 1.
   If no gap ever is, it exits with 4 if some measured gap is within the blind spot, and with 0 if
-  none is.
+  none is. All of that holds whatever `--top` is.
+- The findings that are chosen for `--top N` are the first of the whole list. There are N if the ride
+  has that many, and any beyond N are clashes. With the number that's left out, they add up to the
+  heading's counts. Reading N, and printing the near misses and that number, are only tested.
 
 Also proved: the picture is the only file that's ever written. It's written only after the ride file
 was accepted, and after the system has said that `-o` names a different file, which isn't standard
@@ -164,6 +167,7 @@ Only tested:
 - Measuring a gap, near misses, and the times and sizes that the report gives. The pairs, their gaps
   and their order are compared with a plain model, on drawn rides with every kind of part.
 - That columns, posts, the fence and widths don't change the plan, the forces or two cars' gap.
+- That `--top` changes nothing else in the report, and nothing in the picture.
 - That a ride which can't land is refused within two seconds, and which wheel is named.
 - That an `-o` which is standard output is refused before the report is printed.
 - Parsing and refusing a ride file, making up the parts' names, and the rest of the report's wording.
