@@ -126,57 +126,60 @@ These pairs **aren't checked**, and can pass through each other without being re
 
 ## What's proved, and what's tested
 
-Proved, for every ride file that's accepted, starting from its design as it was parsed:
+Proved, for every ride that's accepted:
 
-- Every copy of every wheel is built, and has a drive with that wheel's own speed, wait, braking
-  limit and loading positions. Every copy of every car, column and arm is built, at its own size.
-- Every car, column, post and fence is among the parts that are sampled, at its own size. So is every
-  arm, if the ride has any column, post or fence.
-- No two seats have the same name, and nor do two of those parts.
-- Just the pairs under "What's checked" are sampled, given each part's axle and how deeply it's
-  nested. Working those two out is only tested. Every two cars are sampled, whatever else is there.
+- No wheel, car, column or arm is left out, however often it's repeated. Each wheel is planned with
+  its own speed, wait, braking limit and loading positions.
+- Every car, column, post and fence is sampled, with its own radius. So is every arm, with its own
+  width, if the ride has any column, post or fence.
+- No two seats have the same name, and nor do two parts that are sampled.
+- The pairs under "What's checked" are sampled, and no others. That always includes every two cars.
+  A column's pairs depend on each part's axle and how deeply it's nested, which are only tested.
 - In the plan, each wheel takes `start_s` to start. The cruise begins as the last one reaches its
   speed, and lasts `cruise_s`.
 - The plan lands each wheel exactly on a loading position as the ride ends.
-- Between any two moments of its planned braking, no wheel loses speed faster than its limit.
-- No shorter slowdown, in whole milliseconds and no less than `stop_s`, could do both with this
-  shape of braking. Planning gives up only if no slowdown of up to a day could.
+- In the plan, no wheel ever loses speed faster than its braking limit.
+- No shorter slowdown, in whole milliseconds and no less than `stop_s`, could land every wheel within
+  its limit, with braking that eases in and out in the same way. Planning gives up only if no
+  slowdown of up to a day could.
 - The repeat time is exact. The file's wheels have all made whole turns at its multiples, and at no
   other time.
 - The samples run from the ride's start to its end, at most `--sample-ms` apart.
-- If a checked pair's measured gap is zero or less at any sample, the printed report says "CLASH"
-  with both names, unless printing itself fails. A run that doesn't stop with 2 or 3 then exits with 1.
-  If no gap ever is, it exits with 4 if some measured gap is within the blind spot, and with 0 if
-  none is. All of that holds whatever `--top` is.
-- The findings that are chosen for `--top N` are the first of the whole list. There are N if the ride
-  has that many, and any beyond N are clashes. With the number that's left out, they add up to the
-  heading's counts. Reading N, and printing the near misses and that number, are only tested.
+- If a checked pair's measured gap is zero or less at any sample, the report says "CLASH" with both
+  names, whatever `--top` is, unless printing itself fails.
+- A run that doesn't stop with 2 or 3 exits with 1 if there's such a clash. If there's none, it exits
+  with 4 if some measured gap is within the *blind spot*, and otherwise with 0. The blind spot is the
+  report's figure for how much smaller a gap could be between samples.
+- `--top N` picks from the start of the whole list of findings. It picks N if there are that many, and
+  any beyond N are clashes. Those picked and those left out add up to all the clashes and near misses.
+  That the list has the tightest first is only tested.
 
 Also proved: the picture is the only file that's ever written. It's written only after the ride file
-was accepted, and after the system has said that `-o` names a different file, which isn't standard
-output unless it's `/dev/null`. A preview with `-o` exits with 0, 1 or 4 only if that file was saved.
+was accepted, and after the system has said that `-o` isn't the ride file, and isn't standard output
+unless it's `/dev/null`. A preview with `-o` exits with 0, 1 or 4 only if that file was saved.
 
 The proofs stop where floating point begins, and don't rule out a panic or running out of memory.
 Only tested:
 
 - That the motion follows the plan. Each wheel's angle adds up from its speed, it brakes within its
   limit, and every car ends on a platform.
-- Where each arm, car and seat is, against a plain model of the ride file, and that the forces are
-  those of each seat's path. On rides of up to 120 rpm, no force passes a seat's peak by 1%, however
-  quick the ramps.
-- Measuring a gap, near misses, and the times and sizes that the report gives. The pairs, their gaps
-  and their order are compared with a plain model, on drawn rides with every kind of part.
+- Each arm's length, and where each part and seat is, against a plain model of the ride file.
+- That the forces are those of each seat's path. On rides of up to 120 rpm, no force passes a seat's
+  peak by 1%, however quick the ramps.
+- Measuring a gap, and finding the near misses. The pairs, their gaps and their order are compared
+  with a plain model, on random rides with every kind of part.
+- That no gap shrinks between samples by more than the blind spot. So what exit code 0 says about the
+  time between samples is only tested too.
+- That the report prints the figures that were worked out, such as the repeat time, the slowdown, the
+  gaps, the heading's counts and the number that's "not listed", and that it prints the near misses.
 - That columns, posts, the fence and widths don't change the plan, the forces or two cars' gap.
-- That `--top` changes nothing else in the report, and nothing in the picture.
+- That the report follows `--top`, which changes nothing else in it, and nothing in the picture.
 - That a ride which can't land is refused within two seconds, and which wheel is named.
 - That an `-o` which is standard output is refused before the report is printed.
-- Parsing and refusing a ride file, making up the parts' names, and the rest of the report's wording.
+- Reading the ride file and the options, refusing their mistakes, and making up the parts' names.
+- That the report and the picture warn of a hidden clash together.
 - The picture. Tests play its animation with a small viewer of their own, and compare the arms,
   roofs, columns, posts, fence, arrows, trails, alerts, inset, charts, clock and scale bar with the
   motion, mostly on the examples. Where Chromium is installed, test/browser.py checks in it that the
   labels and posts' names fit, that the key is readable, and that one car and the clock move as they
   should. No test looks at the scenery.
-
-Clearances are sampled, so the report says how much smaller a gap could be between samples, which is
-the blind spot. That no gap shrinks by more is only tested, so the same goes for what exit code 0
-says about the time between samples. That the report and the picture warn together is tested too.
