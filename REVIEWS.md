@@ -49,3 +49,55 @@ README.md gives each of these as a rule or a limit, but each could hurt a user.
 - README.md says that wheels nest "up to about 40 deep". 128 are accepted, and 129 are refused.
 - With a 900 s cruise in examples/crowded.json, Chromium drew some of the faint whole paths about as
   bright as the trails. At 1.5 times the pixel density they were faint again.
+
+## 2027-01-08, second review, at 2f63db9: no bug found
+
+### What was tried
+- 150 random rides played in Chromium, each from a random `--seat`, at 25 moments in the first and
+  fourth loops. The seats, scale bar, arrows, gaze, clock and cars' clash alerts agreed with a separate
+  model. So did the inset's ball, lantern, cottages and their order, columns and posts.
+- Pictures of an hour's ride, 144 cars, 360 seats and 2,000 posts. Each was made within 12 s.
+- About 90 odd spellings of speeds, numbers, colors and names, with repeated fields, nulls and other
+  encodings. Each was read rightly or refused, and every picture was well-formed XML.
+- Saves that were cut short or interrupted, which kept the old picture. Two runs saving to one file,
+  a closed standard output, and `-o` as a folder or as the ride file on standard input.
+- Wheels that mesh, cancel, share an axle, stand still, creep or turn at 6,000 rpm.
+
+### For the owner to decide
+Each follows the rules in README.md and NOTES.md, but could hurt a user. The first review's three
+questions are still open.
+
+1. **The slowdown that the program chooses can cause a clash.** These two wheels mesh like an egg
+   beater, and are 54.853 mm clear while they keep in step. The plan brakes one for 12 s and the other
+   for 6 s, so "Hut 1.1 and Hut 2.1 overlap by 26.052 mm at 23.596 s". Braking both for 6 s would land
+   them clear, in the same time and within their limits. The clash is reported, but nothing says that
+   the design could work. Should wheels be able to keep in step as they brake?
+
+   ```json
+   {"name": "R", "program": {"start_s": 4, "cruise_s": 10, "stop_s": 15},
+    "wheel": {"name": "base", "rpm": 0, "braking_limit": 3, "arms": [
+      {"length_mm": 60, "wheel": {"name": "a", "rpm": 10, "braking_limit": 10, "repeat": 2,
+        "loading_positions": 2, "arms": [{"length_mm": 100, "car": {"name": "Hut", "radius_mm": 15}}]}},
+      {"length_mm": 60, "wheel": {"name": "b", "rpm": -10, "braking_limit": 10, "repeat": 2,
+        "angle_deg": 90, "arms": [{"length_mm": 100, "car": {"name": "Hut", "radius_mm": 15}}]}}]}}
+   ```
+
+2. **A near miss can hide between samples, with no warning.** With `--sample-ms 50`, this ride has
+   "0 near misses" and a closest gap of 40.093 mm. At the default step, it has a near miss of
+   39.465 mm, "too close 8 times". The only hint is the usual note on sampling. Should there be a
+   warning, as there is for a hidden clash?
+
+   ```json
+   {"name": "R", "clearance_mm": 40, "program": {"start_s": 4, "cruise_s": 10, "stop_s": 5},
+    "posts": [{"name": "pole", "x_mm": 27, "y_mm": 248, "radius_mm": 5}],
+    "wheel": {"name": "w", "rpm": 30, "braking_limit": 20,
+      "arms": [{"length_mm": 200, "car": {"name": "Hut", "radius_mm": 5}}]}}
+   ```
+
+### Harmless
+- Late in a long, fast ride, Chromium draws a bright trail away from its seat. For one car on a 200 mm
+  arm at 30 rpm, with an hour's cruise, it's 2 pixels off at 900 s, 74 at 2,700 s and across the deck at
+  3,500 s. The SVG's own distances add up. An hour of examples/cottages.json was at most 6 pixels off.
+- The faint paths that the first review saw turn bright do so with just a 180 s cruise in
+  examples/fenced.json.
+- `"rpm": true` is refused with "must be a string", though a number will do.
