@@ -11,7 +11,8 @@ pub data Part {
   index: Int = 0,     // Its place among the ride's cars, arms or posts. A column has its hub's.
   width: Int,         // A round part's is its diameter.
   axle: Int? = none,  // The wheel's axle that it's on, if any.
-  depth: Int = 0,     // How deeply a column's or an arm's wheel is nested.
+  hub: Int? = none,   // The copy of a wheel that it belongs to, unless it's a post or the fence.
+  depth: Int = 0,     // How deeply that wheel is nested.
 }
 
 pub spec fn Part.stands_for(self, kind: Kind, index: Int, width: Int) -> Bool {
@@ -22,6 +23,10 @@ pub spec fn Part.stands_for(self, kind: Kind, index: Int, width: Int) -> Bool {
 spec fn Part.is_checked_against(self, other: Part) -> Bool {
   if @kind is :car and other.kind is :car { return true }
   if other.kind is :post | :fence { return @kind is :car | :column | :arm }
+  if @kind is :car and other.kind is :arm {
+    return other.depth >= @depth and other.hub != @hub and other.axle != @axle
+  }
+
   @kind is :column
     and @axle != other.axle
     and (other.kind is :car | :column or other.depth >= @depth)
@@ -31,6 +36,12 @@ spec fn Part.is_checked_against(self, other: Part) -> Bool {
 pub fn is_checked(first: Part, second: Part) -> Bool {
   claim if Int(first.kind) <= Int(second.kind) {
     result == (first.is_checked_against(second) or second.is_checked_against(first))
+  }
+
+  // Nothing can hit a car unseen. What isn't checked is joined to the car, or passes underneath it.
+  claim if first.kind is :car and not result {
+    second.kind is :column | :arm
+      and (first.hub == second.hub or first.axle == second.axle or second.depth < first.depth)
   }
 
   match (first.kind, second.kind) {

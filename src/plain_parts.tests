@@ -85,6 +85,11 @@ fn Plain.is_fixed(self) -> Bool { @kind == "post" or @kind == "fence" }
 fn Plain.is_checked_against(self, other: Plain) -> Bool {
   if @kind == "car" and other.kind == "car" { return true }
   if other.is_fixed() { return not @is_fixed() }
+  if @kind == "car" and other.kind == "arm" {
+    (wheel, other_wheel) = (@number[..@number.size - 1], other.number[..other.number.size - 1])
+    return other_wheel.size >= wheel.size and other_wheel != wheel and other.axle != @axle
+  }
+
   if @kind != "column" or @axle == other.axle { return false }
   other.kind != "arm" or other.number.size - 1 >= @number.size
 }
@@ -109,11 +114,7 @@ test "the parts, the pairs, their gaps and their order match the plain reading" 
   end_ms = model.schedule.end_ms
   moments = List.filled_by(end_ms / 700 + 2, step => plain_parts(model, min(step * 700, end_ms)))
   parts = moments[0]
-
-  // A ride doesn't list its arms if it has nothing that they could be checked against.
-  is_bare = parts.all(part => part.kind == "car" or part.kind == "arm")
-  listed = parts.filter(part => part.kind == "car" or not is_bare)
-  expect model.parts.map(part => part.name) == listed.map(part => part.name)
+  expect model.parts.map(part => part.name) == parts.map(part => part.name)
 
   var gaps = Map<(Int, Int), F64>()
   for second, later in parts {

@@ -79,8 +79,7 @@ spec fn lists_all(parts: [Part], design: Design, hubs: [Hub], arms: [Arm], cars:
     and (every at, hub in hubs {
       if hub.column_radius is some(radius) { lists(parts, :column, at, 2 * radius.units) }
     })
-    and (parts.size == cars.size
-      or every at, arm in arms { lists(parts, :arm, at, arm.width.units) })
+    and (every at, arm in arms { lists(parts, :arm, at, arm.width.units) })
     and (every at, post in design.posts { lists(parts, :post, at, 2 * post.radius_mm.units) })
     and (design.fence_radius_mm is not some(fence) or lists(parts, :fence, 0, 2 * fence.units))
 }
