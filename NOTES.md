@@ -17,10 +17,11 @@
 7. Exit code 0 means that no checked pair touches, at a sample or between samples.
 8. The picture warns of a hidden clash exactly when the report does, and its clock, seconds and
    scale bar are true to the motion that is shown.
-9. No two seats have the same name. Nor do two parts of a ride with any column, post or fence.
+9. No two seats have the same name. Nor do two parts.
 10. Columns, posts, the fence and arms' widths never change the plan or the forces, and never remove
     a clash between cars.
-11. On a ride with no column, post or fence, only cars are checked, and a car may share an arm's name.
+11. On every ride, a car is checked against every other part, except its own wheel's arms, arms that
+    pass underneath, and the columns and arms on its own axle.
 12. The findings that are listed and the number that's left out add up to the heading's counts.
     Without `--top`, the report leaves none out.
 13. `--top` changes only the report's list of findings and its "more not listed" line. The heading,

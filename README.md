@@ -87,11 +87,12 @@ is refused.
 
 Cars, columns, arms, posts and the fence are all *parts*. "arm 2.1" carries Rose 2.1. A column is
 "main column", or "column 2" for the wheel on arm 2. A post has its given name, and the fence is
-"fence". A ride with any column, post or fence is refused if two parts would get the same name.
+"fence". A ride is refused if two parts would get the same name.
 
 ## What's checked
 
 - Every two cars.
+- Each car against the arms of each wheel that's nested at least as deeply as the one that carries it.
 - Each car, column and arm against each post and the fence. The gap to the fence is its radius less
   the part's farthest reach from the middle, so a part that's wholly outside clashes.
 - Each column against each car and each other column.
@@ -99,8 +100,10 @@ Cars, columns, arms, posts and the fence are all *parts*. "arm 2.1" carries Rose
 
 These pairs **aren't checked**, and can pass through each other without being reported:
 
-- An arm and a car, or two arms.
-- A column and the arms of a wheel that's nested less deeply than its own, which pass underneath.
+- Two arms.
+- A car or a column, and the arms of a wheel that's nested less deeply than its own, which pass
+  underneath.
+- A car and the arms of the very copy of a wheel that carries it, or any arms on its own axle.
 - A column and anything on its own axle. Wheels and cars that are joined only by arms of length 0
   share an axle, and a wheel's column and arms are on that wheel's axle.
 - Two posts, or a post and the fence.
@@ -131,10 +134,11 @@ Proved, for every ride that's accepted:
 - No wheel, car, column or arm is left out, however often it's repeated. Each wheel is planned with
   its own speed, wait, braking limit and loading positions.
 - Every car, column, post and fence is sampled, with its own radius. So is every arm, with its own
-  width, if the ride has any column, post or fence.
-- No two seats have the same name, and nor do two parts that are sampled.
+  width.
+- No two seats have the same name, and nor do two parts.
 - The pairs under "What's checked" are sampled, and no others. That always includes every two cars.
-  A column's pairs depend on each part's axle and how deeply it's nested, which are only tested.
+  A column's pairs, and those of a car and an arm, depend on each part's wheel, its axle and how deeply
+  it's nested, which are only tested.
 - In the plan, each wheel takes `start_s` to start. The cruise begins as the last one reaches its
   speed, and lasts `cruise_s`.
 - The plan lands each wheel exactly on a loading position as the ride ends.

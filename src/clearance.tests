@@ -26,19 +26,28 @@ table Flyby    | post_radius: Str | gap: Int | verdict: Verdict {
 test "a car that passes a post" {
   case = each(Flyby.all)
   found = survey(flyby(case.post_radius), 2)
-  expect found.having(case.verdict) is [approach] and approach.gap == case.gap
+
+  // Moon's arm ends in the middle of Moon, and so stays clear.
+  expect found.approaches is [cars, arm] and cars.gap == case.gap and arm.gap == case.gap + 20_000
+  expect found.having(case.verdict)
+    == found.approaches.first_items(if case.verdict == :clear { 2 } else { 1 })
   expect found.approaches[0].at_ms == 3000
   expect found.meetings(found.approaches[0]) == if case.verdict == :clear { 0 } else { 3 }
 }
 
-test "each pair's gap matches a plain search" (sketch: Sketch) {
+// plain_parts.tests covers the other pairs.
+fn between_cars(ride: Ride, found: Survey) -> List<Approach> {
+  found.approaches.filter(approach => approach.second < ride.cars.size)
+}
+
+test "every two cars' gap matches a plain search" (sketch: Sketch) {
   ride = sketch.build()
   if ride.cars.size > 30 { return }
   moments = List.filled_by(ride.schedule.end_ms / 700 + 1, step => ride.at(step * 700))
     + [ride.at(ride.schedule.end_ms)]
-  found = survey(ride, 700)
-  expect found.approaches.size == ride.cars.size * (ride.cars.size - 1) / 2
-  for approach in found.approaches {
+  found = between_cars(ride, survey(ride, 700))
+  expect found.size == ride.cars.size * (ride.cars.size - 1) / 2
+  for approach in found {
     distances = moments.map(moment => {
       (a, b) = (moment.cars[approach.first].position, moment.cars[approach.second].position)
       (a.x - b.x).hypot(a.y - b.y)
@@ -61,7 +70,7 @@ test "spells are the runs of samples in which cars of unlike sizes are too close
   found = survey(ride, 20)
   expect found.approaches.count(approach => not approach.spells.is_empty()) == 4
   expect found.approaches.map(approach => approach.gap).is_sorted()
-  for approach in found.approaches {
+  for approach in between_cars(ride, found) {
     reach = F64(ride.cars[approach.first].radius) + F64(ride.cars[approach.second].radius)
     var spells = List<Spell>(), was_close = false, was_touching = false
     for step, moment in moments {

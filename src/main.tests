@@ -395,11 +395,13 @@ test "a column clashes with cars, and with arms that are nested at least as deep
       Rose 1.1: 0.062 g at 6.222 s (top speed on the model 314 mm/s)
       Tower 2.1: 0.013 g at 6.488 s (top speed on the model 63 mm/s)
 
-    Clearance: 4 clashes and 0 near misses, with 5 mm wanted.
+    Clearance: 6 clashes and 0 near misses, with 5 mm wanted.
       CLASH: Rose 1.1 and column 2 overlap by 23 mm at 1.5 s (too close 3 times)
       CLASH: main column and arm 1.1 overlap by 23 mm at 1.5 s (too close 3 times)
       CLASH: Rose 1.1 and Tower 2.1 overlap by 19 mm at 1.5 s (too close 3 times)
+      CLASH: Rose 1.1 and arm 2.1 overlap by 15 mm at 1.5 s (too close 3 times)
       CLASH: column 2 and arm 1.1 overlap by 11 mm at 1.5 s (too close 3 times)
+      CLASH: Tower 2.1 and arm 1.1 overlap by 7 mm at 1.5 s (too close 3 times)
       Sampled every 2 ms. A gap may be up to 1.131 mm less in between.
 
     """)
@@ -459,7 +461,7 @@ fn posts_named(names: [Str]) -> Text {
 const a_fence = `"fence_radius_mm": 300,`
 const a_column = `"column_radius_mm": 5,`
 
-test "a ride with a column, post or fence is refused if two parts share a name" with scenarios {
+test "a ride is refused if two parts share a name" with scenarios {
   (source, name) = each(
     (spinner(posts_named(["Rose 1"])), "Rose 1"),
     (spinner(posts_named(["arm 1"])), "arm 1"),
@@ -468,6 +470,11 @@ test "a ride with a column, post or fence is refused if two parts share a name" 
     (spinner(posts_named(["main column"]), a_column), "main column"),
     (spinner(a_fence, car: "arm"), "arm 1"),
     (spinner("", a_column, car: "arm"), "arm 1"),
+    (spinner("", car: "arm"), "arm 1"),
+    (
+      spinner(posts_named([]), car: "arm").replace(`"length_mm"`, `"width_mm": 8, "length_mm"`),
+      "arm 1",
+    ),
   )
 
   with_tool(() => {
@@ -479,13 +486,8 @@ test "a ride with a column, post or fence is refused if two parts share a name" 
   })
 }
 
-test "a part may have the name of one that isn't there, or isn't checked" with scenarios {
-  source = each(
-    spinner(posts_named(["fence", "main column", "arm 2", "Rose"])),
-    spinner("", car: "arm"),
-    spinner(posts_named([]), car: "arm").replace(`"length_mm"`, `"width_mm": 8, "length_mm"`),
-  )
-
+test "a part may have the name of one that isn't there" with scenarios {
+  source = spinner(posts_named(["fence", "main column", "arm 2", "Rose"]))
   with_tool(() => {
     write_file("names.json", source)
     expect run_command("names.json").exit_code == 0

@@ -48,6 +48,8 @@ pub fn is_checked(first: Part, second: Part) -> Bool {
     (:car, :car) => true
     (:car | :column | :arm, :post | :fence) => true
     (:car | :column, :column) => first.axle != second.axle
+    (:car, :arm) =>
+      first.axle != second.axle and first.depth <= second.depth and first.hub != second.hub
     (:column, :arm) => first.axle != second.axle and first.depth <= second.depth
     else => false
   }

@@ -151,5 +151,5 @@ test "other parts change nothing about the plan, the forces or any two cars" (dr
   expect full.schedule == bare.schedule and forces.peaks(full, 90) == forces.peaks(bare, 90)
   expect clearance.blind_spot_mm(full, 90) == clearance.blind_spot_mm(bare, 90)
   expect clearance.survey(full, 90).approaches.filter(approach => approach.second < full.cars.size)
-    == clearance.survey(bare, 90).approaches
+    == clearance.survey(bare, 90).approaches.filter(approach => approach.second < bare.cars.size)
 }

@@ -44,7 +44,7 @@ pub type Ride {
   pub readonly arms: List<Arm>,
   pub readonly cars: List<Car>,
   pub readonly seats: List<Seat>,
-  pub readonly parts: List<Part>,  // Just the cars, if the ride has no column, post or fence.
+  pub readonly parts: List<Part>,
 }
   claim @schedule.follows(@design)
 
@@ -261,25 +261,31 @@ fn Assembly.parts(self, design: Design) -> List<Part> {
   for index, car in @cars {
     invariant are_in_order(parts, :car)
 
-    width = 2 * car.radius.units
-    parts.push(Part { name: car.name, kind: :car, index, width, axle: car.mount.axle })
+    Mount { hub, axle, .. } = car.mount
+    (name, width) = (car.name, 2 * car.radius.units)
+    parts.push(Part { name, kind: :car, index, width, axle, hub, depth: @hubs[hub].depth })
   }
-
-  // Arms aren't checked against cars or each other.
-  has_column = @hubs.any(hub => hub.column_radius is not none)
-  if not has_column and design.posts.is_empty() and design.fence_radius_mm is none { return parts }
 
   for index, hub in @hubs {
     radius = hub.column_radius else continue
     name: Text = if hub.mount is none { "main column" } else { "column {hub.number}" }
     width = 2 * radius.units
-    parts.push(Part { name, kind: :column, index, width, axle: hub.axle, depth: hub.depth })
+    parts.push(Part {
+      name,
+      kind: :column,
+      index,
+      width,
+      axle: hub.axle,
+      hub: index,
+      depth: hub.depth,
+    })
   }
 
   for index, arm in @arms {
-    hub = @hubs[arm.end.hub]
+    hub = arm.end.hub
+    Hub { axle, depth, .. } = @hubs[hub]
     (name, width) = ("arm {arm.number}", arm.width.units)
-    parts.push(Part { name, kind: :arm, index, width, axle: hub.axle, depth: hub.depth })
+    parts.push(Part { name, kind: :arm, index, width, axle, hub, depth })
   }
 
   for index, post in design.posts {

@@ -55,11 +55,6 @@ pub fn Film.reach(self) -> F64 {
   var reach = 0.0
   for frame in @frames {
     for part in @ride.parts { reach = max(reach, @ride.shape(part, frame).reach_mm()) }
-
-    // Arms are drawn even on a ride where they aren't among the parts.
-    for arm in @ride.arms {
-      reach = max(reach, frame.end_of(arm).length() + F64(arm.width) / 2.0)
-    }
   }
 
   reach

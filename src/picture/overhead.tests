@@ -227,27 +227,33 @@ test "cars that are always close are shown to clash only when they touch" {
     == [1, 2, 1, 2, 1]
 }
 
-// The alert that a sketch's car has earned at one moment, or 0. Its cars are all 40 mm across.
-fn earned_alert(cars: [Body], car: Int) -> Int {
+// The alert that a sketch's part has earned at one moment, or 0. Its cars are all 40 mm across, and
+// its arms have no width.
+fn earned_alert(model: Ride, pairs: [Approach], frame: ride.Snapshot) -> Int {
   var worst = 0
-  for other, body in cars {
-    if other == car { continue }
-    gap = (body.position - cars[car].position).length().round_to(3) - 40.0
+  for pair in pairs {
+    (car, other) = (frame.cars[pair.first].position, model.shape(model.parts[pair.second], frame))
+    line = other.to - other.from
+    along = (car - other.from).dot(line) / max(line.length_squared(), 1e-9)
+    distance = (other.from.mix(other.to, along.clamp(0.0, 1.0)) - car).length().round_to(3)
+    gap = distance - if other.kind is :car { 40.0 } else { 20.0 }
     worst = max(worst, if gap <= 0.0 { 2 } else if gap < 5.0 { 1 } else { 0 })
   }
 
   worst
 }
 
-test "an alert is no milder than its car's gap, and no worse than a gap close in time" (
+test "an alert is no milder than its part's gap, and no worse than a gap close in time" (
   sketch: Sketch,
 ) {
   model = sketch.build()
   if model.cars.size > 12 { return }
   shot = film.shoot(model)
   margin = 200.ceil_div(shot.timeline.frame_ms) + 1
-  for car, alerts in alerts_by_part(shot, clearance.survey(model, shot.timeline.frame_ms)) {
-    earned = shot.frames.map(frame => earned_alert(frame.cars, car))
+  survey = clearance.survey(model, shot.timeline.frame_ms)
+  for part, alerts in alerts_by_part(shot, survey) {
+    pairs = survey.approaches.filter(pair => pair.first == part or pair.second == part)
+    earned = shot.frames.map(frame => earned_alert(model, pairs, frame))
     for frame, alert in alerts {
       expect (alert else 0) >= earned[frame]
       expect earned[max(frame - margin, 0)..min(frame + margin + 1, earned.size)].has(alert else 0)
