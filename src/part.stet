@@ -63,7 +63,7 @@ pub data Shape { kind: Kind, from: Point, to: Point, width: Int }
 pub inline fn gap_between(first: Shape, second: Shape) -> Int {
   widths = first.width + second.width
 
-  // Nearly all of a large ride's time goes on pairs of cars, so they skip the other cases.
+  // Much of a large ride's time goes on pairs of cars, so they skip the other cases.
   if second.kind is :car {
     return whole(1000.0 * (first.to - second.to).length()) - (widths >> 1)
   }
@@ -84,7 +84,7 @@ pub fn Shape.reach_mm(self) -> F64 { @farthest_end() + @radius_mm() }
 fn Shape.farthest_end(self) -> F64 { max(@from.length(), @to.length()) }
 
 // How far a point is from the nearest one between the shape's ends.
-fn Shape.line_distance(self, point: Point) -> F64 {
+inline fn Shape.line_distance(self, point: Point) -> F64 {
   (line, offset) = (@to - @from, point - @from)
   along = offset.dot(line)
   if along <= 0.0 { return offset.length() }
@@ -94,7 +94,7 @@ fn Shape.line_distance(self, point: Point) -> F64 {
 
 // What's left of a distance without half of `widths`. Rounding keeps two parts that are a fixed
 // distance apart from flickering between verdicts.
-fn rounded_gap(distance_mm: F64, widths: Int) -> Int {
+inline fn rounded_gap(distance_mm: F64, widths: Int) -> Int {
   // An odd width leaves half a micrometer. A shade less is taken, or noise would break the tie.
   odd_half = if (widths & 1) == 0 { 0.0 } else { 0.4999 }
   whole(1000.0 * distance_mm - odd_half) - (widths >> 1)

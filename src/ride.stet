@@ -26,7 +26,10 @@ pub data Hub {
 }
 
 // Arms are numbered as cars are. One comes just before those of the wheel that it carries.
-pub data Arm { number: Text, end: Mount, width: design.Length }
+pub data Arm { number: Text, end: Mount, width: design.Length, load: Load }
+
+// What an arm carries, by its place among the ride's cars or hubs.
+pub type Load = car(Int) | hub(Int)
 
 // A car's name ends with its number, such as 2.3 for the third arm of the wheel on the second.
 pub data Car { name: Text, number: Text, mount: Mount, radius: design.Radius, color: colors.Color? }
@@ -229,7 +232,8 @@ fn Assembly.add_wheel(edit self, wheel: Wheel, drive: Int, mount: Mount?, path: 
       angle = tau * F64(number) / F64(wheel.repeat * wheel.arms.size)
       offset = motion.heading(angle).scale(F64(arm.length_mm))
       end = Mount { hub, offset, angle, axle: if arm.length_mm == 0 { axle } else { none } }
-      @arms.push(Arm { number: "{path}{number + 1}", end, width: arm.width_mm })
+      load: Load = if arm.car is none { :hub(@hubs.size) } else { :car(@cars.size) }
+      @arms.push(Arm { number: "{path}{number + 1}", end, width: arm.width_mm, load })
       if arm.car is some(car) { @add_car(car, end, "{path}{number + 1}") }
       if arm.wheel is some(carried) {
         @add_wheel(carried, next_drive, end, "{path}{number + 1}.")
@@ -317,7 +321,12 @@ pub fn Ride.at_seconds(self, time: F64) -> Snapshot {
 
 fn Mount.body(self, hubs: [Body]) -> Body { hubs[@hub].carry(@offset, @angle) }
 
-pub fn Snapshot.end_of(self, arm: Arm) -> Point { arm.end.body(@hubs).position }
+fn Snapshot.end_of(self, arm: Arm) -> Point {
+  match arm.load {
+    :car(car) => @cars[car].position
+    :hub(hub) => @hubs[hub].position
+  }
+}
 
 // The seat's own x axis points the way that its rider faces.
 pub fn Snapshot.seat(self, seat: Seat) -> Body { @cars[seat.car].carry(seat.offset, seat.facing) }
