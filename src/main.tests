@@ -768,3 +768,44 @@ test "a car isn't checked against shallower arms, or those on its own axle" with
 
     """)
 }
+
+const jolt = `
+  { "name": "Jolt", "scale": 24, "program": { "start_s": 4.01, "cruise_s": 10, "stop_s": 1 },
+    "wheel": { "name": "w", "rpm": 4, "braking_limit": 1000, "repeat": 2,
+      "arms": [{ "length_mm": 100, "car": { "name": "Hut", "radius_mm": 30 } }] } }
+  `
+
+test "the picture warns of a stop that's too brief to draw" with scenarios {
+  report = """
+    Jolt: 2 cars, 2 seats
+
+    Cruise: the pattern repeats every 15 s.
+      w: 4 rpm, 1 turn in that time
+
+    Slowdown: from 14.01 s to 17.008 s, which is 1.998 s longer than asked.
+      w: brakes for the last 0.0060 s at up to 1000.000 rpm/s (limit 1000), and lands after 1 turn
+
+    Strongest sideways forces, at 24 times the model's size:
+      Hut 1: 25.628 g at 17.005 s (top speed on the model 42 mm/s)
+      Hut 2: 25.628 g at 17.005 s (top speed on the model 42 mm/s)
+
+    Clearance: 0 clashes and 0 near misses, with 5 mm wanted.
+      closest: Hut 1 and Hut 2 are 140 mm apart at 0 s
+      Sampled every 2 ms. A gap may be up to 0.084 mm less in between.
+
+    """
+  with_tool(() => {
+    write_file("jolt.json", jolt)
+    expect run_command("jolt.json -o ride.svg") == CommandResult { stdout: report }
+    expect read_file("ride.svg") is some(svg)
+      and svg.contains(">Too brief to draw: 25.628 g on Hut 1 at 17.005 s.<")
+  })
+}
+
+test "the same ride has no warning if it stops gently" with scenarios {
+  with_tool(() => {
+    write_file("gentle.json", jolt.replace(`"stop_s": 1`, `"stop_s": 5`))
+    expect run_command("gentle.json -o ride.svg").exit_code == 0
+    expect read_file("ride.svg") is some(svg) and not svg.contains("Too brief")
+  })
+}
