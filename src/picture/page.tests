@@ -1,5 +1,5 @@
 import ../forces
-import ../sketches { Sketch }
+import ../sketches { Abrupt, Sketch }
 import ./viewer
 
 fn page_for(ride: Ride) -> Text { draw(ride, clearance.survey(ride, 50), ride.seats[0]) }
@@ -102,4 +102,38 @@ fn expect_warning_as_reported(model: Ride, step_ms: Int) {
   } else {
     expect not shown.any(text => text.contains("WARNING"))
   }
+}
+
+test "the picture names the strongest of the report's peaks that its frames miss" (abrupt: Abrupt) {
+  model = abrupt.build()
+  if model.cars.size > 6 or model.schedule.end_ms > 60_000 { return }
+  (picture, peaks) = (viewer.show(model, model.seats[0]), forces.peaks(model, 10))
+  frames =
+    List.filled_by(picture.duration_ms / picture.frame_ms, at => model.at(at * picture.frame_ms))
+  lines = report.text(model, clearance.survey(model, 1000), peaks)
+    .lines()
+    .filter(line => line.contains(" g at "))
+    .map(line => copy line)
+
+  var strongest = 0.0, expected = List<Text>()
+  for index, seat in model.seats {
+    // The report's peaks are rounded to six places.
+    least_g = peaks[index].g - 0.0000005
+    if frames.any(frame => 1.1 * forces.felt(model, frame.seat(seat)).length() >= least_g) {
+      continue
+    }
+
+    [_, _, figure, "g", "at", time, ..] =
+      lines[index].words().list() else panic("not a seat's line")
+    if figure.to_float() is some(g) and g > strongest {
+      strongest = g
+      expected = ["Too brief to draw: {figure} g on {seat.name} at {time} s."]
+    }
+  }
+
+  expect force_warnings(picture).map(warning => warning.text) == expected
+}
+
+fn force_warnings(picture: viewer.Picture) -> List<viewer.Element> {
+  picture.elements.filter(element => element.text.starts_with("Too brief"))
 }
