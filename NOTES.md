@@ -26,6 +26,7 @@
     Without `--top`, the report leaves none out.
 13. `--top` changes only the report's list of findings and its "more not listed" line. The heading,
     the warning, the other sections, the picture and the exit code are the same for every N.
+14. The picture warns if any seat's peak is more than 10% above the strongest force drawn for it.
 
 ## Other rules
 - Wheels ease in and out of both starting and braking, so forces never jump.
@@ -70,6 +71,8 @@
 - The charts are marked in round numbers of seconds up to the ride's end, and not in the rest.
 - Peak forces are also sampled at least 32 times in each start and each braking, however short, and
   before anything has turned 2°, down to a step of 1 ms.
+- "Too brief to draw" names the first seat among the missed peaks that print alike, whatever `--seat`
+  is. A peak that's only 10% too high because it was rounded doesn't count.
 - Frames are 10 to 50 ms apart. As far as that allows, nothing turns more than 6° between two, and
   each start and braking gets ten.
 - An unknown field in the ride file is a mistake.

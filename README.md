@@ -125,7 +125,9 @@ These pairs **aren't checked**, and can pass through each other without being re
   first example makes a 127 MB picture.
 - **Frames** are at least 10 ms apart. Where nested speeds add up to over 100 rpm the animation cuts
   corners, and at 6,000 rpm a car seems to stand still. The jolt of a start or stop under 0.1 s may be
-  drawn too weak or not at all, though the report has it.
+  drawn too weak or not at all, though the report has it. If a seat's peak is more than 10% above the
+  strongest force that's drawn for it, a warning below the force chart gives the strongest such peak:
+  "Too brief to draw: 25.628 g on Hut 1 at 17.005 s."
 
 ## What's proved, and what's tested
 

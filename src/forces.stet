@@ -10,6 +10,9 @@ const samples_per_stage = 32
 // The strongest force on a seat, when that's first reached, and the seat's top speed on the model.
 pub data Peak { g: F64 = 0.0, at_ms: Int = 0, top_speed: F64 = 0.0 }
 
+// A peak has six decimal places, and rounding alone doesn't put it above another force.
+pub fn Peak.is_above(self, g: F64) -> Bool { @g - 0.0000005 > g }
+
 // The way that a rider is thrown, in the ground's axes. It's opposite to the seat's acceleration.
 // A larger ride at the same rpm accelerates more, in proportion to its size.
 pub fn felt(ride: Ride, seat: Body) -> Point {

@@ -151,7 +151,7 @@ fn run(options: Options) -> u8 {
 
   // Drawing can take a long time or run out of memory, so the report doesn't wait for it. Nor is
   // the picture given up because the report couldn't be printed.
-  claim before page.draw(_, _, _) { io.write_stdout called }
+  claim before page.draw(_, _, _, _) { io.write_stdout called }
   claim after clearance.survey(_, _) returned _ {
     if options.out is some(out) { save_picture(out) called }
   }
@@ -171,7 +171,8 @@ fn run(options: Options) -> u8 {
 
   survey = clearance.survey(model, options.sample_ms)
   top = options.top?.to_int()  // One that's too large for an Int leaves nothing out.
-  text = report.text(model, survey, forces.peaks(model, options.sample_ms), top)
+  peaks = forces.peaks(model, options.sample_ms)
+  text = report.text(model, survey, peaks, top)
   prove tells_of_clashes(model, options.sample_ms, text.bytes)
   prove has_gap_within(model, options.sample_ms, 0)
     == any approach in survey.approaches { approach.gap <= 0 }
@@ -183,7 +184,7 @@ fn run(options: Options) -> u8 {
   var print_error: io.Error? = none
   io.write_stdout(text) catch e { print_error = e }
   if options.out is some(out) {
-    save_picture(out, options.ride, page.draw(model, survey, rider))
+    save_picture(out, options.ride, page.draw(model, survey, peaks, rider))
   }
 
   if print_error is some(e) { fail Failure.write_failed("the report is incomplete: {e}") }

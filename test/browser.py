@@ -87,11 +87,14 @@ check_labels([
     named_ride("Mrs Pennyweather's Magnificent Revolving Village of Cottages", "Hut", [20, 15]),
 ])
 
-# The fullest page has more findings than it lists, and a warning about the car that stands apart.
+# The fullest page has more findings than it lists, a warning about the car that stands apart, and
+# another about its sudden start.
 fullest = named_ride("Village", "Honeysuckle Cottage", [20] * 12)
 fullest["wheel"]["arms"].append({"length_mm": 90, "car": {"name": "Post", "radius_mm": 5}})
+fullest["program"]["start_s"] = 0.001
 [labels] = check_labels([fullest], ["--sample-ms", str(2**63 - 1)])
-assert "WARNING: that's enough to hide a clash." in labels and "72 more not listed." in labels
+assert "WARNING: that's enough to hide a clash." in labels and "216 more not listed." in labels
+assert any(label.startswith("Too brief to draw: ") for label in labels)
 
 # Names of any length, in narrow and wide letters, with many wheels and long repeat times.
 rng = random.Random(1)

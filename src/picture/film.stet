@@ -60,14 +60,15 @@ pub fn Film.reach(self) -> F64 {
   reach
 }
 
+// The strongest force on this seat in any frame.
+pub fn Film.drawn_g(self, seat: Seat) -> F64 {
+  @frames.map(frame => forces.felt(@ride, frame.seat(seat)).length()).max()
+    else panic("a film has frames")
+}
+
 // The strongest force on any seat in any frame, which sets the scale of the arrows.
 pub fn Film.strongest_g(self) -> F64 {
   var strongest = faintest_g
-  for frame in @frames {
-    for seat in @ride.seats {
-      strongest = max(strongest, forces.felt(@ride, frame.seat(seat)).length())
-    }
-  }
-
+  for seat in @ride.seats { strongest = max(strongest, @drawn_g(seat)) }
   strongest
 }

@@ -352,7 +352,7 @@ test "both parts of a finding light up, and no other part does" (drawn: Furnishe
   model = drawn.build()
   if model.cars.size > 4 { return }
   survey = clearance.survey(model, 50)
-  picture = viewer.parse(page.draw(model, survey, model.seats[0]))
+  picture = viewer.parse(page.draw(model, survey, forces.peaks(model, 50), model.seats[0]))
   middle = picture.pose(picture.only("class", "deck"), 0).origin
   scale = 286.0 / film.shoot(model).reach()
   ms = Int(moment) * 7919 % (model.schedule.end_ms / picture.frame_ms) * picture.frame_ms + 1

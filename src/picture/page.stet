@@ -1,11 +1,12 @@
 // Lays the picture's parts out on one SVG page.
 import markup
 import ../clearance { Survey, Verdict }
+import ../forces { Peak }
 import ../report
 import ../ride { Ride, Seat }
 import ./charts
 import ./clock
-import ./film
+import ./film { Film }
 import ./inset
 import ./label { Room, Style }
 import ./overhead
@@ -14,8 +15,10 @@ const artwork: Html = embed "artwork.html"
 const scenery: Html = embed "scenery.html"
 
 const most_findings = 6  // The page lists this many pairs of parts, and counts the rest.
-const key_y = 634.0
 const row_height = 20.0
+
+// The page warns of a seat's peak if it's more than this many times what's drawn.
+const peak_tolerance = 1.1
 
 // The page grows taller than this if its right side needs the room.
 const least_height = 800.0
@@ -24,7 +27,7 @@ const least_height = 800.0
 const left_width = 760.0
 const right_width = 460.0
 
-pub fn draw(ride: Ride, survey: Survey, rider: Seat) -> Text {
+pub fn draw(ride: Ride, survey: Survey, peaks: [Peak], rider: Seat) -> Text {
   shot = film.shoot(ride)
   strongest_g = shot.strongest_g()
   headings: List<Html> = [
@@ -36,6 +39,10 @@ pub fn draw(ride: Ride, survey: Survey, rider: Seat) -> Text {
     ),
   ]
 
+  // A warning below the force chart moves the rest of the right side down.
+  warning = missed_peak_warning(shot, peaks)
+  speeds_y = if warning is none { 514.0 } else { 514.0 + row_height }
+  key_y = speeds_y + 120.0
   (key, notes) = (charts.speed_key(shot), clearance_notes(ride, survey))
   notes_y = key_y + row_height * (F64(key.size) + 0.5)
   height = max(notes_y + row_height * F64(notes.size), least_height)
@@ -50,7 +57,8 @@ pub fn draw(ride: Ride, survey: Survey, rider: Seat) -> Text {
     {legend(ride, strongest_g)}
     <g transform='translate(1030,204)'>{inset.draw(shot, rider, strongest_g)}</g>
     <g transform='translate(810,376)'>{charts.rider_force(shot, survey, rider, strongest_g)}</g>
-    <g transform='translate(810,514)'>{charts.wheel_speeds(shot)}</g>
+    {warning else ""}
+    <g transform='translate(810,{speeds_y})'>{charts.wheel_speeds(shot)}</g>
     {rows(key, key_y)}{rows(notes, notes_y)}
     </svg>
 
@@ -81,6 +89,21 @@ fn legend(ride: Ride, strongest_g: F64) -> Html {
     <use href='#alert2' transform='translate(690,777)scale(7)'/>
     <text x='708' y='782'>clash</text>
     """
+}
+
+// Gives the strongest peak that the frames miss, on the first seat among those that print alike.
+fn missed_peak_warning(shot: Film, peaks: [Peak]) -> Html? {
+  var missed = List<(Text, Peak)>()
+  for index, seat in shot.ride.seats {
+    if peaks[index].is_above(peak_tolerance * shot.drawn_g(seat)) {
+      missed.push((seat.name, peaks[index]))
+    }
+  }
+
+  g = report.rounded(try missed.map(((_, peak)) => peak.g).max())
+  (name, first) = try missed.first_where(((_, peak)) => report.rounded(peak.g) == g)
+  text = "Too brief to draw: {g} g on {name} at {report.thousandths(first.at_ms)} s."
+  Room { x: 810.0, y: 495.0, width: right_width }.write(text, :warning)
 }
 
 table style(verdict: Verdict) -> Style {

@@ -2,7 +2,9 @@ import ../forces
 import ../sketches { Abrupt, Sketch }
 import ./viewer
 
-fn page_for(ride: Ride) -> Text { draw(ride, clearance.survey(ride, 50), ride.seats[0]) }
+fn page_for(ride: Ride) -> Text {
+  draw(ride, clearance.survey(ride, 50), forces.peaks(ride, 50), ride.seats[0])
+}
 
 fn has_only_finite_numbers(svg: Str) -> Bool {
   not svg.contains("NaN") and not svg.contains("Infinity")
@@ -93,8 +95,9 @@ test "the warning is shown however many findings there are" {
 
 fn expect_warning_as_reported(model: Ride, step_ms: Int) {
   survey = clearance.survey(model, step_ms)
-  printed = report.text(model, survey, List.filled(model.seats.size, forces.Peak {}))
-  shown = viewer.parse(draw(model, survey, model.seats[0])).elements
+  peaks = List.filled(model.seats.size, forces.Peak {})
+  printed = report.text(model, survey, peaks)
+  shown = viewer.parse(draw(model, survey, peaks, model.seats[0])).elements
     .filter(element => element.tag == "text")
     .map(element => element.text.replace("&#39;", "'"))
   if printed.contains("WARNING") {
@@ -131,9 +134,44 @@ test "the picture names the strongest of the report's peaks that its frames miss
     }
   }
 
-  expect force_warnings(picture).map(warning => warning.text) == expected
+  expect force_warnings(picture) == expected
 }
 
-fn force_warnings(picture: viewer.Picture) -> List<viewer.Element> {
-  picture.elements.filter(element => element.text.starts_with("Too brief"))
+fn force_warnings(picture: viewer.Picture) -> List<Text> {
+  picture.elements.map(element => element.text).filter(text => text.starts_with("Too brief"))
+}
+
+// Three cars that cruise at 0.0004 g, 0.0008 g and 0.04 g.
+const three_cars = `
+  "wheel": { "name": "main", "rpm": 6, "braking_limit": 1, "arms": [
+    { "length_mm": 10, "car": { "name": "Car", "radius_mm": 1 } },
+    { "length_mm": 20, "car": { "name": "Car", "radius_mm": 1 } },
+    { "length_mm": 1000, "car": { "name": "Car", "radius_mm": 1 } }
+  ] }
+  `
+
+// The warnings on the picture of the three cars, if their peaks were these, at 1 s, 2 s and 3 s.
+fn warnings_for(g: [F64]) -> List<Text> {
+  model = sketches.with_program(three_cars)
+  peaks = List.filled_by(3, at => Peak { g: g[at], at_ms: 1000 * (at + 1) })
+  svg = draw(model, clearance.survey(model, 50), peaks, model.seats[2])
+  force_warnings(viewer.parse(svg))
+}
+
+test "a peak is held against its own seat's drawn force, with 10% to spare" {
+  model = sketches.with_program(three_cars)
+  g = forces.peaks(model, 2).map(peak => peak.g)
+  expect warnings_for([g[0], 1.09 * g[1], 1.09 * g[2]]) == []
+  expect warnings_for([g[0], 1.11 * g[1], 1.09 * g[2]]) is [only]
+    and only.ends_with("Car 2 at 2 s.")
+}
+
+test "of missed peaks that print alike, the first seat's is given" {
+  expect warnings_for([2.0, 2.9996, 3.0004]) == ["Too brief to draw: 3.000 g on Car 2 at 2 s."]
+  expect warnings_for([2.0, 2.9996, 3.0006]) == ["Too brief to draw: 3.001 g on Car 3 at 3 s."]
+}
+
+test "a faint peak that was only rounded up gets no warning" {
+  model = sketches.with_program("\"scale\": 0.00{each(1..10)}, {three_cars}")
+  expect not page_for(model).contains("Too brief")
 }

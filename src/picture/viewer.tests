@@ -2,6 +2,7 @@
 // only the parts of SVG that the page uses, and shares no code with what draws it.
 import vectors { vec2 }
 import ../clearance
+import ../forces
 import ../motion { Point }
 import ../ride { Ride, Seat }
 import ./page
@@ -77,7 +78,7 @@ pub fn points(text: Str) -> List<Point> {
 pub data Picture { elements: List<Element>, duration_ms: Int, frame_ms: Int }
 
 pub fn show(model: Ride, rider: Seat) -> Picture {
-  parse(page.draw(model, clearance.survey(model, 10), rider))
+  parse(page.draw(model, clearance.survey(model, 10), forces.peaks(model, 10), rider))
 }
 
 pub fn parse(svg: Str) -> Picture {
