@@ -809,3 +809,61 @@ test "the same ride has no warning if it stops gently" with scenarios {
     expect read_file("ride.svg") is some(svg) and not svg.contains("Too brief")
   })
 }
+
+test "a near miss that could hide between samples gets a warning" with scenarios {
+  source = `
+    { "name": "Pole", "clearance_mm": 40, "program": { "start_s": 4, "cruise_s": 10, "stop_s": 5 },
+      "posts": [{ "name": "pole", "x_mm": 27, "y_mm": 248, "radius_mm": 5 }],
+      "wheel": { "name": "w", "rpm": 30, "braking_limit": 20,
+        "arms": [{ "length_mm": 200, "car": { "name": "Hut", "radius_mm": 5 } }] } }
+    `
+  report = """
+    Pole: 1 car, 1 seat
+
+    Cruise: the pattern repeats every 2 s.
+      w: 30 rpm, 1 turn in that time
+
+    Slowdown: from 14 s to 19.125 s, which is 0.125 s longer than asked.
+      w: brakes for the last 2.250 s at up to 20.000 rpm/s (limit 20), and lands after 8 turns
+
+    Strongest sideways forces, on the model:
+      Hut 1: 0.201 g at 4 s (top speed on the model 628 mm/s)
+
+    Clearance: 0 clashes and 0 near misses, with 40 mm wanted.
+      closest: Hut 1 and pole are 40.093 mm apart at 2.15 s
+      Sampled every 50 ms. A gap may be up to 31.416 mm less in between.
+      WARNING: that's enough to hide a near miss.
+
+    """
+  expect_report(source, 0, report, options: "--sample-ms 50 {each("", "--top 1")}")
+}
+
+test "that warning goes by the figure that's printed, to the micrometer" with scenarios {
+  (wanted, warning) =
+    each(("139.371", ""), ("139.372", "  WARNING: that's enough to hide a near miss.\n"))
+
+  source = `
+    { "name": "Edge", "clearance_mm": WANTED,
+      "program": { "start_s": 1, "cruise_s": 2, "stop_s": 1 },
+      "wheel": { "name": "w", "rpm": 30, "braking_limit": 60, "repeat": 2,
+        "arms": [{ "length_mm": 100, "car": { "name": "Hut", "radius_mm": 30 } }] } }
+    `
+  expect_report(source.replace("WANTED", wanted), 0, """
+    Edge: 2 cars, 2 seats
+
+    Cruise: the pattern repeats every 2 s.
+      w: 30 rpm, 1 turn in that time
+
+    Slowdown: from 3 s to 4.875 s, which is 0.875 s longer than asked.
+      w: brakes for the last 0.750 s at up to 60.000 rpm/s (limit 60), and lands after 2 turns
+
+    Strongest sideways forces, on the model:
+      Hut 1: 0.101 g at 1 s (top speed on the model 314 mm/s)
+      Hut 2: 0.101 g at 1 s (top speed on the model 314 mm/s)
+
+    Clearance: 0 clashes and 0 near misses, with {wanted} mm wanted.
+      closest: Hut 1 and Hut 2 are 140 mm apart at 0 s
+      Sampled every 2 ms. A gap may be up to 0.629 mm less in between.
+    {warning}
+    """)
+}
