@@ -163,3 +163,22 @@ test "a shortened report is the whole one, less its widest near misses" (
   model = ride.build(Design { ..drawn.build().design, clearance_mm: wanted })
   expect report_on(model, top: top) == shortened(report_on(model), top)
 }
+
+type Step = Int where 1 <= it <= 200
+
+test "a pair that closer samples find too close is listed, or else there's a warning" (
+  drawn: sketches.Furnished,
+  step_ms: Step,
+) {
+  model = drawn.build()
+  sparse = clearance.survey(model, step_ms)
+  for closer in clearance.survey(model, 7).approaches {
+    // Each pair is taken alone, and is made a near miss by the least that it can be.
+    approaches =
+      sparse.approaches.filter(pair => (pair.first, pair.second) == (closer.first, closer.second))
+    alone = Survey { approaches, step_ms, clearance: max(closer.gap + 1, 0) }
+    section = clearance_section(model, alone, none)
+    expect not section.contains("0 clashes and 0 near misses") or section.contains("WARNING")
+    expect section.count("WARNING") <= 1
+  }
+}
