@@ -15,8 +15,8 @@
 5. The forces that are shown are those of the motion that is shown.
 6. A ride file with a mistake in it is refused with a reason, and is never overwritten.
 7. Exit code 0 means that no checked pair touches, at a sample or between samples.
-8. The picture warns of a hidden clash exactly when the report does, and its clock, seconds and
-   scale bar are true to the motion that is shown.
+8. The picture warns of a hidden clash or near miss exactly when the report does, and its clock,
+   seconds and scale bar are true to the motion that is shown.
 9. No two seats have the same name. Nor do two parts.
 10. Columns, posts, the fence and arms' widths never change the plan or the forces, and never remove
     a clash between cars.

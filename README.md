@@ -39,6 +39,10 @@ ball show how the rider is thrown.
 
 2 and 3 come before the others.
 
+The report says how much less a gap may be between samples. If that could bring a pair with no finding
+below `clearance_mm`, the report and the picture say "WARNING: that's enough to hide a near miss." That
+doesn't change the exit code. If a clash could hide too, only its warning is given.
+
 ## The ride file
 
 ```json

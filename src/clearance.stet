@@ -206,10 +206,23 @@ pub fn Survey.could_hide_clash(self, ride: Ride) -> Bool {
   @approaches.any(approach => 0 < approach.gap <= unsafe_gap)
 }
 
+// Whether two parts that are clear at every sample might have a near miss between two.
+pub fn Survey.could_hide_near_miss(self, ride: Ride) -> Bool {
+  blind_spot = printed_blind_spot(ride, @step_ms).to_int_clamped(0)
+  @approaches.any(approach => {
+    verdict(approach.gap, @clearance) is :clear and approach.gap - blind_spot < @clearance
+  })
+}
+
 // The most that a gap can shrink between samples, in millimeters. The nearest sample is at most
 // half a step away, and two parts close at no more than twice the top speed.
 pub fn blind_spot_mm(ride: Ride, step_ms: Int) -> F64 {
   ride.speed_bound() * motion.seconds(step_ms)
+}
+
+// The report's figure for it, which is rounded up to whole micrometers. It may not fit an Int.
+pub fn printed_blind_spot(ride: Ride, step_ms: Int) -> F64 {
+  (blind_spot_mm(ride, step_ms) * 1000.0).ceil()
 }
 
 // The widest gap at a sample that could close before the next. A huge step can close any gap.

@@ -6,7 +6,8 @@ import ./repeat
 import ./ride { Ride }
 import ./schedule { Drive, Schedule }
 
-pub const hidden_clash_warning = "WARNING: that's enough to hide a clash."
+const hidden_clash_warning = "WARNING: that's enough to hide a clash."
+const hidden_near_miss_warning = "WARNING: that's enough to hide a near miss."
 
 // How many findings the report is asked to list.
 pub type Top = Int where it >= 1
@@ -136,6 +137,9 @@ fn clearance_section(ride: Ride, survey: Survey, top: Top?) -> Text {
   // The heading and the warning are there whatever `top` is.
   claim result.bytes.starts_with(clearance_heading(survey).bytes)
   claim if survey.could_hide_clash(ride) { result.bytes.contains(hidden_clash_warning.bytes) }
+  claim if survey.could_hide_near_miss(ride) and not survey.could_hide_clash(ride) {
+    result.bytes.contains(hidden_near_miss_warning.bytes)
+  }
 
   var section = "{clearance_heading(survey)}.\n"
   if survey.approaches.is_empty() { return section }
@@ -150,7 +154,11 @@ fn clearance_section(ride: Ride, survey: Survey, top: Top?) -> Text {
 
   if left_out > 0 { section.add("  {left_out_note(left_out)}\n") }
   section.add("  {sampling_note(ride, survey)}\n")
-  if survey.could_hide_clash(ride) { section.add("  {hidden_clash_warning}\n") }
+  if sampling_warning(ride, survey) is some(warning) {
+    section.add("  {warning}\n")
+    prove section.bytes.contains(warning.bytes)
+  }
+
   section
 }
 
@@ -159,9 +167,14 @@ pub fn left_out_note(count: Int) -> Text { "{count.with_commas()} more not liste
 expect [1, 1200].map(left_out_note) == ["1 more not listed.", "1,200 more not listed."]
 
 pub fn sampling_note(ride: Ride, survey: Survey) -> Text {
-  blind_spot = clearance.blind_spot_mm(ride, survey.step_ms)
-  rounded_up = ((blind_spot * 1000.0).ceil() / 1000.0).to_fixed(3)
+  rounded_up = (clearance.printed_blind_spot(ride, survey.step_ms) / 1000.0).to_fixed(3)
   "Sampled every {survey.step_ms} ms. A gap may be up to {rounded_up} mm less in between."
+}
+
+// What follows the note on sampling, in both the report and the picture.
+pub fn sampling_warning(ride: Ride, survey: Survey) -> Text? {
+  if survey.could_hide_clash(ride) { return hidden_clash_warning }
+  if survey.could_hide_near_miss(ride) { hidden_near_miss_warning } else { none }
 }
 
 pub fn clearance_heading(survey: Survey) -> Text {

@@ -112,13 +112,13 @@ table style(verdict: Verdict) -> Style {
   :clear     => :note
 }
 
-// The warning comes first, since it qualifies the heading's count of clashes.
+// The warning comes first, since it qualifies the heading's counts.
 fn clearance_notes(ride: Ride, survey: Survey) -> List<Html> {
   room = Room { width: right_width }
   var notes: List<Html> = [room.write(report.clearance_heading(survey), :heading)]
-  if survey.could_hide_clash(ride) {
+  if report.sampling_warning(ride, survey) is some(warning) {
     notes.push(room.write(report.sampling_note(ride, survey), :warning))
-    notes.push(room.write(report.hidden_clash_warning, :warning))
+    notes.push(room.write(warning, :warning))
   }
 
   findings = report.findings(ride, survey)

@@ -93,6 +93,14 @@ test "the warning is shown however many findings there are" {
   expect_warning_as_reported(model, each(2, 2000, Int.max_value()))
 }
 
+test "the picture warns of a hidden near miss, unless a clash could hide too" {
+  model = sketches.fenced()
+  (step_ms, near_misses, clashes) = each((2, 0, 0), (10, 1, 0), (50, 0, 1))
+  svg = draw(model, clearance.survey(model, step_ms), forces.peaks(model, 50), model.seats[0])
+  expect (svg.count("hide a near miss"), svg.count("hide a clash")) == (near_misses, clashes)
+  expect_warning_as_reported(model, step_ms)
+}
+
 fn expect_warning_as_reported(model: Ride, step_ms: Int) {
   survey = clearance.survey(model, step_ms)
   peaks = List.filled(model.seats.size, forces.Peak {})
