@@ -406,3 +406,28 @@ test "24 small cars each have a light, upright number, which nothing is painted 
   expect picture.elements.first_where(element => element.tag == "style") is some(style)
     and style.text.contains(".outlined \{ font-size: 12px; fill: #fff; stroke: #11162a;")
 }
+
+fn with_post(model: Ride, x_mm: Int, y_mm: Int, radius_mm: Int) -> Ride {
+  var changed = model.design
+  changed.posts.push(design.Post {
+    name: "mast",
+    x_mm: design.Thousandths.units(1000 * x_mm),
+    y_mm: design.Thousandths.units(1000 * y_mm),
+    radius_mm: design.Thousandths.units(1000 * radius_mm),
+  })
+
+  ride.build(changed)
+}
+
+fn out_of_view_notes(picture: Picture) -> List<Text> {
+  picture.elements.map(element => element.text).filter(text => text.ends_with("out of view."))
+}
+
+test "a distant post is out of view, and leaves the ride at half its size" {
+  model = with_post(sketches.fenced(), 3000, 500, 10)
+  picture = viewer.show(model, model.seats[0])
+  expect (2.0 * 330.0 * plan_of(picture, model).pixels_per_mm).is_near(286.0, 0.3)
+  expect out_of_view_notes(picture) == ["1 part is out of view."]
+  expect picture.all("class", "post-name outlined").map(name => name.text)
+    == ["canopy pole", "ticket booth"]
+}
