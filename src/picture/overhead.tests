@@ -431,3 +431,61 @@ test "a distant post is out of view, and leaves the ride at half its size" {
   expect picture.all("class", "post-name outlined").map(name => name.text)
     == ["canopy pole", "ticket booth"]
 }
+
+// How far a wheel extends from its hub with every arm stretched out, straight from the ride file.
+fn plain_reach(wheel: design.Wheel) -> F64 {
+  var reach = wheel.column_radius_mm.map(mm => F64(mm)) else 0.0
+  for arm in wheel.arms {
+    var beyond = F64(arm.width_mm) / 2.0
+    if arm.car is some(car) { beyond = max(beyond, F64(car.radius_mm)) }
+    if arm.wheel is some(carried) { beyond = max(beyond, plain_reach(carried)) }
+    reach = max(reach, F64(arm.length_mm) + beyond)
+  }
+
+  reach
+}
+
+fn is_cut_at_deck(picture: Picture, element: viewer.Element) -> Bool {
+  element.get("clip-path") == "url(#view)"
+    or (element.parent is some(parent) and is_cut_at_deck(picture, picture.elements[parent]))
+}
+
+type PostPlace = Int where -1500 <= it <= 1500
+type PostRadius = Int where 1 <= it <= 1500
+
+test "the view is at most twice the ride's reach, and each post or fence is shown or counted" (
+  drawn: Furnished,
+  x: PostPlace,
+  y: PostPlace,
+  radius: PostRadius,
+) {
+  model = with_post(drawn.build(), x, y, radius)
+  if model.cars.size > 4 { return }
+  picture = viewer.show(model, model.seats[0])
+  view_mm = min(2.0 * plain_reach(model.design.wheel), film.shoot(model).reach())
+  expect plan_of(picture, model).pixels_per_mm.is_near(286.0 / view_mm, 0.0003)
+
+  deck_mm = view_mm * picture.only("class", "deck").number("r") / 286.0
+  posts = model.design.posts.filter(
+    post => F64(post.x_mm).hypot(F64(post.y_mm)) - F64(post.radius_mm) < deck_mm
+  )
+  expect picture.all("class", "post").size == posts.size
+  names = picture.all("class", "post-name outlined")
+  expect names.map(name => name.text) == posts.map(post => "{post.name}")
+
+  var hidden = model.design.posts.size - posts.size
+  if model.design.fence_radius_mm is some(mm) {
+    expect picture.all("class", "fence").is_empty() == (F64(mm) >= deck_mm)
+    if F64(mm) >= deck_mm { hidden += 1 }
+  }
+
+  expect out_of_view_notes(picture).join("") == match hidden {
+    0 => ""
+    1 => "1 part is out of view."
+    else => "{hidden} parts are out of view."
+  }
+
+  for circle in picture.all("class", "post") + picture.all("class", "fence") {
+    expect is_cut_at_deck(picture, circle)
+  }
+}
