@@ -64,6 +64,9 @@
 - From above, cars' numbers are white with a dark edge, on top of all else. A small car's is just
   above it. A part that's too small to see still has an alert that shows.
 - A post's name is above or below it, and moves out along a line if an earlier name is in the way.
+- From above, posts and the fence are cut off at the deck's rim. One that's wholly cut off still widens
+  the view to twice the reach, and has no name or alert there. The inset still shows such a post.
+- A post that's partly cut off is named by what's left of it, or on top of it if it fills the view.
 - In the inset, columns and posts run out of the top of the window, and the fence isn't shown. One
   that the rider is inside fills the view, but isn't drawn if it's a column on the car's own axle.
 - The scale bar is 1, 2 or 5 times a power of ten millimeters on the model, whatever `scale` is.

@@ -127,6 +127,10 @@ These pairs **aren't checked**, and can pass through each other without being re
 - **Size.** A ride's size has no limit, apart from time and memory. A dozen cars take under a second.
   Every two are checked, so a thousand take about a minute, and 4,000 take 0.7 GB. An hour of the
   first example makes a 127 MB picture.
+- **The view from above.** A ride's *reach* is the farthest that a car, column or arm would extend
+  from the middle with every arm stretched out. Posts and the fence widen the view only to twice that,
+  plus the usual margin. What lies beyond is cut off, and parts that are wholly cut off are counted, as
+  in "2 parts are out of view." They're still checked and reported.
 - **Frames** are at least 10 ms apart. Where nested speeds add up to over 100 rpm the animation cuts
   corners, and at 6,000 rpm a car seems to stand still. The jolt of a start or stop under 0.1 s may be
   drawn too weak or not at all, though the report has it. If a seat's peak is more than 10% above the

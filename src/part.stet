@@ -81,6 +81,11 @@ pub fn Shape.radius_mm(self) -> F64 { F64(@width) / 2000.0 }
 // How far from the ride's middle it reaches.
 pub fn Shape.reach_mm(self) -> F64 { @farthest_end() + @radius_mm() }
 
+// How near the ride's middle it comes. The fence is a ring, and every other part is solid.
+pub fn Shape.nearest_mm(self) -> F64 {
+  if @kind is :fence { @radius_mm() } else { @line_distance(Point.zero()) - @radius_mm() }
+}
+
 fn Shape.farthest_end(self) -> F64 { max(@from.length(), @to.length()) }
 
 // How far a point is from the nearest one between the shape's ends.

@@ -347,6 +347,29 @@ pub fn Ride.shape(self, part: Part, snapshot: Snapshot) -> Shape {
   Shape { kind: part.kind, from, to, width: part.width }
 }
 
+// How far from the middle a car, column or arm would extend, with every arm stretched out.
+pub fn Ride.reach_mm(self) -> F64 {
+  var reach = 0.0
+  for part in @parts {
+    mount: Mount? = match part.kind {
+      :car => @cars[part.index].mount
+      :column => @hubs[part.index].mount
+      :arm => @arms[part.index].end
+      :post | :fence => continue
+    }
+
+    reach = max(reach, @stretched_mm(mount) + F64(part.width) / 2000.0)
+  }
+
+  reach
+}
+
+// The total length of the arms that lead here.
+fn Ride.stretched_mm(self, mount: Mount?) -> F64 {
+  end = mount else return 0.0
+  @stretched_mm(@hubs[end.hub].mount) + end.offset.length()
+}
+
 pub fn Ride.repeat_time(self) -> repeat.Fraction? {
   claim (result is none) == every wheel in @design.wheel.kinds() { wheel.rpm.turns == 0 }
 

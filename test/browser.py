@@ -113,17 +113,27 @@ check_labels([
 ])
 
 
-def posted_ride(names, x, y, radius):
-    return {**named_ride("Posts", "Hut", [20, 15]), "posts": [
+# By default, its long arm lets the view widen to hold every post.
+def posted_ride(names, x, y, radius, arm_mm=700):
+    ride = named_ride("Posts", "Hut", [20, 15])
+    ride["wheel"]["arms"].append({"length_mm": arm_mm, "car": {"name": "Far", "radius_mm": 5}})
+    return {**ride, "scale": 999999.999, "posts": [
         {"name": f"{name} {index}", "x_mm": x + 3 * index, "y_mm": y, "radius_mm": radius}
         for index, name in enumerate(names)]}
 
 
 # Posts that crowd together at any edge of the view, or fill it, have names that can all be read.
-check_labels([
+pages = check_labels([
     posted_ride([any_name(alphabet) for alphabet in ALPHABETS] + ["pole"] * 3, x, y, 5)
     for x in (-900, 0, 900) for y in (-900, 0, 900)
 ] + [posted_ride(["big top"], 0, 0, 900)])
+assert not any(label.endswith("out of view.") for labels in pages for label in labels)
+
+# So do posts that are partly cut off, and there's room to count those that are wholly cut off.
+*pages, counted = check_labels([
+    posted_ride(["big top"] * 3, x, y, 1200, arm_mm=100) for x in (-900, 0, 900) for y in (-900, 0, 900)
+] + [posted_ride(["pole"] * 1200, 900, 0, 5, arm_mm=100)])
+assert all("big top 2" in labels for labels in pages) and "1,200 parts are out of view." in counted
 
 # A name of 16 letters in the speed chart's key is no smaller than any fixed text.
 keyed = [named_ride("Key", letter * 16, [20] * wheels) for letter in "Wmn" for wheels in (1, 11, 14)]

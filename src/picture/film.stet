@@ -50,14 +50,14 @@ pub fn Film.part_track(self, part: Part) -> List<Shape> {
   @frames.map(frame => @ride.shape(part, frame))
 }
 
-// How far from the middle any part ever reaches, in millimeters.
-pub fn Film.reach(self) -> F64 {
-  var reach = 0.0
+// How far from the middle any part ever extends, posts and the fence included.
+pub fn Film.extent_mm(self) -> F64 {
+  var extent = 0.0
   for frame in @frames {
-    for part in @ride.parts { reach = max(reach, @ride.shape(part, frame).reach_mm()) }
+    for part in @ride.parts { extent = max(extent, @ride.shape(part, frame).reach_mm()) }
   }
 
-  reach
+  extent
 }
 
 // The strongest force on this seat in any frame.

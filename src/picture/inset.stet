@@ -83,10 +83,10 @@ fn props(film: Film, seat: Seat, rider: [Body]) -> List<Prop> {
     })
   }
 
-  reach = film.reach()
+  extent = film.extent_mm()
   for lamp in 0..lamp_count {
-    at = motion.heading(tau * (F64(lamp) + 0.5) / F64(lamp_count)).scale(1.3 * reach)
-    view = rider.map(body => project(body, eye_mm, at, 0.1 * reach))
+    at = motion.heading(tau * (F64(lamp) + 0.5) / F64(lamp_count)).scale(1.3 * extent)
+    view = rider.map(body => project(body, eye_mm, at, 0.1 * extent))
     found.push(Prop { drawing: "<use href='#lamp'/>", view })
   }
 

@@ -5,14 +5,16 @@ import vectors { vec2 }
 import ../clearance { Survey }
 import ../forces
 import ../motion { Body, Point }
+import ../part { Part }
 import ../ride { Arm, Seat }
 import ./animation { Placement, number }
 import ./film { Film }
-import ./label
+import ./label { Room }
 import ./post_names
 
 const ride_radius = 286.0
 const deck_radius = 338.0
+const widest_view = 2.0  // Posts and the fence widen the view to this many times the ride's reach.
 const trail_length = 220.0
 const longest_scale_bar = 150.0
 const small_car = 16.0  // A car with less radius than this has its number above it.
@@ -33,11 +35,13 @@ data View { film: read Film, pixels_per_mm: F64 }
 
 // A force of `strongest_g` gets a full-size arrow.
 pub fn draw(film: Film, survey: Survey, rider: Seat, strongest_g: F64) -> Html {
-  view = View { film, pixels_per_mm: ride_radius / film.reach() }
+  radius_mm = min(film.extent_mm(), widest_view * film.ride.reach_mm())
+  view = View { film, pixels_per_mm: ride_radius / radius_mm }
   alerts = alerts_by_part(film, survey)
   layers: List<Html> = [
     deck(),
     view.scale_bar(),
+    view.cut_off_note(),
     view.platforms(),
     view.paths(),
     view.arms(alerts),
@@ -68,7 +72,11 @@ fn deck() -> Html {
     light
   })
 
-  "<circle r='{deck_radius}' class='deck'/>{bulbs}\n"
+  """
+    <clipPath id='view'><circle r='{deck_radius}'/></clipPath>
+    <circle r='{deck_radius}' class='deck'/>{bulbs}
+
+    """
 }
 
 // It stands in the corner above the deck, on the right.
@@ -81,6 +89,19 @@ fn View.scale_bar(self) -> Html {
     <text y='18' class='note'>{mm.text().without_trailing_zeros()} mm on the model</text></g>
 
     """
+}
+
+// Whether all of it is beyond the deck's rim, as only a post or the fence can be.
+fn View.is_cut_off(self, part: Part) -> Bool {
+  @film.ride.shape(part, @film.frames[0]).nearest_mm() * @pixels_per_mm >= deck_radius
+}
+
+// It stands below the deck, between the two halves of the legend.
+fn View.cut_off_note(self) -> Html {
+  count = @film.ride.parts.count(part => @is_cut_off(part))
+  if count == 0 { return "" }
+  note = "{count.with_noun("part is", "parts are")} out of view."
+  Room { x: 70.0, y: 354.0, width: 200.0 }.write(note, :plain)
 }
 
 fn View.platforms(self) -> Html {
@@ -187,7 +208,7 @@ fn View.halo(self, part: Int, alerts: [Int?], outline: Html) -> Html {
 fn View.obstacles(self, alerts: [List<Int?>]) -> Html {
   var obstacles: Html = ""
   for index, part in @film.ride.parts {
-    if part.kind is :car | :arm { continue }
+    if part.kind is :car | :arm or @is_cut_off(part) { continue }
     shape = @film.ride.shape(part, @film.frames[0])
     radius = shape.radius_mm() * @pixels_per_mm
     alert: Html = if part.kind is :fence {
@@ -204,7 +225,7 @@ fn View.obstacles(self, alerts: [List<Int?>]) -> Html {
       obstacles.add(@film.timeline.move(places, drawing))
     } else {
       at = animation.coordinates(@pixels(shape.to))
-      obstacles.add("<g transform='translate({at})'>{drawing}</g>\n")
+      obstacles.add("<g clip-path='url(#view)'><g transform='translate({at})'>{drawing}</g></g>\n")
     }
   }
 
@@ -212,10 +233,11 @@ fn View.obstacles(self, alerts: [List<Int?>]) -> Html {
 }
 
 fn View.post_names(self) -> Html {
-  post_names.draw(@film.ride.design.posts.map(post => post_names.Post {
-    name: post.name,
-    at: @pixels(vec2(F64(post.x_mm), F64(post.y_mm))),
-    radius: F64(post.radius_mm) * @pixels_per_mm,
+  shown = @film.ride.parts.filter(part => part.kind is :post and not @is_cut_off(part))
+  post_names.draw(shown.map(part => {
+    shape = @film.ride.shape(part, @film.frames[0])
+    radius = shape.radius_mm() * @pixels_per_mm
+    post_names.Post { name: part.name, at: @pixels(shape.to), radius }.within(deck_radius)
   }))
 }
 

@@ -298,11 +298,13 @@ test "columns, posts, the fence and arms' widths are drawn to the cars' scale" {
   }
 }
 
-test "the view just holds whichever part reaches farthest" {
+test "the view just holds whichever part reaches farthest, up to twice the ride's reach" {
   (outer, inner, arm, reach) = each(
     (`"fence_radius_mm": 50,`, "", "", 110.0),
-    (`"fence_radius_mm": 500,`, "", "", 500.0),
-    (`"posts": [{ "name": "Far", "x_mm": -300, "y_mm": 400, "radius_mm": 20 }],`, "", "", 520.0),
+    (`"fence_radius_mm": 200,`, "", "", 200.0),
+    (`"fence_radius_mm": 500,`, "", "", 220.0),
+    (`"posts": [{ "name": "Near", "x_mm": -90, "y_mm": 120, "radius_mm": 20 }],`, "", "", 170.0),
+    (`"posts": [{ "name": "Far", "x_mm": -300, "y_mm": 400, "radius_mm": 20 }],`, "", "", 220.0),
     ("", `"column_radius_mm": 300,`, "", 300.0),
     ("", "", `"width_mm": 300,`, 250.0),
   )
@@ -354,7 +356,7 @@ test "both parts of a finding light up, and no other part does" (drawn: Furnishe
   survey = clearance.survey(model, 50)
   picture = viewer.parse(page.draw(model, survey, forces.peaks(model, 50), model.seats[0]))
   middle = picture.pose(picture.only("class", "deck"), 0).origin
-  scale = 286.0 / film.shoot(model).reach()
+  scale = 286.0 / min(2.0 * plain_reach(model.design.wheel), film.shoot(model).extent_mm())
   ms = Int(moment) * 7919 % (model.schedule.end_ms / picture.frame_ms) * picture.frame_ms + 1
   var lights = lights_at(picture, ms)
   for index, part in model.parts {
@@ -462,7 +464,7 @@ test "the view is at most twice the ride's reach, and each post or fence is show
   model = with_post(drawn.build(), x, y, radius)
   if model.cars.size > 4 { return }
   picture = viewer.show(model, model.seats[0])
-  view_mm = min(2.0 * plain_reach(model.design.wheel), film.shoot(model).reach())
+  view_mm = min(2.0 * plain_reach(model.design.wheel), film.shoot(model).extent_mm())
   expect plan_of(picture, model).pixels_per_mm.is_near(286.0 / view_mm, 0.0003)
 
   deck_mm = view_mm * picture.only("class", "deck").number("r") / 286.0
@@ -488,4 +490,27 @@ test "the view is at most twice the ride's reach, and each post or fence is show
   for circle in picture.all("class", "post") + picture.all("class", "fence") {
     expect is_cut_at_deck(picture, circle)
   }
+}
+
+test "a post that's partly cut off has its name by what's left of it" {
+  (x, y, radius, name_at) = each(
+    (3000, 0, 2300, vec2(320.7, 29.3)),
+    (0, 780, 10, vec2(0.0, -287.7)),
+    (0, 0, 5000, vec2(0.0, 0.0)),
+  )
+
+  model = with_post(sketches.fenced(), x, y, radius)
+  picture = viewer.show(model, model.seats[0])
+  name = picture.pose(picture.all("class", "post-name outlined")[2], 0).origin
+  expect is_near(name - plan_of(picture, model).middle, name_at, 0.2)
+  expect out_of_view_notes(picture) == []
+}
+
+test "parts that are out of view are still checked" {
+  far = with_post(sketches.fenced(), 3000, 0, 10).design
+  model = ride.build(design.Design { ..far, fence_radius_mm: 800, clearance_mm: 2661 })
+  survey = clearance.survey(model, 10)
+  near = survey.having(:near_miss).map(approach => model.parts[approach.second].name)
+  expect near.has("mast") and near.has("fence")
+  expect out_of_view_notes(viewer.show(model, model.seats[0])) == ["2 parts are out of view."]
 }

@@ -14,6 +14,15 @@ const rows = 40  // Enough to cross the view.
 // A post as it's drawn, in pixels.
 pub data Post { name: Text, at: Point, radius: F64 }
 
+// The largest circle in what's left of a post, once it's cut off at `rim` from the middle.
+pub fn Post.within(self, rim: F64) -> Post {
+  distance = @at.length()
+  if distance + @radius <= rim { return self }
+  near = max(distance - @radius, -rim)
+  at = motion.heading(@at.y.atan2(@at.x)).scale((near + rim) / 2.0)
+  Post { name: @name, at, radius: (rim - near) / 2.0 }
+}
+
 // The middle of a name, and its width.
 data Spot { x: F64, y: F64, width: F64 }
 
@@ -25,9 +34,11 @@ pub fn draw(posts: [Post]) -> Html {
     spot = spots.first_where(each => not taken.any(other => each.overlaps(other))) else spots[0]
     taken.push(spot)
 
-    side = if spot.y > post.at.y { 1.0 } else { -1.0 }
-    (from, to) = (post.at.y + side * post.radius, spot.y - side * 6.0)
-    leaders.add("<path d='M{number(post.at.x)},{number(from)}V{number(to)}' class='leader'/>")
+    if (spot.y - post.at.y).abs() > post.radius {
+      side = if spot.y > post.at.y { 1.0 } else { -1.0 }
+      (from, to) = (post.at.y + side * post.radius, spot.y - side * 6.0)
+      leaders.add("<path d='M{number(post.at.x)},{number(from)}V{number(to)}' class='leader'/>")
+    }
 
     room = Room { x: spot.x.round_to(1), y: spot.y.round_to(1), width: spot.width }
     text: Html = "<text y='4' class='post-name outlined'>{post.name}</text>"
@@ -38,16 +49,18 @@ pub fn draw(posts: [Post]) -> Html {
 }
 
 // The places below and above a post, nearest first. The side that's away from the ride's middle
-// wins a tie.
+// wins a tie. Last come the places on top of it, for a post that leaves no room around it.
 fn spots_for(post: Post) -> List<Spot> {
   width = min(Style.note.width_of(post.name), 2.0 * half_width)
   x = post.at.x.clamp(width / 2.0 - half_width, half_width - width / 2.0)
   outward = if post.at.y < 0.0 { -1.0 } else { 1.0 }
   var spots = List<Spot>()
-  for row in 0..rows {
-    away = outward * (post.radius + 12.0 + (row_height + 1.0) * F64(row))
-    for y in [post.at.y + away, post.at.y - away] {
-      if y.abs() + row_height / 2.0 <= half_height { spots.push(Spot { x, y, width }) }
+  for nearest in [post.radius + 12.0, 0.0] {
+    for row in 0..rows {
+      away = outward * (nearest + (row_height + 1.0) * F64(row))
+      for y in [post.at.y + away, post.at.y - away] {
+        if y.abs() + row_height / 2.0 <= half_height { spots.push(Spot { x, y, width }) }
+      }
     }
   }
 
