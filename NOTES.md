@@ -27,6 +27,7 @@
 13. `--top` changes only the report's list of findings and its "more not listed" line. The heading,
     the warning, the other sections, the picture and the exit code are the same for every N.
 14. The picture warns if any seat's peak is more than 10% above the strongest force drawn for it.
+15. Throughout an hour's cruise, each trail ends within 3 pixels of its seat, as Chromium draws it.
 
 ## Other rules
 - Wheels ease in and out of both starting and braking, so forces never jump.

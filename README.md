@@ -131,6 +131,8 @@ These pairs **aren't checked**, and can pass through each other without being re
   from the middle with every arm stretched out. Posts and the fence widen the view only to twice that,
   plus the usual margin. What lies beyond is cut off, and parts that are wholly cut off are counted, as
   in "2 parts are out of view." They're still checked and reported.
+- **Trails** end within 3 pixels of their seats in Chromium, throughout an hour's cruise. The error
+  doesn't build up as a ride goes on, and no limit is known, but the longest that's been tried is six hours.
 - **Frames** are at least 10 ms apart. Where nested speeds add up to over 100 rpm the animation cuts
   corners, and at 6,000 rpm a car seems to stand still. The jolt of a start or stop under 0.1 s may be
   drawn too weak or not at all, though the report has it. If a seat's peak is more than 10% above the

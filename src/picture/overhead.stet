@@ -11,11 +11,11 @@ import ./animation { Placement, number }
 import ./film { Film }
 import ./label { Room }
 import ./post_names
+import ./trails
 
 const ride_radius = 286.0
 const deck_radius = 338.0
 const widest_view = 2.0  // Posts and the fence widen the view to this many times the ride's reach.
-const trail_length = 220.0
 const longest_scale_bar = 150.0
 const small_car = 16.0  // A car with less radius than this has its number above it.
 
@@ -116,30 +116,13 @@ fn View.platforms(self) -> Html {
   platforms
 }
 
-// Each seat's whole path is faint, and the part that it has just covered is bright.
 fn View.paths(self) -> Html {
-  var faint: Html = "", bright: Html = ""
-  for index, seat in @film.ride.seats {
-    // These are rounded as they'll be written, so that the distances agree with the viewer's.
-    points = @film.seat_track(seat).map(body => @pixels(body.position).map(n => n.round_to(1)))
-    var covered = 0.0, offsets = List<F64>()
-    for frame, point in points {
-      if frame > 0 { covered += (point - points[frame - 1]).length() }
-      offsets.push(trail_length - covered)
-    }
+  tracks = @film.ride.seats.map(seat => trails.Track {
+    color: @film.car_colors[seat.car],
+    places: @film.seat_track(seat).map(body => @pixels(body.position)),
+  })
 
-    color = @film.car_colors[seat.car]
-    line = points.map(animation.coordinates).join(" ")
-    faint.add("<g class='path' stroke='{color}'><polyline id='path{index}' points='{line}'/></g>\n")
-    bright.add("""
-      <use href='#path{index}' class='trail' stroke='{color}' stroke-dashoffset='{trail_length}'
-        stroke-dasharray='{trail_length} {number(covered + 2.0 * trail_length)}'
-        >{@film.timeline.slide("stroke-dashoffset", offsets)}</use>
-
-      """)
-  }
-
-  "{faint}{bright}"
+  trails.draw(@film.timeline, tracks)
 }
 
 // An arm with a width is drawn to scale. Any other is a spoke, whose width means nothing.

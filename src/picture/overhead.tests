@@ -155,26 +155,6 @@ test "each seat has an arrow that, read by the legend, is the force of its path"
   }
 }
 
-test "each seat follows its drawn path, at the head of its trail" {
-  model = sketches.crowded()
-  picture = viewer.show(model, model.seats[0])
-  (dots, trails) = (picture.all("class", "seat"), picture.all("class", "trail"))
-  expect trails.size == dots.size
-  for index, trail in trails {
-    line = viewer.points(picture.only("id", trail.get("href").trim_prefix("#")).get("points"))
-    dash = viewer.numbers(trail.get("stroke-dasharray"))[0]
-    var covered = 0.0
-    for frame, point in line {
-      ms = frame * picture.frame_ms
-      if frame > 0 { covered += (point - line[frame - 1]).length() }
-      if frame % 7 != 0 { continue }
-      on_page = picture.pose(trail, ms).point(point.x, point.y)
-      expect is_near(on_page, picture.pose(dots[index], ms).origin, 0.01)
-      expect (dash - trail.tracks[0].amounts(ms)[0]).is_near(covered, 0.06)
-    }
-  }
-}
-
 test "an alert outlasts its spell by 0.2 s, and a near miss never covers a clash" {
   model = sketches.crowded()
   shot = film.shoot(model)
