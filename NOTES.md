@@ -1,9 +1,7 @@
 # Notes
 
 ## Open questions about the spec
-- Should `--top N` be able to leave out a clash? It was asked to list "just the N tightest findings",
-  but SPEC.md says "Any sampled clash is reported with both cars named" (rule 4). For now the spec
-  wins: a ride with more than N clashes lists them all, and no near misses.
+None.
 
 ## Rules that must always hold
 1. Every wheel finishes exactly on a loading position, so every car ends at a platform.

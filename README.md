@@ -115,7 +115,8 @@ These pairs **aren't checked**, and can pass through each other without being re
 ## Limits
 
 - **Braking.** A braking limit is each wheel's own, in rpm per second, measured against the arm that
-  carries it. It doesn't limit the force on a rider.
+  carries it. It doesn't limit the force on a rider. Each wheel brakes by its own plan, so meshing
+  wheels can fall out of step in the slowdown. Any clash that this causes is reported.
 - **Landing.** By default, each car returns to its own platform. With several `loading_positions`, it
   may stop at an identical car's. A ride is refused if its wheels can't all land in a slowdown of up
   to a day, and the refusal names the first wheel in the file that couldn't in exactly a day.
@@ -125,14 +126,15 @@ These pairs **aren't checked**, and can pass through each other without being re
   `repeat` at 1,000 and angles at ±360. A speed may have six places, and in lowest terms its top and
   bottom go up to a million. Wheels nest up to about 40 deep.
 - **Size.** A ride's size has no limit, apart from time and memory. A dozen cars take under a second.
-  Every two are checked, so a thousand take about a minute, and 4,000 take 0.7 GB. An hour of the
-  first example makes a 127 MB picture.
+  Every two are checked, so a thousand on one wheel take about a minute, and 4,000 take 0.7 GB. On
+  nested wheels they're checked against arms too, which takes three or four times as long and three
+  times the memory. An hour of the first example makes a 129 MB picture.
 - **The view from above.** A ride's *reach* is the farthest that a car, column or arm would extend
   from the middle with every arm stretched out. Posts and the fence widen the view only to twice that,
   plus the usual margin. What lies beyond is cut off, and parts that are wholly cut off are counted, as
   in "2 parts are out of view." They're still checked and reported.
 - **Trails** end within 3 pixels of their seats in Chromium, throughout an hour's cruise. The error
-  doesn't build up as a ride goes on, and no limit is known, but the longest that's been tried is six hours.
+  doesn't build up as a ride goes on, and no limit is known. The longest that's been tried is six hours.
 - **Frames** are at least 10 ms apart. Where nested speeds add up to over 100 rpm the animation cuts
   corners, and at 6,000 rpm a car seems to stand still. The jolt of a start or stop under 0.1 s may be
   drawn too weak or not at all, though the report has it. If a seat's peak is more than 10% above the
@@ -193,9 +195,13 @@ Only tested:
 - That a ride which can't land is refused within two seconds, and which wheel is named.
 - That an `-o` which is standard output is refused before the report is printed.
 - Reading the ride file and the options, refusing their mistakes, and making up the parts' names.
-- That the report and the picture warn of a hidden clash together.
+- That the report and the picture warn of a hidden clash or near miss together, and that a pair which
+  closer samples find too close is listed or warned of.
+- The warning of a force that's too brief to draw, the view's scale, and what it cuts off, each on
+  random rides.
 - The picture. Tests play its animation with a small viewer of their own, and compare the arms,
   roofs, columns, posts, fence, arrows, trails, alerts, inset, charts, clock and scale bar with the
   motion, mostly on the examples. Where Chromium is installed, test/browser.py checks in it that the
   labels and posts' names fit, that the key is readable, and that one car and the clock move as they
-  should. No test looks at the scenery.
+  should. test/trails.py checks a trail's pixels through an hour's ride, and slow/any_trail.py, which
+  is run by hand, does so for twelve more. No test looks at the scenery.
