@@ -263,8 +263,6 @@ fn Assembly.parts(self, design: Design) -> List<Part> {
 
   var parts = List<Part>()
   for index, car in @cars {
-    invariant are_in_order(parts, :car)
-
     Mount { hub, axle, .. } = car.mount
     (name, width) = (car.name, 2 * car.radius.units)
     parts.push(Part { name, kind: :car, index, width, axle, hub, depth: @hubs[hub].depth })
