@@ -52,3 +52,13 @@ test "the clock keeps time for an hour" {
     `
   expect_true_clock(sketches.with_program(wheel, cruise_s: 3600))
 }
+
+// A digit changes at 0.28 of 6,750 ms, which floats make a shade more than 1,890.
+test "the clock keeps time when a digit's key time is exact" {
+  wheel = `
+    "wheel": { "name": "main", "rpm": "19/3", "braking_limit": 1000, "repeat": 2,
+      "loading_positions": 2,
+      "arms": [{ "length_mm": 0, "car": { "name": "Car", "radius_mm": 20 } }] }
+    `
+  expect_true_clock(sketches.with_ramps(sketches.with_program(wheel, 1, 0, 1), 1, 1000))
+}

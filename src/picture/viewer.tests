@@ -128,7 +128,8 @@ fn Picture.animate(edit self, animation: Element) {
   @elements[owner].tracks.push(Track {
     kind: animation.get(if animation.tag == "animate" { "attributeName" } else { "type" }),
     replaces: animation.get("additive") != "sum",
-    times: shares.map(share => share * F64(duration_ms)),
+    // Even an hour's key times have only seven places, so any more are noise from multiplying.
+    times: shares.map(share => (share * F64(duration_ms)).round_to(7)),
     values,
   })
 }
