@@ -1,7 +1,8 @@
 // Samples the ride, and finds how close each checked pair comes. Gaps are in whole micrometers.
 import ./motion
 import ./part { Part, Shape, gap_between, is_checked }
-import ./ride { Ride, SampleMs }
+import ./ride { Ride }
+import ./sampling { SampleMs }
 
 pub type Verdict = clear | near_miss | clash
 
@@ -27,7 +28,7 @@ pub fn survey(ride: Ride, step_ms: SampleMs) -> Survey {
 
   // No checked pair is left out, and none is closer at any sample than the survey says.
   claim covers_checked_pairs(result.approaches, ride.parts)
-  claim every approach in result.approaches, sample in 0..ride.sample_count(step_ms) {
+  claim every approach in result.approaches, sample in 0..sampling.count(ride, step_ms) {
     approach.holds_at(ride, step_ms, sample)
   }
 
@@ -38,12 +39,12 @@ pub fn survey(ride: Ride, step_ms: SampleMs) -> Survey {
 
   // No clash or other approach is made up.
   claim every approach in result.approaches {
-    approach.is_founded(ride, step_ms, ride.sample_count(step_ms))
+    approach.is_founded(ride, step_ms, sampling.count(ride, step_ms))
   }
 
   clearance = ride.design.clearance_mm.units
   var approaches = checked_pairs(ride.parts)
-  for sample in 0..ride.sample_count(step_ms) {
+  for sample in 0..sampling.count(ride, step_ms) {
     invariant every approach in approaches, done in 0..sample {
       approach.holds_at(ride, step_ms, done)
     }
@@ -51,7 +52,7 @@ pub fn survey(ride: Ride, step_ms: SampleMs) -> Survey {
     invariant every approach in approaches { approach.is_founded(ride, step_ms, sample) }
 
     shapes = shapes_at(ride, step_ms, sample)
-    record(edit approaches, shapes, ride.sample_ms(sample, step_ms), step_ms, clearance)
+    record(edit approaches, shapes, sampling.time_ms(ride, step_ms, sample), step_ms, clearance)
   }
 
   approaches.sort_by_int(approach => approach.gap)
@@ -158,10 +159,10 @@ fn shapes_at(ride: Ride, step_ms: SampleMs, sample: Int) -> List<Shape> {
 
   // Each shape is its own part's, at the sample's time.
   claim every at, part in ride.parts {
-    identical(result[at], ride.shape(part, ride.at(ride.sample_ms(sample, step_ms))))
+    identical(result[at], ride.shape(part, ride.at(sampling.time_ms(ride, step_ms, sample))))
   }
 
-  snapshot = ride.at(ride.sample_ms(sample, step_ms))
+  snapshot = ride.at(sampling.time_ms(ride, step_ms, sample))
   ride.parts.map(part => ride.shape(part, snapshot))
 }
 

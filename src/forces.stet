@@ -1,6 +1,7 @@
 // The sideways force that riders feel, as a share of their weight. Gravity itself is left out.
 import ./motion { Body, Point }
-import ./ride { Ride, SampleMs }
+import ./ride { Ride }
+import ./sampling { SampleMs }
 
 const gravity_mm = 9806.65
 
@@ -28,8 +29,8 @@ pub fn felt_by_rider(ride: Ride, seat: Body) -> Point {
 // They don't come in order.
 fn each_sample(ride: Ride, step_ms: SampleMs, visit: fn(F64)) {
   fine_ms = ride.ms_to_turn(degrees_per_sample).to_int_clamped(1, step_ms)
-  for sample in 0..ride.sample_count(fine_ms) {
-    visit(motion.seconds(ride.sample_ms(sample, fine_ms)))
+  for sample in 0..sampling.count(ride, fine_ms) {
+    visit(motion.seconds(sampling.time_ms(ride, fine_ms, sample)))
   }
 
   // A new stage begins whenever a ramp begins or ends. One may be far shorter than a millisecond.

@@ -11,7 +11,8 @@ import ./design
 import ./forces
 import ./picture/page
 import ./report
-import ./ride { Ride, SampleMs, Seat, SharedName }
+import ./ride { Ride, Seat, SharedName }
+import ./sampling { SampleMs }
 import ./schedule { NoSlowdown }
 
 type Positive = big.Integer where it.sign() > 0, "must be at least 1"
@@ -110,7 +111,7 @@ fn save_picture(out: cli.File, source: cli.File, picture: Str) {
 // If a checked pair touches at any sample, the report names both.
 spec fn tells_of_clashes(model: Ride, step_ms: SampleMs, printed: [u8]) -> Bool {
   parts = model.parts.size
-  every sample in 0..model.sample_count(step_ms), second in 0..parts, first in 0..second {
+  every sample in 0..sampling.count(model, step_ms), second in 0..parts, first in 0..second {
     if clearance.are_within(model, step_ms, sample, first, second, 0) {
       printed.contains(report.clash_words(model, first, second))
     }
@@ -118,7 +119,9 @@ spec fn tells_of_clashes(model: Ride, step_ms: SampleMs, printed: [u8]) -> Bool 
 }
 
 spec fn has_gap_within(model: Ride, step_ms: SampleMs, margin: Int) -> Bool {
-  any sample in 0..model.sample_count(step_ms), second in 0..model.parts.size, first in 0..second {
+  any sample in 0..sampling.count(
+    model, step_ms,
+  ), second in 0..model.parts.size, first in 0..second {
     clearance.are_within(model, step_ms, sample, first, second, margin)
   }
 }

@@ -8,8 +8,6 @@ import ./part { Kind, Part, Shape }
 import ./repeat
 import ./schedule { Drive, Schedule }
 
-pub type SampleMs = Int where it >= 1
-
 // The end of an arm, in the axes of the hub that it belongs to. If the arm has no length, its
 // end is still on that hub's axle.
 pub data Mount { hub: Int, offset: Point, angle: F64, axle: Int? }
@@ -418,20 +416,4 @@ pub fn Ride.speed_bound(self) -> F64 {
 pub fn Ride.ms_to_turn(self, degrees: F64) -> F64 {
   spin = @hub_bounds().map(bound => bound.spin).max() else panic("a ride has a wheel")
   degrees / (spin.to_degrees() / 1000.0)
-}
-
-// Samples are a step apart, and include both the start and the end of the ride.
-pub fn Ride.sample_count(self, step_ms: SampleMs) -> Int { @schedule.end_ms.ceil_div(step_ms) + 1 }
-
-pub fn Ride.sample_ms(self, sample: Int, step_ms: SampleMs) -> Int {
-  min(sample * step_ms, @schedule.end_ms)
-}
-
-// However the ride's length and the step divide, sampling leaves out no part of the ride.
-pub proof fn samples_span_the_ride(ride: Ride, step_ms: SampleMs) {
-  claim ride.sample_count(step_ms) >= 2 and ride.sample_ms(0, step_ms) == 0
-  claim ride.sample_ms(ride.sample_count(step_ms) - 1, step_ms) == ride.schedule.end_ms
-  claim every sample in 1..ride.sample_count(step_ms) {
-    0 < ride.sample_ms(sample, step_ms) - ride.sample_ms(sample - 1, step_ms) <= step_ms
-  }
 }
