@@ -1,4 +1,5 @@
 // Samples the ride, and finds how close each checked pair comes. Gaps are in whole micrometers.
+import ./bounds
 import ./motion
 import ./part { Part, Shape, gap_between, is_checked }
 import ./ride { Ride }
@@ -218,7 +219,7 @@ pub fn Survey.could_hide_near_miss(self, ride: Ride) -> Bool {
 // The most that a gap can shrink between samples, in millimeters. The nearest sample is at most
 // half a step away, and two parts close at no more than twice the top speed.
 pub fn blind_spot_mm(ride: Ride, step_ms: Int) -> F64 {
-  ride.speed_bound() * motion.seconds(step_ms)
+  bounds.top_speed(ride) * motion.seconds(step_ms)
 }
 
 // The report's figure for it, which is rounded up to whole micrometers. It may not fit an Int.

@@ -61,7 +61,7 @@ test "every two cars' gap matches a plain search" (sketch: Sketch) {
 test "no car is faster than the bound that the blind spot rests on" (sketch: Sketch, ms: u16) {
   ride = sketch.build()
   cars = ride.at(Int(ms) * 7919 % ride.schedule.end_ms).cars
-  expect cars.all(car => car.velocity.length() <= ride.speed_bound() + 1e-9)
+  expect cars.all(car => car.velocity.length() <= bounds.top_speed(ride) + 1e-9)
 }
 
 test "spells are the runs of samples in which cars of unlike sizes are too close" {

@@ -1,4 +1,5 @@
 // The sideways force that riders feel, as a share of their weight. Gravity itself is left out.
+import ./bounds
 import ./motion { Body, Point }
 import ./ride { Ride }
 import ./sampling { SampleMs }
@@ -28,7 +29,7 @@ pub fn felt_by_rider(ride: Ride, seat: Body) -> Point {
 // Visits samples that are at most a step apart, and closer wherever a peak could hide between two.
 // They don't come in order.
 fn each_sample(ride: Ride, step_ms: SampleMs, visit: fn(F64)) {
-  fine_ms = ride.ms_to_turn(degrees_per_sample).to_int_clamped(1, step_ms)
+  fine_ms = bounds.ms_to_turn(ride, degrees_per_sample).to_int_clamped(1, step_ms)
   for sample in 0..sampling.count(ride, fine_ms) {
     visit(motion.seconds(sampling.time_ms(ride, fine_ms, sample)))
   }

@@ -78,8 +78,8 @@ pub inline fn gap_between(first: Shape, second: Shape) -> Int {
 
 pub fn Shape.radius_mm(self) -> F64 { F64(@width) / 2000.0 }
 
-// How far from the ride's middle it reaches.
-pub fn Shape.reach_mm(self) -> F64 { @farthest_end() + @radius_mm() }
+// How far from the ride's middle it extends.
+pub fn Shape.farthest_mm(self) -> F64 { @farthest_end() + @radius_mm() }
 
 // How near the ride's middle it comes. The fence is a ring, and every other part is solid.
 pub fn Shape.nearest_mm(self) -> F64 {

@@ -343,29 +343,6 @@ pub fn Ride.shape(self, part: Part, snapshot: Snapshot) -> Shape {
   Shape { kind: part.kind, from, to, width: part.width }
 }
 
-// How far from the middle a car, column or arm would extend, with every arm stretched out.
-pub fn Ride.reach_mm(self) -> F64 {
-  var reach = 0.0
-  for part in @parts {
-    mount: Mount? = match part.kind {
-      :car => @cars[part.index].mount
-      :column => @hubs[part.index].mount
-      :arm => @arms[part.index].end
-      :post | :fence => continue
-    }
-
-    reach = max(reach, @stretched_mm(mount) + F64(part.width) / 2000.0)
-  }
-
-  reach
-}
-
-// The total length of the arms that lead here.
-fn Ride.stretched_mm(self, mount: Mount?) -> F64 {
-  end = mount else return 0.0
-  @stretched_mm(@hubs[end.hub].mount) + end.offset.length()
-}
-
 pub fn Ride.repeat_time(self) -> repeat.Fraction? {
   claim (result is none) == every wheel in @design.wheel.kinds() { wheel.rpm.turns == 0 }
 
@@ -380,40 +357,4 @@ pub fn Ride.repeat_time(self) -> repeat.Fraction? {
   }
 
   repeat.repeat_time(@schedule.drives.map(drive => drive.run.speed))
-}
-
-// How fast a hub could turn and travel, if all wheels turned one way and all arms stretched out.
-data Bound { spin: F64, speed: F64 }
-
-fn Ride.hub_bounds(self) -> List<Bound> {
-  var bounds = List<Bound>()
-  for hub in @hubs {
-    base = if hub.mount is some(mount) {
-      mount.bound(bounds)
-    } else {
-      Bound { spin: 0.0, speed: 0.0 }
-    }
-
-    own = motion.radians_per_second(@schedule.drives[hub.drive]).abs()
-    bounds.push(Bound { ..base, spin: base.spin + own })
-  }
-
-  bounds
-}
-
-fn Mount.bound(self, hubs: [Bound]) -> Bound {
-  hub = hubs[@hub]
-  Bound { ..hub, speed: hub.speed + hub.spin * @offset.length() }
-}
-
-// No car ever moves faster than this, in millimeters a second.
-pub fn Ride.speed_bound(self) -> F64 {
-  hubs = @hub_bounds()
-  @cars.map(car => car.mount.bound(hubs).speed).max() else panic("a ride has a car")
-}
-
-// No part ever turns this many degrees in less time. It's infinite if nothing turns.
-pub fn Ride.ms_to_turn(self, degrees: F64) -> F64 {
-  spin = @hub_bounds().map(bound => bound.spin).max() else panic("a ride has a wheel")
-  degrees / (spin.to_degrees() / 1000.0)
 }

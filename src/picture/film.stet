@@ -1,4 +1,5 @@
 // The ride at each frame of the animation, which all parts of the picture share.
+import ../bounds
 import ../forces
 import ../motion { Body }
 import ../part { Part, Shape }
@@ -36,7 +37,7 @@ pub fn shoot(ride: Ride) -> Film {
 // A viewer moves things in straight lines between frames, so a fast ride needs more of them. So
 // does a quick start or stop, or its jolt could fall between two.
 fn frame_length_ms(ride: Ride) -> Int {
-  var ms = ride.ms_to_turn(degrees_per_frame)
+  var ms = bounds.ms_to_turn(ride, degrees_per_frame)
   for ramp in motion.ramps(ride.schedule) {
     ms = min(ms, 1000.0 * (ramp.to - ramp.from) / frames_per_ramp)
   }
@@ -50,14 +51,16 @@ pub fn Film.part_track(self, part: Part) -> List<Shape> {
   @frames.map(frame => @ride.shape(part, frame))
 }
 
-// How far from the middle any part ever extends, posts and the fence included.
-pub fn Film.extent_mm(self) -> F64 {
-  var extent = 0.0
+// How far from the middle any part extends in any frame, posts and the fence included.
+pub fn Film.farthest_mm(self) -> F64 {
+  var farthest = 0.0
   for frame in @frames {
-    for part in @ride.parts { extent = max(extent, @ride.shape(part, frame).reach_mm()) }
+    for part in @ride.parts {
+      farthest = max(farthest, @ride.shape(part, frame).farthest_mm())
+    }
   }
 
-  extent
+  farthest
 }
 
 // The strongest force on this seat in any frame.

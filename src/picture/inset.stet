@@ -83,10 +83,10 @@ fn props(film: Film, seat: Seat, rider: [Body]) -> List<Prop> {
     })
   }
 
-  extent = film.extent_mm()
+  farthest_mm = film.farthest_mm()
   for lamp in 0..lamp_count {
-    at = motion.heading(tau * (F64(lamp) + 0.5) / F64(lamp_count)).scale(1.3 * extent)
-    view = rider.map(body => project(body, eye_mm, at, 0.1 * extent))
+    at = motion.heading(tau * (F64(lamp) + 0.5) / F64(lamp_count)).scale(1.3 * farthest_mm)
+    view = rider.map(body => project(body, eye_mm, at, 0.1 * farthest_mm))
     found.push(Prop { drawing: "<use href='#lamp'/>", view })
   }
 

@@ -2,6 +2,7 @@
 import markup
 import math { tau }
 import vectors { vec2 }
+import ../bounds
 import ../clearance { Survey }
 import ../forces
 import ../motion { Body, Point }
@@ -35,7 +36,7 @@ data View { film: read Film, pixels_per_mm: F64 }
 
 // A force of `strongest_g` gets a full-size arrow.
 pub fn draw(film: Film, survey: Survey, rider: Seat, strongest_g: F64) -> Html {
-  radius_mm = min(film.extent_mm(), widest_view * film.ride.reach_mm())
+  radius_mm = min(film.farthest_mm(), widest_view * bounds.reach_mm(film.ride))
   view = View { film, pixels_per_mm: ride_radius / radius_mm }
   alerts = alerts_by_part(film, survey)
   layers: List<Html> = [

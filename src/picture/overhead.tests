@@ -336,7 +336,7 @@ test "both parts of a finding light up, and no other part does" (drawn: Furnishe
   survey = clearance.survey(model, 50)
   picture = viewer.parse(page.draw(model, survey, forces.peaks(model, 50), model.seats[0]))
   middle = picture.pose(picture.only("class", "deck"), 0).origin
-  scale = 286.0 / min(2.0 * plain_reach(model.design.wheel), film.shoot(model).extent_mm())
+  scale = 286.0 / min(2.0 * plain_reach(model.design.wheel), film.shoot(model).farthest_mm())
   ms = Int(moment) * 7919 % (model.schedule.end_ms / picture.frame_ms) * picture.frame_ms + 1
   var lights = lights_at(picture, ms)
   for index, part in model.parts {
@@ -444,7 +444,7 @@ test "the view is at most twice the ride's reach, and each post or fence is show
   model = with_post(drawn.build(), x, y, radius)
   if model.cars.size > 4 { return }
   picture = viewer.show(model, model.seats[0])
-  view_mm = min(2.0 * plain_reach(model.design.wheel), film.shoot(model).extent_mm())
+  view_mm = min(2.0 * plain_reach(model.design.wheel), film.shoot(model).farthest_mm())
   expect plan_of(picture, model).pixels_per_mm.is_near(286.0 / view_mm, 0.0003)
 
   deck_mm = view_mm * picture.only("class", "deck").number("r") / 286.0
