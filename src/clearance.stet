@@ -160,11 +160,11 @@ fn shapes_at(ride: Ride, step_ms: SampleMs, sample: Int) -> List<Shape> {
 
   // Each shape is its own part's, at the sample's time.
   claim every at, part in ride.parts {
-    identical(result[at], ride.shape(part, ride.at(sampling.time_ms(ride, step_ms, sample))))
+    identical(result[at], ride.at(sampling.time_ms(ride, step_ms, sample)).shape(part))
   }
 
   snapshot = ride.at(sampling.time_ms(ride, step_ms, sample))
-  ride.parts.map(part => ride.shape(part, snapshot))
+  ride.parts.map(part => snapshot.shape(part))
 }
 
 fn extend_spells(edit spells: List<Spell>, ms: Int, gap: Int, step_ms: Int, clearance: Int) {

@@ -5,18 +5,22 @@ import ./motion { Point }
 // A ride's parts go in this order.
 pub type Kind = car | column | arm | post | fence
 
+// What one end of a part is fixed to. Cars and hubs go by their places in the ride's lists.
+pub type Anchor = car(Int) | hub(Int) | ground(Point)
+
 pub data Part {
   name: Text,
   kind: Kind,
-  index: Int = 0,     // Its place among the ride's cars, arms or posts. A column has its hub's.
+  from: Anchor,
+  to: Anchor,         // Only an arm's two ends differ.
   width: Int,         // A round part's is its diameter.
   axle: Int? = none,  // The wheel's axle that it's on, if any.
   hub: Int? = none,   // The copy of a wheel that it belongs to, unless it's a post or the fence.
   depth: Int = 0,     // How deeply that wheel is nested.
 }
 
-pub spec fn Part.stands_for(self, kind: Kind, index: Int, width: Int) -> Bool {
-  @kind == kind and @index == index and @width == width
+pub spec fn Part.stands_for(self, kind: Kind, from: Anchor, to: Anchor, width: Int) -> Bool {
+  @kind == kind and identical(@from, from) and identical(@to, to) and @width == width
 }
 
 // The rules as README.md gives them, for two parts in either order.

@@ -4,7 +4,7 @@ import math { tau }
 import vectors { vec2 }
 import ./design { Design, Wheel }
 import ./motion { Body, Point }
-import ./part { Kind, Part, Shape }
+import ./part { Anchor, Kind, Part, Shape }
 import ./repeat
 import ./schedule { Drive, Schedule }
 
@@ -24,10 +24,7 @@ pub data Hub {
 }
 
 // Arms are numbered as cars are. One comes just before those of the wheel that it carries.
-pub data Arm { number: Text, end: Mount, width: design.Length, load: Load }
-
-// What an arm carries, by its place among the ride's cars or hubs.
-pub type Load = car(Int) | hub(Int)
+pub data Arm { number: Text, end: Mount, width: design.Length, load: Anchor }
 
 // A car's name ends with its number, such as 2.3 for the third arm of the wheel on the second.
 pub data Car { name: Text, number: Text, mount: Mount, radius: design.Radius, color: colors.Color? }
@@ -71,22 +68,38 @@ pub type Ride {
   // A name in a finding can mean only one part.
   claim are_distinct(@parts.map(part => part.name))
 
-// Nothing that could clash is left out of the parts, and each has its own size. The cars are first.
+// Nothing that could clash is left out of the parts, and each has its own place and size. The cars
+// are first.
 spec fn lists_all(parts: [Part], design: Design, hubs: [Hub], arms: [Arm], cars: [Car]) -> Bool {
   cars.size <= parts.size
     and (every at, car in cars {
-      parts[at].name == car.name and parts[at].stands_for(:car, at, 2 * car.radius.units)
+      parts[at].name == car.name
+        and parts[at].stands_for(:car, :car(at), :car(at), 2 * car.radius.units)
     })
     and (every at, hub in hubs {
-      if hub.column_radius is some(radius) { lists(parts, :column, at, 2 * radius.units) }
+      if hub.column_radius is some(radius) { lists(parts, :column, :hub(at), radius) }
     })
-    and (every at, arm in arms { lists(parts, :arm, at, arm.width.units) })
-    and (every at, post in design.posts { lists(parts, :post, at, 2 * post.radius_mm.units) })
-    and (design.fence_radius_mm is not some(fence) or lists(parts, :fence, 0, 2 * fence.units))
+    and are_arms(parts.filter(part => part.kind is :arm), arms)
+    and are_posts(parts.filter(part => part.kind is :post), design.posts)
+    and (design.fence_radius_mm is not some(radius)
+      or lists(parts, :fence, :ground(vec2(0.0, 0.0)), radius))
 }
 
-spec fn lists(parts: [Part], kind: Kind, index: Int, width: Int) -> Bool {
-  any part in parts { part.stands_for(kind, index, width) }
+spec fn lists(parts: [Part], kind: Kind, at: Anchor, radius: design.Radius) -> Bool {
+  any part in parts { part.stands_for(kind, at, at, 2 * radius.units) }
+}
+
+spec fn are_arms(parts: [Part], arms: [Arm]) -> Bool {
+  parts.size == arms.size and every at, arm in arms {
+    parts[at].stands_for(:arm, :hub(arm.end.hub), arm.load, arm.width.units)
+  }
+}
+
+spec fn are_posts(parts: [Part], posts: [design.Post]) -> Bool {
+  parts.size == posts.size and every at, post in posts {
+    foot = Anchor.ground(vec2(F64(post.x_mm), F64(post.y_mm)))
+    parts[at].stands_for(:post, foot, foot, 2 * post.radius_mm.units)
+  }
 }
 
 // Parts go by kind, as `is_checked` and `gap_between` expect, and none is of a kind after `last`.
@@ -230,7 +243,7 @@ fn Assembly.add_wheel(edit self, wheel: Wheel, drive: Int, mount: Mount?, path: 
       angle = tau * F64(number) / F64(wheel.repeat * wheel.arms.size)
       offset = motion.heading(angle).scale(F64(arm.length_mm))
       end = Mount { hub, offset, angle, axle: if arm.length_mm == 0 { axle } else { none } }
-      load: Load = if arm.car is none { :hub(@hubs.size) } else { :car(@cars.size) }
+      load: Anchor = if arm.car is none { :hub(@hubs.size) } else { :car(@cars.size) }
       @arms.push(Arm { number: "{path}{number + 1}", end, width: arm.width_mm, load })
       if arm.car is some(car) { @add_car(car, end, "{path}{number + 1}") }
       if arm.wheel is some(carried) {
@@ -262,43 +275,40 @@ fn Assembly.parts(self, design: Design) -> List<Part> {
   var parts = List<Part>()
   for index, car in @cars {
     Mount { hub, axle, .. } = car.mount
-    (name, width) = (car.name, 2 * car.radius.units)
-    parts.push(Part { name, kind: :car, index, width, axle, hub, depth: @hubs[hub].depth })
+    round = round_part(car.name, :car, :car(index), car.radius)
+    parts.push(Part { ..round, axle, hub, depth: @hubs[hub].depth })
   }
 
   for index, hub in @hubs {
     radius = hub.column_radius else continue
     name: Text = if hub.mount is none { "main column" } else { "column {hub.number}" }
-    width = 2 * radius.units
-    parts.push(Part {
-      name,
-      kind: :column,
-      index,
-      width,
-      axle: hub.axle,
-      hub: index,
-      depth: hub.depth,
-    })
+    round = round_part(name, :column, :hub(index), radius)
+    parts.push(Part { ..round, axle: hub.axle, hub: index, depth: hub.depth })
   }
 
-  for index, arm in @arms {
+  for arm in @arms {
     hub = arm.end.hub
     Hub { axle, depth, .. } = @hubs[hub]
     (name, width) = ("arm {arm.number}", arm.width.units)
-    parts.push(Part { name, kind: :arm, index, width, axle, hub, depth })
+    parts.push(Part { name, kind: :arm, from: :hub(hub), to: arm.load, width, axle, hub, depth })
   }
 
-  for index, post in design.posts {
+  for post in design.posts {
     invariant are_in_order(parts, :post)
 
-    parts.push(Part { name: post.name, kind: :post, index, width: 2 * post.radius_mm.units })
+    foot = vec2(F64(post.x_mm), F64(post.y_mm))
+    parts.push(round_part(post.name, :post, :ground(foot), post.radius_mm))
   }
 
   if design.fence_radius_mm is some(radius) {
-    parts.push(Part { name: "fence", kind: :fence, width: 2 * radius.units })
+    parts.push(round_part("fence", :fence, :ground(vec2(0.0, 0.0)), radius))
   }
 
   parts
+}
+
+fn round_part(name: Str, kind: Kind, at: Anchor, radius: design.Radius) -> Part {
+  Part { name, kind, from: at, to: at, width: 2 * radius.units }
 }
 
 pub fn Ride.at(self, ms: Int) -> Snapshot { @at_seconds(motion.seconds(ms)) }
@@ -317,30 +327,22 @@ pub fn Ride.at_seconds(self, time: F64) -> Snapshot {
 
 fn Mount.body(self, hubs: [Body]) -> Body { hubs[@hub].carry(@offset, @angle) }
 
-fn Snapshot.end_of(self, arm: Arm) -> Point {
-  match arm.load {
-    :car(car) => @cars[car].position
-    :hub(hub) => @hubs[hub].position
-  }
-}
-
 // The seat's own x axis points the way that its rider faces.
 pub fn Snapshot.seat(self, seat: Seat) -> Body { @cars[seat.car].carry(seat.offset, seat.facing) }
 
-pub fn Ride.shape(self, part: Part, snapshot: Snapshot) -> Shape {
+pub fn Snapshot.shape(self, part: Part) -> Shape {
   claim result.kind == part.kind and result.width == part.width
-  claim if part.kind is :car { identical(result.to, snapshot.cars[part.index].position) }
+  claim if part.to is :car(car) { identical(result.to, @cars[car].position) }
 
-  to = match part.kind {
-    :car => snapshot.cars[part.index].position
-    :column => snapshot.hubs[part.index].position
-    :arm => snapshot.end_of(@arms[part.index])
-    :post => vec2(F64(@design.posts[part.index].x_mm), F64(@design.posts[part.index].y_mm))
-    :fence => vec2(0.0, 0.0)
+  Shape { kind: part.kind, from: @position(part.from), to: @position(part.to), width: part.width }
+}
+
+fn Snapshot.position(self, anchor: Anchor) -> Point {
+  match anchor {
+    :car(car) => @cars[car].position
+    :hub(hub) => @hubs[hub].position
+    :ground(point) => point
   }
-
-  from = if part.kind is :arm { snapshot.hubs[@arms[part.index].end.hub].position } else { to }
-  Shape { kind: part.kind, from, to, width: part.width }
 }
 
 pub fn Ride.repeat_time(self) -> repeat.Fraction? {

@@ -47,17 +47,13 @@ fn frame_length_ms(ride: Ride) -> Int {
 
 pub fn Film.seat_track(self, seat: Seat) -> List<Body> { @frames.map(frame => frame.seat(seat)) }
 
-pub fn Film.part_track(self, part: Part) -> List<Shape> {
-  @frames.map(frame => @ride.shape(part, frame))
-}
+pub fn Film.part_track(self, part: Part) -> List<Shape> { @frames.map(frame => frame.shape(part)) }
 
 // How far from the middle any part extends in any frame, posts and the fence included.
 pub fn Film.farthest_mm(self) -> F64 {
   var farthest = 0.0
   for frame in @frames {
-    for part in @ride.parts {
-      farthest = max(farthest, @ride.shape(part, frame).farthest_mm())
-    }
+    for part in @ride.parts { farthest = max(farthest, frame.shape(part).farthest_mm()) }
   }
 
   farthest

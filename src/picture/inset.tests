@@ -191,7 +191,7 @@ test "a column or a post shows wherever it's the first thing in the rider's line
     eye = now.seat(model.seats[0])
     circles = model.parts[1..]
       .filter(part => part.kind is :car | :column | :post)
-      .map(part => model.shape(part, now))
+      .map(part => now.shape(part))
     for x in -210..=210 by 7 {
       sight = motion.heading(eye.turning.angle - F64(x) * tau / 1200.0)
 

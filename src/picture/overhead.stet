@@ -94,7 +94,7 @@ fn View.scale_bar(self) -> Html {
 
 // Whether all of it is beyond the deck's rim, as only a post or the fence can be.
 fn View.is_cut_off(self, part: Part) -> Bool {
-  @film.ride.shape(part, @film.frames[0]).nearest_mm() * @pixels_per_mm >= deck_radius
+  @film.frames[0].shape(part).nearest_mm() * @pixels_per_mm >= deck_radius
 }
 
 // It stands below the deck, between the two halves of the legend.
@@ -146,9 +146,9 @@ fn View.arms(self, alerts: [List<Int?>]) -> Html {
   }
 
   var halos: List<Html> = List.filled(ride.hubs.size, "")
-  for index, part in ride.parts {
-    if part.kind is not :arm { continue }
-    arm = ride.arms[part.index]
+  first_arm = ride.parts.find_where(part => part.kind is :arm) else panic("a ride has an arm")
+  for at, arm in ride.arms {
+    index = first_arm + at
     width = number(F64(arm.width) * @pixels_per_mm + 2.0 * least_halo)
     outline: Html = "<path d='{@line(arm)}' stroke-width='{width}'/>"
     halos[arm.end.hub].add(@halo(index, alerts[index], outline))
@@ -193,7 +193,7 @@ fn View.obstacles(self, alerts: [List<Int?>]) -> Html {
   var obstacles: Html = ""
   for index, part in @film.ride.parts {
     if part.kind is :car | :arm or @is_cut_off(part) { continue }
-    shape = @film.ride.shape(part, @film.frames[0])
+    shape = @film.frames[0].shape(part)
     radius = shape.radius_mm() * @pixels_per_mm
     alert: Html = if part.kind is :fence {
       @halo(index, alerts[index], "<circle r='{number(radius, 2)}' stroke-width='9'/>")
@@ -219,7 +219,7 @@ fn View.obstacles(self, alerts: [List<Int?>]) -> Html {
 fn View.post_names(self) -> Html {
   shown = @film.ride.parts.filter(part => part.kind is :post and not @is_cut_off(part))
   post_names.draw(shown.map(part => {
-    shape = @film.ride.shape(part, @film.frames[0])
+    shape = @film.frames[0].shape(part)
     radius = shape.radius_mm() * @pixels_per_mm
     post_names.Post { name: part.name, at: @pixels(shape.to), radius }.within(deck_radius)
   }))

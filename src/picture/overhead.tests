@@ -212,7 +212,7 @@ test "cars that are always close are shown to clash only when they touch" {
 fn earned_alert(model: Ride, pairs: [Approach], frame: ride.Snapshot) -> Int {
   var worst = 0
   for pair in pairs {
-    (car, other) = (frame.cars[pair.first].position, model.shape(model.parts[pair.second], frame))
+    (car, other) = (frame.cars[pair.first].position, frame.shape(model.parts[pair.second]))
     line = other.to - other.from
     along = (car - other.from).dot(line) / max(line.length_squared(), 1e-9)
     distance = (other.from.mix(other.to, along.clamp(0.0, 1.0)) - car).length().round_to(3)
@@ -346,7 +346,7 @@ test "both parts of a finding light up, and no other part does" (drawn: Furnishe
       .flat_map(approach => approach.spells)
       .filter(spell => spell.from_ms - 200 - picture.frame_ms < ms - 1 < spell.to_ms + 200)
     if spells.is_empty() { continue }
-    shape = model.shape(part, model.at(ms))
+    shape = model.at(ms).shape(part)
     form = match part.kind {
       :arm => "path"
       :fence => "circle"
