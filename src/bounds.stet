@@ -1,7 +1,8 @@
 // How far and how fast a ride's parts could go, if every arm were stretched out and every wheel
 // turned the same way.
+import ./assembly { Mount }
 import ./motion
-import ./ride { Mount, Ride }
+import ./ride { Ride }
 
 // The ride's reach: how far from the middle a car, column or arm could extend.
 pub fn reach_mm(ride: Ride) -> F64 {

@@ -6,12 +6,13 @@ import big
 import cli
 import io
 import system
+import ./assembly { Seat }
 import ./clearance
 import ./design
 import ./forces
 import ./picture/page
 import ./report
-import ./ride { Ride, Seat, SharedName }
+import ./ride { Ride, SharedName }
 import ./sampling { SampleMs }
 import ./schedule { NoSlowdown }
 

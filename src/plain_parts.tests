@@ -4,8 +4,9 @@ import ./clearance
 import ./design { Wheel }
 import ./forces
 import ./motion { Point }
-import ./ride { Ride, Snapshot }
+import ./ride { Ride }
 import ./sketches { Furnished }
+import ./snapshot { Snapshot }
 
 // `axle` is the number of the last arm on the way here that has any length.
 data Plain {

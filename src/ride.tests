@@ -1,3 +1,6 @@
+import math { tau }
+import vectors { vec2 }
+import ./motion { Point }
 import ./sketches { Sketch }
 
 fn is_near(a: Point, b: Point, tolerance: F64) -> Bool { (a - b).length() <= tolerance }

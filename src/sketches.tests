@@ -1,8 +1,9 @@
 // Small rides for tests, from generated values or from a wheel's JSON.
 import random
+import ./assembly { Seat }
 import ./design
 import ./motion { Point }
-import ./ride { Ride, Seat }
+import ./ride { Ride }
 
 type Rpm = Int where -40 <= it <= 40
 type Few = Int where 1 <= it <= 3

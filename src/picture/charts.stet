@@ -2,11 +2,11 @@
 import markup
 import math { tau }
 import vectors { vec2 }
+import ../assembly { Seat }
 import ../clearance { Survey }
 import ../forces
 import ../motion { Point }
 import ../report
-import ../ride { Seat }
 import ./animation { Placement, number }
 import ./film { Film }
 import ./label { Room, Style }

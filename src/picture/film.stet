@@ -1,9 +1,11 @@
 // The ride at each frame of the animation, which all parts of the picture share.
+import ../assembly { Seat }
 import ../bounds
 import ../forces
 import ../motion { Body }
 import ../part { Part, Shape }
-import ../ride { Ride, Seat, Snapshot }
+import ../ride { Ride }
+import ../snapshot { Snapshot }
 import ./animation { Timeline }
 
 const rest_ms = 2000  // The cars stay at their platforms for this long before the next ride.

@@ -4,10 +4,10 @@
 import markup
 import math { pi, tau }
 import vectors { vec2 }
+import ../assembly { Seat }
 import ../forces
 import ../motion { Body, Point }
 import ../report
-import ../ride { Seat }
 import ./animation { Placement, number }
 import ./film { Film }
 

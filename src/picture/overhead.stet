@@ -2,12 +2,12 @@
 import markup
 import math { tau }
 import vectors { vec2 }
+import ../assembly { Arm, Seat }
 import ../bounds
 import ../clearance { Survey }
 import ../forces
 import ../motion { Body, Point }
 import ../part { Part }
-import ../ride { Arm, Seat }
 import ./animation { Placement, number }
 import ./film { Film }
 import ./label { Room }

@@ -2,6 +2,7 @@ import ../clearance { Approach, Spell }
 import ../design
 import ../ride { Ride }
 import ../sketches { Furnished, Sketch }
+import ../snapshot { Snapshot }
 import ./page
 import ./viewer { Picture, is_near }
 
@@ -209,7 +210,7 @@ test "cars that are always close are shown to clash only when they touch" {
 
 // The alert that a sketch's part has earned at one moment, or 0. Its cars are all 40 mm across, and
 // its arms have no width.
-fn earned_alert(model: Ride, pairs: [Approach], frame: ride.Snapshot) -> Int {
+fn earned_alert(model: Ride, pairs: [Approach], frame: Snapshot) -> Int {
   var worst = 0
   for pair in pairs {
     (car, other) = (frame.cars[pair.first].position, frame.shape(model.parts[pair.second]))

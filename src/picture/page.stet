@@ -1,9 +1,10 @@
 // Lays the picture's parts out on one SVG page.
 import markup
+import ../assembly { Seat }
 import ../clearance { Survey, Verdict }
 import ../forces { Peak }
 import ../report
-import ../ride { Ride, Seat }
+import ../ride { Ride }
 import ./charts
 import ./clock
 import ./film { Film }

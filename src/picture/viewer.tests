@@ -1,10 +1,11 @@
 // Plays a finished page as a browser would, so that tests can ask where things are drawn. It knows
 // only the parts of SVG that the page uses, and shares no code with what draws it.
 import vectors { vec2 }
+import ../assembly { Seat }
 import ../clearance
 import ../forces
 import ../motion { Point }
-import ../ride { Ride, Seat }
+import ../ride { Ride }
 import ./page
 
 // Where an element's own axes are on the page. Degrees are clockwise, since y points down.
