@@ -40,8 +40,8 @@ spec fn is_at(wheels: [Wheel], at: Int, wheel: Wheel) -> Bool {
   0 <= at < wheels.size and identical(wheels[at], wheel)
 }
 
-// `path` has the number of each arm on the way here. It's what tells the cars' names apart.
-pub fn Assembly.add_wheel(edit self, wheel: Wheel, drive: Int, mount: Mount?, path: Str) {
+// `number` is that of the arm that carries the wheel, and is empty for the main wheel.
+pub fn Assembly.add_wheel(edit self, wheel: Wheel, drive: Int, mount: Mount?, number: Str) {
   // It adds a hub for each copy of a wheel. Counted from `drive`, that hub's drive has the same
   // place as its wheel has in this wheel's family.
   claim @hubs.size == old @hubs.size + wheel.copies().size
@@ -65,7 +65,7 @@ pub fn Assembly.add_wheel(edit self, wheel: Wheel, drive: Int, mount: Mount?, pa
     drive,
     mount,
     loading_angle: F64(wheel.angle_deg).to_radians(),
-    number: path.trim_suffix("."),
+    number,
     depth: if mount is some(base) { @hubs[base.hub].depth + 1 } else { 0 },
     axle,
     column_radius: wheel.column_radius_mm,
@@ -114,23 +114,30 @@ pub fn Assembly.add_wheel(edit self, wheel: Wheel, drive: Int, mount: Mount?, pa
           + design.repeated(wheel.arms.flat_map(each => each.widths()), round)
           + wheel.arms[..index].flat_map(each => each.widths())
 
-      number = round * wheel.arms.size + index
-      angle = tau * F64(number) / F64(wheel.repeat * wheel.arms.size)
+      place = round * wheel.arms.size + index
+      arm_number = number_arm(number, place)
+      angle = tau * F64(place) / F64(wheel.repeat * wheel.arms.size)
       offset = motion.heading(angle).scale(F64(arm.length_mm))
       end = Mount { hub, offset, angle, axle: if arm.length_mm == 0 { axle } else { none } }
       load: Anchor = if arm.car is none { :hub(@hubs.size) } else { :car(@cars.size) }
-      @arms.push(Arm { number: "{path}{number + 1}", end, width: arm.width_mm, load })
-      if arm.car is some(car) { @add_car(car, end, "{path}{number + 1}") }
+      @arms.push(Arm { number: arm_number, end, width: arm.width_mm, load })
+      if arm.car is some(car) { @add_car(car, end, arm_number) }
       if arm.wheel is some(carried) {
-        @add_wheel(carried, next_drive, end, "{path}{number + 1}.")
+        @add_wheel(carried, next_drive, end, arm_number)
         next_drive += carried.family().size
       }
     }
   }
 }
 
-fn Assembly.add_car(edit self, car: design.Car, mount: Mount, path: Str) {
-  name = "{car.name} {path}"
+fn number_arm(wheel_number: Str, place: Int) -> Text {
+  if wheel_number.is_empty() { "{place + 1}" } else { "{wheel_number}.{place + 1}" }
+}
+
+expect [number_arm("", 0), number_arm("2", 2), number_arm("2.3", 9)] == ["1", "2.3", "2.3.10"]
+
+fn Assembly.add_car(edit self, car: design.Car, mount: Mount, number: Str) {
+  name = "{car.name} {number}"
   for index, seat in car.seats {
     @seats.push(Seat {
       name: if car.seats.size == 1 { name } else { "{name} seat {index + 1}" },
@@ -140,5 +147,5 @@ fn Assembly.add_car(edit self, car: design.Car, mount: Mount, path: Str) {
     })
   }
 
-  @cars.push(Car { name, number: path, mount, radius: car.radius_mm, color: car.color })
+  @cars.push(Car { name, number, mount, radius: car.radius_mm, color: car.color })
 }
