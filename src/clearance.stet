@@ -5,6 +5,7 @@ import ./part { Part, Shape, gap_between, is_checked }
 import ./ride { Ride }
 import ./sampling { SampleMs }
 
+// From the mildest to the worst.
 pub type Verdict = clear | near_miss | clash
 
 // A run of samples in which two parts clash, or else nearly do, and their least gap in it.
@@ -187,7 +188,7 @@ pub fn Survey.having(self, wanted: Verdict) -> List<Approach> {
   @approaches.filter(approach => verdict(approach.gap, @clearance) == wanted)
 }
 
-pub fn Survey.is_clash(self, spell: Spell) -> Bool { verdict(spell.gap, @clearance) is :clash }
+pub fn Survey.verdict_on(self, spell: Spell) -> Verdict { verdict(spell.gap, @clearance) }
 
 // How many times two parts come too close. Spells with no clear sample between them count as one.
 pub fn Survey.meetings(self, approach: Approach) -> Int {

@@ -111,7 +111,7 @@ fn spell_marks(film: Film, survey: Survey) -> Html {
   var near_misses = "", clashes = ""
   for approach in survey.approaches {
     for spell in approach.spells {
-      edit marks = if survey.is_clash(spell) { clashes } else { near_misses }
+      edit marks = if survey.verdict_on(spell) is :clash { clashes } else { near_misses }
       marks.add("M{x_at(film, spell.from_ms)},{height + 8.0}H{x_at(film, spell.to_ms)}")
     }
   }

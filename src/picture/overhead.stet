@@ -7,7 +7,8 @@ import ../bounds
 import ../clearance { Survey }
 import ../forces
 import ../motion { Body, Point }
-import ../part { Part }
+import ../part { Part, Shape }
+import ./alert { Alert }
 import ./animation { Placement, number }
 import ./film { Film }
 import ./label { Room }
@@ -23,22 +24,13 @@ const small_car = 16.0  // A car with less radius than this has its number above
 // The smallest rides need a scale bar of under a micrometer.
 type Millionths = Decimal(6)
 
-// An alert shows for this long either side of its spell, so that a brief one can be seen.
-const alert_margin_ms = 200
-
-// These are the numbers of the artwork's #alert drawings.
-const near_miss_alert = 1
-const clash_alert = 2
-
-const least_halo = 7.0  // However thin a part is, its alert reaches this far from its middle.
-
 data View { film: read Film, pixels_per_mm: F64 }
 
 // A force of `strongest_g` gets a full-size arrow.
 pub fn draw(film: Film, survey: Survey, rider: Seat, strongest_g: F64) -> Html {
   radius_mm = min(film.farthest_mm(), widest_view * bounds.reach_mm(film.ride))
   view = View { film, pixels_per_mm: ride_radius / radius_mm }
-  alerts = alerts_by_part(film, survey)
+  alerts = alert.by_part(film, survey)
   layers: List<Html> = [
     deck(),
     view.scale_bar(),
@@ -65,6 +57,10 @@ fn View.place(self, body: Body) -> Placement {
 }
 
 fn View.car_radius(self, car: Int) -> F64 { F64(@film.ride.cars[car].radius) * @pixels_per_mm }
+
+fn View.at_start(self, part: Part) -> Shape { @film.frames[0].shape(part) }
+
+fn View.radius(self, part: Part) -> F64 { @at_start(part).radius_mm() * @pixels_per_mm }
 
 fn deck() -> Html {
   bulbs = List.filled_by(48, bulb => {
@@ -94,7 +90,7 @@ fn View.scale_bar(self) -> Html {
 
 // Whether all of it is beyond the deck's rim, as only a post or the fence can be.
 fn View.is_cut_off(self, part: Part) -> Bool {
-  @film.frames[0].shape(part).nearest_mm() * @pixels_per_mm >= deck_radius
+  @at_start(part).nearest_mm() * @pixels_per_mm >= deck_radius
 }
 
 // It stands below the deck, between the two halves of the legend.
@@ -127,7 +123,7 @@ fn View.paths(self) -> Html {
 }
 
 // An arm with a width is drawn to scale. Any other is a spoke, whose width means nothing.
-fn View.arms(self, alerts: [List<Int?>]) -> Html {
+fn View.arms(self, alerts: [Alert]) -> Html {
   ride = @film.ride
   var spokes: List<Text> = List.filled(ride.hubs.size, "")
   var beams: List<Html> = List.filled(ride.hubs.size, "")
@@ -149,9 +145,9 @@ fn View.arms(self, alerts: [List<Int?>]) -> Html {
   first_arm = ride.parts.find_where(part => part.kind is :arm) else panic("a ride has an arm")
   for at, arm in ride.arms {
     index = first_arm + at
-    width = number(F64(arm.width) * @pixels_per_mm + 2.0 * least_halo)
+    width = number(F64(arm.width) * @pixels_per_mm + 2.0 * alert.least_radius)
     outline: Html = "<path d='{@line(arm)}' stroke-width='{width}'/>"
-    halos[arm.end.hub].add(@halo(index, alerts[index], outline))
+    halos[arm.end.hub].add(alerts[index].halo(@film.timeline, outline))
   }
 
   var arms: Html = ""
@@ -178,54 +174,56 @@ fn View.arms(self, alerts: [List<Int?>]) -> Html {
 // A path along the arm, in its hub's axes.
 fn View.line(self, arm: Arm) -> Text { "M0,0L{animation.coordinates(@pixels(arm.end.offset))}" }
 
-// The artwork's alerts are discs, so an arm or the fence has two of its own, along `outline`.
-fn View.halo(self, part: Int, alerts: [Int?], outline: Html) -> Html {
-  if alerts.all(alert => alert is none) { return "" }
-  """
-    <defs><g id='halo{2 * part + near_miss_alert}' class='halo near-miss'>{outline}</g>
-    <g id='halo{2 * part + clash_alert}' class='halo clash'>{outline}</g></defs>
-    {@film.timeline.switch("halo", alerts.map(alert => alert.map(kind => 2 * part + kind)))}
-    """
-}
-
 // The columns, the posts and the fence. They're see-through, so that they never hide a car.
-fn View.obstacles(self, alerts: [List<Int?>]) -> Html {
+fn View.obstacles(self, alerts: [Alert]) -> Html {
   var obstacles: Html = ""
   for index, part in @film.ride.parts {
-    if part.kind is :car | :arm or @is_cut_off(part) { continue }
-    shape = @film.frames[0].shape(part)
-    radius = shape.radius_mm() * @pixels_per_mm
-    alert: Html = if part.kind is :fence {
-      @halo(index, alerts[index], "<circle r='{number(radius, 2)}' stroke-width='9'/>")
-    } else {
-      @round_alert(alerts[index], radius)
-    }
-
-    drawing: Html = """
-      {alert}<circle r='{number(radius, 2)}' class='{part.kind.name}'><title>{part.name}</title></circle>
-      """
-    if part.kind is :column {
-      places = @film.part_track(part).map(now => Placement { at: @pixels(now.to) })
-      obstacles.add(@film.timeline.move(places, drawing))
-    } else {
-      at = animation.coordinates(@pixels(shape.to))
-      obstacles.add("<g clip-path='url(#view)'><g transform='translate({at})'>{drawing}</g></g>\n")
+    if @is_cut_off(part) { continue }
+    match part.kind {
+      :column => obstacles.add(@column(part, alerts[index]))
+      :post => obstacles.add(@post(part, alerts[index]))
+      :fence => obstacles.add(@fence(part, alerts[index]))
+      :car | :arm => {}
     }
   }
 
   obstacles
 }
 
+fn View.column(self, part: Part, alert: Alert) -> Html {
+  places = @film.part_track(part).map(now => Placement { at: @pixels(now.to) })
+  @film.timeline.move(places, "{alert.disc(@film.timeline, @radius(part))}{@circle(part)}")
+}
+
+fn View.post(self, part: Part, alert: Alert) -> Html {
+  @on_deck(part, "{alert.disc(@film.timeline, @radius(part))}{@circle(part)}")
+}
+
+fn View.fence(self, part: Part, alert: Alert) -> Html {
+  ring: Html = "<circle r='{number(@radius(part), 2)}' stroke-width='9'/>"
+  @on_deck(part, "{alert.halo(@film.timeline, ring)}{@circle(part)}")
+}
+
+fn View.circle(self, part: Part) -> Html {
+  radius = number(@radius(part), 2)
+  "<circle r='{radius}' class='{part.kind.name}'><title>{part.name}</title></circle>"
+}
+
+// Puts the drawing of a part that never moves in its place, and cuts it off at the deck's rim.
+fn View.on_deck(self, part: Part, drawing: Html) -> Html {
+  at = animation.coordinates(@pixels(@at_start(part).to))
+  "<g clip-path='url(#view)'><g transform='translate({at})'>{drawing}</g></g>\n"
+}
+
 fn View.post_names(self) -> Html {
   shown = @film.ride.parts.filter(part => part.kind is :post and not @is_cut_off(part))
   post_names.draw(shown.map(part => {
-    shape = @film.frames[0].shape(part)
-    radius = shape.radius_mm() * @pixels_per_mm
-    post_names.Post { name: part.name, at: @pixels(shape.to), radius }.within(deck_radius)
+    at = @pixels(@at_start(part).to)
+    post_names.Post { name: part.name, at, radius: @radius(part) }.within(deck_radius)
   }))
 }
 
-fn View.cars(self, alerts: [List<Int?>]) -> Html {
+fn View.cars(self, alerts: [Alert]) -> Html {
   timeline = @film.timeline
   var cars: Html = ""
   for index, car in @film.ride.cars {
@@ -234,18 +232,13 @@ fn View.cars(self, alerts: [List<Int?>]) -> Html {
     turning = timeline.move(places.map(place => Placement { ..place, at: vec2(0.0, 0.0) }), roof)
 
     cottage: Html = """
-      <title>{car.name}</title>{@round_alert(alerts[index], @car_radius(index))}
+      <title>{car.name}</title>{alerts[index].disc(timeline, @car_radius(index))}
       <g transform='scale({number(@car_radius(index), 2)})'>{turning}</g>
       """
     cars.add(timeline.move(places.map(place => Placement { at: place.at }), cottage))
   }
 
   cars
-}
-
-fn View.round_alert(self, alerts: [Int?], radius: F64) -> Html {
-  size = number(max(radius, least_halo), 2)
-  "<g transform='scale({size})'>{@film.timeline.switch("alert", alerts)}</g>"
 }
 
 // They're a layer of their own, so that no arrow or other part covers one.
@@ -257,7 +250,7 @@ fn View.numbers(self) -> Html {
     has_middle_seat =
       @film.ride.seats.any(seat => seat.car == index and @pixels(seat.offset).length() < 8.0)
     y = if radius < small_car {
-      -max(radius, least_halo) - 4.0
+      -max(radius, alert.least_radius) - 4.0
     } else if has_middle_seat {
       -8.0
     } else {
@@ -270,29 +263,6 @@ fn View.numbers(self) -> Html {
   }
 
   numbers
-}
-
-// The worst alert for each part in each frame.
-fn alerts_by_part(film: Film, survey: Survey) -> List<List<Int?>> {
-  (frame_ms, frames) = (film.timeline.frame_ms, film.timeline.frames)
-  var alerts: List<List<Int?>> = List.filled(film.ride.parts.size, List.filled(frames, none))
-  for approach in survey.approaches {
-    for spell in approach.spells {
-      is_clash = survey.is_clash(spell)
-      from = max(spell.from_ms - alert_margin_ms, 0) / frame_ms
-
-      // Parts that end the ride too close stay that way while the animation rests.
-      outlasts_ride = spell.to_ms == film.ride.schedule.end_ms
-      to = if outlasts_ride { frames } else { (spell.to_ms + alert_margin_ms).ceil_div(frame_ms) }
-      for part in [approach.first, approach.second] {
-        for edit alert in alerts[part][from..to] {
-          if is_clash { alert = clash_alert } else if alert is none { alert = near_miss_alert }
-        }
-      }
-    }
-  }
-
-  alerts
 }
 
 // Shows which seat the inset is seen from, and where it looks.

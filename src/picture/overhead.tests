@@ -1,31 +1,11 @@
-import ../clearance { Approach, Spell }
 import ../design
 import ../ride { Ride }
-import ../sketches { Furnished, Sketch }
-import ../snapshot { Snapshot }
+import ../sketches { Furnished }
 import ./page
 import ./viewer { Picture, is_near }
 
-const crowded: Str = embed "../../examples/crowded.json"
-
-test "both cars of a near miss or a clash are marked" {
-  model = ride.build(design.parse(crowded))
-  shot = film.shoot(model)
-  alerts = alerts_by_part(shot, clearance.survey(model, 10))
-  for (ms, expected) in [(0, ""), (5726, "1.1=1 2.1=1 "), (10_050, "1.3=2 2.2=2 ")] {
-    var marked = ""
-    for index, car in model.cars {
-      if alerts[index][ms / shot.timeline.frame_ms] is some(alert) {
-        marked.add("{car.number}={alert} ")
-      }
-    }
-
-    expect marked == expected
-  }
-}
-
 test "an arrow points away from where its seat's path bends on the page" {
-  model = ride.build(design.parse(crowded))
+  model = sketches.crowded()
   shot = film.shoot(model)
   view = View { film: shot, pixels_per_mm: 2.0 }
   track = view.arrow_track(shot.seat_track(model.seats[0]), 0.5)
@@ -156,90 +136,12 @@ test "each seat has an arrow that, read by the legend, is the force of its path"
   }
 }
 
-test "an alert outlasts its spell by 0.2 s, and a near miss never covers a clash" {
-  model = sketches.crowded()
-  shot = film.shoot(model)
-  clash = Approach {
-    first: 0,
-    second: 1,
-    gap: 0,
-    at_ms: 2000,
-    spells: [Spell { from_ms: 2000, to_ms: 2000, gap: 0 }],
-  }
-
-  near_miss = Approach {
-    first: 0,
-    second: 2,
-    gap: 1,
-    at_ms: 1000,
-    spells: [Spell { from_ms: 1000, to_ms: 3000, gap: 1 }],
-  }
-
-  approaches: List<Approach> = each([clash, near_miss], [near_miss, clash])
-  alerts = alerts_by_part(shot, Survey { approaches, step_ms: 2, clearance: 10 })[0]
-  expect [750, 800, 1750, 1800, 2199, 2250, 3199, 3250].map(
-    ms => alerts[ms / shot.timeline.frame_ms] else 0
-  ) == [0, 1, 1, 2, 2, 1, 1, 0]
-}
-
 // The tests above take this for granted, since the viewer doesn't trace shapes.
 test "the artwork's arrow and gaze point along their own x axes" {
   model = sketches.crowded()
   picture = viewer.show(model, model.seats[0])
   expect picture.only("id", "arrow").get("d") == "M0-2.5H54V-8L72 0L54 8V2.5H0Z"
   expect picture.only("id", "gaze").get("d") == "M0 0L36.6-82.2A90 90 0 0 1 36.6 82.2Z"
-}
-
-test "cars that are always close are shown to clash only when they touch" {
-  // The gap starts at 8 mm, and closes for a moment at 6 s and at 16 s.
-  wheel = `
-    "clearance_mm": 10,
-    "wheel": { "name": "main", "rpm": 0, "braking_limit": 2, "arms": [
-      { "length_mm": 22, "car": { "name": "Post", "radius_mm": 20 } },
-      { "length_mm": 22, "wheel": { "name": "orbit", "rpm": 6, "braking_limit": 2, "arms": [
-        { "length_mm": 4.01, "car": { "name": "Moon", "radius_mm": 20 } }
-      ] } }
-    ] }
-    `
-  model = sketches.with_program(wheel)
-  shot = film.shoot(model)
-  alerts = alerts_by_part(shot, clearance.survey(model, 10))[0]
-  expect [0, 6000, 11_000, 16_000, 20_000].map(ms => alerts[ms / shot.timeline.frame_ms] else 0)
-    == [1, 2, 1, 2, 1]
-}
-
-// The alert that a sketch's part has earned at one moment, or 0. Its cars are all 40 mm across, and
-// its arms have no width.
-fn earned_alert(model: Ride, pairs: [Approach], frame: Snapshot) -> Int {
-  var worst = 0
-  for pair in pairs {
-    (car, other) = (frame.cars[pair.first].position, frame.shape(model.parts[pair.second]))
-    line = other.to - other.from
-    along = (car - other.from).dot(line) / max(line.length_squared(), 1e-9)
-    distance = (other.from.mix(other.to, along.clamp(0.0, 1.0)) - car).length().round_to(3)
-    gap = distance - if other.kind is :car { 40.0 } else { 20.0 }
-    worst = max(worst, if gap <= 0.0 { 2 } else if gap < 5.0 { 1 } else { 0 })
-  }
-
-  worst
-}
-
-test "an alert is no milder than its part's gap, and no worse than a gap close in time" (
-  sketch: Sketch,
-) {
-  model = sketch.build()
-  if model.cars.size > 12 { return }
-  shot = film.shoot(model)
-  margin = 200.ceil_div(shot.timeline.frame_ms) + 1
-  survey = clearance.survey(model, shot.timeline.frame_ms)
-  for part, alerts in alerts_by_part(shot, survey) {
-    pairs = survey.approaches.filter(pair => pair.first == part or pair.second == part)
-    earned = shot.frames.map(frame => earned_alert(model, pairs, frame))
-    for frame, alert in alerts {
-      expect (alert else 0) >= earned[frame]
-      expect earned[max(frame - margin, 0)..min(frame + margin + 1, earned.size)].has(alert else 0)
-    }
-  }
 }
 
 fn Plan.has_circle(

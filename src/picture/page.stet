@@ -5,6 +5,7 @@ import ../clearance { Survey, Verdict }
 import ../forces { Peak }
 import ../report
 import ../ride { Ride }
+import ./alert
 import ./charts
 import ./clock
 import ./film { Film }
@@ -85,9 +86,9 @@ fn legend(ride: Ride, strongest_g: F64) -> Html {
     <use href='#arrow' x='32' y='754'/>
     <text x='112' y='759'>{report.rounded(strongest_g)} g</text>
     <text x='32' y='782'>Sideways force, {report.force_scale(ride)}</text>
-    <use href='#alert1' transform='translate(690,754)scale(7)'/>
+    <use href='#alert{alert.disc_number(:near_miss)}' transform='translate(690,754)scale(7)'/>
     <text x='708' y='759'>near miss</text>
-    <use href='#alert2' transform='translate(690,777)scale(7)'/>
+    <use href='#alert{alert.disc_number(:clash)}' transform='translate(690,777)scale(7)'/>
     <text x='708' y='782'>clash</text>
     """
 }
