@@ -2,7 +2,7 @@
 import markup
 import math { tau }
 import vectors { vec2 }
-import ../assembly { Arm, Seat }
+import ../assembly { Seat }
 import ../bounds
 import ../clearance { Survey }
 import ../forces
@@ -14,6 +14,7 @@ import ./film { Film }
 import ./label { Room }
 import ./post_names
 import ./trails
+import ./wheel
 
 const ride_radius = 286.0
 const deck_radius = 338.0
@@ -37,7 +38,7 @@ pub fn draw(film: Film, survey: Survey, rider: Seat, strongest_g: F64) -> Html {
     view.cut_off_note(),
     view.platforms(),
     view.paths(),
-    view.arms(alerts),
+    view.wheels(alerts),
     view.cars(alerts),
     view.obstacles(alerts),
     view.gaze(rider),
@@ -122,57 +123,33 @@ fn View.paths(self) -> Html {
   trails.draw(@film.timeline, tracks)
 }
 
-// An arm with a width is drawn to scale. Any other is a spoke, whose width means nothing.
-fn View.arms(self, alerts: [Alert]) -> Html {
-  ride = @film.ride
-  var spokes: List<Text> = List.filled(ride.hubs.size, "")
-  var beams: List<Html> = List.filled(ride.hubs.size, "")
-  for arm in ride.arms {
-    if arm.width == 0 {
-      spokes[arm.end.hub].add(@line(arm))
-    } else {
-      width = F64(arm.width) * @pixels_per_mm
-      beams[arm.end.hub].add("""
-        <path d='{@line(arm)}' class='arm-edge' stroke-width='{number(width + 2.0, 2)}'/>
-        <path d='{@line(arm)}' class='beam' stroke-width='{number(width, 2)}'/>
-        <path d='{@line(arm)}' class='beam-line'/>
-
-        """)
-    }
+fn View.wheels(self, alerts: [Alert]) -> Html {
+  var wheels: Html = ""
+  for index, arms in @arms_by_hub(alerts) {
+    places = @film.frames.map(frame => @place(frame.hubs[index]))
+    drawing = wheel.draw(@film.timeline, @film.ride.hubs[index], arms)
+    wheels.add(@film.timeline.move(places, drawing))
   }
 
-  var halos: List<Html> = List.filled(ride.hubs.size, "")
-  first_arm = ride.parts.find_where(part => part.kind is :arm) else panic("a ride has an arm")
-  for at, arm in ride.arms {
-    index = first_arm + at
-    width = number(F64(arm.width) * @pixels_per_mm + 2.0 * alert.least_radius)
-    outline: Html = "<path d='{@line(arm)}' stroke-width='{width}'/>"
-    halos[arm.end.hub].add(alerts[index].halo(@film.timeline, outline))
-  }
-
-  var arms: Html = ""
-  for index, hub in ride.hubs {
-    width = if hub.mount is none { 11 } else { 6 }
-    var wheel: Html = """
-      {beams[index]}<path d='{spokes[index]}' class='arm-edge' stroke-width='{width + 3}'/>
-      <path d='{spokes[index]}' class='arm' stroke-width='{width}'/>
-
-      """
-
-    // A cap would make a thin column look wider than it is.
-    if hub.column_radius is none {
-      wheel.add("<circle r='{width + 4}' class='hub'/><circle r='2.5' class='pin'/>")
-    }
-
-    wheel.add(halos[index])
-    arms.add(@film.timeline.move(@film.frames.map(frame => @place(frame.hubs[index])), wheel))
-  }
-
-  arms
+  wheels
 }
 
-// A path along the arm, in its hub's axes.
-fn View.line(self, arm: Arm) -> Text { "M0,0L{animation.coordinates(@pixels(arm.end.offset))}" }
+fn View.arms_by_hub(self, alerts: [Alert]) -> List<List<wheel.Arm>> {
+  ride = @film.ride
+
+  // Among the parts, the arms are together and in the ride's own order.
+  first_arm = ride.parts.find_where(part => part.kind is :arm) else panic("a ride has an arm")
+  var by_hub = List.filled(ride.hubs.size, List<wheel.Arm>())
+  for index, arm in ride.arms {
+    by_hub[arm.end.hub].push(wheel.Arm {
+      end: @pixels(arm.end.offset),
+      width: F64(arm.width) * @pixels_per_mm,
+      alert: alerts[first_arm + index],
+    })
+  }
+
+  by_hub
+}
 
 // The columns, the posts and the fence. They're see-through, so that they never hide a car.
 fn View.obstacles(self, alerts: [Alert]) -> Html {
