@@ -1,6 +1,5 @@
 // Samples the ride, and finds how close each checked pair comes. Gaps are in whole micrometers.
-import ./bounds
-import ./motion
+import ./blind_spot { BlindSpot }
 import ./part { Part, Shape, gap_between, is_checked }
 import ./ride { Ride }
 import ./sampling { SampleMs }
@@ -200,35 +199,21 @@ pub fn Survey.meetings(self, approach: Approach) -> Int {
   count
 }
 
+pub fn Survey.blind_spot(self, ride: Ride) -> BlindSpot { BlindSpot(ride, @step_ms) }
+
 // Whether two parts that never touch at a sample might touch between two.
 pub fn Survey.could_hide_clash(self, ride: Ride) -> Bool {
   claim result
-    == any approach in @approaches { 0 < approach.gap <= widest_unsafe_gap(ride, @step_ms) }
+    == any approach in @approaches { 0 < approach.gap <= @blind_spot(ride).widest_unsafe_gap() }
 
-  unsafe_gap = widest_unsafe_gap(ride, @step_ms)
+  unsafe_gap = @blind_spot(ride).widest_unsafe_gap()
   @approaches.any(approach => 0 < approach.gap <= unsafe_gap)
 }
 
 // Whether two parts that are clear at every sample might have a near miss between two.
 pub fn Survey.could_hide_near_miss(self, ride: Ride) -> Bool {
-  blind_spot = printed_blind_spot(ride, @step_ms).to_int_clamped(0)
+  safe_margin = @blind_spot(ride).least_safe_margin()
   @approaches.any(approach => {
-    verdict(approach.gap, @clearance) is :clear and approach.gap - blind_spot < @clearance
+    verdict(approach.gap, @clearance) is :clear and approach.gap - safe_margin < @clearance
   })
-}
-
-// The most that a gap can shrink between samples, in millimeters. The nearest sample is at most
-// half a step away, and two parts close at no more than twice the top speed.
-pub fn blind_spot_mm(ride: Ride, step_ms: Int) -> F64 {
-  bounds.top_speed(ride) * motion.seconds(step_ms)
-}
-
-// The report's figure for it, which is rounded up to whole micrometers. It may not fit an Int.
-pub fn printed_blind_spot(ride: Ride, step_ms: Int) -> F64 {
-  (blind_spot_mm(ride, step_ms) * 1000.0).ceil()
-}
-
-// The widest gap at a sample that could close before the next. A huge step can close any gap.
-pub fn widest_unsafe_gap(ride: Ride, step_ms: Int) -> Int {
-  (blind_spot_mm(ride, step_ms) * 1000.0).to_int_clamped(0)
 }

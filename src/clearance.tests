@@ -1,3 +1,4 @@
+import ./bounds
 import ./sketches { Furnished, Sketch }
 
 // Moon circles 100 mm from the middle, and passes Post, which stands still 150 mm out.
@@ -114,6 +115,6 @@ fn expect_gaps_within_blind_spot(ride: Ride, step_ms: Step) {
     ) else panic("every pair is surveyed")
 
     // Both gaps are rounded to a micrometer.
-    expect F64(approach.gap - finer.gap) <= 1000.0 * blind_spot_mm(ride, step_ms) + 1.0
+    expect F64(approach.gap - finer.gap) <= BlindSpot(ride, step_ms).micrometers + 1.0
   }
 }

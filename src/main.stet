@@ -7,6 +7,7 @@ import cli
 import io
 import system
 import ./assembly { Seat }
+import ./blind_spot { BlindSpot }
 import ./clearance
 import ./design
 import ./forces
@@ -141,7 +142,7 @@ fn run(options: Options) -> u8 {
           and result == earned_code(
             model,
             options.sample_ms,
-            clearance.widest_unsafe_gap(model, options.sample_ms),
+            BlindSpot(model, options.sample_ms).widest_unsafe_gap(),
           )
       }
     }
@@ -181,7 +182,7 @@ fn run(options: Options) -> u8 {
   prove has_gap_within(model, options.sample_ms, 0)
     == any approach in survey.approaches { approach.gap <= 0 }
 
-  spec unsafe_gap = clearance.widest_unsafe_gap(model, options.sample_ms)
+  spec unsafe_gap = BlindSpot(model, options.sample_ms).widest_unsafe_gap()
   prove has_gap_within(model, options.sample_ms, unsafe_gap)
     == any approach in survey.approaches { approach.gap <= unsafe_gap }
 

@@ -1,5 +1,6 @@
 // Compares the survey with a plain reading of the rules for parts, which shares no code with it.
 import vectors { vec2 }
+import ./blind_spot { BlindSpot }
 import ./clearance
 import ./design { Wheel }
 import ./forces
@@ -150,7 +151,7 @@ test "other parts change nothing about the plan, the forces or any two cars" (dr
   strip(edit stripped.wheel)
   bare = ride.build(stripped)
   expect full.schedule == bare.schedule and forces.peaks(full, 90) == forces.peaks(bare, 90)
-  expect clearance.blind_spot_mm(full, 90) == clearance.blind_spot_mm(bare, 90)
+  expect BlindSpot(full, 90) == BlindSpot(bare, 90)
   expect clearance.survey(full, 90).approaches.filter(approach => approach.second < full.cars.size)
     == clearance.survey(bare, 90).approaches.filter(approach => approach.second < bare.cars.size)
 }

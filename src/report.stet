@@ -167,8 +167,7 @@ pub fn left_out_note(count: Int) -> Text { "{count.with_commas()} more not liste
 expect [1, 1200].map(left_out_note) == ["1 more not listed.", "1,200 more not listed."]
 
 pub fn sampling_note(ride: Ride, survey: Survey) -> Text {
-  rounded_up = (clearance.printed_blind_spot(ride, survey.step_ms) / 1000.0).to_fixed(3)
-  "Sampled every {survey.step_ms} ms. A gap may be up to {rounded_up} mm less in between."
+  "Sampled every {survey.step_ms} ms. A gap may be up to {survey.blind_spot(ride)} less in between."
 }
 
 // What follows the note on sampling, in both the report and the picture.
