@@ -11,7 +11,7 @@ import ../report
 import ./animation { Placement, number }
 import ./film { Film }
 
-const half_width = 220.0
+pub const half_width = 220.0
 
 // The artwork's #skyline pattern goes once round the horizon.
 const skyline_width = 1200.0
