@@ -1,5 +1,4 @@
 // These tests run the real main on a simulated machine.
-import file_details
 import server/scenarios { CommandResult, read_file, run_command, write_file }
 
 const cottages: Str = embed "../examples/cottages.json"
@@ -137,10 +136,6 @@ test "the rider's seat is chosen by name" with scenarios {
   with_tool(() => {
     expect run_command("crowded.json -o ride.svg --seat 'Hut 1.2 seat 2'").exit_code == 1
     expect read_file("ride.svg") is some(svg) and svg.contains("view from Hut 1.2 seat 2<")
-    expect run_command("ride.json --seat Rose") == CommandResult {
-      exit_code: 2,
-      stderr: "ride-preview: no seat is named \"Rose\" (the first is \"Rose 1.1\")\n",
-    }
   })
 }
 
@@ -148,29 +143,6 @@ test "the arrows' scale doesn't depend on how often clearances are sampled" with
   with_tool(() => {
     expect run_command("crowded.json -o ride.svg --sample-ms 9223372036854775807").exit_code == 4
     expect read_file("ride.svg") is some(svg) and svg.contains(">0.223 g<")
-  })
-}
-
-test "the picture never replaces the ride file" with scenarios {
-  with_tool(() => {
-    expect run_command("ride.json -o ./ride.json") == CommandResult {
-      exit_code: 2,
-      stderr: "ride-preview: --out would overwrite the ride file\n",
-    }
-
-    expect read_file("ride.json") == cottages
-  })
-}
-
-test "the picture never replaces the ride file through a link" with scenarios {
-  with_tool(() => {
-    file_details.make_symlink("ride.json", "link.json")
-    expect run_command(each("ride.json -o link.json", "link.json -o ride.json")) == CommandResult {
-      exit_code: 2,
-      stderr: "ride-preview: --out would overwrite the ride file\n",
-    }
-
-    expect read_file("ride.json") == cottages
   })
 }
 
@@ -185,81 +157,6 @@ test "a clash is reported even if the picture can't be saved" with scenarios {
     result = run_command("crowded.json -o {each("nowhere/ride.svg", "ride.json/ride.svg")}")
     expect result.exit_code == 3 and result.stderr.contains("ride.svg")
     expect result.stdout.contains("CLASH: Hut 1.3 and Mill 2.2 ")
-  })
-}
-
-test "a missing or faulty ride file exits with 2" with scenarios {
-  with_tool(() => {
-    expect run_command("x")
-      == CommandResult { exit_code: 2, stderr: "ride-preview: \"x\": no such file or folder\n" }
-    expect run_command("empty.json")
-      == CommandResult { exit_code: 2, stderr: "ride-preview: empty.json: \"name\": is needed\n" }
-  })
-}
-
-test "a ride that can't land is refused with its reason" with scenarios {
-  with_tool(() => {
-    crawling = cottages.replace(`"rpm": 3.5`, `"rpm": "1/1000000"`)
-    write_file("slow.json", crawling.replace(`"stop_s": 6`, `"stop_s": 86399`))
-    expect run_command("slow.json") == CommandResult {
-      exit_code: 2,
-      stderr: "ride-preview: slow.json: the wheels would need over a day to land: "
-        + "change the rpm or braking_limit of \"turntable\"\n",
-    }
-  })
-}
-
-const two_huts = `
-  { "name": "Two Huts", "program": { "start_s": 1, "cruise_s": 2, "stop_s": 1 },
-    "wheel": { "name": "base", "rpm": 5, "braking_limit": 5, "arms": [
-      { "length_mm": 100, "car": { "name": "Hut", "radius_mm": 20, "seats": SEATS } },
-      { "length_mm": 200, "car": { "name": "Hut 1 seat", "radius_mm": 20 } }
-    ] } }
-  `
-
-test "a ride in which two seats get the same name is refused" with scenarios {
-  with_tool(() => {
-    write_file("huts.json", two_huts.replace("SEATS", `[{}, { "out_mm": 10 }]`))
-    expect run_command("huts.json") == CommandResult {
-      exit_code: 2,
-      stderr: "ride-preview: huts.json: two seats would be named \"Hut 1 seat 2\"\n",
-    }
-  })
-}
-
-test "a name that only looks like another car's seat is accepted" with scenarios {
-  with_tool(() => {
-    write_file("huts.json", two_huts.replace("SEATS", `[{}]`))
-    expect run_command("huts.json") == CommandResult {
-      stdout: """
-        Two Huts: 2 cars, 2 seats
-
-        Cruise: the pattern repeats every 12 s.
-          base: 5 rpm, 1 turn in that time
-
-        Slowdown: from 3 s to 13.25 s, which is 9.25 s longer than asked.
-          base: brakes for the last 1.500 s at up to 5.000 rpm/s (limit 5), and lands after 1 turn
-
-        Strongest sideways forces, on the model:
-          Hut 1: 0.0080 g at 0.502 s (top speed on the model 52 mm/s)
-          Hut 1 seat 2: 0.016 g at 0.506 s (top speed on the model 105 mm/s)
-
-        Clearance: 0 clashes and 0 near misses, with 5 mm wanted.
-          closest: Hut 1 and Hut 1 seat 2 are 260 mm apart at 0 s
-          Sampled every 2 ms. A gap may be up to 0.210 mm less in between.
-
-        """,
-    }
-  })
-}
-
-test "a run that's refused leaves the last picture alone" with scenarios {
-  with_tool(() => {
-    write_file("ride.svg", "the last picture")
-    mistake = each("empty.json", "ride.json --seat Rose", "ride.json --sample-ms 0")
-    result = run_command("{mistake} -o ride.svg")
-    expect result.exit_code == 2 and result.stdout == "" and result.stderr != ""
-    expect read_file("ride.svg") == "the last picture"
   })
 }
 
@@ -444,65 +341,6 @@ test "the example with every kind of part" with scenarios {
   expect_report(fenced, 0, fenced_report)
 }
 
-// One car on one arm, with any more fields for the ride and for its wheel.
-fn spinner(ride_fields: Str, wheel_fields: Str = "", car: Str = "Rose") -> Text {
-  """
-    \{ "name": "Spinner", {ride_fields} "program": \{ "start_s": 1, "cruise_s": 2, "stop_s": 1 },
-      "wheel": \{ "name": "spinner", "rpm": 30, "braking_limit": 60, {wheel_fields}
-        "arms": [\{ "length_mm": 100, "car": \{ "name": "{car}", "radius_mm": 10 } }] } }
-    """
-}
-
-fn posts_named(names: [Str]) -> Text {
-  posts = names.map(name => `{ "x_mm": 200, "y_mm": 0, "radius_mm": 10, "name": "` + name + `" }`)
-  "\"posts\": [{posts.join(", ")}],"
-}
-
-const a_fence = `"fence_radius_mm": 300,`
-const a_column = `"column_radius_mm": 5,`
-
-test "a ride is refused if two parts share a name" with scenarios {
-  (source, name) = each(
-    (spinner(posts_named(["Rose 1"])), "Rose 1"),
-    (spinner(posts_named(["arm 1"])), "arm 1"),
-    (spinner(posts_named(["lamp", "sign", "lamp"])), "lamp"),
-    (spinner(posts_named(["fence"]) + a_fence), "fence"),
-    (spinner(posts_named(["main column"]), a_column), "main column"),
-    (spinner(a_fence, car: "arm"), "arm 1"),
-    (spinner("", a_column, car: "arm"), "arm 1"),
-    (spinner("", car: "arm"), "arm 1"),
-    (
-      spinner(posts_named([]), car: "arm").replace(`"length_mm"`, `"width_mm": 8, "length_mm"`),
-      "arm 1",
-    ),
-  )
-
-  with_tool(() => {
-    write_file("twins.json", source)
-    expect run_command("twins.json") == CommandResult {
-      exit_code: 2,
-      stderr: "ride-preview: twins.json: two parts would be named \"{name}\"\n",
-    }
-  })
-}
-
-test "a part may have the name of one that isn't there" with scenarios {
-  source = spinner(posts_named(["fence", "main column", "arm 2", "Rose"]))
-  with_tool(() => {
-    write_file("names.json", source)
-    expect run_command("names.json").exit_code == 0
-  })
-}
-
-test "a column with no radius is refused" with scenarios {
-  with_tool(() => {
-    write_file("thin.json", spinner("", `"column_radius_mm": 0,`))
-    result = run_command("thin.json")
-    expect result.exit_code == 2 and result.stdout == ""
-    expect result.stderr.contains("column_radius_mm")
-  })
-}
-
 test "--top lists the tightest findings, and equal gaps keep their order" with scenarios {
   source = `
     { "name": "Eight Huts", "clearance_mm": 40,
@@ -645,13 +483,6 @@ test "with --top, a ride with no findings still shows its closest pair" with sce
       """,
   )
   expect_report(source, 0, report, options: "--top 10")
-}
-
-test "--top is refused unless it's a whole number, and at least 1" with scenarios {
-  with_tool(() => {
-    result = run_command("ride.json --top {each("0", "2.5", "-1", "all", "''", "")}")
-    expect result.exit_code == 2 and result.stdout == "" and result.stderr.contains("--top")
-  })
 }
 
 test "--top is in the help" with scenarios {

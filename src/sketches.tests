@@ -2,6 +2,7 @@
 import random
 import ./assembly { Seat }
 import ./design
+import ./examples
 import ./motion { Point }
 import ./ride { Ride }
 
@@ -127,20 +128,16 @@ fn any_wheel(edit rng: random.Rng, levels: Int) -> Text {
     """
 }
 
-const crowded_source: Str = embed "../examples/crowded.json"
-
 // Unlike wheels side by side, with cars of three sizes, one clash and three near misses.
-pub fn crowded() -> Ride { ride.build(design.parse(crowded_source)) }
-
-const fenced_source: Str = embed "../examples/fenced.json"
+pub fn crowded() -> Ride { ride.build(design.parse(examples.crowded)) }
 
 // A ride with every kind of part, and room for them all.
-pub fn fenced() -> Ride { ride.build(design.parse(fenced_source)) }
+pub fn fenced() -> Ride { ride.build(design.parse(examples.fenced)) }
 
 // The crowded ride, with its strongest force anywhere from 0.00001 g to 6,000 g. `power` is up
 // to 29.
 pub fn crowded_at_scale(power: Int) -> Ride {
-  var changed = design.parse(crowded_source)
+  var changed = design.parse(examples.crowded)
   changed.scale = design.Thousandths.units(2.pow(power))
   ride.build(changed)
 }
