@@ -194,149 +194,6 @@ test "a post that a car could touch between samples gets the warning" with scena
     """)
 }
 
-test "an arm that sweeps through a post clashes" with scenarios {
-  source = `
-    { "name": "Lamp", "program": { "start_s": 1, "cruise_s": 2, "stop_s": 1 },
-      "posts": [{ "name": "lamp", "x_mm": 0, "y_mm": 50, "radius_mm": 3 }],
-      "wheel": { "name": "spinner", "rpm": 30, "braking_limit": 60, "arms": [
-        { "length_mm": 100, "width_mm": 8, "car": { "name": "Rose", "radius_mm": 10 } }
-      ] } }
-    `
-  expect_report(source, 1, """
-    Lamp: 1 car, 1 seat
-
-    Cruise: the pattern repeats every 2 s.
-      spinner: 30 rpm, 1 turn in that time
-
-    Slowdown: from 3 s to 4.875 s, which is 0.875 s longer than asked.
-      spinner: brakes for the last 0.750 s at up to 60.000 rpm/s (limit 60), and lands after 2 turns
-
-    Strongest sideways forces, on the model:
-      Rose 1: 0.101 g at 1 s (top speed on the model 314 mm/s)
-
-    Clearance: 1 clash and 0 near misses, with 5 mm wanted.
-      CLASH: arm 1 and lamp overlap by 7 mm at 1 s (too close 2 times)
-      Sampled every 2 ms. A gap may be up to 0.629 mm less in between.
-
-    """)
-}
-
-test "cars and arms clash with the fence, but posts don't" with scenarios {
-  source = `
-    { "name": "Fenced", "program": { "start_s": 1, "cruise_s": 2, "stop_s": 1 },
-      "fence_radius_mm": 110,
-      "posts": [
-        { "name": "gate", "x_mm": 77, "y_mm": 78, "radius_mm": 5 },
-        { "name": "sign", "x_mm": 80, "y_mm": 80, "radius_mm": 5 }
-      ],
-      "wheel": { "name": "base", "rpm": 0, "braking_limit": 60, "arms": [
-        { "length_mm": 100, "width_mm": 16, "car": { "name": "Rose", "radius_mm": 10 } },
-        { "length_mm": 100, "car": { "name": "Oak", "radius_mm": 10 } },
-        { "length_mm": 150, "car": { "name": "Stray", "radius_mm": 10 } },
-        { "length_mm": 95, "car": { "name": "Elm", "radius_mm": 10 } }
-      ] } }
-    `
-  expect_report(source, 1, """
-    Fenced: 4 cars, 4 seats
-
-    Cruise: no wheel turns.
-
-    Slowdown: from 3 s to 4 s.
-      base: stands still
-
-    Strongest sideways forces, on the model:
-      Rose 1: 0.000 g at 0 s (top speed on the model 0 mm/s)
-      Oak 2: 0.000 g at 0 s (top speed on the model 0 mm/s)
-      Stray 3: 0.000 g at 0 s (top speed on the model 0 mm/s)
-      Elm 4: 0.000 g at 0 s (top speed on the model 0 mm/s)
-
-    Clearance: 4 clashes and 1 near miss, with 5 mm wanted.
-      CLASH: Stray 3 and fence overlap by 50 mm at 0 s
-      CLASH: arm 3 and fence overlap by 40 mm at 0 s
-      CLASH: Rose 1 and fence touch at 0 s
-      CLASH: Oak 2 and fence touch at 0 s
-      near miss: arm 1 and fence are 2 mm apart at 0 s
-      Sampled every 2 ms. A gap may be up to 0.000 mm less in between.
-
-    """)
-}
-
-test "a column clashes with cars, and with arms that are nested at least as deeply" with scenarios {
-  source = `
-    { "name": "Overreach", "program": { "start_s": 1, "cruise_s": 2, "stop_s": 1 },
-      "wheel": { "name": "turntable", "rpm": 10, "braking_limit": 60, "column_radius_mm": 20,
-        "arms": [
-          { "length_mm": 60, "width_mm": 10, "wheel": {
-            "name": "garden", "rpm": -30, "braking_limit": 60, "column_radius_mm": 8, "arms": [
-              { "length_mm": 120, "width_mm": 6, "car": { "name": "Rose", "radius_mm": 15 } }
-            ] } },
-          { "length_mm": 60, "wheel": {
-            "name": "well", "rpm": 0, "braking_limit": 60, "column_radius_mm": 8,
-            "arms": [{ "length_mm": 0, "car": { "name": "Tower", "radius_mm": 4 } }] } }
-        ] } }
-    `
-  expect_report(source, 1, """
-    Overreach: 2 cars, 2 seats
-
-    Cruise: the pattern repeats every 6 s.
-      turntable: 10 rpm, 1 turn in that time
-      garden: -30 rpm, 3 turns in that time
-      well: 0 rpm, 0 turns in that time
-
-    Slowdown: from 3 s to 6.875 s, which is 2.875 s longer than asked.
-      turntable: brakes for the last 0.750 s at up to 20.000 rpm/s (limit 60), and lands after 1 turn
-      garden: brakes for the last 0.750 s at up to 60.000 rpm/s (limit 60), and lands after 3 turns
-      well: stands still
-
-    Strongest sideways forces, on the model:
-      Rose 1.1: 0.062 g at 6.222 s (top speed on the model 314 mm/s)
-      Tower 2.1: 0.013 g at 6.488 s (top speed on the model 63 mm/s)
-
-    Clearance: 6 clashes and 0 near misses, with 5 mm wanted.
-      CLASH: Rose 1.1 and column 2 overlap by 23 mm at 1.5 s (too close 3 times)
-      CLASH: main column and arm 1.1 overlap by 23 mm at 1.5 s (too close 3 times)
-      CLASH: Rose 1.1 and Tower 2.1 overlap by 19 mm at 1.5 s (too close 3 times)
-      CLASH: Rose 1.1 and arm 2.1 overlap by 15 mm at 1.5 s (too close 3 times)
-      CLASH: column 2 and arm 1.1 overlap by 11 mm at 1.5 s (too close 3 times)
-      CLASH: Tower 2.1 and arm 1.1 overlap by 7 mm at 1.5 s (too close 3 times)
-      Sampled every 2 ms. A gap may be up to 1.131 mm less in between.
-
-    """)
-}
-
-test "a column isn't checked against anything on its own axle" with scenarios {
-  source = `
-    { "name": "One Axle", "program": { "start_s": 1, "cruise_s": 2, "stop_s": 1 },
-      "wheel": { "name": "base", "rpm": 5, "braking_limit": 60, "column_radius_mm": 30, "arms": [
-        { "length_mm": 0, "wheel": {
-          "name": "spinner", "rpm": 25, "braking_limit": 60, "column_radius_mm": 12, "arms": [
-            { "length_mm": 0, "car": { "name": "Tower", "radius_mm": 15 } },
-            { "length_mm": 100, "width_mm": 8, "car": { "name": "Rose", "radius_mm": 10 } }
-          ] } }
-      ] } }
-    `
-  expect_report(source, 0, """
-    One Axle: 2 cars, 2 seats
-
-    Cruise: the pattern repeats every 12 s.
-      base: 5 rpm, 1 turn in that time
-      spinner: 25 rpm, 5 turns in that time
-
-    Slowdown: from 3 s to 12.563 s, which is 8.563 s longer than asked.
-      base: brakes for the last 0.126 s at up to 59.524 rpm/s (limit 60), and lands after 1 turn
-      spinner: brakes for the last 4.926 s at up to 7.613 rpm/s (limit 60), and lands after 4 turns
-
-    Strongest sideways forces, on the model:
-      Tower 1.1: 0.000 g at 0 s (top speed on the model 0 mm/s)
-      Rose 1.2: 0.101 g at 1 s (top speed on the model 314 mm/s)
-
-    Clearance: 0 clashes and 0 near misses, with 5 mm wanted.
-      closest: Rose 1.2 and main column are 60 mm apart at 0 s
-      Sampled every 2 ms. A gap may be up to 0.629 mm less in between.
-
-    """)
-}
-
 test "the example with every kind of part" with scenarios {
   expect_report(fenced, 0, fenced_report)
 }
@@ -495,109 +352,6 @@ test "--top doesn't change the picture" with scenarios {
     expect run_command("crowded.json -o short.svg --top 1").exit_code == 1
     expect read_file("whole.svg") is some(svg) and read_file("short.svg") == svg
   })
-}
-
-test "an arm that sweeps through a car clashes" with scenarios {
-  source = `
-    { "name": "Long Arm", "program": { "start_s": 4, "cruise_s": 10, "stop_s": 5 },
-      "wheel": { "name": "w", "rpm": 4, "braking_limit": 1, "arms": [
-        { "length_mm": 100, "wheel": { "name": "s", "rpm": 12, "braking_limit": 3, "arms": [
-          { "length_mm": 300, "width_mm": 20, "car": { "name": "Hut", "radius_mm": 30 } }
-        ] } },
-        { "length_mm": 100, "car": { "name": "Hut", "radius_mm": 30 } }
-      ] } }
-    `
-  expect_report(source, 1, """
-    Long Arm: 2 cars, 2 seats
-
-    Cruise: the pattern repeats every 15 s.
-      w: 4 rpm, 1 turn in that time
-      s: 12 rpm, 3 turns in that time
-
-    Slowdown: from 14 s to 20 s, which is 1 s longer than asked.
-      w: brakes for the last 6.000 s at up to 1.000 rpm/s (limit 1), and lands after 1 turn
-      s: brakes for the last 6.000 s at up to 3.000 rpm/s (limit 3), and lands after 3 turns
-
-    Strongest sideways forces, on the model:
-      Hut 1.1: 0.088 g at 6.976 s (top speed on the model 545 mm/s)
-      Hut 2: 0.0018 g at 3.836 s (top speed on the model 42 mm/s)
-
-    Clearance: 1 clash and 0 near misses, with 5 mm wanted.
-      CLASH: Hut 2 and arm 1.1 overlap by 40 mm at 4.5 s (too close 3 times)
-      Sampled every 2 ms. A gap may be up to 1.090 mm less in between.
-
-    """)
-}
-
-test "a car is checked against the arms of a wheel beside its own" with scenarios {
-  source = `
-    { "name": "Same Level", "program": { "start_s": 1, "cruise_s": 2, "stop_s": 1 },
-      "wheel": { "name": "base", "rpm": 0, "braking_limit": 60, "arms": [
-        { "length_mm": 100, "wheel": {
-          "name": "east", "rpm": 0, "braking_limit": 60, "angle_deg": 180, "arms": [
-            { "length_mm": 300, "width_mm": 20, "car": { "name": "Rose", "radius_mm": 20 } }
-          ] } },
-        { "length_mm": 100, "wheel": {
-          "name": "west", "rpm": 0, "braking_limit": 60, "angle_deg": 90,
-          "arms": [{ "length_mm": 33, "car": { "name": "Oak", "radius_mm": 20 } }] } }
-      ] } }
-    `
-  expect_report(source, 0, """
-    Same Level: 2 cars, 2 seats
-
-    Cruise: no wheel turns.
-
-    Slowdown: from 3 s to 4 s.
-      base: stands still
-      east: stands still
-      west: stands still
-
-    Strongest sideways forces, on the model:
-      Rose 1.1: 0.000 g at 0 s (top speed on the model 0 mm/s)
-      Oak 2.1: 0.000 g at 0 s (top speed on the model 0 mm/s)
-
-    Clearance: 0 clashes and 1 near miss, with 5 mm wanted.
-      near miss: Oak 2.1 and arm 1.1 are 3 mm apart at 0 s
-      Sampled every 2 ms. A gap may be up to 0.000 mm less in between.
-
-    """)
-}
-
-test "a car isn't checked against shallower arms, or those on its own axle" with scenarios {
-  source = `
-    { "name": "Underneath", "program": { "start_s": 1, "cruise_s": 2, "stop_s": 1 },
-      "wheel": { "name": "base", "rpm": 10, "braking_limit": 60, "arms": [
-        { "length_mm": 200, "width_mm": 20, "wheel": {
-          "name": "garden", "rpm": 30, "braking_limit": 60, "arms": [
-            { "length_mm": 0, "car": { "name": "Tower", "radius_mm": 15 } },
-            { "length_mm": 0, "wheel": { "name": "crown", "rpm": 30, "braking_limit": 60, "arms": [
-              { "length_mm": 80, "width_mm": 10, "car": { "name": "Rose", "radius_mm": 20 } }
-            ] } }
-          ] } }
-      ] } }
-    `
-  expect_report(source, 0, """
-    Underneath: 2 cars, 2 seats
-
-    Cruise: the pattern repeats every 6 s.
-      base: 10 rpm, 1 turn in that time
-      garden: 30 rpm, 3 turns in that time
-      crown: 30 rpm, 3 turns in that time
-
-    Slowdown: from 3 s to 6.875 s, which is 2.875 s longer than asked.
-      base: brakes for the last 0.750 s at up to 20.000 rpm/s (limit 60), and lands after 1 turn
-      garden: brakes for the last 0.750 s at up to 60.000 rpm/s (limit 60), and lands after 3 turns
-      crown: brakes for the last 0.750 s at up to 60.000 rpm/s (limit 60), and lands after 3 turns
-
-    Strongest sideways forces, on the model:
-      Tower 1.1: 0.043 g at 6.488 s (top speed on the model 209 mm/s)
-      Rose 1.2.1: 0.461 g at 1 s (top speed on the model 796 mm/s)
-
-    Clearance: 0 clashes and 0 near misses, with 5 mm wanted.
-      closest: Tower 1.1 and Rose 1.2.1 are 45 mm apart at 0 s
-      Sampled every 2 ms. A gap may be up to 1.592 mm less in between.
-
-    """)
 }
 
 const jolt = `

@@ -14,3 +14,114 @@ pub const two_huts = """
     Hut 1: 0.0080 g at 0.502 s (top speed on the model 52 mm/s)
     Hut 1 seat 2: 0.016 g at 0.506 s (top speed on the model 105 mm/s)
   """
+
+pub const long_arm = """
+  Long Arm: 2 cars, 2 seats
+
+  Cruise: the pattern repeats every 15 s.
+    w: 4 rpm, 1 turn in that time
+    s: 12 rpm, 3 turns in that time
+
+  Slowdown: from 14 s to 20 s, which is 1 s longer than asked.
+    w: brakes for the last 6.000 s at up to 1.000 rpm/s (limit 1), and lands after 1 turn
+    s: brakes for the last 6.000 s at up to 3.000 rpm/s (limit 3), and lands after 3 turns
+
+  Strongest sideways forces, on the model:
+    Hut 1.1: 0.088 g at 6.976 s (top speed on the model 545 mm/s)
+    Hut 2: 0.0018 g at 3.836 s (top speed on the model 42 mm/s)
+  """
+
+pub const same_level = """
+  Same Level: 2 cars, 2 seats
+
+  Cruise: no wheel turns.
+
+  Slowdown: from 3 s to 4 s.
+    base: stands still
+    east: stands still
+    west: stands still
+
+  Strongest sideways forces, on the model:
+    Rose 1.1: 0.000 g at 0 s (top speed on the model 0 mm/s)
+    Oak 2.1: 0.000 g at 0 s (top speed on the model 0 mm/s)
+  """
+
+pub const underneath = """
+  Underneath: 2 cars, 2 seats
+
+  Cruise: the pattern repeats every 6 s.
+    base: 10 rpm, 1 turn in that time
+    garden: 30 rpm, 3 turns in that time
+    crown: 30 rpm, 3 turns in that time
+
+  Slowdown: from 3 s to 6.875 s, which is 2.875 s longer than asked.
+    base: brakes for the last 0.750 s at up to 20.000 rpm/s (limit 60), and lands after 1 turn
+    garden: brakes for the last 0.750 s at up to 60.000 rpm/s (limit 60), and lands after 3 turns
+    crown: brakes for the last 0.750 s at up to 60.000 rpm/s (limit 60), and lands after 3 turns
+
+  Strongest sideways forces, on the model:
+    Tower 1.1: 0.043 g at 6.488 s (top speed on the model 209 mm/s)
+    Rose 1.2.1: 0.461 g at 1 s (top speed on the model 796 mm/s)
+  """
+
+pub const overreach = """
+  Overreach: 2 cars, 2 seats
+
+  Cruise: the pattern repeats every 6 s.
+    turntable: 10 rpm, 1 turn in that time
+    garden: -30 rpm, 3 turns in that time
+    well: 0 rpm, 0 turns in that time
+
+  Slowdown: from 3 s to 6.875 s, which is 2.875 s longer than asked.
+    turntable: brakes for the last 0.750 s at up to 20.000 rpm/s (limit 60), and lands after 1 turn
+    garden: brakes for the last 0.750 s at up to 60.000 rpm/s (limit 60), and lands after 3 turns
+    well: stands still
+
+  Strongest sideways forces, on the model:
+    Rose 1.1: 0.062 g at 6.222 s (top speed on the model 314 mm/s)
+    Tower 2.1: 0.013 g at 6.488 s (top speed on the model 63 mm/s)
+  """
+
+pub const one_axle = """
+  One Axle: 2 cars, 2 seats
+
+  Cruise: the pattern repeats every 12 s.
+    base: 5 rpm, 1 turn in that time
+    spinner: 25 rpm, 5 turns in that time
+
+  Slowdown: from 3 s to 12.563 s, which is 8.563 s longer than asked.
+    base: brakes for the last 0.126 s at up to 59.524 rpm/s (limit 60), and lands after 1 turn
+    spinner: brakes for the last 4.926 s at up to 7.613 rpm/s (limit 60), and lands after 4 turns
+
+  Strongest sideways forces, on the model:
+    Tower 1.1: 0.000 g at 0 s (top speed on the model 0 mm/s)
+    Rose 1.2: 0.101 g at 1 s (top speed on the model 314 mm/s)
+  """
+
+pub const spinner = """
+  Spinner: 1 car, 1 seat
+
+  Cruise: the pattern repeats every 2 s.
+    spinner: 30 rpm, 1 turn in that time
+
+  Slowdown: from 3 s to 4.875 s, which is 0.875 s longer than asked.
+    spinner: brakes for the last 0.750 s at up to 60.000 rpm/s (limit 60), and lands after 2 turns
+
+  Strongest sideways forces, on the model:
+    Rose 1: 0.101 g at 1 s (top speed on the model 314 mm/s)
+  """
+
+pub const fenced = """
+  Fenced: 4 cars, 4 seats
+
+  Cruise: no wheel turns.
+
+  Slowdown: from 3 s to 4 s.
+    base: stands still
+
+  Strongest sideways forces, on the model:
+    Rose 1: 0.000 g at 0 s (top speed on the model 0 mm/s)
+    Oak 2: 0.000 g at 0 s (top speed on the model 0 mm/s)
+    Stray 3: 0.000 g at 0 s (top speed on the model 0 mm/s)
+    Elm 4: 0.000 g at 0 s (top speed on the model 0 mm/s)
+  """
