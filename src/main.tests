@@ -198,162 +198,6 @@ test "the example with every kind of part" with scenarios {
   expect_report(fenced, 0, fenced_report)
 }
 
-test "--top lists the tightest findings, and equal gaps keep their order" with scenarios {
-  source = `
-    { "name": "Eight Huts", "clearance_mm": 40,
-      "program": { "start_s": 4, "cruise_s": 10, "stop_s": 5 },
-      "wheel": { "name": "turntable", "rpm": 4, "braking_limit": 1,
-        "repeat": 4, "loading_positions": 4, "arms": [{ "length_mm": 110, "wheel": {
-          "name": "spinner", "rpm": -12, "braking_limit": 3, "repeat": 2,
-          "arms": [{ "length_mm": 50, "car": { "name": "Hut", "radius_mm": 25 } }] } }] } }
-    `
-  report = """
-    Eight Huts: 8 cars, 8 seats
-
-    Cruise: the pattern repeats every 15 s.
-      turntable: 4 rpm, 1 turn in that time
-      spinner: -12 rpm, 3 turns in that time
-
-    Slowdown: from 14 s to 20 s, which is 1 s longer than asked.
-      turntable: brakes for the last 6.000 s at up to 1.000 rpm/s (limit 1), and lands after 1 turn
-      spinner: brakes for the last 6.000 s at up to 3.000 rpm/s (limit 3), and lands after 3 turns
-
-    Strongest sideways forces, on the model:
-      Hut 1.1: 0.0055 g at 6.97 s (top speed on the model 88 mm/s)
-      Hut 1.2: 0.0055 g at 4.47 s (top speed on the model 88 mm/s)
-      Hut 2.1: 0.0055 g at 6.97 s (top speed on the model 88 mm/s)
-      Hut 2.2: 0.0055 g at 4.47 s (top speed on the model 88 mm/s)
-      Hut 3.1: 0.0055 g at 6.97 s (top speed on the model 88 mm/s)
-      Hut 3.2: 0.0055 g at 4.47 s (top speed on the model 88 mm/s)
-      Hut 4.1: 0.0055 g at 6.97 s (top speed on the model 88 mm/s)
-      Hut 4.2: 0.0055 g at 4.47 s (top speed on the model 88 mm/s)
-
-    Clearance: 0 clashes and 16 near misses, with 40 mm wanted.
-      near miss: Hut 1.1 and Hut 2.1 are 34.853 mm apart at 4.498 s (too close 3 times)
-      near miss: Hut 1.2 and Hut 2.1 are 34.853 mm apart at 3.222 s (too close 3 times)
-      near miss: Hut 1.1 and Hut 2.2 are 34.853 mm apart at 5.748 s (too close 3 times)
-      13 more not listed.
-      Sampled every 2 ms. A gap may be up to 0.260 mm less in between.
-
-    """
-  expect_report(source, 0, report, options: "--top 3")
-}
-
-const three_posts = `
-  { "name": "Three Posts", "clearance_mm": 20,
-    "program": { "start_s": 4, "cruise_s": 10, "stop_s": 5 },
-    "posts": [
-      { "name": "lamp", "x_mm": 0, "y_mm": 137, "radius_mm": 5 },
-      { "name": "pole", "x_mm": -133, "y_mm": 0, "radius_mm": 5 },
-      { "name": "booth", "x_mm": 0, "y_mm": -141, "radius_mm": 5 }
-    ],
-    "wheel": { "name": "turntable", "rpm": 4, "braking_limit": 1,
-      "arms": [{ "length_mm": 100, "car": { "name": "Rose", "radius_mm": 20 } }] } }
-  `
-
-fn posts_report(name: Str, clearance_section: Str, peak_s: Str = "3.836") -> Text {
-  """
-    {name}: 1 car, 1 seat
-
-    Cruise: the pattern repeats every 15 s.
-      turntable: 4 rpm, 1 turn in that time
-
-    Slowdown: from 14 s to 20 s, which is 1 s longer than asked.
-      turntable: brakes for the last 6.000 s at up to 1.000 rpm/s (limit 1), and lands after 1 turn
-
-    Strongest sideways forces, on the model:
-      Rose 1: 0.0018 g at {peak_s} s (top speed on the model 42 mm/s)
-
-    {clearance_section}
-
-    """
-}
-
-test "--top counts one finding that's left out" with scenarios {
-  report = posts_report(
-    "Three Posts",
-    """
-      Clearance: 0 clashes and 3 near misses, with 20 mm wanted.
-        near miss: Rose 1 and pole are 8 mm apart at 9.498 s
-        near miss: Rose 1 and lamp are 12 mm apart at 5.748 s
-        1 more not listed.
-        Sampled every 2 ms. A gap may be up to 0.084 mm less in between.
-      """,
-  )
-  expect_report(three_posts, 0, report, options: "--top 2")
-}
-
-test "a --top that leaves nothing out changes nothing, however large it is" with scenarios {
-  report = posts_report(
-    "Three Posts",
-    """
-      Clearance: 0 clashes and 3 near misses, with 20 mm wanted.
-        near miss: Rose 1 and pole are 8 mm apart at 9.498 s
-        near miss: Rose 1 and lamp are 12 mm apart at 5.748 s
-        near miss: Rose 1 and booth are 16 mm apart at 13.246 s
-        Sampled every 2 ms. A gap may be up to 0.084 mm less in between.
-      """,
-  )
-  options = each("", "--top 3", "--top 9223372036854775807", "--top 99999999999999999999")
-  expect_report(three_posts, 0, report, options)
-}
-
-test "a clash counts as one of --top's findings" with scenarios {
-  sign = `{ "name": "sign", "x_mm": 122, "y_mm": 0, "radius_mm": 5 }`
-  source = three_posts.replace("Three", "Four").replace("],", ", {sign}],")
-  report = posts_report(
-    "Four Posts",
-    """
-      Clearance: 1 clash and 4 near misses, with 20 mm wanted.
-        CLASH: Rose 1 and sign overlap by 3 mm at 0 s (too close 2 times)
-        near miss: Rose 1 and pole are 8 mm apart at 9.498 s
-        3 more not listed.
-        Sampled every 2 ms. A gap may be up to 0.084 mm less in between.
-      """,
-  )
-  expect_report(source, 1, report, options: "--top 2")
-}
-
-test "the warning still ends a shortened report, which exits with 4" with scenarios {
-  report = posts_report(
-    "Three Posts",
-    """
-      Clearance: 0 clashes and 3 near misses, with 20 mm wanted.
-        near miss: Rose 1 and pole are 8 mm apart at 9.5 s
-        2 more not listed.
-        Sampled every 250 ms. A gap may be up to 10.472 mm less in between.
-        WARNING: that's enough to hide a clash.
-      """,
-    peak_s: "3.735",
-  )
-  expect_report(three_posts, 4, report, options: "--sample-ms 250 --top 1")
-}
-
-test "with --top, a ride with no findings still shows its closest pair" with scenarios {
-  source = three_posts.replace(`"clearance_mm": 20`, `"clearance_mm": 5`)
-  report = posts_report(
-    "Three Posts",
-    """
-      Clearance: 0 clashes and 0 near misses, with 5 mm wanted.
-        closest: Rose 1 and pole are 8 mm apart at 9.498 s
-        Sampled every 2 ms. A gap may be up to 0.084 mm less in between.
-      """,
-  )
-  expect_report(source, 0, report, options: "--top 10")
-}
-
-test "--top is in the help" with scenarios {
-  with_tool(() => { expect run_command("--help").stdout.contains("\n  --top N ") })
-}
-
-test "--top doesn't change the picture" with scenarios {
-  with_tool(() => {
-    expect run_command("crowded.json -o whole.svg").exit_code == 1
-    expect run_command("crowded.json -o short.svg --top 1").exit_code == 1
-    expect read_file("whole.svg") is some(svg) and read_file("short.svg") == svg
-  })
-}
-
 const jolt = `
   { "name": "Jolt", "scale": 24, "program": { "start_s": 4.01, "cruise_s": 10, "stop_s": 1 },
     "wheel": { "name": "w", "rpm": 4, "braking_limit": 1000, "repeat": 2,

@@ -125,3 +125,38 @@ pub const fenced = """
     Stray 3: 0.000 g at 0 s (top speed on the model 0 mm/s)
     Elm 4: 0.000 g at 0 s (top speed on the model 0 mm/s)
   """
+
+pub const eight_huts = """
+  Eight Huts: 8 cars, 8 seats
+
+  Cruise: the pattern repeats every 15 s.
+    turntable: 4 rpm, 1 turn in that time
+    spinner: -12 rpm, 3 turns in that time
+
+  Slowdown: from 14 s to 20 s, which is 1 s longer than asked.
+    turntable: brakes for the last 6.000 s at up to 1.000 rpm/s (limit 1), and lands after 1 turn
+    spinner: brakes for the last 6.000 s at up to 3.000 rpm/s (limit 3), and lands after 3 turns
+
+  Strongest sideways forces, on the model:
+    Hut 1.1: 0.0055 g at 6.97 s (top speed on the model 88 mm/s)
+    Hut 1.2: 0.0055 g at 4.47 s (top speed on the model 88 mm/s)
+    Hut 2.1: 0.0055 g at 6.97 s (top speed on the model 88 mm/s)
+    Hut 2.2: 0.0055 g at 4.47 s (top speed on the model 88 mm/s)
+    Hut 3.1: 0.0055 g at 6.97 s (top speed on the model 88 mm/s)
+    Hut 3.2: 0.0055 g at 4.47 s (top speed on the model 88 mm/s)
+    Hut 4.1: 0.0055 g at 6.97 s (top speed on the model 88 mm/s)
+    Hut 4.2: 0.0055 g at 4.47 s (top speed on the model 88 mm/s)
+  """
+
+pub const posts = """
+  Posts: 1 car, 1 seat
+
+  Cruise: the pattern repeats every 15 s.
+    turntable: 4 rpm, 1 turn in that time
+
+  Slowdown: from 14 s to 20 s, which is 1 s longer than asked.
+    turntable: brakes for the last 6.000 s at up to 1.000 rpm/s (limit 1), and lands after 1 turn
+
+  Strongest sideways forces, on the model:
+    Rose 1: 0.0018 g at 3.836 s (top speed on the model 42 mm/s)
+  """
