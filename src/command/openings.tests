@@ -160,3 +160,30 @@ pub const posts = """
   Strongest sideways forces, on the model:
     Rose 1: 0.0018 g at 3.836 s (top speed on the model 42 mm/s)
   """
+
+pub const pole = """
+  Pole: 1 car, 1 seat
+
+  Cruise: the pattern repeats every 2 s.
+    w: 30 rpm, 1 turn in that time
+
+  Slowdown: from 14 s to 19.125 s, which is 0.125 s longer than asked.
+    w: brakes for the last 2.250 s at up to 20.000 rpm/s (limit 20), and lands after 8 turns
+
+  Strongest sideways forces, on the model:
+    Hut 1: 0.201 g at 4 s (top speed on the model 628 mm/s)
+  """
+
+pub const edge = """
+  Edge: 2 cars, 2 seats
+
+  Cruise: the pattern repeats every 2 s.
+    w: 30 rpm, 1 turn in that time
+
+  Slowdown: from 3 s to 4.875 s, which is 0.875 s longer than asked.
+    w: brakes for the last 0.750 s at up to 60.000 rpm/s (limit 60), and lands after 2 turns
+
+  Strongest sideways forces, on the model:
+    Hut 1: 0.101 g at 1 s (top speed on the model 314 mm/s)
+    Hut 2: 0.101 g at 1 s (top speed on the model 314 mm/s)
+  """
