@@ -187,3 +187,17 @@ pub const edge = """
     Hut 1: 0.101 g at 1 s (top speed on the model 314 mm/s)
     Hut 2: 0.101 g at 1 s (top speed on the model 314 mm/s)
   """
+
+pub const jolt = """
+  Jolt: 2 cars, 2 seats
+
+  Cruise: the pattern repeats every 15 s.
+    w: 4 rpm, 1 turn in that time
+
+  Slowdown: from 14.01 s to 17.008 s, which is 1.998 s longer than asked.
+    w: brakes for the last 0.0060 s at up to 1000.000 rpm/s (limit 1000), and lands after 1 turn
+
+  Strongest sideways forces, at 24 times the model's size:
+    Hut 1: 25.628 g at 17.005 s (top speed on the model 42 mm/s)
+    Hut 2: 25.628 g at 17.005 s (top speed on the model 42 mm/s)
+  """

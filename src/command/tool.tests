@@ -13,10 +13,13 @@ pub fn preview(source: Str, options: Str = "") -> CommandResult {
   outcome else panic("the scene was played")
 }
 
-// Checks the whole report, which is `opening` and then the section on clearance.
+// A run whose whole report is `opening`, and then the section on clearance.
+pub fn printed(exit_code: u8, opening: Str, clearance: Str) -> CommandResult {
+  CommandResult { exit_code, stdout: "{opening}\n\n{clearance}\n" }
+}
+
 pub fn expect_report(source: Str, options: Str, exit_code: u8, opening: Str, clearance: Str) {
-  expect preview(source, options)
-    == CommandResult { exit_code, stdout: "{opening}\n\n{clearance}\n" }
+  expect preview(source, options) == printed(exit_code, opening, clearance)
 }
 
 pub fn refusal(message: Str) -> CommandResult {

@@ -1,6 +1,6 @@
 // The warnings that a clash or a near miss could hide between samples, and exit code 4.
 import server/scenarios { CommandResult, read_file, run_command }
-import ../examples { crowded }
+import ../examples { crowded, crowded_700ms_report }
 import ./openings
 import ./tool { expect_report, preview, with_ride }
 
@@ -8,8 +8,6 @@ test "samples that are too far apart to rule out a clash get a warning" with sce
   result = preview(crowded, "--sample-ms 3000")
   expect result.exit_code == 4 and result.stdout.contains("WARNING: that's enough to hide a clash")
 }
-
-const crowded_700ms_report: Str = embed "../../examples/crowded-700ms.txt"
 
 test "a clash that falls between samples doesn't pass as clear" with scenarios {
   with_ride(crowded, () => {
