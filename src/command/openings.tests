@@ -201,3 +201,72 @@ pub const jolt = """
     Hut 1: 25.628 g at 17.005 s (top speed on the model 42 mm/s)
     Hut 2: 25.628 g at 17.005 s (top speed on the model 42 mm/s)
   """
+
+pub const lone_hut = """
+  Lone Hut: 1 car, 1 seat
+
+  Cruise: the pattern repeats every 40/9 s (about 4.444 s).
+    turntable: -27/2 rpm, 1 turn in that time
+
+  Slowdown: from 15.5 s to 24.653 s, which is 4.153 s longer than asked.
+    turntable: brakes for the last 6.750 s at up to 3.000 rpm/s (limit 3), and lands after 4 turns
+
+  Strongest sideways forces, at 12 times the model's size:
+    Hut 1: 0.367 g at 5.5 s (top speed on the model 212 mm/s)
+  """
+
+pub const benches = """
+  Benches: 4 cars, 8 seats
+
+  Cruise: the pattern repeats every 10 s.
+    turntable: 6 rpm, 1 turn in that time
+
+  Slowdown: from 5 s to 10 s, which is 2 s longer than asked.
+    turntable: brakes for the last 3.000 s at up to 3.000 rpm/s (limit 3), and lands after 3/4 of a turn
+
+  Strongest sideways forces, at 24 times the model's size:
+    Hut 1 seat 1: 0.124 g at 1.098 s (top speed on the model 66 mm/s)
+    Hut 1 seat 2: 0.160 g at 1.098 s (top speed on the model 85 mm/s)
+    Hut 2 seat 1: 0.124 g at 1.098 s (top speed on the model 66 mm/s)
+    Hut 2 seat 2: 0.160 g at 1.098 s (top speed on the model 85 mm/s)
+    Hut 3 seat 1: 0.124 g at 1.098 s (top speed on the model 66 mm/s)
+    Hut 3 seat 2: 0.160 g at 1.098 s (top speed on the model 85 mm/s)
+    Hut 4 seat 1: 0.124 g at 1.098 s (top speed on the model 66 mm/s)
+    Hut 4 seat 2: 0.160 g at 1.098 s (top speed on the model 85 mm/s)
+  """
+
+pub const tight_ring = """
+  Tight Ring: 4 cars, 4 seats
+
+  Cruise: the pattern repeats every 15 s.
+    turntable: 4 rpm, 1 turn in that time
+
+  Slowdown: from 14 s to 20 s, which is 1 s longer than asked.
+    turntable: brakes for the last 6.000 s at up to 1.000 rpm/s (limit 1), and lands after 1 turn
+
+  Strongest sideways forces, on the model:
+    Hut 1: 0.0018 g at 3.836 s (top speed on the model 42 mm/s)
+    Hut 2: 0.0018 g at 3.836 s (top speed on the model 42 mm/s)
+    Hut 3: 0.0018 g at 3.836 s (top speed on the model 42 mm/s)
+    Hut 4: 0.0018 g at 3.836 s (top speed on the model 42 mm/s)
+  """
+
+pub const egg_beater = """
+  Egg Beater: 4 cars, 4 seats
+
+  Cruise: the pattern repeats every 6 s.
+    base: 0 rpm, 0 turns in that time
+    east: 10 rpm, 1 turn in that time
+    west: -10 rpm, 1 turn in that time
+
+  Slowdown: from 14 s to 29 s.
+    base: stands still
+    east: brakes for the last 12.000 s at up to 1.250 rpm/s (limit 10), and lands after 3 1/2 turns
+    west: brakes for the last 6.000 s at up to 2.500 rpm/s (limit 10), and lands after 4 turns
+
+  Strongest sideways forces, on the model:
+    Hut 1.1: 0.011 g at 3.984 s (top speed on the model 105 mm/s)
+    Hut 1.2: 0.011 g at 3.984 s (top speed on the model 105 mm/s)
+    Hut 2.1: 0.011 g at 3.984 s (top speed on the model 105 mm/s)
+    Hut 2.2: 0.011 g at 3.984 s (top speed on the model 105 mm/s)
+  """

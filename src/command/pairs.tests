@@ -1,7 +1,14 @@
 // Which pairs of parts the command checks, and which it doesn't.
 import server/scenarios
 import ./openings
+import ./rides
 import ./tool { expect_report }
+
+test "a car that's alone has nothing to be checked against" with scenarios {
+  expect_report(rides.lone_hut, "", 0, openings.lone_hut, """
+    Clearance: there's only one car.
+    """)
+}
 
 test "an arm that sweeps through a car clashes" with scenarios {
   source = `
@@ -57,6 +64,30 @@ test "a car isn't checked against shallower arms, or those on its own axle" with
     Clearance: 0 clashes and 0 near misses, with 5 mm wanted.
       closest: Tower 1.1 and Rose 1.2.1 are 45 mm apart at 0 s
       Sampled every 2 ms. A gap may be up to 1.592 mm less in between.
+    """)
+}
+
+test "wheels that mesh can fall out of step as they brake, and then they clash" with scenarios {
+  source = `
+    { "name": "Egg Beater", "program": { "start_s": 4, "cruise_s": 10, "stop_s": 15 },
+      "wheel": { "name": "base", "rpm": 0, "braking_limit": 3, "arms": [
+        { "length_mm": 60, "wheel": {
+          "name": "east", "rpm": 10, "braking_limit": 10, "repeat": 2, "loading_positions": 2,
+          "arms": [{ "length_mm": 100, "car": { "name": "Hut", "radius_mm": 15 } }] } },
+        { "length_mm": 60, "wheel": {
+          "name": "west", "rpm": -10, "braking_limit": 10, "repeat": 2, "angle_deg": 90,
+          "arms": [{ "length_mm": 100, "car": { "name": "Hut", "radius_mm": 15 } }] } }
+      ] } }
+    `
+  expect_report(source, "", 1, openings.egg_beater, """
+    Clearance: 4 clashes and 1 near miss, with 5 mm wanted.
+      CLASH: Hut 1.1 and Hut 2.1 overlap by 26.052 mm at 23.596 s
+      CLASH: Hut 2.1 and arm 1.1 overlap by 14.944 mm at 24.45 s (too close 2 times)
+      CLASH: Hut 1.1 and arm 2.1 overlap by 14.905 mm at 23.61 s
+      CLASH: Hut 2.2 and arm 1.2 overlap by 2.6 mm at 21.702 s
+      near miss: Hut 1.2 and arm 2.2 are 4.188 mm apart at 20.138 s
+      Sampled every 2 ms. A gap may be up to 0.210 mm less in between.
+      WARNING: that's enough to hide a near miss.
     """)
 }
 

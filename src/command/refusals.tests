@@ -2,12 +2,35 @@
 import file_details
 import server/scenarios { read_file, run_command, write_file }
 import ../examples { cottages }
+import ./rides
 import ./tool { is_refusal_about, preview, refusal, with_ride }
 
 test "a missing or faulty ride file exits with 2" with scenarios {
   with_ride("\{}", () => {
     expect run_command("x") == refusal(`"x": no such file or folder`)
     expect run_command("ride.json") == refusal(`ride.json: "name": is needed`)
+  })
+}
+
+test "a misspelled field is refused" with scenarios {
+  expect is_refusal_about(preview(rides.lone_hut.replace("wait_s", "wiat_s")), "wiat_s")
+}
+
+fn nested(depth: Int) -> Text {
+  `{ "name": "Deep", "program": { "start_s": 0.001, "cruise_s": 0, "stop_s": 0.001 },`
+    + `"wheel": { "name": "w", "rpm": 0, "braking_limit": 1, "arms": [{ "length_mm": 1,`.repeat(
+      depth
+    )
+    + `"car": { "name": "Hut", "radius_mm": 1 }`
+    + "}] }".repeat(depth)
+    + "}"
+}
+
+test "wheels nest up to 128 deep" with scenarios {
+  with_ride(nested(128), () => {
+    expect run_command("ride.json").exit_code == 0
+    write_file("ride.json", nested(129))
+    expect is_refusal_about(run_command("ride.json"), "is nested too deeply")
   })
 }
 
@@ -29,15 +52,21 @@ test "a seat that the ride doesn't have is refused" with scenarios {
     == refusal(`no seat is named "Rose" (the first is "Rose 1.1")`)
 }
 
+test "a car's name isn't a seat's, if it has several" with scenarios {
+  expect preview(rides.benches, "--seat 'Hut 3'")
+    == refusal(`no seat is named "Hut 3" (the first is "Hut 1 seat 1")`)
+}
+
 test "--top is refused unless it's a whole number, and at least 1" with scenarios {
   top = each("0", "2.5", "-1", "all", "''", "")
   expect is_refusal_about(preview(cottages, "--top {top}"), "--top")
 }
 
 test "the picture never replaces the ride file" with scenarios {
-  with_ride(cottages, () => {
+  source = each(cottages, rides.lone_hut)
+  with_ride(source, () => {
     expect run_command("ride.json -o ./ride.json") == refusal("--out would overwrite the ride file")
-    expect read_file("ride.json") == cottages
+    expect read_file("ride.json") == source
   })
 }
 

@@ -2,6 +2,7 @@
 import server/scenarios { read_file, run_command }
 import ../examples { crowded }
 import ./openings
+import ./rides
 import ./tool { expect_report, with_ride }
 
 test "--top lists the tightest findings, and equal gaps keep their order" with scenarios {
@@ -64,6 +65,18 @@ test "a clash counts as one of --top's findings" with scenarios {
       CLASH: Rose 1 and sign overlap by 3 mm at 0 s (too close 2 times)
       near miss: Rose 1 and pole are 8 mm apart at 9.498 s
       3 more not listed.
+      Sampled every 2 ms. A gap may be up to 0.084 mm less in between.
+    """)
+}
+
+test "--top never leaves out a clash" with scenarios {
+  expect_report(rides.tight_ring, "--top 2", 1, openings.tight_ring, """
+    Clearance: 4 clashes and 2 near misses, with 60 mm wanted.
+      CLASH: Hut 1 and Hut 2 overlap by 2.579 mm at 0 s
+      CLASH: Hut 2 and Hut 3 overlap by 2.579 mm at 0 s
+      CLASH: Hut 1 and Hut 4 overlap by 2.579 mm at 0 s
+      CLASH: Hut 3 and Hut 4 overlap by 2.579 mm at 0 s
+      2 more not listed.
       Sampled every 2 ms. A gap may be up to 0.084 mm less in between.
     """)
 }

@@ -65,6 +65,13 @@ test "a narrow gap is clear only once the samples are close enough" with scenari
   })
 }
 
+test "the report's figure is rounded up, so a gap that's equal to it is safe" with scenarios {
+  (arm_mm, gap_mm, exit_code) = each(("120.628", "0.628", 4), ("120.629", "0.629", 0))
+  result = preview(graze.replace("120.5", arm_mm))
+  expect result.stdout.contains("are {gap_mm} mm apart") and result.stdout.contains("0.629 mm less")
+  expect result.exit_code == exit_code
+}
+
 type Step = Int where 1 <= it <= 3000
 type Hundredths = Int where -300 <= it <= 300
 
