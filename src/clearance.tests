@@ -1,32 +1,18 @@
 import ./bounds
 import ./sketches { Furnished, Sketch }
 
-// Moon circles 100 mm from the middle, and passes Post, which stands still 150 mm out.
-fn flyby(post_radius: Str) -> Ride {
-  wheel = `
-    "clearance_mm": 5,
-    "wheel": { "name": "main", "rpm": 0, "braking_limit": 50, "arms": [
-      { "length_mm": 150, "car": { "name": "Post", "radius_mm": RADIUS } },
-      { "length_mm": 0, "wheel": { "name": "orbit", "rpm": 15, "braking_limit": 50, "arms": [
-        { "length_mm": 100, "car": { "name": "Moon", "radius_mm": 20 } }
-      ] } }
-    ] }
-    `
-  sketches.with_program(wheel.replace("RADIUS", post_radius))
+table Flyby    | lodge_radius: Str | gap: Int | verdict: Verdict {
+  wide         | "10"              | 20_000   | :clear
+  at_clearance | "25"              | 5000     | :clear
+  just_inside  | "25.001"          | 4999     | :near_miss
+  grazing      | "29.999"          | 1        | :near_miss
+  touching     | "30"              | 0        | :clash
+  overlapping  | "33"              | -3000    | :clash
 }
 
-table Flyby    | post_radius: Str | gap: Int | verdict: Verdict {
-  wide         | "10"             | 20_000   | :clear
-  at_clearance | "25"             | 5000     | :clear
-  just_inside  | "25.001"         | 4999     | :near_miss
-  grazing      | "29.999"         | 1        | :near_miss
-  touching     | "30"             | 0        | :clash
-  overlapping  | "33"             | -3000    | :clash
-}
-
-test "a car that passes a post" {
+test "a car that passes one that stands still" {
   case = each(Flyby.all)
-  found = survey(flyby(case.post_radius), 2)
+  found = survey(sketches.flyby(case.lodge_radius), 2)
 
   // Moon's arm ends in the middle of Moon, and so stays clear.
   expect found.approaches is [cars, arm] and cars.gap == case.gap and arm.gap == case.gap + 20_000

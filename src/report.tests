@@ -1,16 +1,7 @@
-import ./sketches
+import ./sketches { flyby, ring }
 
 fn report_on(ride: Ride, step_ms: Int = 100, top: Top? = none) -> Text {
   text(ride, clearance.survey(ride, step_ms), forces.peaks(ride, step_ms), top)
-}
-
-// Twelve cars in a ring, whose neighbors' middles are 51.764 mm apart.
-fn ring(radius: Str) -> Ride {
-  wheel = `
-    "wheel": { "name": "main", "rpm": 6, "braking_limit": 9, "repeat": 12,
-      "arms": [{ "length_mm": 100, "car": { "name": "Car", "radius_mm": RADIUS } }] }
-    `
-  sketches.with_program(wheel.replace("RADIUS", radius))
 }
 
 table Crowding | radius: Str | label: Str  | gap: Str              | counts: Str {
@@ -50,24 +41,10 @@ test "a ride with one car that stands still" {
     """
 }
 
-// Moon passes Post at 3 s, 7 s and 11 s, and overlaps it by 3 mm. `extra` may add more arms.
-fn flyby(extra: Str) -> Ride {
-  wheel = `
-    "wheel": { "name": "main", "rpm": 0, "braking_limit": 50, "arms": [
-      { "length_mm": 150, "car": { "name": "Post", "radius_mm": 33 } },
-      { "length_mm": 0, "wheel": { "name": "orbit", "rpm": 15, "braking_limit": 50, "arms": [
-        { "length_mm": 100, "car": { "name": "Moon", "radius_mm": 20 } }
-      ] } }
-      EXTRA
-    ] }
-    `
-  sketches.with_program(wheel.replace("EXTRA", extra))
-}
-
 test "a pair that meets several times is reported once, with no warning" {
-  report = report_on(flyby(""), 2)
+  report = report_on(flyby("33"), 2)
   expect report.contains(
-    "\n  CLASH: Post 1 and Moon 2.1 overlap by 3 mm at 3 s (too close 3 times)\n"
+    "\n  CLASH: Lodge 1 and Moon 2.1 overlap by 3 mm at 3 s (too close 3 times)\n"
   )
   expect report.count("CLASH") == 1 and not report.contains("WARNING")
 }
@@ -77,11 +54,11 @@ test "a clash that's found doesn't silence the warning about one that's missed" 
     , { "length_mm": 900, "wheel": { "name": "pair", "rpm": 0, "braking_limit": 1, "repeat": 2,
       "arms": [{ "length_mm": 1, "car": { "name": "Twin", "radius_mm": 5 } }] } }
     `
-  ride = flyby(twins)
-  expect report_on(ride, 2).contains("CLASH: Post 1 and Moon 2.1 ")
+  ride = flyby("33", twins)
+  expect report_on(ride, 2).contains("CLASH: Lodge 1 and Moon 2.1 ")
 
   sparse = report_on(ride, 2000)
-  expect sparse.contains("CLASH: Twin 3.1 and Twin 3.2 ") and not sparse.contains("CLASH: Post")
+  expect sparse.contains("CLASH: Twin 3.1 and Twin 3.2 ") and not sparse.contains("CLASH: Lodge")
   expect sparse.contains("WARNING: that's enough to hide a clash.")
 }
 

@@ -128,6 +128,30 @@ fn any_wheel(edit rng: random.Rng, levels: Int) -> Text {
     """
 }
 
+// Moon circles 100 mm from the middle. At 3 s, 7 s and 11 s it passes Lodge, a car that stands
+// still 150 mm out, and they just touch if Lodge's radius is 30 mm.
+pub fn flyby(lodge_radius: Str, more_arms: Str = "") -> Ride {
+  wheel = `
+    "wheel": { "name": "main", "rpm": 0, "braking_limit": 50, "arms": [
+      { "length_mm": 150, "car": { "name": "Lodge", "radius_mm": RADIUS } },
+      { "length_mm": 0, "wheel": { "name": "orbit", "rpm": 15, "braking_limit": 50, "arms": [
+        { "length_mm": 100, "car": { "name": "Moon", "radius_mm": 20 } }
+      ] } }
+      MORE_ARMS
+    ] }
+    `
+  with_program(wheel.replace("RADIUS", lodge_radius).replace("MORE_ARMS", more_arms))
+}
+
+// Twelve cars in a ring, whose neighbors' middles are 51.764 mm apart.
+pub fn ring(radius: Str) -> Ride {
+  wheel = `
+    "wheel": { "name": "main", "rpm": 6, "braking_limit": 9, "repeat": 12,
+      "arms": [{ "length_mm": 100, "car": { "name": "Car", "radius_mm": RADIUS } }] }
+    `
+  with_program(wheel.replace("RADIUS", radius))
+}
+
 // Unlike wheels side by side, with cars of three sizes, one clash and three near misses.
 pub fn crowded() -> Ride { ride.build(design.parse(examples.crowded)) }
 

@@ -90,7 +90,7 @@ check_labels([
 # The fullest page has more findings than it lists, a warning about the car that stands apart, and
 # another about its sudden start.
 fullest = named_ride("Village", "Honeysuckle Cottage", [20] * 12)
-fullest["wheel"]["arms"].append({"length_mm": 90, "car": {"name": "Post", "radius_mm": 5}})
+fullest["wheel"]["arms"].append({"length_mm": 90, "car": {"name": "Lodge", "radius_mm": 5}})
 fullest["program"]["start_s"] = 0.001
 [labels] = check_labels([fullest], ["--sample-ms", str(2**63 - 1)])
 assert "WARNING: that's enough to hide a clash." in labels and "216 more not listed." in labels

@@ -38,13 +38,13 @@ test "exit codes 2 and 3 come before the warning's" with scenarios {
   expect preview(crowded, "--sample-ms 700 {options}").exit_code == exit_code
 }
 
-// Rose passes half a millimeter from Post, at 314 mm/s.
+// Rose passes half a millimeter from Lodge, at 314 mm/s.
 const graze = `
   { "name": "Graze", "clearance_mm": 0, "program": { "start_s": 1, "cruise_s": 2, "stop_s": 1 },
     "wheel": { "name": "base", "rpm": 0, "braking_limit": 100, "arms": [
       { "length_mm": 0, "wheel": { "name": "spinner", "rpm": 30, "braking_limit": 60,
         "arms": [{ "length_mm": 100, "car": { "name": "Rose", "radius_mm": 10 } }] } },
-      { "length_mm": 120.5, "car": { "name": "Post", "radius_mm": 10 } }
+      { "length_mm": 120.5, "car": { "name": "Lodge", "radius_mm": 10 } }
     ] } }
   `
 
@@ -52,13 +52,13 @@ test "a narrow gap is clear only once the samples are close enough" with scenari
   with_ride(graze, () => {
     (coarse, fine) = (run_command("ride.json"), run_command("ride.json --sample-ms 1"))
     expect coarse.exit_code == 4 and coarse.stdout.ends_with("""
-        closest: Rose 1.1 and Post 2 are 0.5 mm apart at 1.5 s
+        closest: Rose 1.1 and Lodge 2 are 0.5 mm apart at 1.5 s
         Sampled every 2 ms. A gap may be up to 0.629 mm less in between.
         WARNING: that's enough to hide a clash.
 
       """)
     expect fine.exit_code == 0 and fine.stdout.ends_with("""
-        closest: Rose 1.1 and Post 2 are 0.5 mm apart at 1.5 s
+        closest: Rose 1.1 and Lodge 2 are 0.5 mm apart at 1.5 s
         Sampled every 1 ms. A gap may be up to 0.315 mm less in between.
 
       """)
@@ -75,7 +75,7 @@ test "the report's figure is rounded up, so a gap that's equal to it is safe" wi
 type Step = Int where 1 <= it <= 3000
 type Hundredths = Int where -300 <= it <= 300
 
-// Rose's path passes `gap` from Post. The spinner is turned, so that they can be closest at any
+// Rose's path passes `gap` from Lodge. The spinner is turned, so that they can be closest at any
 // time.
 test "exit code 0 means that no cars touch, even between samples" (
   gap: Hundredths,

@@ -51,7 +51,7 @@ test "cars that are always close are shown to clash only when they touch" {
   wheel = `
     "clearance_mm": 10,
     "wheel": { "name": "main", "rpm": 0, "braking_limit": 2, "arms": [
-      { "length_mm": 22, "car": { "name": "Post", "radius_mm": 20 } },
+      { "length_mm": 22, "car": { "name": "Lodge", "radius_mm": 20 } },
       { "length_mm": 22, "wheel": { "name": "orbit", "rpm": 6, "braking_limit": 2, "arms": [
         { "length_mm": 4.01, "car": { "name": "Moon", "radius_mm": 20 } }
       ] } }

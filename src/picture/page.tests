@@ -85,11 +85,7 @@ test "the picture has the report's warning and its figures, or else no warning" 
 }
 
 test "the warning is shown however many findings there are" {
-  wheel = `
-    "wheel": { "name": "main", "rpm": 6, "braking_limit": 9, "repeat": 12,
-      "arms": [{ "length_mm": 100, "car": { "name": "Car", "radius_mm": RADIUS } }] }
-    `
-  model = sketches.with_program(wheel.replace("RADIUS", each("10", "25", "27")))
+  model = sketches.ring(each("10", "25", "27"))
   expect_warning_as_reported(model, each(2, 2000, Int.max_value()))
 }
 
