@@ -1,4 +1,5 @@
 import ./bounds
+import ./probes
 import ./sketches { Furnished, Sketch }
 
 table Flyby    | lodge_radius: Str | gap: Int | verdict: Verdict {
@@ -47,7 +48,7 @@ test "every two cars' gap matches a plain search" (sketch: Sketch) {
 
 test "no car is faster than the bound that the blind spot rests on" (sketch: Sketch, ms: u16) {
   ride = sketch.build()
-  cars = ride.at(Int(ms) * 7919 % ride.schedule.end_ms).cars
+  cars = ride.at(probes.scatter(ms, ride.schedule.end_ms)).cars
   expect cars.all(car => car.velocity.length() <= bounds.top_speed(ride) + 1e-9)
 }
 

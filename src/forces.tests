@@ -1,4 +1,5 @@
 import math { pi }
+import ./probes
 import ./sketches { Abrupt }
 
 // Two riders 100 mm out at 30 rpm, on a 1:10 model. The first faces out, and the second forward.
@@ -42,11 +43,11 @@ test "each seat's peak is the strongest that its own path shows" {
   expect found.size == ride.seats.size
   for index, seat in ride.seats {
     peak = found[index]
-    expect sketches.force_from_path(ride, seat, peak.at_ms).length().is_near(peak.g, 1e-5)
+    expect probes.force_from_path(ride, seat, peak.at_ms).length().is_near(peak.g, 1e-5)
 
     var top_speed = 0.0
     for ms in 0..=ride.schedule.end_ms by 10 {
-      expect sketches.force_from_path(ride, seat, ms).length() <= peak.g + 1e-5
+      expect probes.force_from_path(ride, seat, ms).length() <= peak.g + 1e-5
       step = ride.at(ms + 1).seat(seat).position - ride.at(ms - 1).seat(seat).position
       top_speed = max(top_speed, step.length() * 500.0)
     }
@@ -72,7 +73,7 @@ test "no seat passes its peaks by 1%, whatever the ramps and the step" (
   ride = abrupt.build()
   if ride.cars.size > 12 { return }
   found = peaks(ride, step_ms)
-  for time in sketches.probes(ride) {
+  for time in probes.times(ride) {
     snapshot = ride.at_seconds(time)
     for index, seat in ride.seats {
       expect felt(ride, snapshot.seat(seat)).length() <= 1.01 * found[index].g + 1e-6

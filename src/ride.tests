@@ -1,9 +1,8 @@
 import math { tau }
 import vectors { vec2 }
 import ./motion { Point }
+import ./probes { is_near }
 import ./sketches { Sketch }
-
-fn is_near(a: Point, b: Point, tolerance: F64) -> Bool { (a - b).length() <= tolerance }
 
 const mixed = `
   "wheel": { "name": "main", "rpm": 15, "braking_limit": 50, "repeat": 2, "arms": [
@@ -69,7 +68,7 @@ test "each wheel's angle and speed add up, and it brakes within its limit" (sket
 
 test "a seat's velocity and acceleration are those of its path" (sketch: Sketch, moment: u16) {
   ride = sketch.build()
-  time = motion.seconds(Int(moment) * 7919 % ride.schedule.end_ms)
+  time = motion.seconds(probes.scatter(moment, ride.schedule.end_ms))
   for seat in ride.seats {
     before = ride.at_seconds(time - 1e-6).seat(seat)
     now = ride.at_seconds(time).seat(seat)
@@ -127,7 +126,7 @@ fn expect_plain_seats(ride: Ride, ms: Int) {
 
 test "seats start and cruise as a plain reading of the file says" (sketch: Sketch, moment: u16) {
   ride = sketch.build()
-  expect_plain_seats(ride, Int(moment) * 7919 % ride.schedule.slowdown_from_ms)
+  expect_plain_seats(ride, probes.scatter(moment, ride.schedule.slowdown_from_ms))
 }
 
 test "so do the seats of unlike wheels that are side by side" {

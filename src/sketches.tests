@@ -1,9 +1,7 @@
 // Small rides for tests, from generated values or from a wheel's JSON.
 import random
-import ./assembly { Seat }
 import ./design
 import ./examples
-import ./motion { Point }
 import ./ride { Ride }
 
 type Rpm = Int where -40 <= it <= 40
@@ -72,20 +70,6 @@ pub data Abrupt { sketch: Sketch, start: Power, braking: Power }
 pub fn Abrupt.build(self) -> Ride {
   limit = design.Thousandths.units(10.pow(@braking + 3))
   with_ramps(@sketch.build(), start_ms: 4.pow(@start), braking_limit: limit)
-}
-
-// Times in seconds, through the whole ride and through each wheel's start and braking.
-pub fn probes(model: Ride) -> List<F64> {
-  end = F64(model.schedule.end_ms) / 1000.0
-  var times = List.filled_by(211, at => end * F64(at) / 211.0)
-  for drive in model.schedule.drives {
-    for share in [0.13, 0.37, 0.5, 0.61, 0.89] {
-      times.push((F64(drive.wait_ms) + share * F64(drive.run.start_ms)) / 1000.0)
-      times.push(end - share * drive.stop.braking_seconds())
-    }
-  }
-
-  times
 }
 
 // A drawn ride with unlike wheels side by side, many arms of length 0, and any of the other parts.
@@ -164,13 +148,6 @@ pub fn crowded_at_scale(power: Int) -> Ride {
   var changed = design.parse(examples.crowded)
   changed.scale = design.Thousandths.units(2.pow(power))
   ride.build(changed)
-}
-
-// A seat's force in g and in the ground's axes, found from its path alone.
-pub fn force_from_path(model: Ride, seat: Seat, ms: Int) -> Point {
-  [before, now, after] =
-    [ms - 1, ms, ms + 1].map(at => model.at(at).seat(seat).position) else panic("there are three")
-  (now.scale(2.0) - before - after).scale(1e6 * F64(model.design.scale) / 9806.65)
 }
 
 // `members` is the design's "wheel", and any others apart from its name and program.

@@ -1,3 +1,4 @@
+import ../probes { is_near }
 import ../ride { Ride }
 import ../sketches { Sketch }
 import ./viewer { Element, Picture }
@@ -24,21 +25,17 @@ fn is_about(ms: Int, wanted: Int) -> Bool { (ms - wanted).abs() <= 5 }
 test "the force chart follows the chosen seat" {
   model = sketches.crowded()
   seat = model.seats[each(0..9)]
-  picture = viewer.show(model, seat)
+  picture = viewer.show_from(model, seat)
   found = readings(picture, 0, picture.all("class", "line")[0])
   expect (found.size - 1) * picture.frame_ms == picture.duration_ms
   for frame, (ms, g) in found {
     expect is_about(ms, frame * picture.frame_ms)
-    expect g.is_near(
-      sketches.force_from_path(model, seat, frame * picture.frame_ms).length(),
-      0.001,
-    )
+    expect g.is_near(probes.force_from_path(model, seat, frame * picture.frame_ms).length(), 0.001)
   }
 }
 
 test "the speed chart has each wheel's own speed, in the color of its name" {
-  model = sketches.crowded()
-  picture = viewer.show(model, model.seats[0])
+  picture = viewer.show(sketches.crowded())
   lines = picture.all("class", "line")[1..]
   names = picture.elements.filter(element => element.tag == "tspan")
   expect names.map(name => name.text) == ["village", "green", "millpond", "hill", "pivot"]
@@ -53,8 +50,7 @@ test "the speed chart has each wheel's own speed, in the color of its name" {
 }
 
 test "the playheads keep time, and the lighter bands are the cruise" {
-  model = sketches.crowded()
-  picture = viewer.show(model, model.seats[0])
+  picture = viewer.show(sketches.crowded())
   chart = each(0, 1)
   corner = picture.pose(picture.all("class", "chart")[chart], 0).origin
   playhead = picture.all("class", "playhead")[chart]
@@ -85,7 +81,7 @@ fn checked_times(picture: Picture, chart: Int) -> List<Int> {
 
 test "both charts are marked in seconds" {
   model = sketches.crowded()
-  (picture, chart) = (viewer.show(model, model.seats[0]), each(0, 1))
+  (picture, chart) = (viewer.show(model), each(0, 1))
   expect checked_times(picture, chart) == [0, 10_000, 20_000, 30_000]
 
   ticks = viewer.numbers(picture.all("class", "ticks")[chart].get("d")).chunks(3).list()
@@ -98,7 +94,7 @@ test "both charts are marked in seconds" {
 test "the seconds are evenly spaced from the ride's start to its end" (sketch: Sketch) {
   model = sketch.build()
   if model.cars.size > 4 or model.schedule.end_ms > 100_000 { return }
-  picture = viewer.show(model, model.seats[0])
+  picture = viewer.show(model)
   for chart in [0, 1] {
     times = checked_times(picture, chart)
     expect 2 <= times.size <= 8
@@ -114,8 +110,7 @@ fn is_marked(picture: Picture, class: Str, ms: Int) -> Bool {
 }
 
 test "the strip marks the clash as a clash, and the near misses as near misses" {
-  model = sketches.crowded()
-  picture = viewer.show(model, model.seats[0])
+  picture = viewer.show(sketches.crowded())
   times = [0, 5726, 7500, 8970, 10_050, 15_000, 20_806, 33_500]
   expect times.filter(ms => is_marked(picture, "mark clash", ms)) == [10_050]
   expect times.filter(ms => is_marked(picture, "mark near-miss", ms)) == [5726, 8970, 20_806]
@@ -133,7 +128,7 @@ test "a rider on the ride's axis has a flat force chart" {
     ] }
     `
   model = sketches.with_program(wheel)
-  line = viewer.show(model, model.seats[0]).all("class", "line")[0]
+  line = viewer.show(model).all("class", "line")[0]
   expect viewer.points(line.get("points")).all(point => point.y == height)
 }
 
@@ -150,8 +145,7 @@ fn gardens(names: [Text], rpm_apart: Int = 3) -> Ride {
 }
 
 test "nine wheels have nine colors, and names at full size" {
-  model = gardens(List.filled_by(8, at => "garden wheel {at}"))
-  picture = viewer.show(model, model.seats[0])
+  picture = viewer.show(gardens(List.filled_by(8, at => "garden wheel {at}")))
   expect Set.of(picture.all("class", "line")[1..].map(line => line.get("stroke"))).size == 9
 
   names = picture.elements.filter(element => element.tag == "tspan")
@@ -174,8 +168,7 @@ test "the first twelve wheels each have a line and a readable entry that match, 
   letter: Letter,
 ) {
   names = List.filled_by(carried, at => letters[(letter + at) % 52..][..1].repeat(length))
-  model = gardens(names)
-  picture = viewer.show(model, model.seats[0])
+  picture = viewer.show(gardens(names))
   (lines, swatches) = (picture.all("class", "line")[1..], picture.all("class", "swatch"))
   entries = picture.elements.filter(element => element.tag == "tspan")
   charted = min(carried + 1, 12)
@@ -185,7 +178,7 @@ test "the first twelve wheels each have a line and a readable entry that match, 
   for index, entry in entries {
     (name, swatch) = (picture.pose(entry, 0), picture.pose(swatches[index], 0))
     expect name.size == 1.0 and entry.get("fill") == lines[index].get("stroke")
-    expect viewer.is_near(swatch.origin, name.origin, 30.0) and swatch.origin.y == name.origin.y
+    expect is_near(swatch.origin, name.origin, 30.0) and swatch.origin.y == name.origin.y
 
     (_, cruising) = readings(picture, 1, lines[index])[5000 / picture.frame_ms]
     expect cruising.is_near(3.0 * F64(index + 1), 0.03)
@@ -200,14 +193,13 @@ test "the first twelve wheels each have a line and a readable entry that match, 
 }
 
 test "each line has a dot that no other covers, even if the wheels turn alike" {
-  model = gardens(List.filled(11, "garden"), rpm_apart: each(0, 3))
-  picture = viewer.show(model, model.seats[0])
+  picture = viewer.show(gardens(List.filled(11, "garden"), rpm_apart: each(0, 3)))
   (lines, dots) = (picture.all("class", "line")[1..], picture.all("class", "dot"))
   expect dots.map(each => each.get("fill")) == lines.map(each => each.get("stroke"))
 
   places = dots.map(each => vec2(each.number("cx"), each.number("cy")))
   for index, place in places {
     expect viewer.points(lines[index].get("points")).has(place)
-    expect places.count(other => viewer.is_near(other, place, 8.0)) == 1
+    expect places.count(other => is_near(other, place, 8.0)) == 1
   }
 }

@@ -17,8 +17,7 @@ fn read_clock(picture: Picture, ms: Int) -> Text {
 }
 
 test "the clock moves a frame at a time, and holds the ride's end" {
-  model = sketches.crowded()
-  picture = viewer.show(model, model.seats[0])
+  picture = viewer.show(sketches.crowded())
   expect picture.frame_ms == 41
   expect [0, 50, 9999, 10_050, 33_496, 33_500, 35_499].map(ms => read_clock(picture, ms))
     == ["0.000 s", "0.041 s", "9.963 s", "10.045 s", "33.456 s", "33.500 s", "33.500 s"]
@@ -26,7 +25,7 @@ test "the clock moves a frame at a time, and holds the ride's end" {
 
 // At a frame, the clock has that frame's time. From the ride's end, it has the end's.
 fn expect_true_clock(model: Ride) {
-  (picture, end_ms) = (viewer.show(model, model.seats[0]), model.schedule.end_ms)
+  (picture, end_ms) = (viewer.show(model), model.schedule.end_ms)
   for part in 0..50 {
     ms = end_ms / picture.frame_ms * part / 50 * picture.frame_ms
     expect viewer.milliseconds(read_clock(picture, ms)) == ms

@@ -1,3 +1,4 @@
+import ../probes
 import ../sketches { Abrupt, Sketch }
 
 // A viewer draws straight lines between frames, so these would otherwise cut corners.
@@ -35,7 +36,7 @@ test "no force is 10% above the strongest that's drawn, unless frames are 10 ms 
   ride = abrupt.build()
   if ride.cars.size > 12 or frame_length_ms(ride) == 10 { return }
   drawn_g = shoot(ride).strongest_g()
-  for time in sketches.probes(ride) {
+  for time in probes.times(ride) {
     snapshot = ride.at_seconds(time)
     for seat in ride.seats {
       expect forces.felt(ride, snapshot.seat(seat)).length() <= 1.1 * drawn_g + 1e-9

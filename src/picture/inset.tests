@@ -1,6 +1,7 @@
+import ../probes { is_near }
 import ../ride { Ride }
 import ../sketches
-import ./viewer { Picture, is_near }
+import ./viewer { Picture }
 
 // At (10, 0), and facing up the page.
 fn rider() -> Body { motion.ground().carry(vec2(10.0, 0.0), pi / 2.0) }
@@ -72,7 +73,7 @@ test "a rider who is driven round to the left is thrown right, and sees the skyl
     ] }
     `
   model = sketches.with_program(wheel)
-  picture = viewer.show(model, model.seats[0])
+  picture = viewer.show(model)
 
   // The cruise's force is just over 1 g, and a tenth of a second is a twentieth of a turn.
   expect is_near(lantern_at(picture, 5000), vec2(48.2, 47.9), 0.2)
@@ -98,9 +99,9 @@ fn axes_of(model: Ride, seat: Seat, ms: Int) -> (Point, Point) {
 test "the lantern and the ball show the force of the chosen seat's path" {
   model = sketches.crowded()
   seat = model.seats[each(2, 7, 8)]
-  picture = viewer.show(model, seat)
+  picture = viewer.show_from(model, seat)
   for ms in picture.moments() {
-    (force, (ahead, right)) = (sketches.force_from_path(model, seat, ms), axes_of(model, seat, ms))
+    (force, (ahead, right)) = (probes.force_from_path(model, seat, ms), axes_of(model, seat, ms))
     light = lantern_at(picture, ms)
     expect (light.x / light.y).is_near(force.dot(right), 0.001)
 
@@ -112,7 +113,7 @@ test "the lantern and the ball show the force of the chosen seat's path" {
 test "the skyline fills the window, and goes by once for each turn of the chosen seat" {
   model = sketches.crowded()
   seat = model.seats[each(2, 7, 8)]
-  picture = viewer.show(model, seat)
+  picture = viewer.show_from(model, seat)
   (pattern, strip) = (picture.only("id", "skyline"), picture.only("fill", "url(#skyline)"))
   for ms in picture.moments() {
     turns = model.at(ms).seat(seat).turning.angle / tau
@@ -145,7 +146,7 @@ fn props_at(picture: Picture, ms: Int) -> List<(Text, viewer.Pose)> {
 test "the chosen rider sees the other cars where they are, with the near ones in front" {
   model = sketches.crowded()
   seat = model.seats[each(2, 7, 8)]
-  picture = viewer.show(model, seat)
+  picture = viewer.show_from(model, seat)
   var sightings = 0
   for moment in picture.moments() {
     // Slots change hands on the frames themselves, so this looks just after one.
@@ -183,7 +184,7 @@ test "a column or a post shows wherever it's the first thing in the rider's line
   edit rose = garden.arms[0].car else panic("that has a car")
   rose.seats[0].facing_deg = each(0, 180)
   model = ride.build(design)
-  picture = viewer.show(model, model.seats[0])
+  picture = viewer.show(model)
   middle = window_middle(picture).x
   var seen = 0, hidden = 0
   for moment in picture.moments() {
@@ -231,7 +232,7 @@ test "a column that the rider is inside fills the view, unless it's on the car's
     ] }
     `
   model = sketches.with_program(wheel.replace("LENGTH", length).replace("OUT", seat_out))
-  picture = viewer.show(model, model.seats[0])
+  picture = viewer.show(model)
   shown = props_at(picture, 3001)
   expect shown.map(prop => "{prop.1.size}").join(" ") == sizes
   expect shown.all(prop => prop.1.origin.x == window_middle(picture).x)

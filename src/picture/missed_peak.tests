@@ -6,7 +6,7 @@ import ./viewer
 test "the picture names the strongest of the report's peaks that its frames miss" (abrupt: Abrupt) {
   model = abrupt.build()
   if model.cars.size > 6 or model.schedule.end_ms > 60_000 { return }
-  (picture, peaks) = (viewer.show(model, model.seats[0]), forces.peaks(model, 10))
+  (picture, peaks) = (viewer.show(model), forces.peaks(model, 10))
   frames =
     List.filled_by(picture.duration_ms / picture.frame_ms, at => model.at(at * picture.frame_ms))
   lines = report.text(model, clearance.survey(model, 1000), peaks)

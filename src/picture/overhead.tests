@@ -1,8 +1,9 @@
 import ../design
+import ../probes { is_near }
 import ../ride { Ride }
 import ../sketches { Furnished }
 import ./page
-import ./viewer { Picture, is_near }
+import ./viewer { Picture }
 
 test "an arrow points away from where its seat's path bends on the page" {
   model = sketches.crowded()
@@ -37,8 +38,7 @@ fn Plan.ahead(self, body: Body, mm: F64) -> Point {
 }
 
 test "every arm on the page ends at a car or a hub of its own" {
-  model = sketches.crowded()
-  picture = viewer.show(model, model.seats[0])
+  picture = viewer.show(sketches.crowded())
   (wheels, loads) =
     (picture.all("class", "arm"), picture.all("class", "hub")[1..] + picture.all("href", "#roof"))
   for ms in picture.moments() {
@@ -59,7 +59,7 @@ test "every arm on the page ends at a car or a hub of its own" {
 
 test "each roof has its car's name, place, size and heading" {
   model = sketches.crowded()
-  picture = viewer.show(model, model.seats[0])
+  picture = viewer.show(model)
   (plan, roofs) = (plan_of(picture, model), picture.all("href", "#roof"))
   titles = picture.elements.filter(element => element.tag == "title").map(title => title.text)
   expect titles[1..] == model.cars.map(car => car.name) + model.seats.map(seat => seat.name)
@@ -84,7 +84,7 @@ fn scale_bar_of(picture: Picture) -> (Text, F64) {
 
 test "the scale bar is a round length, to the cars' own scale" {
   model = sketches.crowded()
-  picture = viewer.show(model, model.seats[0])
+  picture = viewer.show(model)
   (mm, pixels) = scale_bar_of(picture)
   expect mm == "100" and pixels.is_near(100.0 * plan_of(picture, model).pixels_per_mm, 0.1)
 }
@@ -95,7 +95,7 @@ test "at any size, the scale bar measures how far a car is from the middle" {
     "scale": 24, "wheel": \{ "name": "main", "rpm": 6, "braking_limit": 9,
       "arms": [\{ "length_mm": {length}, "car": \{ "name": "Car", "radius_mm": 0.001 } }] }
     """)
-  picture = viewer.show(model, model.seats[0])
+  picture = viewer.show(model)
   (caption, pixels) = scale_bar_of(picture)
   expect ["1", "2", "5"].has(caption.replace("0", "").replace(".", "")) and 60.0 <= pixels <= 150.0
 
@@ -108,7 +108,7 @@ test "at any size, the scale bar measures how far a car is from the middle" {
 test "the gaze is the chosen rider's" {
   model = sketches.crowded()
   rider = model.seats[each(2, 8)]
-  picture = viewer.show(model, rider)
+  picture = viewer.show_from(model, rider)
   (plan, gaze) = (plan_of(picture, model), picture.only("href", "#gaze"))
   for ms in picture.moments() {
     (pose, body) = (picture.pose(gaze, ms), model.at(ms).seat(rider))
@@ -119,7 +119,7 @@ test "the gaze is the chosen rider's" {
 
 test "each seat has an arrow that, read by the legend, is the force of its path" {
   model = sketches.crowded()
-  picture = viewer.show(model, model.seats[0])
+  picture = viewer.show(model)
   (plan, legend_g) = (plan_of(picture, model), picture.legend_g())
   (dots, arrows) = (picture.all("class", "seat"), picture.all("href", "#arrow"))
   expect dots.size == model.seats.size and arrows.size == model.seats.size + 1
@@ -130,7 +130,7 @@ test "each seat has an arrow that, read by the legend, is the force of its path"
       expect is_near(picture.pose(dots[index], ms).origin, place, 0.2)
       expect is_near(arrow.origin, place, 0.2)
 
-      force = sketches.force_from_path(model, seat, ms)
+      force = probes.force_from_path(model, seat, ms)
       expect is_near(arrow.point(legend_g, 0.0) - arrow.origin, vec2(force.x, -force.y), 0.001)
     }
   }
@@ -138,8 +138,7 @@ test "each seat has an arrow that, read by the legend, is the force of its path"
 
 // The tests above take this for granted, since the viewer doesn't trace shapes.
 test "the artwork's arrow and gaze point along their own x axes" {
-  model = sketches.crowded()
-  picture = viewer.show(model, model.seats[0])
+  picture = viewer.show(sketches.crowded())
   expect picture.only("id", "arrow").get("d") == "M0-2.5H54V-8L72 0L54 8V2.5H0Z"
   expect picture.only("id", "gaze").get("d") == "M0 0L36.6-82.2A90 90 0 0 1 36.6 82.2Z"
 }
@@ -159,7 +158,7 @@ fn Plan.has_circle(
 
 test "columns, posts, the fence and arms' widths are drawn to the cars' scale" {
   model = sketches.fenced()
-  picture = viewer.show(model, model.seats[0])
+  picture = viewer.show(model)
   plan = plan_of(picture, model)
   expect plan.has_circle(picture, picture.only("class", "fence"), 0, vec2(0.0, 0.0), 370.0)
   expect picture.all("class", "post") is [pole, booth]
@@ -196,7 +195,7 @@ test "the view just holds whichever part reaches farthest, up to twice the ride'
     {outer} "wheel": \{ "name": "main", "rpm": 6, "braking_limit": 9, {inner}
       "arms": [\{ "length_mm": 100, {arm} "car": \{ "name": "Car", "radius_mm": 10 } }] }
     """)
-  plan = plan_of(viewer.show(model, model.seats[0]), model)
+  plan = plan_of(viewer.show(model), model)
   expect (reach * plan.pixels_per_mm).is_near(286.0, 0.3)
 }
 
@@ -240,7 +239,7 @@ test "both parts of a finding light up, and no other part does" (drawn: Furnishe
   picture = viewer.parse(page.draw(model, survey, forces.peaks(model, 50), model.seats[0]))
   middle = picture.pose(picture.only("class", "deck"), 0).origin
   scale = 286.0 / min(2.0 * plain_reach(model.design.wheel), film.shoot(model).farthest_mm())
-  ms = Int(moment) * 7919 % (model.schedule.end_ms / picture.frame_ms) * picture.frame_ms + 1
+  ms = probes.scatter(moment, model.schedule.end_ms / picture.frame_ms) * picture.frame_ms + 1
   var lights = lights_at(picture, ms)
   for index, part in model.parts {
     // An alert fills each frame that has any of the 0.2 s either side of its spell.
@@ -274,7 +273,7 @@ test "24 small cars each have a light, upright number, which nothing is painted 
       "arms": [{ "length_mm": 300, "car": { "name": "Cup", "radius_mm": 8 } }] }
     `
   model = sketches.with_program(wheel)
-  picture = viewer.show(model, model.seats[0])
+  picture = viewer.show(model)
   (plan, numbers) = (plan_of(picture, model), picture.all("class", "number outlined"))
   expect numbers.map(text => text.text) == model.cars.map(car => car.number)
   for ms in picture.moments() {
@@ -310,7 +309,7 @@ fn out_of_view_notes(picture: Picture) -> List<Text> {
 
 test "a distant post is out of view, and leaves the ride at half its size" {
   model = with_post(sketches.fenced(), 3000, 500, 10)
-  picture = viewer.show(model, model.seats[0])
+  picture = viewer.show(model)
   expect (2.0 * 330.0 * plan_of(picture, model).pixels_per_mm).is_near(286.0, 0.3)
   expect out_of_view_notes(picture) == ["1 part is out of view."]
   expect picture.all("class", "post-name outlined").map(name => name.text)
@@ -346,7 +345,7 @@ test "the view is at most twice the ride's reach, and each post or fence is show
 ) {
   model = with_post(drawn.build(), x, y, radius)
   if model.cars.size > 4 { return }
-  picture = viewer.show(model, model.seats[0])
+  picture = viewer.show(model)
   view_mm = min(2.0 * plain_reach(model.design.wheel), film.shoot(model).farthest_mm())
   expect plan_of(picture, model).pixels_per_mm.is_near(286.0 / view_mm, 0.0003)
 
@@ -383,7 +382,7 @@ test "a post that's partly cut off has its name by what's left of it" {
   )
 
   model = with_post(sketches.fenced(), x, y, radius)
-  picture = viewer.show(model, model.seats[0])
+  picture = viewer.show(model)
   name = picture.pose(picture.all("class", "post-name outlined")[2], 0).origin
   expect is_near(name - plan_of(picture, model).middle, name_at, 0.2)
   expect out_of_view_notes(picture) == []
@@ -395,5 +394,5 @@ test "parts that are out of view are still checked" {
   survey = clearance.survey(model, 10)
   near = survey.having(:near_miss).map(approach => model.parts[approach.second].name)
   expect near.has("mast") and near.has("fence")
-  expect out_of_view_notes(viewer.show(model, model.seats[0])) == ["2 parts are out of view."]
+  expect out_of_view_notes(viewer.show(model)) == ["2 parts are out of view."]
 }

@@ -1,4 +1,5 @@
 import ../forces
+import ../probes
 import ../sketches { Sketch }
 import ./viewer
 
@@ -37,7 +38,7 @@ table Alert | label: Str  | class: Str  | ms: Int | cars: Str {
 
 test "the cars, the strip and the notes all use the legend's alert" {
   (model, alert) = (sketches.crowded(), each(Alert.all))
-  picture = viewer.show(model, model.seats[0])
+  picture = viewer.show(model)
   label = picture.elements.find_where(element => element.text == alert.label)
     else panic("the legend has it")
   drawing = picture.elements[label - 1].get("href")
@@ -62,13 +63,13 @@ test "a gentle ride's full-size arrow isn't labeled as no force" {
       "arms": [{ "length_mm": 100, "car": { "name": "Car", "radius_mm": 10 } }] }
     `
   model = sketches.with_program(wheel, start_s: 15)
-  expect viewer.show(model, model.seats[0]).legend_g() == 0.00045
+  expect viewer.show(model).legend_g() == 0.00045
 }
 
 test "at any scale, the legend and the force chart give the strongest force to 5%" {
   model = sketches.crowded_at_scale(each(0..30))
-  picture = viewer.show(model, model.seats[0])
-  strongest = sketches.force_from_path(model, model.seats[6], 9492).length()
+  picture = viewer.show(model)
+  strongest = probes.force_from_path(model, model.seats[6], 9492).length()
   expect picture.legend_g().is_near(strongest, 0.05 * strongest)
   expect picture.all("text-anchor", "end")[0].text.words().get(2)?.to_float() == picture.legend_g()
 }

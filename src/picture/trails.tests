@@ -1,3 +1,4 @@
+import ../probes { is_near }
 import ../sketches
 import ./viewer { Element, Picture }
 
@@ -35,13 +36,12 @@ fn trail_at(picture: Picture, seat: Int, ms: Int) -> (Point, F64) {
 }
 
 test "each seat follows its drawn path, at the head of its trail" {
-  model = sketches.crowded()
-  picture = viewer.show(model, model.seats[0])
+  picture = viewer.show(sketches.crowded())
   dots = picture.all("class", "seat")
   expect picture.all("class", "trail").size == dots.size
   for ms in picture.moments() {
     for seat, dot in dots {
-      expect viewer.is_near(trail_at(picture, seat, ms).0, picture.pose(dot, ms).origin, 0.06)
+      expect is_near(trail_at(picture, seat, ms).0, picture.pose(dot, ms).origin, 0.06)
     }
   }
 }
@@ -68,7 +68,7 @@ test "at any speed, a long path's trail ends at its seat, and has its full lengt
       if ms > timeline.duration_ms() { continue }
       seat = places[ms / 10].mix(places[ms.ceil_div(10)], 0.5)
       (head, length) = trail_at(picture, 0, ms)
-      expect viewer.is_near(head, seat, 1.0) and length == 220.0
+      expect is_near(head, seat, 1.0) and length == 220.0
     }
   }
 }

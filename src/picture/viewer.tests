@@ -78,7 +78,10 @@ pub fn points(text: Str) -> List<Point> {
 // The elements are in the order in which they're painted.
 pub data Picture { elements: List<Element>, duration_ms: Int, frame_ms: Int }
 
-pub fn show(model: Ride, rider: Seat) -> Picture {
+// The picture, with the inset seen from the first seat.
+pub fn show(model: Ride) -> Picture { show_from(model, model.seats[0]) }
+
+pub fn show_from(model: Ride, rider: Seat) -> Picture {
   parse(page.draw(model, clearance.survey(model, 10), forces.peaks(model, 10), rider))
 }
 
@@ -175,5 +178,3 @@ pub fn Picture.legend_g(self) -> F64 {
     else panic("the legend has an arrow")
   @elements[at + 1].text.trim_suffix(" g").to_float() else panic("the arrow has a label")
 }
-
-pub fn is_near(a: Point, b: Point, tolerance: F64) -> Bool { (a - b).length() <= tolerance }
