@@ -12,16 +12,16 @@ import string
 import subprocess
 import sys
 
+from program import arm, car, preview, ride, wheel
+
 CHROMIUM = shutil.which("chromium")
 if not CHROMIUM:
     pathlib.Path(os.environ["SKIP_FILE"]).write_text("Chromium isn't installed")
     sys.exit()
 
 
-def draw(ride, options):
-    pathlib.Path("ride.json").write_text(json.dumps(ride))
-    run = subprocess.run([os.environ["PROGRAM"], "ride.json", "-o", "ride.svg", *options],
-                         capture_output=True)
+def draw(design, options):
+    run = preview(design, "-o", "ride.svg", *options)
     assert run.returncode in (0, 1), run
     return pathlib.Path("ride.svg").read_text(encoding="utf-8")
 
@@ -39,7 +39,7 @@ def in_browser(rides, measure, options=()):
 
       // An animation that's added has no clock until the load event is over.
       onload = () => setTimeout(() => document.body.textContent = JSON.stringify(measureAll()));
-    </script>""" % (json.dumps([draw(ride, options) for ride in rides]), measure))
+    </script>""" % (json.dumps([draw(design, options) for design in rides]), measure))
     run = subprocess.run([CHROMIUM, "--headless", "--no-sandbox", "--disable-gpu",
                           "--disable-background-networking", "--user-data-dir=profile",
                           "--virtual-time-budget=60000", "--dump-dom", page.as_uri()],
@@ -50,13 +50,9 @@ def in_browser(rides, measure, options=()):
 
 # Every car clashes, so that their names are on the page.
 def named_ride(title, name, speeds):
-    arms = [{"length_mm": 10, "wheel": {
-        "name": name, "rpm": rpm, "braking_limit": 9,
-        "arms": [{"length_mm": 5, "car": {"name": name, "radius_mm": 20}}],
-    }} for rpm in speeds]
-    return {"name": title, "clearance_mm": 1234.567,
-            "program": {"start_s": 1, "cruise_s": 0, "stop_s": 1},
-            "wheel": {"name": name, "rpm": 0, "braking_limit": 1, "arms": arms}}
+    arms = [arm(10, wheel=wheel(name, rpm, 9, [arm(5, car=car(name, 20))])) for rpm in speeds]
+    return ride(title, wheel(name, 0, 1, arms), start_s=1, cruise_s=0, stop_s=1,
+                clearance_mm=1234.567)
 
 
 # Returns the text of each ride's labels.
@@ -90,7 +86,7 @@ check_labels([
 # The fullest page has more findings than it lists, a warning about the car that stands apart, and
 # another about its sudden start.
 fullest = named_ride("Village", "Honeysuckle Cottage", [20] * 12)
-fullest["wheel"]["arms"].append({"length_mm": 90, "car": {"name": "Lodge", "radius_mm": 5}})
+fullest["wheel"]["arms"].append(arm(90, car=car("Lodge", 5)))
 fullest["program"]["start_s"] = 0.001
 [labels] = check_labels([fullest], ["--sample-ms", str(2**63 - 1)])
 assert "WARNING: that's enough to hide a clash." in labels and "216 more not listed." in labels
@@ -115,9 +111,9 @@ check_labels([
 
 # By default, its long arm lets the view widen to hold every post.
 def posted_ride(names, x, y, radius, arm_mm=700):
-    ride = named_ride("Posts", "Hut", [20, 15])
-    ride["wheel"]["arms"].append({"length_mm": arm_mm, "car": {"name": "Far", "radius_mm": 5}})
-    return {**ride, "scale": 999999.999, "posts": [
+    design = named_ride("Posts", "Hut", [20, 15])
+    design["wheel"]["arms"].append(arm(arm_mm, car=car("Far", 5)))
+    return {**design, "scale": 999999.999, "posts": [
         {"name": f"{name} {index}", "x_mm": x + 3 * index, "y_mm": y, "radius_mm": radius}
         for index, name in enumerate(names)]}
 
@@ -143,11 +139,8 @@ for sizes in in_browser(keyed, """svg => [...svg.querySelectorAll("tspan")].map(
     assert len(sizes) in (2, 12) and min(sizes) >= 12, sizes
 
 # At 15 rpm, the car has made a quarter turn as its 2 s start ends, and it lands by 10 s.
-ONE_CAR = {
-    "name": "One car", "program": {"start_s": 2, "cruise_s": 4, "stop_s": 4},
-    "wheel": {"name": "main", "rpm": 15, "braking_limit": 20,
-              "arms": [{"length_mm": 200, "car": {"name": "Car", "radius_mm": 86}}]},
-}
+ONE_CAR = ride("One car", wheel("main", 15, 20, [arm(200, car=car("Car", 86))]),
+               start_s=2, cruise_s=4, stop_s=4)
 [places] = in_browser([ONE_CAR], """svg => [0, 2, 3, 4, 11].map(time => {
     svg.setCurrentTime(time);
     const seat = svg.querySelector(".seat").getScreenCTM();

@@ -1,31 +1,17 @@
 #!/usr/bin/env python3
 # Draws a large ride with the built program, $PROGRAM, and reads the SVG as a viewer would.
-import json
 import math
-import os
-import subprocess
 import xml.etree.ElementTree as ElementTree
+
+from program import arm, car, preview, ride, wheel
 
 SVG = "{http://www.w3.org/2000/svg}"
 
-
-def wheel(name, rpm, repeat, length, **load):
-    return {"name": name, "rpm": rpm, "braking_limit": 2, "repeat": repeat,
-            "arms": [{"length_mm": length, **load}]}
-
-
 # 120 cars on three levels of wheels, for over two minutes.
-cups = wheel("cups", "100/7", 4, 40, car={"name": "Cup & saucer", "radius_mm": 24})
-ride = {
-    "name": "Large",
-    "program": {"start_s": 8, "cruise_s": 100, "stop_s": 8},
-    "wheel": wheel("main", 3, 6, 480, wheel=wheel("middle", -7.5, 5, 150, wheel=cups)),
-}
-with open("large.json", "w") as file:
-    json.dump(ride, file)
-
-run = subprocess.run([os.environ["PROGRAM"], "large.json", "-o", "large.svg"],
-                     capture_output=True, text=True)
+cups = wheel("cups", "100/7", 2, [arm(40, car=car("Cup & saucer", 24))], repeat=4)
+middle = wheel("middle", -7.5, 2, [arm(150, wheel=cups)], repeat=5)
+main = wheel("main", 3, 2, [arm(480, wheel=middle)], repeat=6)
+run = preview(ride("Large", main, start_s=8, cruise_s=100, stop_s=8), "-o", "large.svg")
 assert (run.returncode, run.stderr) == (0, ""), run
 assert run.stdout.startswith("Large: 120 cars, 120 seats\n"), run.stdout
 assert "repeats every 840 s" in run.stdout, run.stdout

@@ -1,28 +1,20 @@
 #!/usr/bin/env python3
 # Times the built program, $PROGRAM, as it refuses rides that can't land.
-import json
 import math
-import os
-import pathlib
 import random
-import subprocess
 from fractions import Fraction
+
+from program import arm, car, preview, ride, wheel
 
 DAY_S = 86_400
 
 
 # `gardens` has the rpm and the braking limit of each wheel that the turntable carries.
 def check_refusal(gardens, culprit):
-    arms = [{"length_mm": 900, "wheel": {
-        "name": f"garden {number}", "rpm": rpm, "braking_limit": limit,
-        "arms": [{"length_mm": 30, "car": {"name": "Hut", "radius_mm": 20}}],
-    }} for number, (rpm, limit) in enumerate(gardens, 1)]
-    pathlib.Path("ride.json").write_text(json.dumps({
-        "name": "Ring", "program": {"start_s": 2, "cruise_s": 5, "stop_s": 4},
-        "wheel": {"name": "turntable", "rpm": 2, "braking_limit": 40, "arms": arms},
-    }))
-    run = subprocess.run([os.environ["PROGRAM"], "ride.json"],
-                         capture_output=True, text=True, timeout=2)
+    arms = [arm(900, wheel=wheel(f"garden {number}", rpm, limit, [arm(30, car=car("Hut", 20))]))
+            for number, (rpm, limit) in enumerate(gardens, 1)]
+    ring = ride("Ring", wheel("turntable", 2, 40, arms), start_s=2, cruise_s=5, stop_s=4)
+    run = preview(ring, timeout=2)
     assert (run.returncode, run.stdout) == (2, ""), run
     assert f'"{culprit}"' in run.stderr, run
 

@@ -1,23 +1,16 @@
 #!/usr/bin/env python3
 # Runs the built program, $PROGRAM, with an -o that may lead where its standard output goes.
-import json
 import os
 import pathlib
 import select
 import socket
 import subprocess
 
-pathlib.Path("ride.json").write_text(json.dumps({
-    "name": "Small",
-    "program": {"start_s": 1, "cruise_s": 1, "stop_s": 1},
-    "wheel": {"name": "main", "rpm": 20, "braking_limit": 9,
-              "arms": [{"length_mm": 100, "car": {"name": "Car", "radius_mm": 10}}]},
-}))
+from program import SMALL_RIDE, preview
 
 
-def preview(out, stdout, stderr=subprocess.PIPE, **options):
-    return subprocess.run([os.environ["PROGRAM"], "ride.json", "-o", out],
-                          stdout=stdout, stderr=stderr, text=True, timeout=60, **options)
+def draw_to(out, stdout, **settings):
+    return preview(SMALL_RIDE, "-o", out, stdout=stdout, timeout=60, **settings)
 
 
 # Each of these makes a standard output. It returns a descriptor to write to, one to read what was
@@ -63,19 +56,19 @@ for make in [pipe, terminal, sockets, file, named_pipe]:
     writer, reader, names = make()
     copy = f"/dev/fd/{writer}"
     for name in ["/dev/stdout", "/dev/fd/1", "/dev/../dev/stdout", "link", copy, *names]:
-        run = preview(name, writer, pass_fds=[writer])
+        run = draw_to(name, writer, pass_fds=[writer])
         assert run.returncode == 2 and "standard output" in run.stderr, (make, run)
         assert unread(reader) == b"", (make, run)
 
     # Any other -o gets the picture alone, and standard output gets the report.
     for name in ["/dev/null", "ride.svg", "/dev/stderr"]:
-        run = preview(name, writer)
+        run = draw_to(name, writer)
         assert run.returncode == 0 and unread(reader).startswith(b"Small: 1 car"), (make, run)
     for picture in [run.stderr, pathlib.Path("ride.svg").read_text()]:
         assert picture.startswith("<svg ") and picture.endswith("</svg>\n")
 
-run = preview("/dev/stderr", subprocess.PIPE, stderr=subprocess.STDOUT)
+run = draw_to("/dev/stderr", subprocess.PIPE, stderr=subprocess.STDOUT)
 assert run.returncode == 2 and "standard output" in run.stdout and "Small" not in run.stdout, run
 
-run = preview("/dev/null", subprocess.DEVNULL)
+run = draw_to("/dev/null", subprocess.DEVNULL)
 assert (run.returncode, run.stderr) == (0, ""), run

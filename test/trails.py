@@ -10,6 +10,8 @@ import signal
 import subprocess
 import sys
 
+from program import arm, car, preview, ride, wheel
+
 CHROMIUM = shutil.which("chromium")
 TRAIL_LENGTH = 220
 TOLERANCE = 3
@@ -108,28 +110,25 @@ def farthest(points, others):
 # At each time, the trail has to cover the way that its seat has just come, and nothing else.
 def check_trail(main_wheel, times, start_s=4, cruise_s=3600):
     signal.alarm(600)
-    ride = {"name": "Long", "wheel": main_wheel,
-            "program": {"start_s": start_s, "cruise_s": cruise_s, "stop_s": 5}}
-    pathlib.Path("ride.json").write_text(json.dumps(ride))
-    run = subprocess.run([os.environ["PROGRAM"], "ride.json", "--sample-ms", "100", "-o", "ride.svg"],
-                         capture_output=True)
+    design = ride("Long", main_wheel, start_s, cruise_s, stop_s=5)
+    run = preview(design, "--sample-ms", "100", "-o", "ride.svg")
     assert run.returncode == 0, run
     with Browser() as browser:
         browser.show_trail("ride.svg")
         for time in times:
             wanted, lit = trail_along(browser.seek(time)), browser.lit_pixels()
-            assert lit, f"there's no trail at {time} s: {ride}"
+            assert lit, f"there's no trail at {time} s: {design}"
             error = max(farthest(wanted, lit), farthest(lit, wanted))
-            assert error <= TOLERANCE, f"the trail is {error:.1f} pixels off at {time} s: {ride}"
+            assert error <= TOLERANCE, f"the trail is {error:.1f} pixels off at {time} s: {design}"
 
 
-def wheel(rpm, length_mm, carried=None):
-    load = {"wheel": carried} if carried else {"car": {"name": "Hut", "radius_mm": 20}}
-    return {"name": "w", "rpm": rpm, "braking_limit": 20, "arms": [{"length_mm": length_mm, **load}]}
+def one_arm(rpm, length_mm, carried=None):
+    load = {"wheel": carried} if carried else {"car": car("Hut", 20)}
+    return wheel("w", rpm, 20, [arm(length_mm, **load)])
 
 
 if __name__ == "__main__":
     if not CHROMIUM:
         pathlib.Path(os.environ["SKIP_FILE"]).write_text("Chromium isn't installed")
         sys.exit()
-    check_trail(wheel(30, 200), [2, 60, 3500, 900, 1800.01, 2700.02, 3604, 3609])
+    check_trail(one_arm(30, 200), [2, 60, 3500, 900, 1800.01, 2700.02, 3604, 3609])
