@@ -1,49 +1,14 @@
 # Spinning Ride Preview
 
-Previews a model fairground ride that's built from arms turning on arms. Give it the arms, their
-speeds and a program, and it:
+This command is for a model maker who is designing a fairground ride with arms that turn on other arms.
+You describe the arms, their speeds, and how the ride starts and stops. It plans a slowdown that brings
+the cars back to their platforms, and tells you when the ride's pattern repeats, what force each rider
+feels and whether anything collides. It can also draw the ride as an animated picture.
 
-- works out when the cruising pattern repeats, as an exact fraction;
-- adjusts the slowdown so that the cars return to their platforms, within each wheel's braking limit;
-- reports the strongest force on each seat, and any cars, columns, arms, posts or fence that clash or
-  nearly do;
-- draws an animated SVG, with the seats' paths, force arrows, a rider's-eye inset, a clock, a scale
-  bar, and charts of the rider's force and of up to twelve wheels' speeds.
+## A first ride
 
-## Running it
-
-Build it with `stet build`, and then:
-
-    tmp/main examples/cottages.json -o tmp/cottages.svg
-    tmp/main examples/crowded.json -o tmp/crowded.svg --seat "Hut 1.3 seat 2"
-    tmp/main examples/fenced.json -o tmp/fenced.svg
-
-The first prints [this report](examples/cottages.txt), the second finds a clash, and the third has
-every kind of part. Open the SVG in a web browser to see it move. In the inset, the lantern and the
-ball show how the rider is thrown.
-
-| Option | |
-|-|-|
-| `-o FILE` | Saves the picture. Without it, only the report is printed. It can't be the ride file or standard output, but `/dev/null` always works. |
-| `--seat NAME` | The seat that the inset looks from. The default is the first. |
-| `--sample-ms N` | Samples clearances every N milliseconds, and peak forces at least as often. The default is 2. |
-| `--top N` | The report lists just the N tightest findings, and says how many more there are. A clash is never left out, so if there are more than N clashes, it lists them all. N is a whole number, at least 1. The heading's counts, the warning, the picture and the exit code don't change. |
-
-| Exit code | |
-|-|-|
-| 0 | No checked pair touches, at a sample or between samples. |
-| 1 | Some parts clash. |
-| 2 | There's a mistake in the ride file or the options. |
-| 3 | The report or the picture couldn't be written. |
-| 4 | No clash was found, but one could hide between samples. The report and the picture both warn of it. Try a smaller `--sample-ms`, or widen the gap. |
-
-2 and 3 come before the others.
-
-The report says how much less a gap may be between samples. If that could bring a pair with no finding
-below `clearance_mm`, the report and the picture say "WARNING: that's enough to hide a near miss." That
-doesn't change the exit code. If a clash could hide too, only its warning is given.
-
-## The ride file
+In examples/two-cottages.json, a turntable has two arms. Each carries a small wheel, which swings a
+cottage round the other way.
 
 ```json
 {
@@ -59,8 +24,98 @@ doesn't change the exit code. If a clash could hide too, only its warning is giv
 }
 ```
 
+Build the program, and run it on that file:
+
+```sh
+stet build
+tmp/main examples/two-cottages.json -o tmp/two-cottages.svg
+```
+
+It prints this report:
+
+```text
+Two Cottages: 2 cars, 2 seats
+
+Cruise: the pattern repeats every 45 s.
+  turntable: 4 rpm, 3 turns in that time
+  spinner: -40/3 rpm, 10 turns in that time
+
+Slowdown: from 24 s to 36.834 s, which is 7.834 s longer than asked.
+  turntable: brakes for the last 9.668 s at up to 0.621 rpm/s (limit 1), and lands after 2 turns
+  spinner: brakes for the last 6.668 s at up to 2.999 rpm/s (limit 3), and lands after 7 turns
+
+Strongest sideways forces, on the model:
+  Rose 1.1: 0.0086 g at 28.854 s (top speed on the model 121 mm/s)
+  Rose 2.1: 0.0086 g at 28.854 s (top speed on the model 121 mm/s)
+
+Clearance: 0 clashes and 0 near misses, with 5 mm wanted.
+  closest: Rose 1.1 and Rose 2.1 are 110 mm apart at 4.25 s
+  Sampled every 2 ms. A gap may be up to 0.344 mm less in between.
+```
+
+The slowdown takes longer than the 5 s that was asked for, because the wheels couldn't both land any
+sooner within their braking limits. The two cottages stay well clear of each other.
+
+Open tmp/two-cottages.svg in a web browser to see the ride move. It's shown from above, with each
+seat's path, an arrow for its force, a clock and a scale bar. An inset gives one rider's view, in which
+a lantern and a ball show how that rider is thrown. Below it are charts of the rider's force and of up
+to twelve wheels' speeds.
+
+There are three larger examples. The first prints [this report](examples/cottages.txt), the second has
+two cars that collide, and the third has columns, posts and a fence.
+
+    tmp/main examples/cottages.json -o tmp/cottages.svg
+    tmp/main examples/crowded.json -o tmp/crowded.svg --seat "Hut 1.3 seat 2"
+    tmp/main examples/fenced.json -o tmp/fenced.svg
+
+## Clashes and near misses
+
+A ride's *parts* are its cars and arms, and any columns, posts and fence. A *checked pair* is two parts
+whose gap the program measures, such as any two cars. [What's checked](#whats-checked) lists them all.
+It measures those gaps at moments called *samples*, which are 2 ms apart unless you ask otherwise.
+
+A pair that touches or overlaps has a *clash*. One that only comes closer than the ride's
+`clearance_mm` has a *near miss*, and one that's exactly that far apart is clear. Each clash or near
+miss is a *finding*. The report lists each such pair once, at its closest, with the tightest first. If
+there are no findings, it gives the closest pair.
+
+The *blind spot* is the most that a gap could shrink between samples. The report gives it, rounded up
+to a thousandth of a millimeter, and warns if it's wide enough to matter:
+
+- "WARNING: that's enough to hide a clash." means that some pair doesn't clash, but has a gap that's no
+  wider than the blind spot. This goes by the blind spot before it's rounded. So if that's 0.6283 mm,
+  the report says 0.629 mm, and a gap of 0.628 mm exits with 4, but one of 0.629 mm exits with 0.
+- "WARNING: that's enough to hide a near miss." means that a pair with no finding could come closer
+  than `clearance_mm`. This doesn't change the exit code, and is left out if a clash could hide too.
+
+## Options and exit codes
+
+| Option | What it does |
+|-|-|
+| `-o FILE`, `--out FILE` | Saves the picture. Without it, only the report is printed. It can't be the ride file or standard output, but `/dev/null` always works. |
+| `--seat NAME` | The seat that the inset looks from. The default is the first. |
+| `--sample-ms N` | Samples clearances every N milliseconds, and peak forces at least as often. The default is 2. |
+| `--top N` | Lists just the N tightest findings, and says how many more there are. A clash is never left out, so if there are more than N clashes, it lists them all. N is a whole number, at least 1. The rest of the report, the picture and the exit code don't change. |
+| `-h`, `--help` | Lists these options. |
+
+| Exit code | What it means |
+|-|-|
+| 0 | No checked pair touches, at a sample or between samples. |
+| 1 | Some parts clash. |
+| 2 | There's a mistake in the ride file or the options. |
+| 3 | The report or the picture couldn't be written. |
+| 4 | No clash was found, but one could hide between samples. The report and the picture both warn of it. Try a smaller `--sample-ms`, or widen the gap. |
+
+If more than one applies, 2 and 3 come before the others.
+
+## The ride file
+
+A ride file is JSON, with a `name`, a `program` and the main `wheel`. Each wheel and car has a `name`
+too. A field with no default is required.
+
 | Field | Meaning | Default |
 |-|-|-|
+| **Ride** | | |
 | `clearance_mm` | Parts that pass closer than this have a near miss. | 5 |
 | `scale` | Forces are given for a ride this many times the model's size, at the same rpm. | 1 |
 | `posts` | Fixed circles, each with a `name`, `x_mm`, `y_mm` and `radius_mm`. From the ride's middle, x runs right in the picture, where `angle_deg` 0 points, and y runs up. | none |
@@ -89,11 +144,13 @@ Cars are numbered by their arms, so Rose 2.1 is on the first arm of the wheel on
 with several seats has "Rose 2.1 seat 1" and so on. A ride in which two seats would get the same name
 is refused.
 
-Cars, columns, arms, posts and the fence are all *parts*. "arm 2.1" carries Rose 2.1. A column is
-"main column", or "column 2" for the wheel on arm 2. A post has its given name, and the fence is
-"fence". A ride is refused if two parts would get the same name.
+The arm that carries Rose 2.1 is "arm 2.1". A column is "main column", or "column 2" for the wheel on
+arm 2. A post has its given name, and the fence is "fence". A ride is refused if two parts would get
+the same name.
 
 ## What's checked
+
+These are the checked pairs:
 
 - Every two cars.
 - Each car against the arms of each wheel that's nested at least as deeply as the one that carries it.
@@ -124,7 +181,7 @@ These pairs **aren't checked**, and can pass through each other without being re
   circle, and a hub without a column has no size.
 - **Numbers** have up to three decimal places and go up to a million, but times stop at a day,
   `repeat` at 1,000 and angles at ±360. A speed may have six places, and in lowest terms its top and
-  bottom go up to a million. Wheels nest up to about 40 deep.
+  bottom go up to a million. Wheels nest up to 128 deep.
 - **Size.** A ride's size has no limit, apart from time and memory. A dozen cars take under a second.
   Every two are checked, so a thousand on one wheel take about a minute, and 4,000 take 0.7 GB. On
   nested wheels they're checked against arms too, which takes three or four times as long and three
@@ -141,67 +198,98 @@ These pairs **aren't checked**, and can pass through each other without being re
   strongest force that's drawn for it, a warning below the force chart gives the strongest such peak:
   "Too brief to draw: 25.628 g on Hut 1 at 17.005 s."
 
-## What's proved, and what's tested
+## What's proved, and what's only tested
 
-Proved, for every ride that's accepted:
+What's *proved* holds for every ride that's accepted, and `stet prove` checks that it does. What's
+*only tested* has been tried on examples and random rides. The proofs stop where floating point begins,
+and don't rule out a crash or running out of memory.
 
-- No wheel, car, column or arm is left out, however often it's repeated. Each wheel is planned with
-  its own speed, wait, braking limit and loading positions.
-- Every car, column, post and fence is sampled, with its own radius. So is every arm, with its own
-  width.
-- No two seats have the same name, and nor do two parts.
-- The pairs under "What's checked" are sampled, and no others. That always includes every two cars.
-  A column's pairs, and those of a car and an arm, depend on each part's wheel, its axle and how deeply
-  it's nested, which are only tested.
-- In the plan, each wheel takes `start_s` to start. The cruise begins as the last one reaches its
-  speed, and lasts `cruise_s`.
-- The plan lands each wheel exactly on a loading position as the ride ends.
-- In the plan, no wheel ever loses speed faster than its braking limit.
-- No shorter slowdown, in whole milliseconds and no less than `stop_s`, could land every wheel within
-  its limit, with braking that eases in and out in the same way. Planning gives up only if no
-  slowdown of up to a day could.
-- The repeat time is exact. The file's wheels have all made whole turns at its multiples, and at no
-  other time.
+### The cars land on their platforms
+
+It's proved that the plan lands each wheel exactly on a loading position as the ride ends, and that no
+wheel in it ever loses speed faster than its braking limit. No shorter slowdown, in whole milliseconds
+and no less than `stop_s`, could do that with braking that eases in and out in the same way. Planning
+gives up only if no slowdown of up to a day could.
+
+It's also proved that each wheel is planned with its own speed, wait, braking limit and loading
+positions, and takes `start_s` to start. The cruise begins as the last one reaches its speed, and lasts
+`cruise_s`.
+
+It's only tested that the motion follows the plan, that the report prints the plan's figures, and that
+a ride which can't land is refused within two seconds, with the right wheel named.
+
+### The repeat time is exact
+
+It's proved that the wheels have all made whole turns at each multiple of the repeat time, and at no
+other time. Printing it is only tested.
+
+### Clashes are reported
+
+These things are proved:
+
+- No wheel, car, column, arm, post or fence is left out, however often it's repeated. Each part is
+  sampled with its own radius or width.
+- The checked pairs are sampled, and no others. That always includes every two cars.
 - The samples run from the ride's start to its end, at most `--sample-ms` apart.
 - If a checked pair's measured gap is zero or less at any sample, the report says "CLASH" with both
   names, whatever `--top` is, unless printing itself fails.
-- A run that doesn't stop with 2 or 3 exits with 1 if there's such a clash. If there's none, it exits
-  with 4 if some measured gap is within the *blind spot*, and otherwise with 0. The blind spot is the
-  report's figure for how much smaller a gap could be between samples.
+- No two parts have the same name, and nor do two seats.
 - `--top N` picks from the start of the whole list of findings. It picks N if there are that many, and
-  any beyond N are clashes. Those picked and those left out add up to all the clashes and near misses.
-  That the list has the tightest first is only tested.
+  any beyond N are clashes. Those picked and those left out add up to all the findings.
 
-Also proved: the picture is the only file that's ever written. It's written only after the ride file
+Where each part is, what it's named and how wide a gap is are only tested, against a plain model of the
+ride file. So are each part's wheel, its axle and how deeply it's nested, which decide a column's pairs
+and those of a car and an arm. It's also only tested that near misses are found and printed, that the
+tightest finding comes first, that the report prints the right gaps and counts, and that `--top`
+shortens its list and changes nothing else.
+
+### Exit code 0 means that no checked pair touches
+
+It's proved that a run which doesn't stop with 2 or 3 exits with 1 if a checked pair clashes at a
+sample. If none does, it exits with 4 if some measured gap is no wider than the blind spot, before
+that's rounded up for the report, and otherwise with 0.
+
+It's only tested that no gap shrinks between samples by more than the blind spot. So what exit code 0
+says about the time between samples is only tested too. Tests also check that a pair which closer
+samples find too close is listed or warned of, and that the report and the picture warn together.
+
+### The forces and the picture match the motion
+
+All of this is only tested. The forces are compared with each seat's path, and that with a plain model.
+On rides of up to 120 rpm, no force passes a seat's reported peak by 1%, however quickly the ride starts
+or stops. Columns, posts, the fence and arms' widths don't change the plan, the forces or two cars' gap.
+
+Tests play the animation with a small viewer of their own. They compare the parts, arrows, trails,
+alerts, inset, charts, clock and scale bar with the motion, mostly on the examples. The view's scale,
+what it cuts off and the warning of a force that's too brief to draw are tried on random rides. Where
+Chromium is installed, scripts check in it that the labels fit and can be read, that one car and the
+clock move as they should, and that a trail stays with its seat for an hour. No test looks at the
+scenery.
+
+### Your ride file is safe
+
+It's proved that the picture is the only file that's ever written. It's written only after the ride file
 was accepted, and after the system has said that `-o` isn't the ride file, and isn't standard output
-unless it's `/dev/null`. A preview with `-o` exits with 0, 1 or 4 only if that file was saved.
+unless it's `/dev/null`. A preview with `-o` exits with 0, 1 or 4 only if the picture was saved.
 
-The proofs stop where floating point begins, and don't rule out a panic or running out of memory.
-Only tested:
+Reading the ride file and the options, and refusing their mistakes, are only tested. So is refusing an
+`-o` that's standard output before the report is printed.
 
-- That the motion follows the plan. Each wheel's angle adds up from its speed, it brakes within its
-  limit, and every car ends on a platform.
-- Each arm's length, and where each part and seat is, against a plain model of the ride file.
-- That the forces are those of each seat's path. On rides of up to 120 rpm, no force passes a seat's
-  peak by 1%, however quick the ramps.
-- Measuring a gap, and finding the near misses. The pairs, their gaps and their order are compared
-  with a plain model, on random rides with every kind of part.
-- That no gap shrinks between samples by more than the blind spot. So what exit code 0 says about the
-  time between samples is only tested too.
-- That the report prints the figures that were worked out, such as the repeat time, the slowdown, the
-  gaps, the heading's counts and the number that's "not listed", and that it prints the near misses.
-- That columns, posts, the fence and widths don't change the plan, the forces or two cars' gap.
-- That the report follows `--top`, which changes nothing else in it, and nothing in the picture.
-- That a ride which can't land is refused within two seconds, and which wheel is named.
-- That an `-o` which is standard output is refused before the report is printed.
-- Reading the ride file and the options, refusing their mistakes, and making up the parts' names.
-- That the report and the picture warn of a hidden clash or near miss together, and that a pair which
-  closer samples find too close is listed or warned of.
-- The warning of a force that's too brief to draw, the view's scale, and what it cuts off, each on
-  random rides.
-- The picture. Tests play its animation with a small viewer of their own, and compare the arms,
-  roofs, columns, posts, fence, arrows, trails, alerts, inset, charts, clock and scale bar with the
-  motion, mostly on the examples. Where Chromium is installed, test/browser.py checks in it that the
-  labels and posts' names fit, that the key is readable, and that one car and the clock move as they
-  should. test/trails.py checks a trail's pixels through an hour's ride, and slow/any_trail.py, which
-  is run by hand, does so for twelve more. No test looks at the scenery.
+## Working on the program
+
+[NOTES.md](NOTES.md) has the rules that a change has to keep. Check one with `stet prove --thorough`,
+and then `stet test --thorough --scripts`.
+
+| Module in src/, or path | What it does |
+|-|-|
+| `main` | Reads the options, runs the rest and chooses the exit code. |
+| `design`, `speed` | Read the ride file. |
+| `schedule`, `slowdown`, `repeat` | Plan the ride, and work out its repeat time. |
+| `assembly`, `inventory`, `ride` | Put the wheels together, list the parts, and hold both with the plan. |
+| `motion`, `snapshot`, `bounds`, `forces` | Work out how everything moves, and what riders feel. |
+| `part`, `sampling`, `clearance`, `blind_spot` | Choose the checked pairs, and sample their gaps. |
+| `report`, src/picture/ | Write the report, and draw the picture, starting from `page`. |
+| src/command/ | Tests the whole command, with a file for each subject. |
+| `sketches`, `probes` | Give the other tests their rides, and ways to measure them. |
+| test/ | Runs the built program, for what needs a real browser, pipe or clock. |
+| slow/any_trail.py | Checks the trails of twelve more hour-long rides. Run it by hand. |

@@ -1,4 +1,5 @@
 // The ride files in examples/, and their reports.
+pub const two_cottages: Str = embed "../examples/two-cottages.json"
 pub const cottages: Str = embed "../examples/cottages.json"
 pub const crowded: Str = embed "../examples/crowded.json"
 pub const fenced: Str = embed "../examples/fenced.json"

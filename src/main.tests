@@ -3,6 +3,15 @@ import server/scenarios { CommandResult }
 import ./command/tool { preview }
 import ./examples
 
+const readme: Str = embed "../README.md"
+
+test "README.md's first ride prints the report that's shown" with scenarios {
+  result = preview(examples.two_cottages, "-o two-cottages.svg")
+  expect result.exit_code == 0
+  expect readme.contains("```json\n{examples.two_cottages}```")
+  expect readme.contains("```text\n{result.stdout}```")
+}
+
 test "the example's report" with scenarios {
   expect preview(examples.cottages) == CommandResult { stdout: examples.cottages_report }
 }

@@ -65,7 +65,7 @@ test "a narrow gap is clear only once the samples are close enough" with scenari
   })
 }
 
-test "the report's figure is rounded up, so a gap that's equal to it is safe" with scenarios {
+test "the report's figure is rounded up, so a gap that's equal to it can be safe" with scenarios {
   (arm_mm, gap_mm, exit_code) = each(("120.628", "0.628", 4), ("120.629", "0.629", 0))
   result = preview(graze.replace("120.5", arm_mm))
   expect result.stdout.contains("are {gap_mm} mm apart") and result.stdout.contains("0.629 mm less")
