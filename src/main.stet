@@ -121,9 +121,8 @@ spec fn tells_of_clashes(model: Ride, step_ms: SampleMs, printed: [u8]) -> Bool 
 }
 
 spec fn has_gap_within(model: Ride, step_ms: SampleMs, margin: Int) -> Bool {
-  any sample in 0..sampling.count(
-    model, step_ms,
-  ), second in 0..model.parts.size, first in 0..second {
+  parts = model.parts.size
+  any sample in 0..sampling.count(model, step_ms), second in 0..parts, first in 0..second {
     clearance.are_within(model, step_ms, sample, first, second, margin)
   }
 }
@@ -194,6 +193,12 @@ fn run(options: Options) -> u8 {
 
   if print_error is some(e) { fail Failure.write_failed("the report is incomplete: {e}") }
 
+  code = exit_code_for(model, survey)
+  prove code == earned_code(model, options.sample_ms, unsafe_gap)
+  code
+}
+
+fn exit_code_for(model: Ride, survey: clearance.Survey) -> u8 {
   if not survey.having(:clash).is_empty() { return 1 }
   if survey.could_hide_clash(model) { 4 } else { 0 }
 }

@@ -3,8 +3,7 @@ import ../forces { Peak }
 import ../report
 import ./film { Film }
 
-// A seat's peak is missed if it's more than this many times the strongest force that's drawn for
-// it.
+// A seat's peak is missed if it's more than this many times its strongest force in any frame.
 const tolerance = 1.1
 
 pub data MissedPeak { seat_name: Text, peak: Peak }
